@@ -1,0 +1,69 @@
+// The rule that says when a tablet may be invited to move.
+import ./airtime { Demand, Load, Signal, cost, one_percent }
+
+const adequate_signal = -75
+
+// A point that's no busier than this has room to spare, so it disturbs nobody.
+const comfortable_load = 50 * one_percent
+
+// The neighbor has to end up this far below the load that the source had. Without a margin, a small
+// change in a signal would send the tablet straight back.
+const margin = 2 * one_percent
+
+// What a point knows about a tablet of its own (the source's), and a neighbor (the target).
+pub data Estimate {
+  demand: Demand,
+  source_signal: Signal,
+  target_signal: Signal,
+  source_load: Load,  // This includes the tablet.
+  target_load: Load,  // This doesn't.
+}
+
+pub fn Estimate.source_load_after(self) -> Int { @source_load - cost(@demand, @source_signal) }
+pub fn Estimate.target_load_after(self) -> Int { @target_load + cost(@demand, @target_signal) }
+
+// The load of the busier of the two points, before and after the move.
+pub fn Estimate.peak_before(self) -> Int { max(@source_load, @target_load) }
+pub fn Estimate.peak_after(self) -> Int { max(@source_load_after(), @target_load_after()) }
+
+// An estimate that justifies a move. Every invitation carries one, so none can break the rule.
+pub type Plan { pub readonly estimate: Estimate }
+  claim @estimate.target_signal >= -75
+  claim lowers_the_busier_load(@estimate)
+
+spec fn lowers_the_busier_load(estimate: Estimate) -> Bool {
+  source_after = estimate.source_load - cost(estimate.demand, estimate.source_signal)
+  target_after = estimate.target_load + cost(estimate.demand, estimate.target_signal)
+  max(source_after, target_after) < max(estimate.source_load, estimate.target_load)
+}
+
+// Returns none if the tablet should stay.
+pub fn Plan.of(estimate: Estimate) -> Plan? {
+  claim if result is some(plan) { plan.estimate == estimate }
+
+  // Nobody is sent to a busier point, or disturbed while idle.
+  claim if result is not none {
+    estimate.target_load < estimate.source_load and estimate.demand > 0
+  }
+
+  // An overloaded point may always give an active tablet to a neighbor that has room for it.
+  claim if estimate.source_load > 100 * one_percent
+      and estimate.demand > 0
+      and estimate.target_signal >= -75
+      and estimate.target_load + cost(estimate.demand, estimate.target_signal) <= 98 * one_percent {
+    result is not none
+  }
+
+  if estimate.target_signal < adequate_signal { return none }
+  if estimate.source_load <= comfortable_load or estimate.demand == 0 { return none }
+  if estimate.target_load_after() + margin > estimate.source_load { return none }
+  Plan { estimate }
+}
+
+// If nothing else changes, a tablet that has moved is never invited straight back.
+pub proof fn no_ping_pong(out: Estimate, back: Estimate) {
+  require back.demand == out.demand
+  require back.source_signal == out.target_signal, back.target_signal == out.source_signal
+  require back.source_load == out.target_load_after(), back.target_load == out.source_load_after()
+  claim Plan.of(out) is none or Plan.of(back) is none
+}
