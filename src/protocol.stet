@@ -1,0 +1,42 @@
+// What the nodes say to one another. They share nothing else, and any message may be lost.
+import ./airtime { Demand, Signal }
+import ./inbox { Packet }
+
+pub type PointId = distinct Size
+pub type TabletId = distinct Size
+
+// A tablet counts its attempts to connect. Whoever hears of two believes the higher, so a late
+// message can't undo a move.
+pub type Session = Size
+
+// A tablet sends this to join a point, and keeps sending it for as long as it stays. It holds all
+// that the point needs to know, so a point that has rebooted can carry on from the next one.
+pub data Hello {
+  session: Session,
+  next_packet: Size,
+  demand: Demand,
+  signals: Map<PointId, Signal>,  // The points whose beacons the tablet hears.
+}
+
+// By radio, from a tablet to a point.
+pub type Uplink = hello(Hello) | receipt(number: Size, next_packet: Size)
+
+// By radio, from a point to a tablet.
+pub type Downlink = welcome(Session) | packet(Packet)
+
+pub type Message =
+  | beacon(from: PointId)
+  | up(from: TabletId, to: PointId, Uplink)
+  | down(from: PointId, to: TabletId, Downlink)
+
+// What a node writes down for the report. No node reads these.
+pub type Note =
+  | connected(TabletId, PointId)
+  | lost_point(TabletId, PointId)
+  | delivered(TabletId, Packet)
+  | duplicate(TabletId)
+
+pub data Outbox { messages: List<Message> = [], notes: List<Note> = [] }
+
+pub fn Outbox.send(edit self, take message: Message) { @messages.push(message) }
+pub fn Outbox.note(edit self, take note: Note) { @notes.push(note) }

@@ -1,0 +1,107 @@
+// The rules that a tablet follows. It alone decides which point it's connected to.
+import ./airtime { Signal }
+import ./inbox { Inbox, Packet }
+import ./lesson { Lesson }
+import ./protocol { Downlink, Hello, Outbox, PointId, Session, TabletId }
+
+const first_scan = 250ms  // Long enough for three beacons from each point.
+const sighting_lifetime = 1s
+const hello_interval = 100ms
+const hello_retry = 20ms
+const join_timeout = 200ms
+const silence_timeout = 500ms
+
+data Sighting { signal: Signal, at: Duration }
+
+// The point that a tablet is connected to, or is trying to join.
+pub data Link { point: PointId, is_connected: Bool, next_hello_at: Duration, give_up_at: Duration }
+
+pub type Tablet {
+  id: TabletId,
+  lesson: Lesson,
+  pub readonly link: Link? = none,
+  pub readonly session: Session = 0,
+  sightings: Map<PointId, Sighting> = Map(),
+  failures: Map<PointId, Int> = Map(),  // How often each has fallen silent in the current search.
+  inbox: Inbox = Inbox.new(),
+}
+
+pub fn Tablet.new(id: TabletId, lesson: Lesson) -> Tablet { Tablet { id, lesson } }
+
+pub fn Tablet.connected_point(self) -> PointId? {
+  link = try @link
+  if link.is_connected { link.point } else { none }
+}
+
+pub fn Tablet.hear_beacon(edit self, now: Duration, from: PointId, signal: Signal) {
+  @sightings[from] = Sighting { signal, at: now }
+}
+
+pub fn Tablet.receive(edit self, now: Duration, from: PointId, frame: Downlink, edit out: Outbox) {
+  if @link?.point != from { return }  // The tablet's radio is on another channel.
+  match frame {
+    :welcome(session) => if session == @session { @accept_welcome(now, edit out) }
+    :packet(packet) => @accept_packet(from, packet, edit out)
+  }
+}
+
+fn Tablet.accept_welcome(edit self, now: Duration, edit out: Outbox) {
+  edit link = @link else return
+  if not link.is_connected { out.note(:connected(@id, link.point)) }
+  link.is_connected = true
+  link.next_hello_at = now + hello_interval
+  link.give_up_at = now + silence_timeout
+  @failures.clear()
+}
+
+fn Tablet.accept_packet(edit self, from: PointId, packet: Packet, edit out: Outbox) {
+  if not @inbox.add(packet) { out.note(:duplicate(@id)) }
+  while @inbox.read() is some(next) { out.note(:delivered(@id, next)) }
+  out.send(:up(@id, from, :receipt(packet.number, @inbox.next)))
+}
+
+pub fn Tablet.tick(edit self, now: Duration, edit out: Outbox) {
+  if @link is some(link) and now >= link.give_up_at { @give_up(link, edit out) }
+  if @link is none and now >= first_scan and @best_point(now) is some(point) { @join(now, point) }
+  if @link is some(link) and now >= link.next_hello_at { @say_hello(now, edit out) }
+}
+
+fn Tablet.give_up(edit self, link: Link, edit out: Outbox) {
+  if link.is_connected { out.note(:lost_point(@id, link.point)) }
+  @failures.increment(link.point)
+  @link = none
+}
+
+// The strongest point, except that each gets a turn before any is tried again. The strongest may
+// be down, or unable to hear the tablet.
+fn Tablet.best_point(self, now: Duration) -> PointId? {
+  heard = @signals(now).entry_list()
+  heard.min_by(entry => (@failures.get(entry.key) else 0, -entry.value))?.key
+}
+
+fn Tablet.signals(self, now: Duration) -> Map<PointId, Signal> {
+  var signals = Map<PointId, Signal>()
+  for point, sighting in @sightings {
+    if now - sighting.at < sighting_lifetime { signals[point] = sighting.signal }
+  }
+
+  signals
+}
+
+fn Tablet.join(edit self, now: Duration, point: PointId) {
+  @session += 1
+  @link = Link { point, is_connected: false, next_hello_at: now, give_up_at: now + join_timeout }
+}
+
+fn Tablet.say_hello(edit self, now: Duration, edit out: Outbox) {
+  hello = Hello {
+    session: @session,
+    next_packet: @inbox.next,
+    demand: @lesson.demand_at(now),
+    signals: @signals(now),
+  }
+
+  edit link = @link else return
+  link.next_hello_at = now + hello_retry
+  out.send(:up(@id, link.point, :hello(hello)))
+}

@@ -1,0 +1,74 @@
+const me = TabletId(0)
+const near = PointId(0)
+const far = PointId(1)
+
+fn new_tablet() -> Tablet {
+  Tablet.new(me, Lesson { demand: 1_200, opens_at: 0s, closes_at: 1h })
+}
+
+// Runs one tick, just after both points' beacons. Returns whom the tablet greets, in which session.
+fn Tablet.greetings(edit self, now: Duration) -> List<(PointId, Session)> {
+  var out = Outbox {}
+  @hear_beacon(now, far, -70)
+  @hear_beacon(now, near, -50)
+  @tick(now, edit out)
+  out.messages.filter_map(message => {
+    :up(_, to, :hello(hello)) = message else return none
+    (to, hello.session)
+  })
+}
+
+fn Tablet.hear(edit self, now: Duration, from: PointId, frame: Downlink) -> ignorable Outbox {
+  var out = Outbox {}
+  @receive(now, from, frame, edit out)
+  out
+}
+
+// It's connected to `near` in session 1, as of 1s.
+fn connected_tablet() -> Tablet {
+  var tablet = new_tablet()
+  _ = tablet.greetings(1s)
+  tablet.hear(1s, near, :welcome(1))
+  tablet
+}
+
+test "a tablet scans, and then greets the strongest point until it's welcomed" {
+  var tablet = new_tablet()
+  expect tablet.greetings(249ms) == []
+  expect tablet.greetings(250ms) == [(near, 1)]
+  expect tablet.greetings(269ms) == []
+  expect tablet.greetings(270ms) == [(near, 1)] and tablet.connected_point() is none
+  expect tablet.hear(272ms, near, :welcome(1)).notes == [:connected(me, near)]
+  expect tablet.greetings(371ms) == [] and tablet.connected_point() == near
+  expect tablet.greetings(372ms) == [(near, 1)]
+}
+
+test "a tablet whose point falls silent tries each point in turn" {
+  var tablet = connected_tablet()
+  expect tablet.greetings(1_499ms) == [(near, 1)]
+  expect tablet.greetings(1_500ms) == [(far, 2)]
+  expect tablet.greetings(1_700ms) == [(near, 3)]
+  expect tablet.greetings(1_900ms) == [(far, 4)]
+
+  tablet.hear(1_901ms, far, :welcome(2))
+  expect tablet.connected_point() is none  // That welcome was for an earlier attempt.
+}
+
+test "a tablet that hears no point any more stays quiet" {
+  var tablet = connected_tablet(), out = Outbox {}
+  tablet.tick(2s, edit out)
+  expect out == Outbox { notes: [:lost_point(me, near)] }
+}
+
+test "a tablet confirms every packet from its point, and delivers each once" {
+  var tablet = connected_tablet()
+  first = Packet { number: 0, due_at: 10ms }
+  second = Packet { number: 1, due_at: 20ms }
+  expect tablet.hear(1s, far, :packet(first)) == Outbox {}
+  expect tablet.hear(1s, near, :packet(second))
+    == Outbox { messages: [:up(me, near, :receipt(1, 0))] }
+  expect tablet.hear(1s, near, :packet(first)).notes
+    == [:delivered(me, first), :delivered(me, second)]
+  expect tablet.hear(1s, near, :packet(first))
+    == Outbox { messages: [:up(me, near, :receipt(0, 2))], notes: [:duplicate(me)] }
+}
