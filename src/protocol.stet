@@ -24,10 +24,22 @@ pub type Uplink = hello(Hello) | receipt(number: Size, next_packet: Size)
 // By radio, from a point to a tablet.
 pub type Downlink = welcome(Session) | packet(Packet)
 
+// By wire, from a point to the lesson server: this tablet is here, and it has every packet before
+// `next_packet`. The point lacks those in `missing`, and all from `end` on.
+pub data Status {
+  tablet: TabletId,
+  session: Session,
+  next_packet: Size,
+  missing: List<Size>,
+  end: Size,
+}
+
 pub type Message =
   | beacon(from: PointId)
   | up(from: TabletId, to: PointId, Uplink)
   | down(from: PointId, to: TabletId, Downlink)
+  | to_server(from: PointId, Status)
+  | from_server(to: PointId, TabletId, Packet)
 
 // What a node writes down for the report. No node reads these.
 pub type Note =
