@@ -2,8 +2,8 @@
 import ./airtime { Demand, Signal }
 import ./inbox { Packet }
 
-pub type PointId = distinct Size
-pub type TabletId = distinct Size
+pub type PointId = distinct Int
+pub type TabletId = distinct Int
 
 // A tablet counts its attempts to connect. Whoever hears of two believes the higher, so a late
 // message can't undo a move.

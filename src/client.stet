@@ -1,0 +1,22 @@
+// What a point knows about each tablet that it serves.
+import ./airtime { Demand, Load, Signal, cost }
+import ./protocol { PointId, Session, TabletId }
+import ./queue { Queue }
+
+pub data Client {
+  session: Session,
+  demand: Demand,
+  signal: Signal,                         // As this point hears the tablet.
+  signals: Map<PointId, Signal> = Map(),  // As the tablet hears each point.
+  heard_at: Duration = 0s,
+  queue: Queue = Queue.new(),
+  turn: Int = 0,  // Its place in the line for airtime.
+}
+
+pub type Clients = Map<TabletId, Client>
+
+pub fn total_load(clients: Clients) -> Load {
+  var load = 0
+  for _, client in clients { load += cost(client.demand, client.signal) }
+  load
+}
