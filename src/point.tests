@@ -1,0 +1,56 @@
+import ./protocol { Message }
+
+const here = PointId(0)
+const tablet = TabletId(0)
+const greeting = Hello { session: 1, next_packet: 5, demand: 1_200, signals: Map() }
+
+fn packet(number: Size) -> Packet { Packet { number, due_at: 0s } }
+
+fn Point.hear(edit self, now: Duration, frame: Uplink) -> ignorable List<Message> {
+  var out = Outbox {}
+  @hear_tablet(now, tablet, -50, frame, edit out)
+  out.messages
+}
+
+fn Point.sends(edit self, now: Duration) -> ignorable List<Message> {
+  var out = Outbox {}
+  @tick(now, edit out)
+  out.messages
+}
+
+// It has served the tablet since 0s, and holds packets 5 and 7.
+fn serving_point() -> Point {
+  var point = Point.new(here)
+  point.hear(0s, :hello(greeting))
+  for number in [4, 5, 7] { point.hear_server(tablet, packet(number)) }
+  point
+}
+
+test "a point welcomes a tablet and counts its load, but ignores an older session" {
+  var point = Point.new(here)
+  expect point.hear(0s, :hello(Hello { ..greeting, session: 2 }))
+    == [:down(here, tablet, :welcome(2))]
+  expect point.hear(0s, :hello(Hello { ..greeting, demand: 9 })) == []
+  expect point.load() == 28_500
+}
+
+test "a point sends what it holds, and tells the server what it lacks" {
+  var point = serving_point()
+  expect point.sends(0s) == [
+    :beacon(here),
+    :to_server(here, Status { tablet, session: 1, next_packet: 5, missing: [6], end: 8 }),
+    :down(here, tablet, :packet(packet(5))),
+    :down(here, tablet, :packet(packet(7))),
+  ]
+
+  point.hear(2ms, :receipt(5, 6))
+  expect point.sends(10ms) == [:down(here, tablet, :packet(packet(7)))]
+}
+
+test "a point forgets a tablet after a second of silence" {
+  var point = serving_point()
+  point.sends(980ms)
+  expect point.clients.has(tablet)
+  point.sends(1s)
+  expect point.clients.is_empty() and point.load() == 0
+}
