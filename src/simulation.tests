@@ -1,0 +1,36 @@
+import ./network { Conditions }
+import ./trial { Trial, pupil, school }
+
+test "each tablet joins its strongest point, and gets its whole lesson" {
+  trial = Trial.run(school([pupil(1_200, [-50, -60]), pupil(2_400, [-82, -81]), pupil(1_200, [])]))
+  expect trial.places() == [0, 1, none]
+  expect trial.delivered == [250, 500, 0]
+  expect trial.airtime == [250 * 285, 500 * 1_947, 0]
+  expect trial.count(note => note is :duplicate(_)) == 0
+}
+
+test "a tablet passes over a point that can't hear it" {
+  var quiet = pupil(1_200, [-50, -60])
+  quiet.position.unheard_by = [PointId(0)]
+  trial = Trial.run(school([quiet]))
+  expect trial.places() == [1] and trial.delivered == [250]
+}
+
+test "a distant tablet with a large demand doesn't slow a near one" {
+  trial = Trial.run(school([pupil(12_000, [-82]), pupil(12_000, [-50])], duration: 3_020ms))
+  expect trial.delivered[1] == 2_500
+  expect 900 < trial.delivered[0] < 940  // The rest of 2.5s, at 1,947us a packet.
+}
+
+test "a bad network repeats packets, but each reaches the lesson once" (seed: Int) {
+  conditions = Conditions {
+    radio_loss_percent: 20,
+    wire_loss_percent: 20,
+    wire_repeat_percent: 20,
+    wire_jitter_ms: 30,
+  }
+
+  trial = Trial.run(Scenario { ..school([pupil(1_200, [-50])], duration: 6s), conditions, seed })
+  expect trial.delivered == [250]
+  expect trial.count(note => note is :duplicate(_)) > 0
+}

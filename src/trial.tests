@@ -1,0 +1,71 @@
+// Runs whole scenarios for the tests, and checks the rules of NOTES.md at every tick.
+import ./airtime { Demand, Signal }
+import ./lesson { Lesson }
+import ./network { Position }
+import ./protocol { Note, PointId }
+import ./scenario { Scenario, TabletSetup }
+import ./simulation { Simulation }
+
+// The signals are from the first point, the second and so on.
+pub fn position(signals: [Signal]) -> Position {
+  var heard = Map<PointId, Signal>()
+  for id, signal in signals { heard[PointId(id)] = signal }
+  Position { signals: heard }
+}
+
+// A tablet whose lesson is open from 500ms to 3s. At 1,200 kbit/s, that's 250 packets.
+pub fn pupil(demand: Demand, signals: [Signal]) -> TabletSetup {
+  lesson = Lesson { demand, opens_at: 500ms, closes_at: 3s }
+  TabletSetup { name: "pupil", lesson, position: position(signals) }
+}
+
+pub fn school(take tablets: List<TabletSetup>, duration: Duration = 4s) -> Scenario {
+  Scenario { duration, points: ["a", "b", "c"], tablets }
+}
+
+pub data Trial {
+  scenario: Scenario,
+  simulation: Simulation,
+  delivered: List<Int>,                // For each tablet.
+  airtime: List<Int>,                  // For each point.
+  notes: List<(Duration, Note)> = [],  // Apart from those that are counted above.
+}
+
+pub fn Trial.run(scenario: Scenario) -> Trial {
+  var trial = Trial {
+    scenario,
+    simulation: Simulation.new(scenario),
+    delivered: List.filled(scenario.tablets.size, 0),
+    airtime: List.filled(scenario.points.size, 0),
+  }
+
+  while trial.simulation.now < scenario.duration { trial.step() }
+  trial
+}
+
+fn Trial.step(edit self) {
+  now = @simulation.now
+  out = @simulation.step()
+  for note in out.notes {
+    match note {
+      :delivered(tablet, packet) => {
+        expect packet.number == @delivered[Int(tablet)] and packet.due_at < now
+        @delivered[Int(tablet)] += 1
+      }
+      :used_airtime(point, micros) => {
+        @airtime[Int(point)] += micros
+        expect @airtime[Int(point)] <= @simulation.now.micros()
+      }
+      else => @notes.push((now, note))
+    }
+  }
+}
+
+// The id of each tablet's point.
+pub fn Trial.places(self) -> List<Int?> {
+  @simulation.tablets.map(tablet => tablet.connected_point().map(point => Int(point)))
+}
+
+pub fn Trial.count(self, is_wanted: fn(Note) -> Bool) -> Int {
+  @notes.count(((_, note)) => is_wanted(note))
+}
