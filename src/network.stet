@@ -1,5 +1,6 @@
 // The simulated network: a radio that loses frames, and a wire that loses, repeats, delays and
 // reorders messages.
+import json { Json }
 import random
 import ./airtime { Signal }
 import ./channel { tick }
@@ -15,6 +16,8 @@ pub data Conditions {
   wire_delay_ms: DelayMs = 2,
   wire_jitter_ms: DelayMs = 0,  // Each message takes up to this much longer.
 }
+
+Conditions is Json
 
 // Where a tablet is, as radios see it.
 pub data Position {

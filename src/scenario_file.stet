@@ -1,0 +1,98 @@
+// Reads a scenario from JSON. README.md describes the format.
+import json { Json }
+import ./airtime { Demand, Signal }
+import ./lesson { Lesson }
+import ./network { Conditions, Position }
+import ./protocol { PointId }
+import ./scenario { Scenario, TabletSetup }
+
+// These ranges keep the arithmetic exact, and are far beyond any classroom.
+type Seconds = Int where 1 <= it <= 86_400
+type Milliseconds = Int where 0 <= it <= 86_400_000
+type Count = Int where 1 <= it <= 10_000
+type Dbm = Int where -150 <= it <= 0
+
+type Name = Text where not it.is_blank(), "can't be blank"
+
+data ScenarioFile is Json {
+  seconds: Seconds,
+  seed: Int = 1,
+  points: List<Name>,
+  tablets: List<Group>,
+  network: Conditions = Conditions {},
+}
+
+// One tablet, or `count` that are alike.
+data Group is Json {
+  name: Name,
+  count: Count?,
+  demand_kbps: Demand,
+  signals_dbm: Map<Text, Dbm>,
+  unheard_by: List<Text> = [],
+  opens_at_ms: Milliseconds = 1_000,
+  closes_at_ms: Milliseconds = 86_400_000,
+}
+
+pub type Invalid { pub message: Text }
+
+type PointIds = Map<Text, PointId>
+
+pub fn parse(source: [u8]) -> Scenario {
+  file = json.decode_strict<ScenarioFile>(source) catch e { fail Invalid { message: "{e}" } }
+  if file.points.is_empty() {
+    fail Invalid { message: "there has to be at least one point" }
+  }
+
+  var points = PointIds()
+  for id, name in file.points {
+    if points.put(name, PointId(id)) is not none { fail named_twice(name) }
+  }
+
+  var tablets = List<TabletSetup>(), names = Set<Text>()
+  for group in file.tablets {
+    lesson = group.lesson()
+    position = find_position(points, group.signals_dbm, group.unheard_by)
+    for name in group.member_names() {
+      if names.has(name) { fail named_twice(name) }
+      names.add(name)
+      tablets.push(TabletSetup { name, lesson, position })
+    }
+  }
+
+  Scenario {
+    duration: Duration.from_seconds(file.seconds),
+    seed: file.seed,
+    points: file.points,
+    tablets,
+    conditions: file.network,
+  }
+}
+
+fn named_twice(name: Str) -> Invalid { Invalid { message: "the name \"{name}\" is used twice" } }
+
+fn Group.member_names(self) -> List<Text> {
+  count = @count else return [@name]
+  List.filled_by(count, position => "{@name}-{position + 1}")
+}
+
+fn Group.lesson(self) -> Lesson {
+  if @closes_at_ms < @opens_at_ms {
+    fail Invalid { message: "the lesson of \"{@name}\" closes before it opens" }
+  }
+
+  Lesson { demand: @demand_kbps, opens_at: @opens_at_ms * 1ms, closes_at: @closes_at_ms * 1ms }
+}
+
+fn find_point(points: PointIds, name: Str) -> PointId {
+  points.get(name) else fail Invalid { message: "there's no point named \"{name}\"" }
+}
+
+fn find_position(points: PointIds, signals_dbm: Map<Text, Dbm>, unheard_by: [Text]) -> Position {
+  var signals = Map<PointId, Signal>()
+  for name, dbm in signals_dbm {
+    point = find_point(points, name)
+    if Signal.of(dbm) is some(signal) { signals[point] = signal }  // Otherwise it's out of range.
+  }
+
+  Position { signals, unheard_by: unheard_by.map(name => find_point(points, name)) }
+}

@@ -1,0 +1,42 @@
+const sample = """
+  \{
+    "seconds": 5, "seed": 7, "points": ["a", "b"], "network": \{"wire_loss_percent": 3},
+    "tablets": [
+      \{"name": "row", "count": 2, "demand_kbps": 800, "signals_dbm": \{"a": -82, "b": -83}},
+      \{"name": "kim", "demand_kbps": 0, "signals_dbm": \{"b": -40}, "unheard_by": ["b"],
+       "opens_at_ms": 20, "closes_at_ms": 30}
+    ]
+  }
+  """
+
+// The message for the sample with one piece replaced.
+fn problem(piece: Str, replacement: Str) -> Text {
+  _ = parse(sample.replace(piece, replacement)) catch e { return e.message }
+  "none"
+}
+
+test "groups are numbered, and a signal that's too weak is out of range" {
+  scenario = parse(sample)
+  expect scenario.duration == 5s and scenario.seed == 7 and scenario.points == ["a", "b"]
+  expect scenario.conditions == Conditions { wire_loss_percent: 3 }
+  expect scenario.tablets.map(tablet => tablet.name) == ["row-1", "row-2", "kim"]
+
+  [_, row, kim] = scenario.tablets else panic("there are three")
+  expect row.lesson == Lesson { demand: 800, opens_at: 1s, closes_at: 24h }
+  expect row.position == Position { signals: Map.of_pairs([(PointId(0), -82)]) }
+  expect kim.lesson == Lesson { demand: 0, opens_at: 20ms, closes_at: 30ms }
+  expect kim.position.unheard_by == [PointId(1)]
+}
+
+test problem {
+  `["a", "b"]`, `[]`         => "there has to be at least one point"
+  `["a", "b"]`, `["a", "a"]` => `the name "a" is used twice`
+  `"kim"`, `"row-2"`         => `the name "row-2" is used twice`
+  `"b": -83`, `"c": -83`     => `there's no point named "c"`
+  `["b"]`, `["d"]`           => `there's no point named "d"`
+  `: 30`, `: 19`             => `the lesson of "kim" closes before it opens`
+  `"kim"`, `" "`             => `"tablets[1].name": can't be blank`
+  `800`, `-1`                => `"tablets[0].demand_kbps": must be 0 to 1000000`
+  `-40`, `40`                => `"tablets[1].signals_dbm.*, line 5": must be -150 to 0`
+  `"seed"`, `"sead"`         => "line 2: sead isn't allowed here. Did you mean seed?"
+}
