@@ -1,0 +1,86 @@
+// Runs a scenario, and gathers what happened from the nodes' notes.
+import ./airtime { Load, Signal }
+import ./inbox { Packet }
+import ./protocol { Note, PointId, TabletId }
+import ./scenario { Scenario }
+import ./simulation { Simulation }
+
+// How many times, evenly spaced, each point's load is recorded.
+pub const sample_count = 10
+
+// What one tablet got.
+pub data Service {
+  point: PointId? = none,  // At the end of the run, as is the signal.
+  signal: Signal? = none,
+  due: Size = 0,
+  delivered: Size = 0,
+  duplicates: Size = 0,
+  total_delay_ms: Int = 0,
+  worst_delay: Duration = 0s,  // This covers a packet that's still awaited at the end.
+}
+
+fn Service.record_delivery(edit self, now: Duration, packet: Packet) {
+  require packet.number == @delivered
+
+  @delivered += 1
+  @total_delay_ms += (now - packet.due_at).ms()
+  @worst_delay = max(@worst_delay, now - packet.due_at)
+}
+
+// What one point did.
+pub data Usage { airtime_micros: Int = 0, peak_load: Load = 0, load_samples: List<Load> = [] }
+
+pub data Journal { tablets: List<Service>, points: List<Usage> }
+
+pub fn Journal.of_run(scenario: Scenario) -> Journal {
+  var simulation = Simulation.new(scenario)
+  var journal = Journal {
+    tablets: List.filled(scenario.tablets.size, Service {}),
+    points: List.filled(scenario.points.size, Usage {}),
+  }
+
+  for sample in 0..sample_count {
+    while simulation.now < sample_time(scenario, sample) {
+      now = simulation.now
+      out = simulation.step()
+      for note in out.notes { journal.record(now, note) }
+      for id, point in simulation.points {
+        journal.points[id].peak_load = max(journal.points[id].peak_load, point.load())
+      }
+    }
+
+    for id, point in simulation.points { journal.points[id].load_samples.push(point.load()) }
+  }
+
+  journal.finish(scenario, simulation)
+  journal
+}
+
+pub fn sample_time(scenario: Scenario, sample: Int) -> Duration {
+  scenario.duration * (sample + 1) / sample_count
+}
+
+fn Journal.record(edit self, now: Duration, note: Note) {
+  match note {
+    :delivered(tablet, packet) => @tablets[Int(tablet)].record_delivery(now, packet)
+    :duplicate(tablet) => @tablets[Int(tablet)].duplicates += 1
+    :used_airtime(point, micros) => @points[Int(point)].airtime_micros += micros
+    :connected(_, _) | :lost_point(_, _) => {}
+  }
+}
+
+fn Journal.finish(edit self, scenario: Scenario, simulation: Simulation) {
+  for id, setup in scenario.tablets {
+    edit service = @tablets[id]
+    service.point = simulation.tablets[id].connected_point()
+    if service.point is some(point) {
+      service.signal = simulation.network.signal(TabletId(id), point)
+    }
+
+    service.due = setup.lesson.packets_due(scenario.duration)
+    if service.delivered < service.due {
+      awaited = setup.lesson.packet(service.delivered)
+      service.worst_delay = max(service.worst_delay, scenario.duration - awaited.due_at)
+    }
+  }
+}

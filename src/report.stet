@@ -1,0 +1,109 @@
+// Writes the report of a run.
+import unicode { Align }
+import ./airtime { Load, one_percent }
+import ./journal { Journal, Service, sample_count, sample_time }
+import ./protocol { PointId }
+import ./scenario { Scenario, TabletSetup }
+
+const blank = "-"
+
+pub fn write(scenario: Scenario, journal: Journal) -> Text {
+  [
+    summary(scenario, journal),
+    tablet_section(scenario, journal),
+    point_section(scenario, journal),
+    load_section(scenario, journal),
+  ].join("\n")
+}
+
+fn summary(scenario: Scenario, journal: Journal) -> Text {
+  tablets = scenario.tablets.size.with_noun("tablet", "tablets")
+  points = scenario.points.size.with_noun("point", "points")
+  delivered = journal.tablets.sum(service => service.delivered)
+  due = journal.tablets.sum(service => service.due)
+  """
+    {tablets} and {points} for {scenario.duration.seconds()} s, with seed {scenario.seed}.
+    Packets delivered: {delivered} of {due} ({share(delivered, due)}).
+
+    """
+}
+
+fn tablet_section(scenario: Scenario, journal: Journal) -> Text {
+  rows = List.filled_by(
+    scenario.tablets.size,
+    id => tablet_row(scenario, scenario.tablets[id], journal.tablets[id]),
+  )
+
+  headings = "Tablet|Point|dBm|kbit/s|Packets|Served|Mean delay|Worst delay|Copies dropped"
+  section("TABLETS", headings, rows, left_columns: [0, 1])
+}
+
+fn tablet_row(scenario: Scenario, setup: TabletSetup, service: Service) -> List<Text> {
+  [
+    setup.name,
+    if service.point is some(point) { point_name(scenario, point) } else { blank },
+    if service.signal is some(signal) { "{signal}" } else { blank },
+    "{setup.lesson.demand}",
+    "{service.delivered}/{service.due}",
+    share(service.delivered, service.due),
+    if service.delivered > 0 { "{service.total_delay_ms / service.delivered} ms" } else { blank },
+    if service.due > 0 { "{service.worst_delay.ms()} ms" } else { blank },
+    "{service.duplicates}",
+  ]
+}
+
+fn point_section(scenario: Scenario, journal: Journal) -> Text {
+  var rows = List<List<Text>>()
+  for id, usage in journal.points {
+    rows.push([
+      scenario.points[id],
+      "{journal.tablets.count(service => service.point == PointId(id))}",
+      percent(usage.peak_load),
+      percent(usage.load_samples[sample_count - 1]),
+      share(usage.airtime_micros, scenario.duration.micros()),
+    ])
+  }
+
+  section("POINTS", "Point|Tablets|Peak load|Final load|Airtime used", rows, left_columns: [0])
+}
+
+fn load_section(scenario: Scenario, journal: Journal) -> Text {
+  times = List.filled_by(sample_count, sample => seconds(sample_time(scenario, sample), 1))
+  var rows = List<List<Text>>()
+  for id, usage in journal.points {
+    rows.push([scenario.points[id]] + usage.load_samples.map(load => percent(load)))
+  }
+
+  section("LOAD OVER TIME", "Point|" + times.join("|"), rows, left_columns: [0])
+}
+
+fn section(title: Str, headings: Str, rows: [List<Text>], left_columns: [Int]) -> Text {
+  if rows.is_empty() { return "{title}\nNone.\n" }
+  header: List<Text> = headings.split('|').map(heading => Text(heading))
+  alignments = List.filled_by(header.size, column => if left_columns.has(column) {
+    Align.left
+  } else {
+    Align.right
+  })
+
+  "{title}\n{unicode.format_table([header] + rows, alignments)}"
+}
+
+fn point_name(scenario: Scenario, point: PointId) -> Text { scenario.points[Int(point)] }
+
+fn seconds(time: Duration, places: u8) -> Text { "{time.float_seconds().to_fixed(places)} s" }
+
+fn percent(load: Load) -> Text { "{(load + one_percent / 2) / one_percent}%" }
+
+// This rounds down, so that 100.0% means all.
+fn share(part: Int, whole: Int) -> Text {
+  if whole == 0 { return blank }
+  tenths = part * 1000 / whole
+  "{tenths / 10}.{tenths % 10}%"
+}
+
+test share {
+  9_999, 10_000 => "99.9%"
+  3, 3          => "100.0%"
+  0, 0          => "-"
+}
