@@ -28,7 +28,12 @@ fn Service.record_delivery(edit self, now: Duration, packet: Packet) {
 }
 
 // What one point did.
-pub data Usage { airtime_micros: Int = 0, peak_load: Load = 0, load_samples: List<Load> = [] }
+pub data Usage {
+  airtime_micros: Int = 0,
+  peak_load: Load = 0,
+  load_samples: List<Load> = [],
+  reboots: Size = 0,
+}
 
 pub data Journal { tablets: List<Service>, points: List<Usage> }
 
@@ -65,6 +70,7 @@ fn Journal.record(edit self, now: Duration, note: Note) {
     :delivered(tablet, packet) => @tablets[Int(tablet)].record_delivery(now, packet)
     :duplicate(tablet) => @tablets[Int(tablet)].duplicates += 1
     :used_airtime(point, micros) => @points[Int(point)].airtime_micros += micros
+    :rebooted(point) => @points[Int(point)].reboots += 1
     :connected(_, _) | :lost_point(_, _) => {}
   }
 }

@@ -25,9 +25,9 @@ test "the report shows who was served, and who wasn't" with scenarios {
     idle    b      -60       0      0/0       -           -            -               0
 
     POINTS
-    Point  Tablets  Peak load  Final load  Airtime used
-    a            1         3%          0%          0.7%
-    b            1         0%          0%          0.0%
+    Point  Tablets  Peak load  Final load  Airtime used  Reboots
+    a            1         3%          0%          0.7%        0
+    b            1         0%          0%          0.0%        0
 
     LOAD OVER TIME
     Point  0.2 s  0.4 s  0.6 s  0.8 s  1.0 s  1.2 s  1.4 s  1.6 s  1.8 s  2.0 s

@@ -21,6 +21,8 @@ pub type Point {
 
 pub fn Point.new(id: PointId) -> Point { Point { id } }
 
+pub fn Point.reboot(edit self) { self = Point.new(@id) }
+
 pub fn Point.load(self) -> Load { total_load(@clients) }
 
 pub fn Point.hear_tablet(

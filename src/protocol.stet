@@ -47,6 +47,7 @@ pub type Note =
   | lost_point(TabletId, PointId)
   | delivered(TabletId, Packet)
   | duplicate(TabletId)
+  | rebooted(PointId)
   | used_airtime(PointId, micros: Int)
 
 pub data Outbox { messages: List<Message> = [], notes: List<Note> = [] }

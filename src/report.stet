@@ -61,10 +61,12 @@ fn point_section(scenario: Scenario, journal: Journal) -> Text {
       percent(usage.peak_load),
       percent(usage.load_samples[sample_count - 1]),
       share(usage.airtime_micros, scenario.duration.micros()),
+      "{usage.reboots}",
     ])
   }
 
-  section("POINTS", "Point|Tablets|Peak load|Final load|Airtime used", rows, left_columns: [0])
+  headings = "Point|Tablets|Peak load|Final load|Airtime used|Reboots"
+  section("POINTS", headings, rows, left_columns: [0])
 }
 
 fn load_section(scenario: Scenario, journal: Journal) -> Text {

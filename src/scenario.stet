@@ -1,6 +1,7 @@
 // What a run simulates. A point's or a tablet's id is its position in these lists.
 import ./lesson { Lesson }
 import ./network { Conditions, Position }
+import ./protocol { PointId, TabletId }
 
 pub data Scenario {
   duration: Duration,
@@ -8,6 +9,14 @@ pub data Scenario {
   points: List<Text>,
   tablets: List<TabletSetup>,
   conditions: Conditions = Conditions {},
+  events: List<Event> = [],  // In any order.
 }
 
 pub data TabletSetup { name: Text, lesson: Lesson, position: Position }
+
+pub data Event { at: Duration, change: Change }
+
+pub type Change =
+  | reboot(PointId, downtime: Duration)
+  | unplug(PointId, downtime: Duration)  // Its radio goes on working.
+  | walk(TabletId, Position)

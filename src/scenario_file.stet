@@ -3,8 +3,8 @@ import json { Json }
 import ./airtime { Demand, Signal }
 import ./lesson { Lesson }
 import ./network { Conditions, Position }
-import ./protocol { PointId }
-import ./scenario { Scenario, TabletSetup }
+import ./protocol { PointId, TabletId }
+import ./scenario { Event, Scenario, TabletSetup }
 
 // These ranges keep the arithmetic exact, and are far beyond any classroom.
 type Seconds = Int where 1 <= it <= 86_400
@@ -20,6 +20,7 @@ data ScenarioFile is Json {
   points: List<Name>,
   tablets: List<Group>,
   network: Conditions = Conditions {},
+  events: List<EventEntry> = [],
 }
 
 // One tablet, or `count` that are alike.
@@ -33,9 +34,24 @@ data Group is Json {
   closes_at_ms: Milliseconds = 86_400_000,
 }
 
+type EventEntry = reboot(Outage) | unplug(Outage) | walk(Walk)
+
+EventEntry is Json { tag = :member("type") }
+
+data Outage { at_ms: Milliseconds, point: Text, for_ms: Milliseconds }
+
+// `tablet` names one tablet, or a whole group.
+data Walk {
+  at_ms: Milliseconds,
+  tablet: Text,
+  signals_dbm: Map<Text, Dbm>,
+  unheard_by: List<Text> = [],
+}
+
 pub type Invalid { pub message: Text }
 
 type PointIds = Map<Text, PointId>
+type TabletIds = Map<Text, List<TabletId>>  // By the name of a tablet or a group.
 
 pub fn parse(source: [u8]) -> Scenario {
   file = json.decode_strict<ScenarioFile>(source) catch e { fail Invalid { message: "{e}" } }
@@ -48,13 +64,15 @@ pub fn parse(source: [u8]) -> Scenario {
     if points.put(name, PointId(id)) is not none { fail named_twice(name) }
   }
 
-  var tablets = List<TabletSetup>(), names = Set<Text>()
+  var tablets = List<TabletSetup>(), tablet_ids = TabletIds()
   for group in file.tablets {
     lesson = group.lesson()
     position = find_position(points, group.signals_dbm, group.unheard_by)
-    for name in group.member_names() {
-      if names.has(name) { fail named_twice(name) }
-      names.add(name)
+    names = group.member_names()
+    members = List.filled_by(names.size, member => TabletId(tablets.size + member))
+    if group.count is not none { add_name(edit tablet_ids, group.name, members) }
+    for member, name in names {
+      add_name(edit tablet_ids, name, [members[member]])
       tablets.push(TabletSetup { name, lesson, position })
     }
   }
@@ -65,7 +83,12 @@ pub fn parse(source: [u8]) -> Scenario {
     points: file.points,
     tablets,
     conditions: file.network,
+    events: file.events.flat_map(entry => entry.events(points, tablet_ids)),
   }
+}
+
+fn add_name(edit tablet_ids: TabletIds, name: Str, take members: List<TabletId>) {
+  if tablet_ids.put(name, members) is not none { fail named_twice(name) }
 }
 
 fn named_twice(name: Str) -> Invalid { Invalid { message: "the name \"{name}\" is used twice" } }
@@ -81,6 +104,24 @@ fn Group.lesson(self) -> Lesson {
   }
 
   Lesson { demand: @demand_kbps, opens_at: @opens_at_ms * 1ms, closes_at: @closes_at_ms * 1ms }
+}
+
+fn EventEntry.events(self, points: PointIds, tablet_ids: TabletIds) -> List<Event> {
+  match self {
+    :reboot(Outage { at_ms, point, for_ms }) => [
+      Event { at: at_ms * 1ms, change: :reboot(find_point(points, point), for_ms * 1ms) },
+    ]
+    :unplug(Outage { at_ms, point, for_ms }) => [
+      Event { at: at_ms * 1ms, change: :unplug(find_point(points, point), for_ms * 1ms) },
+    ]
+    :walk(walk) => {
+      walkers = tablet_ids.get(walk.tablet)
+        else fail Invalid { message: "there's no tablet named \"{walk.tablet}\"" }
+
+      position = find_position(points, walk.signals_dbm, walk.unheard_by)
+      walkers.map(tablet => Event { at: walk.at_ms * 1ms, change: :walk(tablet, position) })
+    }
+  }
 }
 
 fn find_point(points: PointIds, name: Str) -> PointId {

@@ -5,6 +5,11 @@ const sample = """
       \{"name": "row", "count": 2, "demand_kbps": 800, "signals_dbm": \{"a": -82, "b": -83}},
       \{"name": "kim", "demand_kbps": 0, "signals_dbm": \{"b": -40}, "unheard_by": ["b"],
        "opens_at_ms": 20, "closes_at_ms": 30}
+    ],
+    "events": [
+      \{"type": "reboot", "at_ms": 9, "point": "a", "for_ms": 1},
+      \{"type": "unplug", "at_ms": 8, "point": "b", "for_ms": 2},
+      \{"type": "walk", "at_ms": 7, "tablet": "row", "signals_dbm": \{}}
     ]
   }
   """
@@ -28,15 +33,31 @@ test "groups are numbered, and a signal that's too weak is out of range" {
   expect kim.position.unheard_by == [PointId(1)]
 }
 
+test "a walk may name a group, or one of its tablets" {
+  gone = Position { signals: Map() }
+  expect parse(sample).events == [
+    Event { at: 9ms, change: :reboot(PointId(0), 1ms) },
+    Event { at: 8ms, change: :unplug(PointId(1), 2ms) },
+    Event { at: 7ms, change: :walk(TabletId(0), gone) },
+    Event { at: 7ms, change: :walk(TabletId(1), gone) },
+  ]
+
+  expect parse(sample.replace(`"tablet": "row"`, `"tablet": "row-2"`)).events[2..]
+    == [Event { at: 7ms, change: :walk(TabletId(1), gone) }]
+}
+
 test problem {
-  `["a", "b"]`, `[]`         => "there has to be at least one point"
-  `["a", "b"]`, `["a", "a"]` => `the name "a" is used twice`
-  `"kim"`, `"row-2"`         => `the name "row-2" is used twice`
-  `"b": -83`, `"c": -83`     => `there's no point named "c"`
-  `["b"]`, `["d"]`           => `there's no point named "d"`
-  `: 30`, `: 19`             => `the lesson of "kim" closes before it opens`
-  `"kim"`, `" "`             => `"tablets[1].name": can't be blank`
-  `800`, `-1`                => `"tablets[0].demand_kbps": must be 0 to 1000000`
-  `-40`, `40`                => `"tablets[1].signals_dbm.*, line 5": must be -150 to 0`
-  `"seed"`, `"sead"`         => "line 2: sead isn't allowed here. Did you mean seed?"
+  `"point": "a"`, `"point": "z"`     => `there's no point named "z"`
+  `"tablet": "row"`, `"tablet": "z"` => `there's no tablet named "z"`
+  `"kim"`, `"row"`                   => `the name "row" is used twice`
+  `["a", "b"]`, `[]`                 => "there has to be at least one point"
+  `["a", "b"]`, `["a", "a"]`         => `the name "a" is used twice`
+  `"kim"`, `"row-2"`                 => `the name "row-2" is used twice`
+  `"b": -83`, `"c": -83`             => `there's no point named "c"`
+  `["b"]`, `["d"]`                   => `there's no point named "d"`
+  `: 30`, `: 19`                     => `the lesson of "kim" closes before it opens`
+  `"kim"`, `" "`                     => `"tablets[1].name": can't be blank`
+  `800`, `-1`                        => `"tablets[0].demand_kbps": must be 0 to 1000000`
+  `-40`, `40`                        => `"tablets[1].signals_dbm.*, line 5": must be -150 to 0`
+  `"seed"`, `"sead"`                 => "line 2: sead isn't allowed here. Did you mean seed?"
 }

@@ -3,9 +3,12 @@ import ./channel { tick }
 import ./network { Network }
 import ./point { Point }
 import ./protocol { Message, Outbox, PointId, TabletId }
-import ./scenario { Scenario }
+import ./scenario { Change, Event, Scenario }
 import ./server { Stream }
 import ./tablet { Tablet }
+
+// When a point's troubles end. If two overlap, the later end counts.
+data Outage { down_until: Duration = 0s, unplugged_until: Duration = 0s }
 
 pub type Simulation {
   pub readonly now: Duration = 0s,  // The time of the next step.
@@ -13,6 +16,8 @@ pub type Simulation {
   pub readonly tablets: List<Tablet>,
   pub readonly network: Network,
   streams: List<Stream>,
+  outages: List<Outage>,
+  events: Deque<Event>,  // Those still to come, in order.
 }
 
 pub fn Simulation.new(scenario: Scenario) -> Simulation {
@@ -24,19 +29,50 @@ pub fn Simulation.new(scenario: Scenario) -> Simulation {
     tablets: List.filled_by(setups.size, id => Tablet.new(TabletId(id), setups[id].lesson)),
     streams: List.filled_by(setups.size, id => Stream.new(TabletId(id), setups[id].lesson)),
     network,
+    outages: List.filled(scenario.points.size, Outage {}),
+    events: Deque.of(scenario.events.sorted_by(event => event.at)),
   }
 }
 
 // Runs one tick, and returns all that the nodes sent and noted in it.
 pub fn Simulation.step(edit self) -> Outbox {
   var out = Outbox {}
+  while @events.first() is some(event) and event.at <= @now {
+    @apply(@events.remove(0).change, edit out)
+  }
+
   for message in @network.take_arrivals(@now) { @deliver(message, edit out) }
   for edit stream in @streams { stream.tick(@now, edit out) }
-  for edit point in @points { point.tick(@now, edit out) }
+  for id in 0..@points.size {
+    if @is_up(PointId(id)) { @points[id].tick(@now, edit out) }
+  }
+
   for edit tablet in @tablets { tablet.tick(@now, edit out) }
   for message in out.messages { @network.send(@now, message) }
   @now += tick
   out
+}
+
+fn Simulation.apply(edit self, change: Change, edit out: Outbox) {
+  match change {
+    :reboot(point, downtime) => {
+      edit outage = @outages[Int(point)]
+      outage.down_until = max(outage.down_until, @now + downtime)
+      @points[Int(point)].reboot()
+      out.note(:rebooted(point))
+    }
+    :unplug(point, downtime) => {
+      edit outage = @outages[Int(point)]
+      outage.unplugged_until = max(outage.unplugged_until, @now + downtime)
+    }
+    :walk(tablet, position) => @network.place(tablet, position)
+  }
+}
+
+fn Simulation.is_up(self, point: PointId) -> Bool { @now >= @outages[Int(point)].down_until }
+
+fn Simulation.is_wired(self, point: PointId) -> Bool {
+  @is_up(point) and @now >= @outages[Int(point)].unplugged_until
 }
 
 fn Simulation.deliver(edit self, message: Message, edit out: Outbox) {
@@ -44,13 +80,17 @@ fn Simulation.deliver(edit self, message: Message, edit out: Outbox) {
     :beacon(from) => for (to, signal) in @network.carry_beacon(from) {
       @tablets[Int(to)].hear_beacon(@now, from, signal)
     }
-    :up(from, to, frame) => if @network.carry_up(from, to) is some(signal) {
+    :up(from, to, frame) => if @is_up(to) and @network.carry_up(from, to) is some(signal) {
       @points[Int(to)].hear_tablet(@now, from, signal, frame, edit out)
     }
     :down(from, to, frame) => if @network.carry_down(from, to) {
       @tablets[Int(to)].receive(@now, from, frame, edit out)
     }
-    :to_server(from, status) => @streams[Int(status.tablet)].receive(@now, from, status, edit out)
-    :from_server(to, tablet, packet) => @points[Int(to)].hear_server(tablet, packet)
+    :to_server(from, status) => if @is_wired(from) {
+      @streams[Int(status.tablet)].receive(@now, from, status, edit out)
+    }
+    :from_server(to, tablet, packet) => if @is_wired(to) {
+      @points[Int(to)].hear_server(tablet, packet)
+    }
   }
 }

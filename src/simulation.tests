@@ -1,5 +1,5 @@
-import ./network { Conditions }
-import ./trial { Trial, pupil, school }
+import ./network { Conditions, Position }
+import ./trial { Trial, event, pupil, school }
 
 test "each tablet joins its strongest point, and gets its whole lesson" {
   trial = Trial.run(school([pupil(1_200, [-50, -60]), pupil(2_400, [-82, -81]), pupil(1_200, [])]))
@@ -33,4 +33,38 @@ test "a bad network repeats packets, but each reaches the lesson once" (seed: In
   trial = Trial.run(Scenario { ..school([pupil(1_200, [-50])], duration: 6s), conditions, seed })
   expect trial.delivered == [250]
   expect trial.count(note => note is :duplicate(_)) > 0
+}
+
+// One tablet, which starts on the first point and can also hear the second.
+fn with_events(take events: List<Event>) -> Trial {
+  Trial.run(Scenario { ..school([pupil(1_200, [-50, -60])]), events })
+}
+
+test "a tablet rides out a short reboot" {
+  trial = with_events([event(1s, :reboot(PointId(0), 200ms))])
+  expect trial.places() == [0] and trial.delivered == [250]
+  expect trial.simulation.tablets[0].session == 1
+}
+
+test "a tablet leaves a point that stays down, even if a shorter reboot overlaps" {
+  trial = with_events([event(1_100ms, :reboot(PointId(0), 0s)), event(1s, :reboot(PointId(0), 1h))])
+  expect trial.places() == [1] and trial.delivered == [250]
+}
+
+test "a tablet waits for the first point to come back when all are down" {
+  trial = with_events([event(1s, :reboot(PointId(0), 1h)), event(1s, :reboot(PointId(1), 2s))])
+  expect trial.places() == [1] and trial.delivered == [250]
+}
+
+test "packets stop while a point is unplugged, and then catch up" {
+  expect with_events([event(1s, :unplug(PointId(0), 1h))]).delivered == [49]
+  expect with_events([event(1s, :unplug(PointId(0), 2s))]).delivered == [250]
+}
+
+test "a tablet that walks out of range finds another point, and the first forgets it" {
+  trial = with_events([
+    event(1s, :walk(TabletId(0), Position { signals: Map.of_pairs([(PointId(2), -70)]) })),
+  ])
+  expect trial.places() == [2] and trial.delivered == [250]
+  expect trial.simulation.points[0].clients.is_empty()
 }

@@ -3,7 +3,7 @@ import ./airtime { Demand, Signal }
 import ./lesson { Lesson }
 import ./network { Position }
 import ./protocol { Note, PointId }
-import ./scenario { Scenario, TabletSetup }
+import ./scenario { Change, Event, Scenario, TabletSetup }
 import ./simulation { Simulation }
 
 // The signals are from the first point, the second and so on.
@@ -22,6 +22,8 @@ pub fn pupil(demand: Demand, signals: [Signal]) -> TabletSetup {
 pub fn school(take tablets: List<TabletSetup>, duration: Duration = 4s) -> Scenario {
   Scenario { duration, points: ["a", "b", "c"], tablets }
 }
+
+pub fn event(at: Duration, take change: Change) -> Event { Event { at, change } }
 
 pub data Trial {
   scenario: Scenario,
