@@ -10,7 +10,9 @@ pub data Client {
   signals: Map<PointId, Signal> = Map(),  // As the tablet hears each point.
   heard_at: Duration = 0s,
   queue: Queue = Queue.new(),
-  turn: Int = 0,  // Its place in the line for airtime.
+  joined_at: Duration = 0s,
+  awaited: List<PointId> = [],  // The points that have yet to hand over its queue.
+  turn: Int = 0,                // Its place in the line for airtime.
 }
 
 pub type Clients = Map<TabletId, Client>

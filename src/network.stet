@@ -50,7 +50,7 @@ pub fn Network.place(edit self, tablet: TabletId, position: Position) {
 pub fn Network.send(edit self, now: Duration, take message: Message) {
   match message {
     :beacon(_) | :up(_, _, _) | :down(_, _, _) => @schedule(now + tick, message)
-    :to_server(_, _) | :from_server(_, _, _) => @send_by_wire(now, message)
+    :peer(_, _, _) | :to_server(_, _) | :from_server(_, _, _) => @send_by_wire(now, message)
   }
 }
 

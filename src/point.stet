@@ -3,7 +3,7 @@ import ./airtime { Load, Signal }
 import ./channel { Channel }
 import ./client { Client, Clients, total_load }
 import ./inbox { Packet }
-import ./protocol { Hello, Outbox, PointId, Status, TabletId, Uplink }
+import ./protocol { Hello, Outbox, PeerMessage, PointId, Session, Status, TabletId, Uplink }
 
 const beacon_interval = 100ms
 const status_interval = 20ms
@@ -11,9 +11,16 @@ const status_interval = 20ms
 // A tablet gives up on a silent point sooner than this, so it's never dropped while it's connected.
 const client_timeout = 1s
 
+// How long a point asks for a new tablet's queue, and forwards late packets for one that has left.
+// After that, it's up to the server to send them again.
+const transfer_period = 1s
+
+data Departure { to: PointId, until: Duration }
+
 pub type Point {
   id: PointId,
   pub readonly clients: Clients = Map(),
+  departures: Map<TabletId, Departure> = Map(),
   channel: Channel = Channel.new(),
   next_beacon_at: Duration = 0s,
   next_status_at: Duration = 0s,
@@ -50,9 +57,18 @@ fn Point.welcome(
   hello: Hello,
   edit out: Outbox,
 ) {
-  Hello { session, next_packet, demand, signals } = hello
+  Hello { session, previous, next_packet, demand, signals } = hello
+  known_session = @clients.get(tablet)?.session
+  if known_session is some(known) and session < known { return }
+
   edit client = @clients.get_or_insert(tablet, Client { session, demand, signal })
-  if session < client.session { return }
+  if known_session != session {
+    client.joined_at = now
+    client.awaited = previous
+    @departures.swap_remove(tablet)
+    @next_status_at = now  // Tell the server and the old point at once.
+  }
+
   client.session = session
   client.demand = demand
   client.signal = signal
@@ -62,8 +78,60 @@ fn Point.welcome(
   out.send(:down(@id, tablet, :welcome(session)))
 }
 
-pub fn Point.hear_server(edit self, tablet: TabletId, packet: Packet) {
-  if edit @clients.get(tablet) is some(client) { client.queue.add(packet) }
+pub fn Point.hear_server(edit self, tablet: TabletId, packet: Packet, edit out: Outbox) {
+  if edit @clients.get(tablet) is some(client) {
+    client.queue.add(packet)
+  } else if @departures.get(tablet) is some(departure) {
+    @forward(departure.to, tablet, [packet], edit out)
+  }
+}
+
+pub fn Point.hear_peer(
+  edit self,
+  now: Duration,
+  from: PointId,
+  message: PeerMessage,
+  edit out: Outbox,
+) {
+  match message {
+    :arrived(tablet, session) => @hand_over(now, from, tablet, session, edit out)
+    // These packets are never forwarded again, so they can't go around in a loop.
+    :transfer(tablet, packets) => if edit @clients.get(tablet) is some(client) {
+      for packet in packets { client.queue.add(packet) }
+      client.awaited.retain(point => point != from)
+    }
+  }
+}
+
+// A point only lets go of a tablet once that has greeted another point, so a move that fails costs
+// it no packets.
+fn Point.hand_over(
+  edit self,
+  now: Duration,
+  to: PointId,
+  tablet: TabletId,
+  session: Session,
+  edit out: Outbox,
+) {
+  var packets = List<Packet>()
+  if @clients.get(tablet) is some(client) and client.session < session {
+    packets = client.queue.packets()
+    @clients.swap_remove(tablet)
+    @departures[tablet] = Departure { to, until: now + transfer_period }
+  }
+
+  @forward(to, tablet, packets, edit out)  // Even with no packets, this stops the asking.
+}
+
+fn Point.forward(
+  self,
+  to: PointId,
+  tablet: TabletId,
+  take packets: List<Packet>,
+  edit out: Outbox,
+) {
+  out.note(:forwarded(@id, tablet, packets.size))
+  out.send(:peer(@id, to, :transfer(tablet, packets)))
 }
 
 pub fn Point.tick(edit self, now: Duration, edit out: Outbox) {
@@ -75,12 +143,24 @@ pub fn Point.tick(edit self, now: Duration, edit out: Outbox) {
   if now >= @next_status_at {
     @next_status_at = now + status_interval
     @clients.retain((_, client) => now - client.heard_at < client_timeout)
-    for tablet, client in @clients { out.send(:to_server(@id, status(tablet, client))) }
+    @departures.retain((_, departure) => now < departure.until)
+    @announce_clients(now, edit out)
   }
 
   for sent in @channel.transmit(now, edit @clients) {
     out.send(:down(@id, sent.tablet, :packet(sent.packet)))
     out.note(:used_airtime(@id, sent.micros))
+  }
+}
+
+fn Point.announce_clients(self, now: Duration, edit out: Outbox) {
+  for tablet, client in @clients {
+    out.send(:to_server(@id, status(tablet, client)))
+    if now < client.joined_at + transfer_period {
+      for point in client.awaited {
+        out.send(:peer(@id, point, :arrived(tablet, client.session)))
+      }
+    }
   }
 }
 

@@ -1,6 +1,7 @@
 import ./protocol { Message }
 
 const here = PointId(0)
+const there = PointId(1)
 const tablet = TabletId(0)
 const greeting = Hello { session: 1, next_packet: 5, demand: 1_200, signals: Map() }
 
@@ -9,6 +10,18 @@ fn packet(number: Size) -> Packet { Packet { number, due_at: 0s } }
 fn Point.hear(edit self, now: Duration, frame: Uplink) -> ignorable List<Message> {
   var out = Outbox {}
   @hear_tablet(now, tablet, -50, frame, edit out)
+  out.messages
+}
+
+fn Point.from_server(edit self, number: Size) -> ignorable List<Message> {
+  var out = Outbox {}
+  @hear_server(tablet, packet(number), edit out)
+  out.messages
+}
+
+fn Point.from_peer(edit self, now: Duration, message: PeerMessage) -> ignorable List<Message> {
+  var out = Outbox {}
+  @hear_peer(now, there, message, edit out)
   out.messages
 }
 
@@ -22,7 +35,7 @@ fn Point.sends(edit self, now: Duration) -> ignorable List<Message> {
 fn serving_point() -> Point {
   var point = Point.new(here)
   point.hear(0s, :hello(greeting))
-  for number in [4, 5, 7] { point.hear_server(tablet, packet(number)) }
+  for number in [4, 5, 7] { point.from_server(number) }
   point
 }
 
@@ -53,4 +66,31 @@ test "a point forgets a tablet after a second of silence" {
   expect point.clients.has(tablet)
   point.sends(1s)
   expect point.clients.is_empty() and point.load() == 0
+}
+
+test "a point hands over a queue, and then forwards late packets for a while" {
+  var point = serving_point()
+  expect point.from_peer(0s, :arrived(tablet, 2))
+    == [:peer(here, there, :transfer(tablet, [packet(5), packet(7)]))]
+  expect point.clients.is_empty()
+  expect point.from_server(8) == [:peer(here, there, :transfer(tablet, [packet(8)]))]
+  point.sends(1s)
+  expect point.from_server(9) == []
+}
+
+test "late news of a move doesn't take a tablet that has come back" {
+  var point = serving_point()
+  point.hear(0s, :hello(Hello { ..greeting, session: 3 }))
+  expect point.from_peer(0s, :arrived(tablet, 2)) == [:peer(here, there, :transfer(tablet, []))]
+  expect point.clients[tablet].queue.packets() == [packet(5), packet(7)]
+}
+
+test "a point asks for a new tablet's queue until it comes" {
+  var point = Point.new(here)
+  request: Message = :peer(here, there, :arrived(tablet, 1))
+  point.hear(0s, :hello(Hello { ..greeting, previous: [there] }))
+  expect point.sends(0s).has(request) and point.sends(20ms).has(request)
+  point.from_peer(21ms, :transfer(tablet, [packet(4), packet(5)]))
+  expect point.clients[tablet].queue.packets() == [packet(5)]
+  expect not point.sends(40ms).has(request)
 }

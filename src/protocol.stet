@@ -13,6 +13,7 @@ pub type Session = Size
 // that the point needs to know, so a point that has rebooted can carry on from the next one.
 pub data Hello {
   session: Session,
+  previous: List<PointId> = [],  // The other points that may hold its queue.
   next_packet: Size,
   demand: Demand,
   signals: Map<PointId, Signal>,  // The points whose beacons the tablet hears.
@@ -34,10 +35,16 @@ pub data Status {
   end: Size,
 }
 
+// By wire, from one point to another.
+pub type PeerMessage =
+  | arrived(TabletId, Session)  // This tablet is mine now, so send me its queue.
+  | transfer(TabletId, List<Packet>)
+
 pub type Message =
   | beacon(from: PointId)
   | up(from: TabletId, to: PointId, Uplink)
   | down(from: PointId, to: TabletId, Downlink)
+  | peer(from: PointId, to: PointId, PeerMessage)
   | to_server(from: PointId, Status)
   | from_server(to: PointId, TabletId, Packet)
 
@@ -47,6 +54,7 @@ pub type Note =
   | lost_point(TabletId, PointId)
   | delivered(TabletId, Packet)
   | duplicate(TabletId)
+  | forwarded(from: PointId, TabletId, count: Size)
   | rebooted(PointId)
   | used_airtime(PointId, micros: Int)
 

@@ -86,11 +86,14 @@ fn Simulation.deliver(edit self, message: Message, edit out: Outbox) {
     :down(from, to, frame) => if @network.carry_down(from, to) {
       @tablets[Int(to)].receive(@now, from, frame, edit out)
     }
+    :peer(from, to, content) => if @is_wired(from) and @is_wired(to) {
+      @points[Int(to)].hear_peer(@now, from, content, edit out)
+    }
     :to_server(from, status) => if @is_wired(from) {
       @streams[Int(status.tablet)].receive(@now, from, status, edit out)
     }
     :from_server(to, tablet, packet) => if @is_wired(to) {
-      @points[Int(to)].hear_server(tablet, packet)
+      @points[Int(to)].hear_server(tablet, packet, edit out)
     }
   }
 }

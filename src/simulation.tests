@@ -67,4 +67,7 @@ test "a tablet that walks out of range finds another point, and the first forget
   ])
   expect trial.places() == [2] and trial.delivered == [250]
   expect trial.simulation.points[0].clients.is_empty()
+
+  // The packets of the half second that it took to notice were waiting there.
+  expect trial.count(note => note is :forwarded(_, _, count) and count > 40) == 1
 }

@@ -21,6 +21,7 @@ pub type Tablet {
   lesson: Lesson,
   pub readonly link: Link? = none,
   pub readonly session: Session = 0,
+  trail: List<PointId> = [],  // Its last point, and each one that it has greeted since.
   sightings: Map<PointId, Sighting> = Map(),
   failures: Map<PointId, Int> = Map(),  // How often each has fallen silent in the current search.
   inbox: Inbox = Inbox.new(),
@@ -51,6 +52,7 @@ fn Tablet.accept_welcome(edit self, now: Duration, edit out: Outbox) {
   link.is_connected = true
   link.next_hello_at = now + hello_interval
   link.give_up_at = now + silence_timeout
+  @trail = [link.point]
   @failures.clear()
 }
 
@@ -91,11 +93,13 @@ fn Tablet.signals(self, now: Duration) -> Map<PointId, Signal> {
 fn Tablet.join(edit self, now: Duration, point: PointId) {
   @session += 1
   @link = Link { point, is_connected: false, next_hello_at: now, give_up_at: now + join_timeout }
+  @trail.push_unique(point)
 }
 
 fn Tablet.say_hello(edit self, now: Duration, edit out: Outbox) {
   hello = Hello {
     session: @session,
+    previous: @trail.filter(point => point != @link?.point),
     next_packet: @inbox.next,
     demand: @lesson.demand_at(now),
     signals: @signals(now),
