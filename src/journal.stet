@@ -71,7 +71,7 @@ fn Journal.record(edit self, now: Duration, note: Note) {
     :duplicate(tablet) => @tablets[Int(tablet)].duplicates += 1
     :used_airtime(point, micros) => @points[Int(point)].airtime_micros += micros
     :rebooted(point) => @points[Int(point)].reboots += 1
-    :connected(_, _) | :lost_point(_, _) | :forwarded(_, _, _) => {}
+    :connected(_, _) | :lost_point(_, _) | :forwarded(_, _, _) | :answered(_, _, _, _) => {}
   }
 }
 

@@ -46,6 +46,7 @@ pub fn Point.hear_tablet(
       client.queue.mark_received(number)
       client.queue.drop_before(next_packet)
     }
+    :answer(_, _) => {}
   }
 }
 

@@ -1,6 +1,7 @@
 // What the nodes say to one another. They share nothing else, and any message may be lost.
 import ./airtime { Demand, Signal }
 import ./inbox { Packet }
+import ./plan { Plan }
 
 pub type PointId = distinct Int
 pub type TabletId = distinct Int
@@ -8,6 +9,9 @@ pub type TabletId = distinct Int
 // A tablet counts its attempts to connect. Whoever hears of two believes the higher, so a late
 // message can't undo a move.
 pub type Session = Size
+
+// A point numbers the moves that it starts.
+pub type MoveId = distinct Int
 
 // A tablet sends this to join a point, and keeps sending it for as long as it stays. It holds all
 // that the point needs to know, so a point that has rebooted can carry on from the next one.
@@ -19,11 +23,14 @@ pub data Hello {
   signals: Map<PointId, Signal>,  // The points whose beacons the tablet hears.
 }
 
+pub data Invitation { move: MoveId, session: Session, target: PointId, plan: Plan }
+pub type Answer = yes | no
+
 // By radio, from a tablet to a point.
-pub type Uplink = hello(Hello) | receipt(number: Size, next_packet: Size)
+pub type Uplink = hello(Hello) | receipt(number: Size, next_packet: Size) | answer(MoveId, Answer)
 
 // By radio, from a point to a tablet.
-pub type Downlink = welcome(Session) | packet(Packet)
+pub type Downlink = welcome(Session) | packet(Packet) | invitation(Invitation)
 
 // By wire, from a point to the lesson server: this tablet is here, and it has every packet before
 // `next_packet`. The point lacks those in `missing`, and all from `end` on.
@@ -52,6 +59,7 @@ pub type Message =
 pub type Note =
   | connected(TabletId, PointId)
   | lost_point(TabletId, PointId)
+  | answered(TabletId, PointId, MoveId, Answer)
   | delivered(TabletId, Packet)
   | duplicate(TabletId)
   | forwarded(from: PointId, TabletId, count: Size)

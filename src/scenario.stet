@@ -2,6 +2,7 @@
 import ./lesson { Lesson }
 import ./network { Conditions, Position }
 import ./protocol { PointId, TabletId }
+import ./tablet { Attitude }
 
 pub data Scenario {
   duration: Duration,
@@ -12,7 +13,12 @@ pub data Scenario {
   events: List<Event> = [],  // In any order.
 }
 
-pub data TabletSetup { name: Text, lesson: Lesson, position: Position }
+pub data TabletSetup {
+  name: Text,
+  lesson: Lesson,
+  position: Position,
+  attitude: Attitude = :accepts,
+}
 
 pub data Event { at: Duration, change: Change }
 

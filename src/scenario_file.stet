@@ -5,6 +5,7 @@ import ./lesson { Lesson }
 import ./network { Conditions, Position }
 import ./protocol { PointId, TabletId }
 import ./scenario { Event, Scenario, TabletSetup }
+import ./tablet { Attitude }
 
 // These ranges keep the arithmetic exact, and are far beyond any classroom.
 type Seconds = Int where 1 <= it <= 86_400
@@ -30,6 +31,7 @@ data Group is Json {
   demand_kbps: Demand,
   signals_dbm: Map<Text, Dbm>,
   unheard_by: List<Text> = [],
+  when_invited: Attitude = :accepts,
   opens_at_ms: Milliseconds = 1_000,
   closes_at_ms: Milliseconds = 86_400_000,
 }
@@ -73,7 +75,7 @@ pub fn parse(source: [u8]) -> Scenario {
     if group.count is not none { add_name(edit tablet_ids, group.name, members) }
     for member, name in names {
       add_name(edit tablet_ids, name, [members[member]])
-      tablets.push(TabletSetup { name, lesson, position })
+      tablets.push(TabletSetup { name, lesson, position, attitude: group.when_invited })
     }
   }
 

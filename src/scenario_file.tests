@@ -4,7 +4,7 @@ const sample = """
     "tablets": [
       \{"name": "row", "count": 2, "demand_kbps": 800, "signals_dbm": \{"a": -82, "b": -83}},
       \{"name": "kim", "demand_kbps": 0, "signals_dbm": \{"b": -40}, "unheard_by": ["b"],
-       "opens_at_ms": 20, "closes_at_ms": 30}
+       "opens_at_ms": 20, "closes_at_ms": 30, "when_invited": "ignores"}
     ],
     "events": [
       \{"type": "reboot", "at_ms": 9, "point": "a", "for_ms": 1},
@@ -30,6 +30,7 @@ test "groups are numbered, and a signal that's too weak is out of range" {
   expect row.lesson == Lesson { demand: 800, opens_at: 1s, closes_at: 24h }
   expect row.position == Position { signals: Map.of_pairs([(PointId(0), -82)]) }
   expect kim.lesson == Lesson { demand: 0, opens_at: 20ms, closes_at: 30ms }
+  expect row.attitude == :accepts and kim.attitude == :ignores
   expect kim.position.unheard_by == [PointId(1)]
 }
 

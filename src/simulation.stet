@@ -26,7 +26,10 @@ pub fn Simulation.new(scenario: Scenario) -> Simulation {
   for id, setup in setups { network.place(TabletId(id), setup.position) }
   Simulation {
     points: List.filled_by(scenario.points.size, id => Point.new(PointId(id))),
-    tablets: List.filled_by(setups.size, id => Tablet.new(TabletId(id), setups[id].lesson)),
+    tablets: List.filled_by(
+      setups.size,
+      id => Tablet.new(TabletId(id), setups[id].lesson, setups[id].attitude),
+    ),
     streams: List.filled_by(setups.size, id => Stream.new(TabletId(id), setups[id].lesson)),
     network,
     outages: List.filled(scenario.points.size, Outage {}),

@@ -1,8 +1,9 @@
 // The rules that a tablet follows. It alone decides which point it's connected to.
+import json { Json }
 import ./airtime { Signal }
 import ./inbox { Inbox, Packet }
 import ./lesson { Lesson }
-import ./protocol { Downlink, Hello, Outbox, PointId, Session, TabletId }
+import ./protocol { Answer, Downlink, Hello, Invitation, Outbox, PointId, Session, TabletId }
 
 const first_scan = 250ms  // Long enough for three beacons from each point.
 const sighting_lifetime = 1s
@@ -11,14 +12,26 @@ const hello_retry = 20ms
 const join_timeout = 200ms
 const silence_timeout = 500ms
 
+// What a tablet does with an invitation. No point can see this.
+pub type Attitude = accepts | refuses | ignores
+
+Attitude is Json
+
 data Sighting { signal: Signal, at: Duration }
 
 // The point that a tablet is connected to, or is trying to join.
-pub data Link { point: PointId, is_connected: Bool, next_hello_at: Duration, give_up_at: Duration }
+pub data Link {
+  point: PointId,
+  is_connected: Bool,
+  next_hello_at: Duration,
+  give_up_at: Duration,
+  fallback: PointId?,
+}
 
 pub type Tablet {
   id: TabletId,
   lesson: Lesson,
+  attitude: Attitude,
   pub readonly link: Link? = none,
   pub readonly session: Session = 0,
   trail: List<PointId> = [],  // Its last point, and each one that it has greeted since.
@@ -27,7 +40,9 @@ pub type Tablet {
   inbox: Inbox = Inbox.new(),
 }
 
-pub fn Tablet.new(id: TabletId, lesson: Lesson) -> Tablet { Tablet { id, lesson } }
+pub fn Tablet.new(id: TabletId, lesson: Lesson, attitude: Attitude) -> Tablet {
+  Tablet { id, lesson, attitude }
+}
 
 pub fn Tablet.connected_point(self) -> PointId? {
   link = try @link
@@ -39,17 +54,41 @@ pub fn Tablet.hear_beacon(edit self, now: Duration, from: PointId, signal: Signa
 }
 
 pub fn Tablet.receive(edit self, now: Duration, from: PointId, frame: Downlink, edit out: Outbox) {
+  // An invitation changes nothing in a tablet that refuses or ignores it.
+  claim if frame is :invitation(_) and @attitude != :accepts { identical(self, old self) }
+
   if @link?.point != from { return }  // The tablet's radio is on another channel.
   match frame {
     :welcome(session) => if session == @session { @accept_welcome(now, edit out) }
     :packet(packet) => @accept_packet(from, packet, edit out)
+    :invitation(invitation) => @consider(now, from, invitation, edit out)
   }
+}
+
+fn Tablet.consider(
+  edit self,
+  now: Duration,
+  from: PointId,
+  invitation: Invitation,
+  edit out: Outbox,
+) {
+  if @connected_point() is none or invitation.session != @session { return }
+  answer: Answer = match @attitude {
+    :accepts => :yes
+    :refuses => :no
+    :ignores => return
+  }
+
+  out.send(:up(@id, from, :answer(invitation.move, answer)))
+  out.note(:answered(@id, from, invitation.move, answer))
+  if answer == :yes { @join(now, invitation.target, fallback: from) }
 }
 
 fn Tablet.accept_welcome(edit self, now: Duration, edit out: Outbox) {
   edit link = @link else return
   if not link.is_connected { out.note(:connected(@id, link.point)) }
   link.is_connected = true
+  link.fallback = none
   link.next_hello_at = now + hello_interval
   link.give_up_at = now + silence_timeout
   @trail = [link.point]
@@ -63,15 +102,16 @@ fn Tablet.accept_packet(edit self, from: PointId, packet: Packet, edit out: Outb
 }
 
 pub fn Tablet.tick(edit self, now: Duration, edit out: Outbox) {
-  if @link is some(link) and now >= link.give_up_at { @give_up(link, edit out) }
+  if @link is some(link) and now >= link.give_up_at { @give_up(now, link, edit out) }
   if @link is none and now >= first_scan and @best_point(now) is some(point) { @join(now, point) }
   if @link is some(link) and now >= link.next_hello_at { @say_hello(now, edit out) }
 }
 
-fn Tablet.give_up(edit self, link: Link, edit out: Outbox) {
+fn Tablet.give_up(edit self, now: Duration, link: Link, edit out: Outbox) {
   if link.is_connected { out.note(:lost_point(@id, link.point)) }
   @failures.increment(link.point)
   @link = none
+  if link.fallback is some(point) { @join(now, point) }
 }
 
 // The strongest point, except that each gets a turn before any is tried again. The strongest may
@@ -90,9 +130,17 @@ fn Tablet.signals(self, now: Duration) -> Map<PointId, Signal> {
   signals
 }
 
-fn Tablet.join(edit self, now: Duration, point: PointId) {
+// If `point` doesn't answer, the tablet goes to `fallback` before it tries any other.
+fn Tablet.join(edit self, now: Duration, point: PointId, fallback: PointId? = none) {
   @session += 1
-  @link = Link { point, is_connected: false, next_hello_at: now, give_up_at: now + join_timeout }
+  @link = Link {
+    point,
+    is_connected: false,
+    next_hello_at: now,
+    give_up_at: now + join_timeout,
+    fallback,
+  }
+
   @trail.push_unique(point)
 }
 

@@ -1,9 +1,12 @@
+import ./plan { Estimate, Plan }
+import ./protocol { MoveId }
+
 const me = TabletId(0)
 const near = PointId(0)
 const far = PointId(1)
 
-fn new_tablet() -> Tablet {
-  Tablet.new(me, Lesson { demand: 1_200, opens_at: 0s, closes_at: 1h })
+fn new_tablet(attitude: Attitude = :accepts) -> Tablet {
+  Tablet.new(me, Lesson { demand: 1_200, opens_at: 0s, closes_at: 1h }, attitude)
 }
 
 // Runs one tick, just after both points' beacons. Returns whom the tablet greets, in which session.
@@ -25,8 +28,8 @@ fn Tablet.hear(edit self, now: Duration, from: PointId, frame: Downlink) -> igno
 }
 
 // It's connected to `near` in session 1, as of 1s.
-fn connected_tablet() -> Tablet {
-  var tablet = new_tablet()
+fn connected_tablet(attitude: Attitude = :accepts) -> Tablet {
+  var tablet = new_tablet(attitude)
   _ = tablet.greetings(1s)
   tablet.hear(1s, near, :welcome(1))
   tablet
@@ -71,4 +74,41 @@ test "a tablet confirms every packet from its point, and delivers each once" {
     == [:delivered(me, first), :delivered(me, second)]
   expect tablet.hear(1s, near, :packet(first))
     == Outbox { messages: [:up(me, near, :receipt(0, 2))], notes: [:duplicate(me)] }
+}
+
+fn invitation_to(target: PointId, session: Session) -> Downlink {
+  estimate = Estimate {
+    demand: 1_200,
+    source_signal: -50,
+    target_signal: -70,
+    source_load: 900_000,
+    target_load: 0,
+  }
+
+  plan = Plan.of(estimate) else panic("the source is far busier")
+  :invitation(Invitation { move: MoveId(4), session, target, plan })
+}
+
+test "a willing tablet says yes, and greets the new point" {
+  var tablet = connected_tablet()
+  expect tablet.hear(1s, near, invitation_to(far, 0)) == Outbox {}  // It's for an earlier session.
+  expect tablet.hear(1s, near, invitation_to(far, 1)).messages
+    == [:up(me, near, :answer(MoveId(4), :yes))]
+  expect tablet.greetings(1s) == [(far, 2)]
+}
+
+test "after a failed move, a tablet goes back, even if another point is stronger" {
+  var tablet = connected_tablet()
+  tablet.hear(1s, near, invitation_to(far, 1))
+  tablet.hear_beacon(1s, PointId(2), -30)
+  expect tablet.greetings(1_199ms) == [(far, 2)]
+  expect tablet.greetings(1_200ms) == [(near, 3)]
+}
+
+test "an unwilling tablet says no, or nothing, and stays" {
+  var refusing = connected_tablet(:refuses), ignoring = connected_tablet(:ignores)
+  expect refusing.hear(1s, near, invitation_to(far, 1)).messages
+    == [:up(me, near, :answer(MoveId(4), :no))]
+  expect ignoring.hear(1s, near, invitation_to(far, 1)) == Outbox {}
+  expect refusing.connected_point() == near and ignoring.connected_point() == near
 }
