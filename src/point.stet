@@ -4,6 +4,7 @@ import ./channel { Channel }
 import ./client { Client, Clients, total_load }
 import ./inbox { Packet }
 import ./protocol { Hello, Outbox, PeerMessage, PointId, Session, Status, TabletId, Uplink }
+import ./reservations { Reservations }
 
 const beacon_interval = 100ms
 const status_interval = 20ms
@@ -21,6 +22,7 @@ pub type Point {
   id: PointId,
   pub readonly clients: Clients = Map(),
   departures: Map<TabletId, Departure> = Map(),
+  reservations: Reservations = Reservations.new(),
   channel: Channel = Channel.new(),
   next_beacon_at: Duration = 0s,
   next_status_at: Duration = 0s,
@@ -67,6 +69,7 @@ fn Point.welcome(
     client.joined_at = now
     client.awaited = previous
     @departures.swap_remove(tablet)
+    @reservations.release(tablet)
     @next_status_at = now  // Tell the server and the old point at once.
   }
 
@@ -95,6 +98,12 @@ pub fn Point.hear_peer(
   edit out: Outbox,
 ) {
   match message {
+    :offer(offer) => {
+      reply = @reservations.consider(now, from, offer, @load())
+      out.send(:peer(@id, from, :reply(reply)))
+    }
+    :reply(_) => {}
+    :cancel(move) => @reservations.cancel(from, move)
     :arrived(tablet, session) => @hand_over(now, from, tablet, session, edit out)
     // These packets are never forwarded again, so they can't go around in a loop.
     :transfer(tablet, packets) => if edit @clients.get(tablet) is some(client) {

@@ -1,4 +1,5 @@
-import ./protocol { Message }
+import ./plan { Estimate }
+import ./protocol { Message, MoveId, Offer, Reply }
 
 const here = PointId(0)
 const there = PointId(1)
@@ -93,4 +94,20 @@ test "a point asks for a new tablet's queue until it comes" {
   point.from_peer(21ms, :transfer(tablet, [packet(4), packet(5)]))
   expect point.clients[tablet].queue.packets() == [packet(5)]
   expect not point.sends(40ms).has(request)
+}
+
+test "a tablet that arrives is counted once, in place of its reservation" {
+  var point = Point.new(here)
+  estimate = Estimate {
+    demand: 1_200,
+    source_signal: -50,
+    target_signal: -50,
+    source_load: 900_000,
+    target_load: 0,
+  }
+
+  point.from_peer(0s, :offer(Offer { move: MoveId(1), tablet, estimate }))
+  point.hear(0s, :hello(greeting))
+  expect point.from_peer(0s, :offer(Offer { move: MoveId(2), tablet: TabletId(1), estimate }))
+    == [:peer(here, there, :reply(Reply { move: MoveId(2), is_accepted: true, load: 28_500 }))]
 }

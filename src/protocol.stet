@@ -1,7 +1,7 @@
 // What the nodes say to one another. They share nothing else, and any message may be lost.
-import ./airtime { Demand, Signal }
+import ./airtime { Demand, Load, Signal }
 import ./inbox { Packet }
-import ./plan { Plan }
+import ./plan { Estimate, Plan }
 
 pub type PointId = distinct Int
 pub type TabletId = distinct Int
@@ -42,8 +42,16 @@ pub data Status {
   end: Size,
 }
 
+pub data Offer { move: MoveId, tablet: TabletId, estimate: Estimate }
+
+// `load` counts the other tablets that the neighbor has agreed to take, but not this one.
+pub data Reply { move: MoveId, is_accepted: Bool, load: Load }
+
 // By wire, from one point to another.
 pub type PeerMessage =
+  | offer(Offer)
+  | reply(Reply)
+  | cancel(MoveId)
   | arrived(TabletId, Session)  // This tablet is mine now, so send me its queue.
   | transfer(TabletId, List<Packet>)
 

@@ -1,0 +1,46 @@
+// The neighbor's side of a handover. It sets airtime aside for each tablet that it agrees to take,
+// so that several busy points can't all count on the same room.
+import ./airtime { Load, cost }
+import ./plan { Estimate, Plan }
+import ./protocol { MoveId, Offer, PointId, Reply, TabletId }
+
+// Longer than a move can take, so this only ends a reservation whose source has gone quiet.
+const lifetime = 1s
+
+data Reservation { source: PointId, move: MoveId, load: Load, until: Duration }
+
+pub type Reservations { by_tablet: Map<TabletId, Reservation> = Map() }
+
+pub fn Reservations.new() -> Reservations { Reservations {} }
+
+// The source could only guess at this point's load, so the rule is applied again with the real one.
+pub fn Reservations.consider(
+  edit self,
+  now: Duration,
+  source: PointId,
+  offer: Offer,
+  client_load: Load,
+) -> Reply {
+  @release(offer.tablet)  // The offer may be a repeat.
+  @by_tablet.retain((_, reservation) => now < reservation.until)
+  load = client_load + @by_tablet.values().sum(reservation => reservation.load)
+
+  is_accepted = Plan.of(Estimate { ..offer.estimate, target_load: load }) is not none
+  if is_accepted {
+    @by_tablet[offer.tablet] = Reservation {
+      source,
+      move: offer.move,
+      load: cost(offer.estimate.demand, offer.estimate.target_signal),
+      until: now + lifetime,
+    }
+  }
+
+  Reply { move: offer.move, is_accepted, load }
+}
+
+pub fn Reservations.release(edit self, tablet: TabletId) { @by_tablet.swap_remove(tablet) }
+
+// This goes by the move, since it may arrive after a later offer of the same tablet.
+pub fn Reservations.cancel(edit self, source: PointId, move: MoveId) {
+  @by_tablet.retain((_, reservation) => reservation.source != source or reservation.move != move)
+}
