@@ -5,6 +5,7 @@ import ./client { Client, Clients, total_load }
 import ./inbox { Packet }
 import ./protocol { Hello, Outbox, PeerMessage, PointId, Session, Status, TabletId, Uplink }
 import ./reservations { Reservations }
+import ./steering { Steering }
 
 const beacon_interval = 100ms
 const status_interval = 20ms
@@ -20,6 +21,7 @@ data Departure { to: PointId, until: Duration }
 
 pub type Point {
   id: PointId,
+  steering: Steering,
   pub readonly clients: Clients = Map(),
   departures: Map<TabletId, Departure> = Map(),
   reservations: Reservations = Reservations.new(),
@@ -28,9 +30,9 @@ pub type Point {
   next_status_at: Duration = 0s,
 }
 
-pub fn Point.new(id: PointId) -> Point { Point { id } }
+pub fn Point.new(id: PointId) -> Point { Point { id, steering: Steering.new(id) } }
 
-pub fn Point.reboot(edit self) { self = Point.new(@id) }
+pub fn Point.reboot(edit self) { self = Point { id: @id, steering: @steering.after_reboot() } }
 
 pub fn Point.load(self) -> Load { total_load(@clients) }
 
@@ -42,13 +44,16 @@ pub fn Point.hear_tablet(
   frame: Uplink,
   edit out: Outbox,
 ) {
+  // A tablet's answer, such as a refusal, leaves every connection and queue as it was.
+  claim if frame is :answer(_, _) { identical(@clients, old @clients) }
+
   match frame {
     :hello(hello) => @welcome(now, tablet, signal, hello, edit out)
     :receipt(number, next_packet) => if edit @clients.get(tablet) is some(client) {
       client.queue.mark_received(number)
       client.queue.drop_before(next_packet)
     }
-    :answer(_, _) => {}
+    :answer(move, answer) => @steering.hear_answer(move, answer, edit out)
   }
 }
 
@@ -102,7 +107,7 @@ pub fn Point.hear_peer(
       reply = @reservations.consider(now, from, offer, @load())
       out.send(:peer(@id, from, :reply(reply)))
     }
-    :reply(_) => {}
+    :reply(reply) => @steering.hear_reply(now, reply)
     :cancel(move) => @reservations.cancel(from, move)
     :arrived(tablet, session) => @hand_over(now, from, tablet, session, edit out)
     // These packets are never forwarded again, so they can't go around in a loop.
@@ -157,6 +162,7 @@ pub fn Point.tick(edit self, now: Duration, edit out: Outbox) {
     @announce_clients(now, edit out)
   }
 
+  @steering.tick(now, @clients, edit out)
   for sent in @channel.transmit(now, edit @clients) {
     out.send(:down(@id, sent.tablet, :packet(sent.packet)))
     out.note(:used_airtime(@id, sent.micros))

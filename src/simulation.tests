@@ -71,3 +71,11 @@ test "a tablet that walks out of range finds another point, and the first forget
   // The packets of the half second that it took to notice were waiting there.
   expect trial.count(note => note is :forwarded(_, _, count) and count > 40) == 1
 }
+
+test "a crowded class is shared with the point next door" {
+  trial = Trial.run(school(List.filled(10, pupil(6_000, [-50, -60]))))
+  expect trial.places().count(place => place == 0) == 5
+  expect trial.places().count(place => place == 1) == 5
+  expect trial.delivered == List.filled(10, 1_250)
+  expect trial.count(note => note is :answered(_, _, _, _)) == 5
+}

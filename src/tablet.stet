@@ -1,6 +1,6 @@
 // The rules that a tablet follows. It alone decides which point it's connected to.
 import json { Json }
-import ./airtime { Signal }
+import ./airtime { Demand, Signal }
 import ./inbox { Inbox, Packet }
 import ./lesson { Lesson }
 import ./protocol { Answer, Downlink, Hello, Invitation, Outbox, PointId, Session, TabletId }
@@ -35,6 +35,7 @@ pub type Tablet {
   pub readonly link: Link? = none,
   pub readonly session: Session = 0,
   trail: List<PointId> = [],  // Its last point, and each one that it has greeted since.
+  demand: Demand = 0,
   sightings: Map<PointId, Sighting> = Map(),
   failures: Map<PointId, Int> = Map(),  // How often each has fallen silent in the current search.
   inbox: Inbox = Inbox.new(),
@@ -104,7 +105,11 @@ fn Tablet.accept_packet(edit self, from: PointId, packet: Packet, edit out: Outb
 pub fn Tablet.tick(edit self, now: Duration, edit out: Outbox) {
   if @link is some(link) and now >= link.give_up_at { @give_up(now, link, edit out) }
   if @link is none and now >= first_scan and @best_point(now) is some(point) { @join(now, point) }
-  if @link is some(link) and now >= link.next_hello_at { @say_hello(now, edit out) }
+
+  // A new demand is reported at once. Otherwise, as two classes open or close a lesson together,
+  // one point would seem busier than the other for a moment, and tablets would move for nothing.
+  has_news = replace(edit @demand, @lesson.demand_at(now)) != @demand
+  if @link is some(link) and (has_news or now >= link.next_hello_at) { @say_hello(now, edit out) }
 }
 
 fn Tablet.give_up(edit self, now: Duration, link: Link, edit out: Outbox) {
@@ -149,7 +154,7 @@ fn Tablet.say_hello(edit self, now: Duration, edit out: Outbox) {
     session: @session,
     previous: @trail.filter(point => point != @link?.point),
     next_packet: @inbox.next,
-    demand: @lesson.demand_at(now),
+    demand: @demand,
     signals: @signals(now),
   }
 

@@ -1,0 +1,144 @@
+// The busy point's side of a handover. It offers one tablet at a time to a neighbor, and invites
+// the tablet once the neighbor has agreed. It can only read the point's clients, so nothing that
+// happens here can cut a tablet off.
+import ./airtime { Load }
+import ./client { Client, Clients, total_load }
+import ./plan { Estimate, Plan }
+import ./protocol { Answer, Invitation, MoveId, Offer, Outbox, PointId, Reply, Session, TabletId }
+
+const search_interval = 100ms
+const reply_timeout = 200ms
+const invitation_retry = 20ms
+const answer_timeout = 200ms
+
+// How long a point believes what it last learned of a neighbor.
+const news_lifetime = 2s
+
+// A neighbor's load, or none if it didn't reply.
+data News { load: Load?, until: Duration }
+
+type Stage =
+  | offered(deadline: Duration)
+  | invited(target_load: Load, retry_at: Duration, deadline: Duration)
+  // The tablet will come back, turn up elsewhere or time out, so this needs no deadline.
+  | accepted
+
+data Move { id: MoveId, tablet: TabletId, session: Session, target: PointId, stage: Stage }
+
+data Candidate { tablet: TabletId, target: PointId, estimate: Estimate }
+
+pub type Steering {
+  point: PointId,
+  move: Move? = none,
+  news: Map<PointId, News> = Map(),
+  next_search_at: Duration = 0s,
+  moves_started: Int = 0,
+}
+
+pub fn Steering.new(point: PointId) -> Steering { Steering { point } }
+
+// The count of moves is in flash memory, so a late reply can't be taken for a new move's.
+pub fn Steering.after_reboot(self) -> Steering {
+  Steering { point: @point, moves_started: @moves_started }
+}
+
+pub fn Steering.tick(edit self, now: Duration, clients: Clients, edit out: Outbox) {
+  if @move is some(move) { @follow(now, move, clients, edit out) }
+  if @move is none and now >= @next_search_at {
+    @next_search_at = now + search_interval
+    if @best_candidate(now, clients) is some(best) { @offer(now, best, clients, edit out) }
+  }
+}
+
+// The move that leaves the busier point with the least load, and among those, the neighbor.
+fn Steering.best_candidate(self, now: Duration, clients: Clients) -> Candidate? {
+  source_load = total_load(clients)
+  var candidates = List<Candidate>()
+  for tablet, client in clients {
+    for target, _ in client.signals {
+      if target == @point { continue }
+      target_load = @believed_load(now, target) else continue
+      plan = plan_move(client, target, source_load, target_load) else continue
+      candidates.push(Candidate { tablet, target, estimate: plan.estimate })
+    }
+  }
+
+  candidates.min_by(each => (each.estimate.peak_after(), each.estimate.target_load_after()))
+}
+
+// With no news, a neighbor is taken to be idle. An offer will find out.
+fn Steering.believed_load(self, now: Duration, neighbor: PointId) -> Load? {
+  if @news.get(neighbor) is some(news) and now < news.until { news.load } else { 0 }
+}
+
+fn plan_move(client: Client, target: PointId, source_load: Load, target_load: Load) -> Plan? {
+  Plan.of(Estimate {
+    demand: client.demand,
+    source_signal: client.signal,
+    target_signal: try client.signals.get(target),
+    source_load,
+    target_load,
+  })
+}
+
+fn Steering.offer(
+  edit self,
+  now: Duration,
+  candidate: Candidate,
+  clients: Clients,
+  edit out: Outbox,
+) {
+  Candidate { tablet, target, estimate } = candidate
+  @moves_started += 1
+  id = MoveId(@moves_started)
+  session = clients[tablet].session
+  @move = Move { id, tablet, session, target, stage: :offered(now + reply_timeout) }
+  out.send(:peer(@point, target, :offer(Offer { move: id, tablet, estimate })))
+}
+
+pub fn Steering.hear_reply(edit self, now: Duration, reply: Reply) {
+  edit move = @move else return
+  if reply.move != move.id or move.stage is not :offered(_) { return }
+  @news[move.target] = News { load: reply.load, until: now + news_lifetime }
+  if reply.is_accepted {
+    move.stage = :invited(reply.load, retry_at: now, deadline: now + answer_timeout)
+  } else {
+    @move = none
+    @next_search_at = now  // No load has changed, so there's nothing to wait for.
+  }
+}
+
+pub fn Steering.hear_answer(edit self, id: MoveId, answer: Answer, edit out: Outbox) {
+  edit move = @move else return
+  if id != move.id { return }
+  match answer {
+    :yes => move.stage = :accepted
+    :no => @end(edit out)
+  }
+}
+
+fn Steering.follow(edit self, now: Duration, move: Move, clients: Clients, edit out: Outbox) {
+  client = clients.get(move.tablet) else return @end(edit out)  // It has left.
+  if client.session != move.session { return @end(edit out) }   // It has left, and come back.
+  match move.stage {
+    :offered(deadline) => if now >= deadline {
+      @news[move.target] = News { load: none, until: now + news_lifetime }
+      @end(edit out)
+    }
+    :invited(_, _, deadline) if now >= deadline => @end(edit out)
+    :invited(target_load, retry_at, deadline) => if now >= retry_at {
+      // Loads and signals change, so each copy of the invitation is justified afresh.
+      plan =
+        plan_move(client, move.target, total_load(clients), target_load) else return @end(edit out)
+      invitation = Invitation { move: move.id, session: move.session, target: move.target, plan }
+      out.send(:down(@point, move.tablet, :invitation(invitation)))
+      @move = Move { ..move, stage: :invited(target_load, now + invitation_retry, deadline) }
+    }
+    :accepted => {}
+  }
+}
+
+// However a move ends, the neighbor needn't keep room for it any longer.
+fn Steering.end(edit self, edit out: Outbox) {
+  if @move.take() is some(move) { out.send(:peer(@point, move.target, :cancel(move.id))) }
+}

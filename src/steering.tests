@@ -1,0 +1,72 @@
+import ./protocol { Message }
+
+const here = PointId(0)
+const there = PointId(1)
+const near = TabletId(0)
+const distant = TabletId(1)
+
+// `near` costs 28.5% here, and `distant` 56.2%. Either would cost 28.5% there.
+fn two_clients() -> Clients {
+  client = Client { session: 1, demand: 12_000, signal: -50, signals: Map.of_pairs([(there, -60)]) }
+  Map.of_pairs([(near, client), (distant, Client { ..client, signal: -72 })])
+}
+
+type Sent = offer(TabletId) | invitation(TabletId, target_load: Load) | cancel
+
+fn summarize(message: Message) -> Sent {
+  match message {
+    :peer(_, _, :offer(offer)) => :offer(offer.tablet)
+    :peer(_, _, :cancel(_)) => :cancel
+    :down(_, tablet, :invitation(sent)) => :invitation(tablet, sent.plan.estimate.target_load)
+    else => panic("steering sends nothing else")
+  }
+}
+
+fn Steering.sends(edit self, now: Duration, clients: Clients = two_clients()) -> List<Sent> {
+  var out = Outbox {}
+  @tick(now, clients, edit out)
+  out.messages.map(summarize)
+}
+
+// As of 0s, it has offered `distant`, and the neighbor has agreed.
+fn agreed() -> Steering {
+  var steering = Steering.new(here)
+  expect steering.sends(0s) == [:offer(distant)]
+  steering.hear_reply(0s, Reply { move: MoveId(1), is_accepted: true, load: 7 })
+  steering
+}
+
+test "the costliest tablet is invited, with the neighbor's own figure, until it answers" {
+  var steering = agreed(), out = Outbox {}
+  expect steering.sends(0s) == [:invitation(distant, 7)]
+  expect steering.sends(19ms) == [] and steering.sends(20ms) == [:invitation(distant, 7)]
+  steering.hear_answer(MoveId(1), :yes, edit out)
+  expect steering.sends(300ms) == []
+}
+
+test "an invitation is withdrawn if it would no longer help" {
+  var steering = agreed(), clients = two_clients()
+  if each(true, false) {
+    clients[distant].demand = 0
+  } else {
+    clients[distant].signals[there] = -76
+  }
+
+  expect steering.sends(0s, clients) == [:cancel]
+}
+
+test "a neighbor that's full or silent is left alone for a while" {
+  var steering = Steering.new(here)
+  expect steering.sends(0s) == [:offer(distant)]
+  steering.hear_reply(0s, Reply { move: MoveId(1), is_accepted: false, load: 900_000 })
+  expect steering.sends(1_900ms) == [] and steering.sends(2s) == [:offer(distant)]
+  expect steering.sends(2_200ms) == [:cancel]
+  expect steering.sends(4_100ms) == [] and steering.sends(4_200ms) == [:offer(distant)]
+}
+
+test "a reply from before a reboot doesn't start an invitation" {
+  var steering = agreed().after_reboot()
+  expect steering.sends(1ms) == [:offer(distant)]
+  steering.hear_reply(2ms, Reply { move: MoveId(1), is_accepted: true, load: 7 })
+  expect steering.sends(2ms) == []
+}
