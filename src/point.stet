@@ -53,7 +53,7 @@ pub fn Point.hear_tablet(
       client.queue.mark_received(number)
       client.queue.drop_before(next_packet)
     }
-    :answer(move, answer) => @steering.hear_answer(move, answer, edit out)
+    :answer(move, answer) => @steering.hear_answer(now, move, answer, edit out)
   }
 }
 

@@ -1,4 +1,5 @@
 import ./network { Conditions, Position }
+import ./scenario { TabletSetup }
 import ./trial { Trial, event, pupil, school }
 
 test "each tablet joins its strongest point, and gets its whole lesson" {
@@ -78,4 +79,22 @@ test "a crowded class is shared with the point next door" {
   expect trial.places().count(place => place == 1) == 5
   expect trial.delivered == List.filled(10, 1_250)
   expect trial.count(note => note is :answered(_, _, _, _)) == 5
+}
+
+test "tablets that won't move stay connected, and the others go in their place" {
+  // These two cost the most, so they're asked first.
+  stubborn = TabletSetup { ..pupil(6_000, [-66, -67]), attitude: each(:refuses, :ignores) }
+  trial = Trial.run(school(List.filled(2, stubborn) + List.filled(4, pupil(6_000, [-50, -60]))))
+  expect trial.places()[..2] == [0, 0] and trial.places().count(place => place == 1) == 3
+  expect trial.simulation.tablets[..2].all(tablet => tablet.session == 1)
+  expect trial.simulation.points[0].steering.setbacks.refusals.size == 2
+  expect trial.delivered == List.filled(6, 1_250)
+}
+
+test "a tablet that the neighbor can't hear tries once, goes back and loses nothing" {
+  var quiet = pupil(12_000, [-50, -60])
+  quiet.position.unheard_by = [PointId(1)]
+  trial = Trial.run(school([quiet, pupil(12_000, [-50])]))
+  expect trial.places() == [0, 0] and trial.delivered == [2_500, 2_500]
+  expect trial.simulation.tablets[0].session == 3
 }

@@ -5,6 +5,7 @@ import ./airtime { Load }
 import ./client { Client, Clients, total_load }
 import ./plan { Estimate, Plan }
 import ./protocol { Answer, Invitation, MoveId, Offer, Outbox, PointId, Reply, Session, TabletId }
+import ./setbacks { Setbacks }
 
 const search_interval = 100ms
 const reply_timeout = 200ms
@@ -33,13 +34,15 @@ pub type Steering {
   news: Map<PointId, News> = Map(),
   next_search_at: Duration = 0s,
   moves_started: Int = 0,
+  pub readonly setbacks: Setbacks = Setbacks.new(),
 }
 
 pub fn Steering.new(point: PointId) -> Steering { Steering { point } }
 
-// The count of moves is in flash memory, so a late reply can't be taken for a new move's.
-pub fn Steering.after_reboot(self) -> Steering {
-  Steering { point: @point, moves_started: @moves_started }
+// Flash memory holds what was learned about tablets. It also holds the count of moves, so that a
+// late reply can't be taken for a new move's.
+pub fn Steering.after_reboot(take self) -> Steering {
+  Steering { point: @point, moves_started: @moves_started, setbacks: @setbacks }
 }
 
 pub fn Steering.tick(edit self, now: Duration, clients: Clients, edit out: Outbox) {
@@ -56,7 +59,7 @@ fn Steering.best_candidate(self, now: Duration, clients: Clients) -> Candidate? 
   var candidates = List<Candidate>()
   for tablet, client in clients {
     for target, _ in client.signals {
-      if target == @point { continue }
+      if target == @point or not @setbacks.allows(now, tablet, target) { continue }
       target_load = @believed_load(now, target) else continue
       plan = plan_move(client, target, source_load, target_load) else continue
       candidates.push(Candidate { tablet, target, estimate: plan.estimate })
@@ -108,24 +111,37 @@ pub fn Steering.hear_reply(edit self, now: Duration, reply: Reply) {
   }
 }
 
-pub fn Steering.hear_answer(edit self, id: MoveId, answer: Answer, edit out: Outbox) {
+pub fn Steering.hear_answer(
+  edit self,
+  now: Duration,
+  id: MoveId,
+  answer: Answer,
+  edit out: Outbox,
+) {
   edit move = @move else return
   if id != move.id { return }
   match answer {
-    :yes => move.stage = :accepted
-    :no => @end(edit out)
+    :yes => {
+      move.stage = :accepted
+      @setbacks.forget_refusals(move.tablet)
+    }
+    :no => @end_in_refusal(now, move.tablet, edit out)
   }
 }
 
 fn Steering.follow(edit self, now: Duration, move: Move, clients: Clients, edit out: Outbox) {
   client = clients.get(move.tablet) else return @end(edit out)  // It has left.
-  if client.session != move.session { return @end(edit out) }   // It has left, and come back.
+  if client.session != move.session {                           // It has left, and come back.
+    if move.stage is :accepted { @setbacks.add_failed_move(now, move.tablet, move.target) }
+    return @end(edit out)
+  }
+
   match move.stage {
     :offered(deadline) => if now >= deadline {
       @news[move.target] = News { load: none, until: now + news_lifetime }
       @end(edit out)
     }
-    :invited(_, _, deadline) if now >= deadline => @end(edit out)
+    :invited(_, _, deadline) if now >= deadline => @end_in_refusal(now, move.tablet, edit out)
     :invited(target_load, retry_at, deadline) => if now >= retry_at {
       // Loads and signals change, so each copy of the invitation is justified afresh.
       plan =
@@ -136,6 +152,11 @@ fn Steering.follow(edit self, now: Duration, move: Move, clients: Clients, edit 
     }
     :accepted => {}
   }
+}
+
+fn Steering.end_in_refusal(edit self, now: Duration, tablet: TabletId, edit out: Outbox) {
+  @setbacks.add_refusal(now, tablet)
+  @end(edit out)
 }
 
 // However a move ends, the neighbor needn't keep room for it any longer.

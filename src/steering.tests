@@ -40,7 +40,7 @@ test "the costliest tablet is invited, with the neighbor's own figure, until it 
   var steering = agreed(), out = Outbox {}
   expect steering.sends(0s) == [:invitation(distant, 7)]
   expect steering.sends(19ms) == [] and steering.sends(20ms) == [:invitation(distant, 7)]
-  steering.hear_answer(MoveId(1), :yes, edit out)
+  steering.hear_answer(21ms, MoveId(1), :yes, edit out)
   expect steering.sends(300ms) == []
 }
 
@@ -69,4 +69,16 @@ test "a reply from before a reboot doesn't start an invitation" {
   expect steering.sends(1ms) == [:offer(distant)]
   steering.hear_reply(2ms, Reply { move: MoveId(1), is_accepted: true, load: 7 })
   expect steering.sends(2ms) == []
+}
+
+test "after a refusal, silence or a failed move, another tablet is tried, even after a reboot" {
+  var steering = agreed(), clients = two_clients(), out = Outbox {}
+  expect steering.sends(0s) == [:invitation(distant, 7)]
+  answer: Answer? = each(:no, none, :yes)
+  if answer is some(given) { steering.hear_answer(1ms, MoveId(1), given, edit out) }
+  if answer == :yes { clients[distant].session = 3 }
+  expect out.messages.map(summarize) + steering.sends(200ms, clients) == [:cancel, :offer(near)]
+
+  var soon = steering.after_reboot(), later = steering.after_reboot()
+  expect soon.sends(10s) == [:offer(near)] and later.sends(10_200ms) == [:offer(distant)]
 }
