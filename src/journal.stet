@@ -1,8 +1,10 @@
 // Runs a scenario, and gathers what happened from the nodes' notes.
 import ./airtime { Load, Signal }
+import ./handovers { Handovers }
 import ./inbox { Packet }
 import ./protocol { Note, PointId, TabletId }
 import ./scenario { Scenario }
+import ./setbacks { Setback }
 import ./simulation { Simulation }
 
 // How many times, evenly spaced, each point's load is recorded.
@@ -33,9 +35,14 @@ pub data Usage {
   peak_load: Load = 0,
   load_samples: List<Load> = [],
   reboots: Size = 0,
+  refusals: Map<TabletId, Setback> = Map(),  // What it has learned by the end.
 }
 
-pub data Journal { tablets: List<Service>, points: List<Usage> }
+pub data Journal {
+  tablets: List<Service>,
+  points: List<Usage>,
+  handovers: Handovers = Handovers.new(),
+}
 
 pub fn Journal.of_run(scenario: Scenario) -> Journal {
   var simulation = Simulation.new(scenario)
@@ -71,11 +78,16 @@ fn Journal.record(edit self, now: Duration, note: Note) {
     :duplicate(tablet) => @tablets[Int(tablet)].duplicates += 1
     :used_airtime(point, micros) => @points[Int(point)].airtime_micros += micros
     :rebooted(point) => @points[Int(point)].reboots += 1
-    :connected(_, _) | :lost_point(_, _) | :forwarded(_, _, _) | :answered(_, _, _, _) => {}
+    :invited(point, tablet, invitation) => @handovers.invited(now, point, tablet, invitation)
+    :answered(_, point, move, answer) => @handovers.answered(now, point, move, answer)
+    :lost_point(tablet, point) => @handovers.lost_point(now, tablet, point)
+    :connected(tablet, point) => @handovers.connected(now, tablet, point)
+    :forwarded(point, tablet, count) => @handovers.forwarded(point, tablet, count)
   }
 }
 
 fn Journal.finish(edit self, scenario: Scenario, simulation: Simulation) {
+  for id, point in simulation.points { @points[id].refusals = point.steering.setbacks.refusals }
   for id, setup in scenario.tablets {
     edit service = @tablets[id]
     service.point = simulation.tablets[id].connected_point()

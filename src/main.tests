@@ -17,12 +17,19 @@ test "the report shows who was served, and who wasn't" with scenarios {
   expected = """
     3 tablets and 2 points for 2 s, with seed 1.
     Packets delivered: 50 of 150 (33.3%).
+    Handovers: none.
 
     TABLETS
     Tablet  Point  dBm  kbit/s  Packets  Served  Mean delay  Worst delay  Copies dropped
     ann     a      -50    1200    50/50  100.0%        3 ms         3 ms               0
     far     -        -    1200    0/100    0.0%           -       990 ms               0
     idle    b      -60       0      0/0       -           -            -               0
+
+    HANDOVERS
+    None.
+
+    LEARNED
+    None.
 
     POINTS
     Point  Tablets  Peak load  Final load  Airtime used  Reboots
@@ -49,5 +56,35 @@ test "each kind of failure has its exit code" with scenarios {
     expect run_command("x")
       == CommandResult { exit_code: 2, stderr: "tablets: \"x\": no such file or folder\n" }
     expect run_command("quiet.json --seed x").exit_code == 2
+  })
+}
+
+// Each tablet costs 28.5% at a. The old one is asked first, as it would cost the least at b.
+const crowded = """
+  \{"seconds": 2, "points": ["a", "b"], "tablets": [
+    \{"name": "old", "demand_kbps": 12000, "signals_dbm": \{"a": -50, "b": -60},
+     "when_invited": "refuses"},
+    \{"name": "new", "demand_kbps": 12000, "signals_dbm": \{"a": -50, "b": -66}}
+  ], "events": [\{"type": "reboot", "at_ms": 1400, "point": "b", "for_ms": 900}]}
+  """
+
+test "the report shows each handover, and what the points have learned" with scenarios {
+  expected = """
+    HANDOVERS
+       Time  Tablet  From  Invited to  dBm  Busier load  Outcome                  Joined  Took  Forwarded
+    1.104 s  old     a     b           -60   57% -> 29%  refused                  -          -          -
+    1.204 s  new     a     b           -66   57% -> 33%  moved                    b       2 ms          6
+    1.809 s  new     b     -             -            -  lost point, reconnected  a       2 ms          0
+
+    LEARNED
+    Point  Tablet  Refusals  Left alone until
+    a      old            1            11.1 s
+
+    """
+
+  with_tool(() => {
+    output = run_command("", input: crowded).stdout
+    expect output.contains("Handovers: 1 moved; 1 refused; 1 lost point, reconnected.\n")
+    expect output.contains(expected)
   })
 }

@@ -21,7 +21,7 @@ data Departure { to: PointId, until: Duration }
 
 pub type Point {
   id: PointId,
-  steering: Steering,
+  pub readonly steering: Steering,
   pub readonly clients: Clients = Map(),
   departures: Map<TabletId, Departure> = Map(),
   reservations: Reservations = Reservations.new(),

@@ -67,6 +67,7 @@ pub type Message =
 pub type Note =
   | connected(TabletId, PointId)
   | lost_point(TabletId, PointId)
+  | invited(PointId, TabletId, Invitation)
   | answered(TabletId, PointId, MoveId, Answer)
   | delivered(TabletId, Packet)
   | duplicate(TabletId)

@@ -1,6 +1,7 @@
 // Writes the report of a run.
 import unicode { Align }
 import ./airtime { Load, one_percent }
+import ./handovers { Handover, Outcome }
 import ./journal { Journal, Service, sample_count, sample_time }
 import ./protocol { PointId }
 import ./scenario { Scenario, TabletSetup }
@@ -11,6 +12,8 @@ pub fn write(scenario: Scenario, journal: Journal) -> Text {
   [
     summary(scenario, journal),
     tablet_section(scenario, journal),
+    handover_section(scenario, journal),
+    refusal_section(scenario, journal),
     point_section(scenario, journal),
     load_section(scenario, journal),
   ].join("\n")
@@ -24,8 +27,19 @@ fn summary(scenario: Scenario, journal: Journal) -> Text {
   """
     {tablets} and {points} for {scenario.duration.seconds()} s, with seed {scenario.seed}.
     Packets delivered: {delivered} of {due} ({share(delivered, due)}).
+    Handovers: {handover_totals(journal.handovers.rows)}.
 
     """
+}
+
+fn handover_totals(handovers: [Handover]) -> Text {
+  var totals = List<Text>()
+  for outcome in Outcome.all {
+    count = handovers.count(handover => handover.outcome() == outcome)
+    if count > 0 { totals.push("{count} {outcome.text}") }
+  }
+
+  if totals.is_empty() { "none" } else { totals.join("; ") }
 }
 
 fn tablet_section(scenario: Scenario, journal: Journal) -> Text {
@@ -50,6 +64,48 @@ fn tablet_row(scenario: Scenario, setup: TabletSetup, service: Service) -> List<
     if service.due > 0 { "{service.worst_delay.ms()} ms" } else { blank },
     "{service.duplicates}",
   ]
+}
+
+fn handover_section(scenario: Scenario, journal: Journal) -> Text {
+  rows = journal.handovers.rows.map(handover => handover_row(scenario, handover))
+  headings = "Time|Tablet|From|Invited to|dBm|Busier load|Outcome|Joined|Took|Forwarded"
+  section("HANDOVERS", headings, rows, left_columns: [1, 2, 3, 6, 7])
+}
+
+fn handover_row(scenario: Scenario, handover: Handover) -> List<Text> {
+  var row = List<Text>()
+  row.push(seconds(handover.at, 3))
+  row.push(scenario.tablets[Int(handover.tablet)].name)
+  row.push(point_name(scenario, handover.from))
+  if handover.invitation is some(invitation) {
+    estimate = invitation.plan.estimate
+    row.push(point_name(scenario, invitation.target))
+    row.push("{estimate.target_signal}")
+    row.push("{percent(estimate.peak_before())} -> {percent(estimate.peak_after())}")
+  } else {
+    row.grow_by(3, blank)
+  }
+
+  row.push(handover.outcome().text)
+  if handover.progress is :joined(point, took) {
+    row.append([point_name(scenario, point), "{took.ms()} ms", "{handover.forwarded}"])
+  } else {
+    row.grow_by(3, blank)
+  }
+
+  row
+}
+
+fn refusal_section(scenario: Scenario, journal: Journal) -> Text {
+  var rows = List<List<Text>>()
+  for id, usage in journal.points {
+    for tablet, refusals in usage.refusals {
+      name = scenario.tablets[Int(tablet)].name
+      rows.push([scenario.points[id], name, "{refusals.count}", seconds(refusals.until, 1)])
+    }
+  }
+
+  section("LEARNED", "Point|Tablet|Refusals|Left alone until", rows, left_columns: [0, 1])
 }
 
 fn point_section(scenario: Scenario, journal: Journal) -> Text {

@@ -148,6 +148,7 @@ fn Steering.follow(edit self, now: Duration, move: Move, clients: Clients, edit 
         plan_move(client, move.target, total_load(clients), target_load) else return @end(edit out)
       invitation = Invitation { move: move.id, session: move.session, target: move.target, plan }
       out.send(:down(@point, move.tablet, :invitation(invitation)))
+      out.note(:invited(@point, move.tablet, invitation))
       @move = Move { ..move, stage: :invited(target_load, now + invitation_retry, deadline) }
     }
     :accepted => {}
