@@ -8,6 +8,7 @@ import ./protocol { Answer, Invitation, MoveId, Offer, Outbox, PointId, Reply, S
 import ./setbacks { Setbacks }
 
 const search_interval = 100ms
+const offer_retry = 50ms
 const reply_timeout = 200ms
 const invitation_retry = 20ms
 const answer_timeout = 200ms
@@ -19,7 +20,7 @@ const news_lifetime = 2s
 data News { load: Load?, until: Duration }
 
 type Stage =
-  | offered(deadline: Duration)
+  | offered(Estimate, retry_at: Duration, deadline: Duration)
   | invited(target_load: Load, retry_at: Duration, deadline: Duration)
   // The tablet will come back, turn up elsewhere or time out, so this needs no deadline.
   | accepted
@@ -46,11 +47,12 @@ pub fn Steering.after_reboot(take self) -> Steering {
 }
 
 pub fn Steering.tick(edit self, now: Duration, clients: Clients, edit out: Outbox) {
-  if @move is some(move) { @follow(now, move, clients, edit out) }
   if @move is none and now >= @next_search_at {
     @next_search_at = now + search_interval
-    if @best_candidate(now, clients) is some(best) { @offer(now, best, clients, edit out) }
+    if @best_candidate(now, clients) is some(best) { @start(now, best, clients) }
   }
+
+  if @move is some(move) { @follow(now, move, clients, edit out) }
 }
 
 // The move that leaves the busier point with the least load, and among those, the neighbor.
@@ -84,24 +86,18 @@ fn plan_move(client: Client, target: PointId, source_load: Load, target_load: Lo
   })
 }
 
-fn Steering.offer(
-  edit self,
-  now: Duration,
-  candidate: Candidate,
-  clients: Clients,
-  edit out: Outbox,
-) {
+fn Steering.start(edit self, now: Duration, candidate: Candidate, clients: Clients) {
   Candidate { tablet, target, estimate } = candidate
   @moves_started += 1
   id = MoveId(@moves_started)
   session = clients[tablet].session
-  @move = Move { id, tablet, session, target, stage: :offered(now + reply_timeout) }
-  out.send(:peer(@point, target, :offer(Offer { move: id, tablet, estimate })))
+  stage = Stage.offered(estimate, retry_at: now, deadline: now + reply_timeout)
+  @move = Move { id, tablet, session, target, stage }
 }
 
 pub fn Steering.hear_reply(edit self, now: Duration, reply: Reply) {
   edit move = @move else return
-  if reply.move != move.id or move.stage is not :offered(_) { return }
+  if reply.move != move.id or move.stage is not :offered(_, _, _) { return }
   @news[move.target] = News { load: reply.load, until: now + news_lifetime }
   if reply.is_accepted {
     move.stage = :invited(reply.load, retry_at: now, deadline: now + answer_timeout)
@@ -137,9 +133,14 @@ fn Steering.follow(edit self, now: Duration, move: Move, clients: Clients, edit 
   }
 
   match move.stage {
-    :offered(deadline) => if now >= deadline {
+    :offered(_, _, deadline) if now >= deadline => {
       @news[move.target] = News { load: none, until: now + news_lifetime }
       @end(edit out)
+    }
+    :offered(estimate, retry_at, deadline) => if now >= retry_at {
+      offer = Offer { move: move.id, tablet: move.tablet, estimate }
+      out.send(:peer(@point, move.target, :offer(offer)))
+      @move = Move { ..move, stage: :offered(estimate, now + offer_retry, deadline) }
     }
     :invited(_, _, deadline) if now >= deadline => @end_in_refusal(now, move.tablet, edit out)
     :invited(target_load, retry_at, deadline) => if now >= retry_at {

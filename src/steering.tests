@@ -60,6 +60,7 @@ test "a neighbor that's full or silent is left alone for a while" {
   expect steering.sends(0s) == [:offer(distant)]
   steering.hear_reply(0s, Reply { move: MoveId(1), is_accepted: false, load: 900_000 })
   expect steering.sends(1_900ms) == [] and steering.sends(2s) == [:offer(distant)]
+  expect steering.sends(2_049ms) == [] and steering.sends(2_050ms) == [:offer(distant)]
   expect steering.sends(2_200ms) == [:cancel]
   expect steering.sends(4_100ms) == [] and steering.sends(4_200ms) == [:offer(distant)]
 }
@@ -77,7 +78,10 @@ test "after a refusal, silence or a failed move, another tablet is tried, even a
   answer: Answer? = each(:no, none, :yes)
   if answer is some(given) { steering.hear_answer(1ms, MoveId(1), given, edit out) }
   if answer == :yes { clients[distant].session = 3 }
-  expect out.messages.map(summarize) + steering.sends(200ms, clients) == [:cancel, :offer(near)]
+  expect out.messages.map(summarize)
+      + steering.sends(200ms, clients)
+      + steering.sends(201ms, clients)
+    == [:cancel, :offer(near)]
 
   var soon = steering.after_reboot(), later = steering.after_reboot()
   expect soon.sends(10s) == [:offer(near)] and later.sends(10_200ms) == [:offer(distant)]
