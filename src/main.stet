@@ -9,8 +9,9 @@ import ./scenario_file
 
 // Simulates access points that hand tablets to one another, and reports how each was served.
 data Options {
-  file: cli.File?,  // the scenario, in JSON; standard input if it's left out
-  seed: Int?,       // use this seed for the network's faults, in place of the scenario's
+  file: cli.File?,       // the scenario, in JSON; standard input if it's left out
+  seed: Int?,            // use this seed for the network's faults, in place of the scenario's
+  no_invitations: Bool,  // leave tablets where they are, for comparison
 }
 
 Options is cli.Cli { file as "FILE", seed as "--seed N" }
@@ -19,6 +20,7 @@ fn read_scenario(options: Options) -> Scenario {
   input = io.reader_or_stdin(options.file?.path())
   var scenario = scenario_file.parse(input.read_all())
   if options.seed is some(seed) { scenario.seed = seed }
+  scenario.is_steering = not options.no_invitations
   scenario
 }
 

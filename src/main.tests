@@ -86,5 +86,6 @@ test "the report shows each handover, and what the points have learned" with sce
     output = run_command("", input: crowded).stdout
     expect output.contains("Handovers: 1 moved; 1 refused; 1 lost point, reconnected.\n")
     expect output.contains(expected)
+    expect run_command("--no-invitations", input: crowded).stdout.contains("Handovers: none.")
   })
 }

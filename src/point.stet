@@ -21,6 +21,7 @@ data Departure { to: PointId, until: Duration }
 
 pub type Point {
   id: PointId,
+  is_steering: Bool,
   pub readonly steering: Steering,
   pub readonly clients: Clients = Map(),
   departures: Map<TabletId, Departure> = Map(),
@@ -30,9 +31,13 @@ pub type Point {
   next_status_at: Duration = 0s,
 }
 
-pub fn Point.new(id: PointId) -> Point { Point { id, steering: Steering.new(id) } }
+pub fn Point.new(id: PointId, is_steering: Bool = true) -> Point {
+  Point { id, is_steering, steering: Steering.new(id) }
+}
 
-pub fn Point.reboot(edit self) { self = Point { id: @id, steering: @steering.after_reboot() } }
+pub fn Point.reboot(edit self) {
+  self = Point { id: @id, is_steering: @is_steering, steering: @steering.after_reboot() }
+}
 
 pub fn Point.load(self) -> Load { total_load(@clients) }
 
@@ -162,7 +167,7 @@ pub fn Point.tick(edit self, now: Duration, edit out: Outbox) {
     @announce_clients(now, edit out)
   }
 
-  @steering.tick(now, @clients, edit out)
+  if @is_steering { @steering.tick(now, @clients, edit out) }
   for sent in @channel.transmit(now, edit @clients) {
     out.send(:down(@id, sent.tablet, :packet(sent.packet)))
     out.note(:used_airtime(@id, sent.micros))

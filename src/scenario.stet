@@ -7,6 +7,7 @@ import ./tablet { Attitude }
 pub data Scenario {
   duration: Duration,
   seed: Int = 1,
+  is_steering: Bool = true,  // Whether the points offer and invite tablets.
   points: List<Text>,
   tablets: List<TabletSetup>,
   conditions: Conditions = Conditions {},

@@ -25,7 +25,10 @@ pub fn Simulation.new(scenario: Scenario) -> Simulation {
   var network = Network.new(scenario.points.size, scenario.conditions, scenario.seed)
   for id, setup in setups { network.place(TabletId(id), setup.position) }
   Simulation {
-    points: List.filled_by(scenario.points.size, id => Point.new(PointId(id))),
+    points: List.filled_by(
+      scenario.points.size,
+      id => Point.new(PointId(id), scenario.is_steering),
+    ),
     tablets: List.filled_by(
       setups.size,
       id => Tablet.new(TabletId(id), setups[id].lesson, setups[id].attitude),
