@@ -1,8 +1,9 @@
-// Runs whole scenarios for the tests, and checks the rules of NOTES.md at every tick.
+// Runs whole scenarios for the tests, and checks the order of packets and the airtime at every
+// tick.
 import ./airtime { Demand, Signal }
 import ./lesson { Lesson }
 import ./network { Position }
-import ./protocol { Note, PointId }
+import ./protocol { Note, Outbox, PointId }
 import ./scenario { Change, Event, Scenario, TabletSetup }
 import ./simulation { Simulation }
 
@@ -26,26 +27,27 @@ pub fn school(take tablets: List<TabletSetup>, duration: Duration = 4s) -> Scena
 pub fn event(at: Duration, take change: Change) -> Event { Event { at, change } }
 
 pub data Trial {
-  scenario: Scenario,
   simulation: Simulation,
   delivered: List<Int>,                // For each tablet.
   airtime: List<Int>,                  // For each point.
   notes: List<(Duration, Note)> = [],  // Apart from those that are counted above.
 }
 
-pub fn Trial.run(scenario: Scenario) -> Trial {
-  var trial = Trial {
-    scenario,
+pub fn Trial.new(scenario: Scenario) -> Trial {
+  Trial {
     simulation: Simulation.new(scenario),
     delivered: List.filled(scenario.tablets.size, 0),
     airtime: List.filled(scenario.points.size, 0),
   }
+}
 
+pub fn Trial.run(scenario: Scenario) -> Trial {
+  var trial = Trial.new(scenario)
   while trial.simulation.now < scenario.duration { trial.step() }
   trial
 }
 
-fn Trial.step(edit self) {
+pub fn Trial.step(edit self) -> ignorable Outbox {
   now = @simulation.now
   out = @simulation.step()
   for note in out.notes {
@@ -61,6 +63,8 @@ fn Trial.step(edit self) {
       else => @notes.push((now, note))
     }
   }
+
+  out
 }
 
 // The id of each tablet's point.
