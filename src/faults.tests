@@ -1,0 +1,122 @@
+// Whatever goes wrong, each tablet ends up with one point and its whole lesson.
+import ./airtime { Signal }
+import ./network { Conditions, Position }
+import ./protocol { PointId, TabletId }
+import ./scenario { Change, Event, Scenario, TabletSetup }
+import ./tablet { Attitude }
+import ./trial { Trial, event, position, pupil, school }
+
+// Every tablet in the scenario has to end up within reach of a point.
+fn check_recovery(scenario: Scenario) -> ignorable Trial {
+  var trial = Trial.run(scenario)
+  lessons = scenario.tablets.map(tablet => Int(tablet.lesson.packets_due(1h)))
+  while trial.delivered != lessons and trial.simulation.now < 60s { trial.step() }
+  expect trial.delivered == lessons
+
+  for _ in 0..2_000 { trial.step() }  // Time for a point to forget a tablet that left unannounced.
+  for id, place in trial.places() {
+    expect place is not none
+    for point_id, point in trial.simulation.points {
+      expect point.clients.has(TabletId(id)) == (place == point_id)
+    }
+  }
+
+  trial
+}
+
+test "a point may fail at any millisecond of a handover" {
+  set_time_limit(120s)
+
+  // The offer leaves at 600ms, and the queue has arrived by 610ms.
+  at = each(599..=611) * 1ms
+  point = PointId(each(0, 1))
+  change: Change = each(:reboot(point, 0s), :reboot(point, 700ms), :unplug(point, 1_500ms))
+  var scenario = school([pupil(12_000, [-50, -60]), pupil(12_000, [-50])], duration: 1s)
+  for edit tablet in scenario.tablets { tablet.lesson.closes_at = 1s }
+  scenario.events = [event(at, change)]
+  check_recovery(scenario)
+}
+
+table Network | conditions: Conditions {
+  poor        | Conditions { radio_loss_percent: 10, wire_loss_percent: 10, wire_repeat_percent: 10, wire_jitter_ms: 20 }
+  dire        | Conditions { radio_loss_percent: 30, wire_loss_percent: 40, wire_repeat_percent: 50, wire_jitter_ms: 300 }
+  slow        | Conditions { wire_delay_ms: 90, wire_jitter_ms: 1_500, wire_repeat_percent: 30 }
+  clean       | Conditions {}
+}
+
+type Index = Int where 0 <= it <= 2
+type Millisecond = Int where 0 <= it <= 2_500
+type Fault = reboot(Index, Millisecond) | unplug(Index, Millisecond) | walk(Index, [Signal?; 3])
+type Faults = List<(Millisecond, Fault)> where it.size <= 8
+
+data Pupil { signals: [Signal; 3], attitude: Attitude, is_too_quiet: Bool }
+type Pupils = List<Pupil> where it.size <= 4
+
+// The first three tablets crowd the first point, so there are always handovers to disturb.
+fn troubled_school(others: Pupils, faults: Faults) -> Scenario {
+  var scenario = school(List.filled(3, pupil(9_000, [-50, -60, -70])), duration: 6s)
+  for other in others {
+    var setup = TabletSetup { ..pupil(2_400, other.signals), attitude: other.attitude }
+    if other.is_too_quiet { setup.position.unheard_by = [PointId(1)] }
+    scenario.tablets.push(setup)
+  }
+
+  for (ms, fault) in faults {
+    change: Change = match fault {
+      :reboot(point, downtime) => :reboot(PointId(point), downtime * 1ms)
+      :unplug(point, downtime) => :unplug(PointId(point), downtime * 1ms)
+      :walk(tablet, signals) => {
+        var heard = Position { signals: Map() }
+        for point, signal in signals {
+          if signal is some(level) { heard.signals[PointId(point)] = level }
+        }
+
+        scenario.events.push(event(4s, :walk(TabletId(tablet), position([-50, -60, -70]))))
+        :walk(TabletId(tablet), heard)
+      }
+    }
+
+    scenario.events.push(event(500ms + ms * 1ms, change))
+  }
+
+  scenario
+}
+
+test "tablets recover from any mix of faults" (
+  others: Pupils,
+  faults: Faults,
+  network: Network,
+  seed: Int,
+) {
+  set_time_limit(120s)
+  check_recovery(Scenario {
+    ..troubled_school(others, faults),
+    conditions: network.conditions,
+    seed,
+  })
+}
+
+// There's no promise of recovery here, but the trial checks every packet that does get through.
+test "packets stay in order on any network at all" (
+  faults: Faults,
+  conditions: Conditions,
+  seed: Int,
+) {
+  set_time_limit(120s)
+  trial = Trial.run(Scenario { ..troubled_school([], faults), conditions, seed })
+  expect trial.delivered.all(count => count <= 1_875)
+}
+
+test "a refusing tablet keeps its first session through a bad wire and a neighbor's reboots" (
+  seed: Int,
+) {
+  set_time_limit(120s)
+  var stubborn = TabletSetup { ..pupil(12_000, [-50, -60]), attitude: :refuses }
+  stubborn.lesson.closes_at = 9s  // Time for several offers, but not for a second invitation.
+  var scenario = Scenario { ..school([stubborn, stubborn]), seed }
+  scenario.conditions = Conditions { ..Network.poor.conditions, radio_loss_percent: 0 }
+  scenario.events = [event(610ms, :reboot(PointId(1), 300ms)), event(1s, :reboot(PointId(1), 0s))]
+  trial = check_recovery(scenario)
+  expect trial.simulation.tablets.all(tablet => tablet.session == 1)
+  expect 1 <= trial.count(note => note is :answered(_, _, _, :no)) <= 2
+}
