@@ -89,3 +89,15 @@ test "two busy points share an idle one between them" {
   east = Pupil { ..west, distances: [:far, :middle, :near] }
   expect check_balancing(List.filled(5, west) + List.filled(5, east)) == 2
 }
+
+// The second point is still inviting the fourth tablet when the first point makes its offer.
+test "a neighbor doesn't take a tablet that would spoil a move that it has agreed to" {
+  willing = Pupil { activity: :video, distances: [:near, :near, :edge], attitude: :accepts }
+  check_balancing([
+    willing,
+    Pupil { ..willing, distances: [:beyond, :beyond, :far] },
+    Pupil { ..willing, distances: [:far, :edge, :far], attitude: :ignores },
+    Pupil { ..willing, distances: [:far, :near, :middle], attitude: :ignores },
+    willing,
+  ])
+}

@@ -7,13 +7,22 @@ import ./protocol { MoveId, Offer, PointId, Reply, TabletId }
 // Longer than a move can take, so this only ends a reservation whose source has gone quiet.
 const lifetime = 1s
 
-data Reservation { source: PointId, move: MoveId, load: Load, until: Duration }
+data Reservation { source: PointId, move: MoveId, estimate: Estimate, until: Duration }
+
+fn Reservation.load(self) -> Load { cost(@estimate.demand, @estimate.target_signal) }
+
+// Whether the move is worth making, if this point ends up with `total`, this tablet included.
+fn Reservation.helps(self, total: Load) -> Bool {
+  Plan.of(Estimate { ..@estimate, target_load: total - @load() }) is not none
+}
 
 pub type Reservations { by_tablet: Map<TabletId, Reservation> = Map() }
 
 pub fn Reservations.new() -> Reservations { Reservations {} }
 
 // The source could only guess at this point's load, so the rule is applied again with the real one.
+// The moves that are already agreed have to stay worthwhile too, as their invitations are going
+// out.
 pub fn Reservations.consider(
   edit self,
   now: Duration,
@@ -23,18 +32,12 @@ pub fn Reservations.consider(
 ) -> Reply {
   @release(offer.tablet)  // The offer may be a repeat.
   @by_tablet.retain((_, reservation) => now < reservation.until)
-  load = client_load + @by_tablet.values().sum(reservation => reservation.load)
+  load = client_load + @by_tablet.values().sum(reservation => reservation.load())
 
-  is_accepted = Plan.of(Estimate { ..offer.estimate, target_load: load }) is not none
-  if is_accepted {
-    @by_tablet[offer.tablet] = Reservation {
-      source,
-      move: offer.move,
-      load: cost(offer.estimate.demand, offer.estimate.target_signal),
-      until: now + lifetime,
-    }
-  }
-
+  wanted = Reservation { source, move: offer.move, estimate: offer.estimate, until: now + lifetime }
+  total = load + wanted.load()
+  is_accepted = wanted.helps(total) and @by_tablet.all((_, earlier) => earlier.helps(total))
+  if is_accepted { @by_tablet[offer.tablet] = wanted }
   Reply { move: offer.move, is_accepted, load }
 }
 

@@ -97,13 +97,16 @@ fn Steering.start(edit self, now: Duration, candidate: Candidate, clients: Clien
 
 pub fn Steering.hear_reply(edit self, now: Duration, reply: Reply) {
   edit move = @move else return
-  if reply.move != move.id or move.stage is not :offered(_, _, _) { return }
+  if reply.move != move.id { return }
+  :offered(estimate, _, _) = move.stage else return
   @news[move.target] = News { load: reply.load, until: now + news_lifetime }
   if reply.is_accepted {
     move.stage = :invited(reply.load, retry_at: now, deadline: now + answer_timeout)
   } else {
     @move = none
-    @next_search_at = now  // No load has changed, so there's nothing to wait for.
+
+    // If the offer rested on a wrong guess, another neighbor may do, so there's no need to wait.
+    if reply.load > estimate.target_load { @next_search_at = now }
   }
 }
 

@@ -86,3 +86,12 @@ test "after a refusal, silence or a failed move, another tablet is tried, even a
   var soon = steering.after_reboot(), later = steering.after_reboot()
   expect soon.sends(10s) == [:offer(near)] and later.sends(10_200ms) == [:offer(distant)]
 }
+
+test "a point tries again at once only if the reply taught it something" {
+  var steering = Steering.new(here)
+  expect steering.sends(0s) == [:offer(distant)]
+  steering.hear_reply(4ms, Reply { move: MoveId(1), is_accepted: false, load: 7 })
+  expect steering.sends(4ms) == [:offer(distant)]
+  steering.hear_reply(8ms, Reply { move: MoveId(2), is_accepted: false, load: 7 })
+  expect steering.sends(103ms) == [] and steering.sends(104ms) == [:offer(distant)]
+}
