@@ -1,0 +1,23 @@
+#!/bin/sh
+# Runs the built program, $PROGRAM, on a whole school, and on the largest group and demand.
+set -eu
+
+# Fifty classes of 30 tablets, each with an idle room next door.
+points='' classes=''
+for n in $(seq 50); do
+  points="$points${points:+,} \"class-$n\", \"spare-$n\""
+  classes="$classes${classes:+,} {\"name\": \"c$n\", \"count\": 30, \"demand_kbps\": 2000,
+    \"closes_at_ms\": 9000, \"signals_dbm\": {\"class-$n\": -55, \"spare-$n\": -68}}"
+done
+
+"$PROGRAM" > school <<END
+{"seconds": 12, "points": [$points], "tablets": [$classes],
+ "network": {"radio_loss_percent": 2, "wire_loss_percent": 1}}
+END
+grep -q '^Packets delivered: 1999500 of 1999500 (100.0%)' school
+
+"$PROGRAM" > swamped <<END
+{"seconds": 2, "points": ["a"], "tablets": [
+  {"name": "t", "count": 10000, "demand_kbps": 1000000, "opens_at_ms": 0, "signals_dbm": {"a": -82}}]}
+END
+grep -Eq '^a +10000 +162250000% ' swamped
