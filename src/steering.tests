@@ -95,3 +95,9 @@ test "a point tries again at once only if the reply taught it something" {
   steering.hear_reply(8ms, Reply { move: MoveId(2), is_accepted: false, load: 7 })
   expect steering.sends(103ms) == [] and steering.sends(104ms) == [:offer(distant)]
 }
+
+test "an answer to another move is ignored" {
+  var steering = agreed(), out = Outbox {}
+  steering.hear_answer(0s, MoveId(0), :no, edit out)
+  expect steering.sends(0s) == [:invitation(distant, 7)]
+}
