@@ -16,3 +16,26 @@
    is served by exactly one point, and gets every packet that there's airtime for.
 5. A point never spends more airtime than there is, and a distant tablet can't take the others' share.
 6. The report says what happened, and the same scenario and seed give the same report.
+
+## Other rules
+- Packets have 1,500 bytes, and only go from the server to tablets. Each costs 100 µs plus its time
+  at the 802.11n rate for the signal. Other frames cost no airtime, and points don't interfere.
+- Time moves in steps of 1 ms, and every message takes at least one.
+- A tablet listens for 250 ms, and then joins the strongest point. However weak that gets, it only
+  leaves when it's invited, or after 500 ms with no welcome. It gives each new point 200 ms.
+- A point makes offers only when its load is over 50%, one at a time. The neighbor has to end up at
+  least 2 percentage points below that load, counting the tablets that it has already agreed to take.
+- A neighbor that's full, or doesn't reply within 200 ms, is left alone for 2 s. So a wire that takes
+  100 ms or more each way allows no invitations.
+- A tablet that refuses is left alone for 10 s, then 1 minute, and then 10 minutes each time, until it
+  says yes. No answer within 200 ms counts as a refusal, even if the radio lost it.
+- A failed move earns the same pauses, but only for moves to that neighbor.
+- Each point learns for itself. A reboot loses its tablets, queues and moves, but not what it has
+  learned about tablets.
+- A point goes on counting a tablet that vanished for 1 s. A closed lesson counts as no load, even
+  while its backlog drains.
+- An unplugged point keeps its tablets, which wait until the wire is back.
+- No packet is too late to deliver. At most 256 are on their way to a tablet, and the rest wait at
+  the server.
+- A tablet's worst delay includes the packet that it's still waiting for at the end.
+- An event at or after the end of the run has no effect.
