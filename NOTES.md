@@ -26,7 +26,7 @@
 - A point makes offers only when its load is over 50%, one at a time. The neighbor has to end up at
   least 2 percentage points below that load, counting the tablets that it has already agreed to take.
 - A neighbor that's full, or doesn't reply within 200 ms, is left alone for 2 s. So a wire that takes
-  100 ms or more each way allows no invitations.
+  over 100 ms each way allows no invitations.
 - A tablet that refuses is left alone for 10 s, then 1 minute, and then 10 minutes each time, until it
   says yes. No answer within 200 ms counts as a refusal, even if the radio lost it.
 - A failed move earns the same pauses, but only for moves to that neighbor.

@@ -82,8 +82,8 @@ Proved, for every input:
 - An invitation changes nothing in a tablet that refuses or ignores it, and a tablet's answer
   changes none of its point's connections or queues.
 - Late news from a tablet's old point changes nothing at the server.
-- A point's packets never add up to more airtime than has passed. What each costs is only tested,
-  apart from its range, and that a weaker signal never costs less.
+- In each step, a point spends at most 1 ms of airtime, plus what it had already put toward an
+  unfinished packet. A weaker signal never costs less, but the costs themselves are only tested.
 
 Only tested:
 - On a clean network, each invitation lowers the real load, no helpful move is left unmade, and a
