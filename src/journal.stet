@@ -2,6 +2,7 @@
 import ./airtime { Load, Signal }
 import ./handovers { Handovers }
 import ./inbox { Packet }
+import ./lesson { Lesson }
 import ./protocol { Note, PointId, TabletId }
 import ./scenario { Scenario }
 import ./setbacks { Setback }
@@ -11,22 +12,57 @@ import ./simulation { Simulation }
 pub const sample_count = 10
 
 // What one tablet got.
-pub data Service {
-  point: PointId? = none,  // At the end of the run, as is the signal.
-  signal: Signal? = none,
-  due: Size = 0,
-  delivered: Size = 0,
-  duplicates: Size = 0,
-  total_delay_ms: Int = 0,
-  worst_delay: Duration = 0s,  // This covers a packet that's still awaited at the end.
+pub type Service {
+  pub readonly point: PointId? = none,  // At the end of the run, as is the signal.
+  pub readonly signal: Signal? = none,
+  pub readonly due: Size = 0,
+  pub readonly delivered: Size = 0,
+  pub readonly duplicates: Size = 0,
+  pub readonly total_delay_ms: Int = 0,
+  pub readonly worst_delay: Duration = 0s,  // This covers a packet that's still awaited at the end.
+  delays: ProofOnly<List<Duration>> = proof_only([]),  // Of each packet that was delivered.
+  final_wait: ProofOnly<Duration> = proof_only(0s),  // For the first one that wasn't.
 }
+  claim @delivered == @delays.size
+  claim @total_delay_ms == @delays.sum(delay => delay.ms())
+
+  // The worst delay is the longest that the lesson waited for any packet.
+  claim @worst_delay >= @final_wait and every delay in @delays { @worst_delay >= delay }
+  claim @worst_delay == @final_wait or @delays.has(@worst_delay)
 
 fn Service.record_delivery(edit self, now: Duration, packet: Packet) {
   require packet.number == @delivered
+  claim @delays == old @delays + [now - packet.due_at] and @final_wait == old @final_wait
 
   @delivered += 1
   @total_delay_ms += (now - packet.due_at).ms()
   @worst_delay = max(@worst_delay, now - packet.due_at)
+  @delays = proof_only(@delays + [now - packet.due_at])
+}
+
+fn Service.finish(edit self, now: Duration, lesson: Lesson) {
+  claim @due == lesson.packets_due(now) and @delays == old @delays
+  claim @final_wait
+    == if @delivered < @due {
+      max(old @final_wait, now - lesson.packet(@delivered).due_at)
+    } else {
+      old @final_wait
+    }
+
+  @due = lesson.packets_due(now)
+  if @delivered < @due {
+    wait = now - lesson.packet(@delivered).due_at
+    @worst_delay = max(@worst_delay, wait)
+    @final_wait = proof_only(max(@final_wait, wait))
+  }
+}
+
+// In whole milliseconds, rounded down. It's none if nothing was delivered.
+pub fn Service.mean_delay_ms(self) -> Int? {
+  claim (result is none) == (@delays.size == 0)
+  claim if result is some(mean) { mean == @delays.sum(delay => delay.ms()) / @delays.size }
+
+  if @delivered > 0 { @total_delay_ms / @delivered } else { none }
 }
 
 // What one point did.
@@ -95,10 +131,6 @@ fn Journal.finish(edit self, scenario: Scenario, simulation: Simulation) {
       service.signal = simulation.network.signal(TabletId(id), point)
     }
 
-    service.due = setup.lesson.packets_due(scenario.duration)
-    if service.delivered < service.due {
-      awaited = setup.lesson.packet(service.delivered)
-      service.worst_delay = max(service.worst_delay, scenario.duration - awaited.due_at)
-    }
+    service.finish(scenario.duration, setup.lesson)
   }
 }

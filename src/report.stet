@@ -60,7 +60,7 @@ fn tablet_row(scenario: Scenario, setup: TabletSetup, service: Service) -> List<
     "{setup.lesson.demand}",
     "{service.delivered}/{service.due}",
     share(service.delivered, service.due),
-    if service.delivered > 0 { "{service.total_delay_ms / service.delivered} ms" } else { blank },
+    if service.mean_delay_ms() is some(mean) { "{mean} ms" } else { blank },
     if service.due > 0 { "{service.worst_delay.ms()} ms" } else { blank },
     "{service.duplicates}",
   ]
