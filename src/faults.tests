@@ -1,10 +1,9 @@
 // Whatever goes wrong, each tablet ends up with one point and its whole lesson.
-import ./airtime { Signal }
-import ./network { Conditions, Position }
+import ./network { Conditions }
 import ./protocol { PointId, TabletId }
-import ./scenario { Change, Event, Scenario, TabletSetup }
-import ./tablet { Attitude }
-import ./trial { Trial, event, position, pupil, school }
+import ./scenario { Change, Scenario, TabletSetup }
+import ./trial { Trial, event, pupil, school }
+import ./trouble { Faults, Network, Pupils, troubled_school }
 
 // Every tablet in the scenario has to end up within reach of a point.
 fn check_recovery(scenario: Scenario) -> ignorable Trial {
@@ -35,51 +34,6 @@ test "a point may fail at any millisecond of a handover" {
   for edit tablet in scenario.tablets { tablet.lesson.closes_at = 1s }
   scenario.events = [event(at, change)]
   check_recovery(scenario)
-}
-
-table Network | conditions: Conditions {
-  poor        | Conditions { radio_loss_percent: 10, wire_loss_percent: 10, wire_repeat_percent: 10, wire_jitter_ms: 20 }
-  dire        | Conditions { radio_loss_percent: 30, wire_loss_percent: 40, wire_repeat_percent: 50, wire_jitter_ms: 300 }
-  slow        | Conditions { wire_delay_ms: 90, wire_jitter_ms: 1_500, wire_repeat_percent: 30 }
-  clean       | Conditions {}
-}
-
-type Index = Int where 0 <= it <= 2
-type Millisecond = Int where 0 <= it <= 2_500
-type Fault = reboot(Index, Millisecond) | unplug(Index, Millisecond) | walk(Index, [Signal?; 3])
-type Faults = List<(Millisecond, Fault)> where it.size <= 8
-
-data Pupil { signals: [Signal; 3], attitude: Attitude, is_too_quiet: Bool }
-type Pupils = List<Pupil> where it.size <= 4
-
-// The first three tablets crowd the first point, so there are always handovers to disturb.
-fn troubled_school(others: Pupils, faults: Faults) -> Scenario {
-  var scenario = school(List.filled(3, pupil(9_000, [-50, -60, -70])), duration: 6s)
-  for other in others {
-    var setup = TabletSetup { ..pupil(2_400, other.signals), attitude: other.attitude }
-    if other.is_too_quiet { setup.position.unheard_by = [PointId(1)] }
-    scenario.tablets.push(setup)
-  }
-
-  for (ms, fault) in faults {
-    change: Change = match fault {
-      :reboot(point, downtime) => :reboot(PointId(point), downtime * 1ms)
-      :unplug(point, downtime) => :unplug(PointId(point), downtime * 1ms)
-      :walk(tablet, signals) => {
-        var heard = Position { signals: Map() }
-        for point, signal in signals {
-          if signal is some(level) { heard.signals[PointId(point)] = level }
-        }
-
-        scenario.events.push(event(4s, :walk(TabletId(tablet), position([-50, -60, -70]))))
-        :walk(TabletId(tablet), heard)
-      }
-    }
-
-    scenario.events.push(event(500ms + ms * 1ms, change))
-  }
-
-  scenario
 }
 
 test "tablets recover from any mix of faults" (

@@ -1,0 +1,139 @@
+// Compares the printed report with figures that are worked out afresh from a log of the whole run.
+import ./protocol { Answer, Invitation, Note, TabletId }
+import ./scenario { Event }
+import ./trial { Trial, event, position, pupil, school }
+import ./trouble { Faults, Network, Pupils, troubled_school }
+
+data Log {
+  scenario: Scenario,
+  notes: List<(Int, Note)> = [],  // By the millisecond, apart from deliveries and airtime.
+  delays: List<List<Int>>,        // For each tablet, by packet.
+  loads: List<List<Int>>,         // For each point, by millisecond.
+  trial: Trial,
+}
+
+fn Log.of_run(scenario: Scenario) -> Log {
+  var log = Log {
+    scenario,
+    delays: List.filled(scenario.tablets.size, []),
+    loads: List.filled(scenario.points.size, []),
+    trial: Trial.new(scenario),
+  }
+
+  for ms in 0..scenario.duration.ms() {
+    for note in log.trial.step().notes {
+      :delivered(tablet, packet) = note else continue
+      log.delays[Int(tablet)].push(ms - due_ms(scenario.tablets[Int(tablet)], packet.number))
+    }
+
+    for id, point in log.trial.simulation.points { log.loads[id].push(point.load()) }
+  }
+
+  log.notes = log.trial.notes.map(((at, note)) => (at.ms(), note))
+  log
+}
+
+fn due_ms(setup: TabletSetup, number: Int) -> Int {
+  setup.lesson.opens_at.ms() + ((number + 1) * 1_500 * 8).ceil_div(setup.lesson.demand)
+}
+
+fn Log.due(self, id: Int) -> Int {
+  setup = @scenario.tablets[id]
+  var count = 0
+  while due_ms(setup, count) <= min(setup.lesson.closes_at, @scenario.duration).ms() { count += 1 }
+  count
+}
+
+fn Log.events(self) -> List<Event> {
+  @scenario.events.filter(event => event.at < @scenario.duration).sorted_by(event => event.at)
+}
+
+fn Log.name(self, point: PointId) -> Text { @scenario.points[Int(point)] }
+
+fn rounded_percent(load: Int) -> Text { "{(F64(load) / 10_000.0).round()}%" }
+
+fn floored_percent(part: Int, whole: Int) -> Text {
+  if whole == 0 { "-" } else { "{(F64(1000 * part / whole) / 10.0).to_fixed(1)}%" }
+}
+
+fn Log.tablet_line(self, id: Int) -> Text {
+  (setup, delays, due) = (@scenario.tablets[id], @delays[id], @due(id))
+  var signals = setup.position.signals, place = "- -"
+  for event in @events() {
+    if event.change is :walk(tablet, to) and tablet == TabletId(id) { signals = to.signals }
+  }
+
+  if @trial.places()[id] is some(point) {
+    dbm = signals.get(PointId(point)).map(signal => "{signal}") else "-"
+    place = "{@scenario.points[point]} {dbm}"
+  }
+
+  var waits = delays
+  for number in delays.size..due { waits.push(@scenario.duration.ms() - due_ms(setup, number)) }
+  mean = if delays.is_empty() { "-" } else { "{delays.sum() / delays.size} ms" }
+  worst = waits.max().map(ms => "{ms} ms") else "-"
+  copies = @notes.count(((_, note)) => note == :duplicate(TabletId(id)))
+  served = "{delays.size}/{due} {floored_percent(delays.size, due)}"
+  "{setup.name} {place} {setup.lesson.demand} {served} {mean} {worst} {copies}"
+}
+
+fn Log.point_line(self, id: Int) -> Text {
+  tablets = @trial.places().count(place => place == id)
+  peak = rounded_percent(@loads[id].max() else 0)
+  last = rounded_percent(@loads[id].last() else 0)
+  used = floored_percent(@trial.airtime[id], @scenario.duration.micros())
+  reboots = @events().count(event => event.change is :reboot(point, _) and point == PointId(id))
+  "{@scenario.points[id]} {tablets} {peak} {last} {used} {reboots}"
+}
+
+fn Log.load_line(self, id: Int) -> Text {
+  tenths = @loads[id].chunks(@loads[id].size / 10)
+  "{@scenario.points[id]} " + tenths.map(loads => rounded_percent(loads[loads.size - 1])).join(" ")
+}
+
+// A section's rows, with one space between their cells.
+fn rows(report: Str, title: Str) -> List<Text> {
+  (_, some(rest)) = report.cut_text("\n{title}\n") else panic("every section is printed")
+  rest.cut_text("\n\n").0.lines()[1..].map(line => line.words().list().join(" "))
+}
+
+fn check_report(take scenario: Scenario) -> ignorable Text {
+  for id, edit tablet in scenario.tablets { tablet.name = "t{id}" }
+  report = write(scenario, Journal.of_run(scenario))
+  log = Log.of_run(scenario)
+  (tablets, points) = (scenario.tablets.size, scenario.points.size)
+
+  delivered = log.delays.sum(delays => delays.size)
+  due = List.filled_by(tablets, id => log.due(id)).sum()
+  expect report.lines()[1]
+    == "Packets delivered: {delivered} of {due} ({floored_percent(delivered, due)})."
+  expect rows(report, "TABLETS") == List.filled_by(tablets, id => log.tablet_line(id))
+  expect rows(report, "POINTS") == List.filled_by(points, id => log.point_line(id))
+  expect rows(report, "LOAD OVER TIME") == List.filled_by(points, id => log.load_line(id))
+  report
+}
+
+// The run ends while the lessons are open, so some tablets are still in trouble.
+test "the report agrees with a log of the run, whatever goes wrong" (
+  others: Pupils,
+  faults: Faults,
+  network: Network,
+  seed: Int,
+) {
+  set_time_limit(120s)
+  scenario = troubled_school(others, faults)
+  check_report(Scenario { ..scenario, duration: 2_500ms, conditions: network.conditions, seed })
+}
+
+test "an outage shows in the delays, long after the tablet has caught up" {
+  var scenario = school([pupil(1_200, [-50])])
+  scenario.events = [
+    event(1s, :unplug(PointId(0), 1s)),
+    event(3_999ms, :walk(TabletId(0), position([-70]))),
+    event(4s, :reboot(PointId(0), 0s)),  // This is too late to count.
+  ]
+
+  // The packet that's due at 1s waits for the point's next status, at 2,011ms, and 5ms more.
+  expect rows(check_report(scenario), "TABLETS")
+    == ["t0 a -70 1200 250/250 100.0% 218 ms 1016 ms 0"]
+}

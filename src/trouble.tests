@@ -1,0 +1,52 @@
+// Schools in which things go wrong, for the tests to generate.
+import ./airtime { Signal }
+import ./network { Conditions, Position }
+import ./protocol { PointId, TabletId }
+import ./scenario { Change, Scenario, TabletSetup }
+import ./tablet { Attitude }
+import ./trial { event, position, pupil, school }
+
+pub table Network | conditions: Conditions {
+  poor            | Conditions { radio_loss_percent: 10, wire_loss_percent: 10, wire_repeat_percent: 10, wire_jitter_ms: 20 }
+  dire            | Conditions { radio_loss_percent: 30, wire_loss_percent: 40, wire_repeat_percent: 50, wire_jitter_ms: 300 }
+  slow            | Conditions { wire_delay_ms: 90, wire_jitter_ms: 1_500, wire_repeat_percent: 30 }
+  clean           | Conditions {}
+}
+
+pub type Index = Int where 0 <= it <= 2
+pub type Millisecond = Int where 0 <= it <= 2_500
+pub type Fault = reboot(Index, Millisecond) | unplug(Index, Millisecond) | walk(Index, [Signal?; 3])
+pub type Faults = List<(Millisecond, Fault)> where it.size <= 8
+
+pub data Pupil { signals: [Signal; 3], attitude: Attitude, is_too_quiet: Bool }
+pub type Pupils = List<Pupil> where it.size <= 4
+
+// The first three tablets crowd the first point, so there are always handovers to disturb.
+pub fn troubled_school(others: Pupils, faults: Faults) -> Scenario {
+  var scenario = school(List.filled(3, pupil(9_000, [-50, -60, -70])), duration: 6s)
+  for other in others {
+    var setup = TabletSetup { ..pupil(2_400, other.signals), attitude: other.attitude }
+    if other.is_too_quiet { setup.position.unheard_by = [PointId(1)] }
+    scenario.tablets.push(setup)
+  }
+
+  for (ms, fault) in faults {
+    change: Change = match fault {
+      :reboot(point, downtime) => :reboot(PointId(point), downtime * 1ms)
+      :unplug(point, downtime) => :unplug(PointId(point), downtime * 1ms)
+      :walk(tablet, signals) => {
+        var heard = Position { signals: Map() }
+        for point, signal in signals {
+          if signal is some(level) { heard.signals[PointId(point)] = level }
+        }
+
+        scenario.events.push(event(4s, :walk(TabletId(tablet), position([-50, -60, -70]))))
+        :walk(TabletId(tablet), heard)
+      }
+    }
+
+    scenario.events.push(event(500ms + ms * 1ms, change))
+  }
+
+  scenario
+}
