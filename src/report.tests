@@ -1,5 +1,7 @@
 // Compares the printed report with figures that are worked out afresh from a log of the whole run.
-import ./protocol { Answer, Invitation, Note, TabletId }
+import ./airtime { cost }
+import ./plan { Estimate }
+import ./protocol { Invitation, MoveId, Note, TabletId }
 import ./scenario { Event }
 import ./trial { Trial, event, position, pupil, school }
 import ./trouble { Faults, Network, Pupils, troubled_school }
@@ -91,6 +93,79 @@ fn Log.load_line(self, id: Int) -> Text {
   "{@scenario.points[id]} " + tenths.map(loads => rounded_percent(loads[loads.size - 1])).join(" ")
 }
 
+// The first note from `start` on that's wanted, with its position.
+fn Log.find(self, start: Int, is_wanted: fn(Note) -> Bool) -> Int? {
+  start + try @notes[start..].find_where(((_, note)) => is_wanted(note))
+}
+
+fn is_departure(note: Note, tablet: TabletId) -> Bool {
+  note is :lost_point(leaver, _) | :answered(leaver, _, _, :yes) and leaver == tablet
+}
+
+// How it ended for the tablet that left `from` in the note at `start`.
+fn Log.journey(self, start: Int, tablet: TabletId, from: PointId, target: PointId?) -> Text {
+  arrival = @find(start, note => note is :connected(joiner, _) and joiner == tablet)
+    else return "still searching - - -"
+
+  (at, :connected(_, point)) = @notes[arrival] else panic("that's what was found")
+  next_departure = @find(arrival, note => is_departure(note, tablet)) else @notes.size
+  var forwarded = 0
+  for (_, note) in @notes[start..next_departure] {
+    if note is :forwarded(sender, owner, count) and (sender, owner) == (from, tablet) {
+      forwarded += count
+    }
+  }
+
+  outcome = if target is none {
+    "lost point, reconnected"
+  } else if point == target {
+    "moved"
+  } else if point == from {
+    "failed, went back"
+  } else {
+    "failed, went elsewhere"
+  }
+
+  "{outcome} {@name(point)} {at - @notes[start].0} ms {forwarded}"
+}
+
+fn Log.invitation_cells(self, tablet: TabletId, from: PointId, invitation: Invitation) -> Text {
+  Estimate { demand, source_signal, target_signal, source_load, target_load } =
+    invitation.plan.estimate
+  after = max(source_load - cost(demand, source_signal), target_load + cost(demand, target_signal))
+  loads = "{rounded_percent(source_load)} -> {rounded_percent(after)}"
+  answer = @find(0, note => {
+    note is :answered(_, asker, move, _) and (asker, move) == (from, invitation.move)
+  })
+
+  ending: Text = match answer {
+    none => "no answer - - -"
+    some(at) if @notes[at].1 is :answered(_, _, _, :no) => "refused - - -"
+    some(at) => @journey(at, tablet, from, invitation.target)
+  }
+
+  "{@name(invitation.target)} {target_signal} {loads} {ending}"
+}
+
+fn Log.handover_lines(self) -> List<Text> {
+  var lines = List<Text>(), moves = Set<(PointId, MoveId)>()
+  for position, (ms, note) in @notes {
+    (tablet, from, cells) = match note {
+      :lost_point(tablet, from) => (tablet, from, "- - - {@journey(position, tablet, from, none)}")
+      :invited(from, tablet, invitation) if not moves.has((from, invitation.move)) => {
+        moves.add((from, invitation.move))
+        (tablet, from, @invitation_cells(tablet, from, invitation))
+      }
+      else => continue
+    }
+
+    name = @scenario.tablets[Int(tablet)].name
+    lines.push("{ms / 1000}.{(ms % 1000).zero_pad(3)} s {name} {@name(from)} {cells}")
+  }
+
+  lines
+}
+
 // A section's rows, with one space between their cells.
 fn rows(report: Str, title: Str) -> List<Text> {
   (_, some(rest)) = report.cut_text("\n{title}\n") else panic("every section is printed")
@@ -108,6 +183,7 @@ fn check_report(take scenario: Scenario) -> ignorable Text {
   expect report.lines()[1]
     == "Packets delivered: {delivered} of {due} ({floored_percent(delivered, due)})."
   expect rows(report, "TABLETS") == List.filled_by(tablets, id => log.tablet_line(id))
+  expect rows(report, "HANDOVERS") == log.handover_lines()
   expect rows(report, "POINTS") == List.filled_by(points, id => log.point_line(id))
   expect rows(report, "LOAD OVER TIME") == List.filled_by(points, id => log.load_line(id))
   report
