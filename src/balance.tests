@@ -1,9 +1,10 @@
 // Compares the points' decisions with a model that sees where every tablet really is. The model
 // shares no arithmetic with the program.
 import ./airtime { Signal }
-import ./scenario { TabletSetup }
+import ./protocol { PointId, TabletId }
+import ./scenario { Change, TabletSetup }
 import ./tablet { Attitude }
-import ./trial { Trial, pupil, school }
+import ./trial { Trial, event, position, pupil, school }
 
 table Distance | signal: Signal | packet_micros: Int | is_adequate: Bool {
   near         | -50            | 285                | true
@@ -43,6 +44,26 @@ fn real_loads(class: Class, trial: Trial) -> List<Int> {
   loads
 }
 
+fn check_move_helps(class: Class, trial: Trial, tablet: TabletId, from: Int, to: Int) {
+  (mover, loads) = (class[Int(tablet)], real_loads(class, trial))
+  expect mover.distances[to].is_adequate
+  expect max(loads[from] - mover.cost(from), loads[to] + mover.cost(to))
+    < max(loads[from], loads[to])
+}
+
+fn check_no_helpful_move_is_left(class: Class, trial: Trial) {
+  loads = real_loads(class, trial)
+  for id, each in class {
+    from = trial.places()[id] else panic("every tablet is in range")
+    if each.attitude != :accepts or loads[from] <= 500_000 or each.activity == :idle { continue }
+    for to, distance in each.distances {
+      expect to == from
+        or not distance.is_adequate
+        or loads[to] + each.cost(to) + 20_000 > loads[from]
+    }
+  }
+}
+
 // Returns how many invitations there were.
 fn check_balancing(class: Class) -> ignorable Int {
   var trial = Trial.new(school(class.map(each => each.setup())))
@@ -50,29 +71,14 @@ fn check_balancing(class: Class) -> ignorable Int {
   while trial.simulation.now < 8s {
     for message in trial.step().messages {
       :down(source, tablet, :invitation(invitation)) = message else continue
-      (mover, from, to) = (class[Int(tablet)], Int(source), Int(invitation.target))
-      loads = real_loads(class, trial)
-      expect mover.distances[to].is_adequate
-      expect max(loads[from] - mover.cost(from), loads[to] + mover.cost(to))
-        < max(loads[from], loads[to])
-      invitations[Int(tablet)].add((from, Int(invitation.move)))
+      check_move_helps(class, trial, tablet, Int(source), Int(invitation.target))
+      invitations[Int(tablet)].add((Int(source), Int(invitation.move)))
     }
   }
 
-  loads = real_loads(class, trial)
+  check_no_helpful_move_is_left(class, trial)
   for id, each in class {
-    from = trial.places()[id] else panic("every tablet is in range")
-    if each.attitude != :accepts {
-      expect trial.simulation.tablets[id].session == 1
-    } else if loads[from] > 500_000 and each.activity != :idle {
-      // No move that's worth making is left.
-      for to, distance in each.distances {
-        expect to == from
-          or not distance.is_adequate
-          or loads[to] + each.cost(to) + 20_000 > loads[from]
-      }
-    }
-
+    if each.attitude != :accepts { expect trial.simulation.tablets[id].session == 1 }
     if each.attitude == :refuses { expect invitations[id].size <= 1 }
   }
 
@@ -100,4 +106,72 @@ test "a neighbor doesn't take a tablet that would spoil a move that it has agree
     Pupil { ..willing, distances: [:far, :near, :middle], attitude: :ignores },
     willing,
   ])
+}
+
+type Index = Int where 0 <= it <= 2
+type Millisecond = Int where 0 <= it <= 2_000
+type Upset = walk(Index, [Distance; 3]) | reboot(Index, Millisecond) | unplug(Index, Millisecond)
+type Upsets = List<(Millisecond, Upset)> where it.size <= 5
+type Others = List<Pupil> where it.size <= 3
+
+// The real loads can only be held against the points once the news of an upset has had time to
+// spread. A hello brings a walk within 200ms, and a neighbor's reply is then used for 200ms. After
+// a fault, a tablet may take a second to find a point, and the old one counts it for a second more.
+fn Upset.settling_time(self) -> Duration {
+  match self {
+    :walk(_, _) => 400ms
+    :reboot(_, downtime) | :unplug(_, downtime) => downtime * 1ms + 2s
+  }
+}
+
+fn Upset.change(self) -> Change {
+  match self {
+    :walk(id, distances) =>
+      :walk(TabletId(id), position(distances.map(distance => distance.signal)))
+    :reboot(point, downtime) => :reboot(PointId(point), downtime * 1ms)
+    :unplug(point, downtime) => :unplug(PointId(point), downtime * 1ms)
+  }
+}
+
+// Returns where each tablet ends up. The upsets' times count from 1s, when the class has settled.
+fn check_rebalancing(take class: Class, upsets: Upsets) -> ignorable List<Int?> {
+  var scenario = school(class.map(each => each.setup())), settled_at = 0s
+  scenario.events = upsets.map(((ms, upset)) => event(1s + ms * 1ms, upset.change()))
+  var trial = Trial.new(scenario)
+  while trial.simulation.now < 18s {  // This outlasts the pause that a failed move earns.
+    now = trial.simulation.now
+    for (ms, upset) in upsets {
+      if 1s + ms * 1ms != now { continue }
+      settled_at = max(settled_at, now + upset.settling_time())
+      if upset is :walk(id, distances) { class[id].distances = distances }
+    }
+
+    for message in trial.step().messages {
+      if now >= settled_at and message is :down(source, tablet, :invitation(invitation)) {
+        check_move_helps(class, trial, tablet, Int(source), Int(invitation.target))
+      }
+    }
+  }
+
+  check_no_helpful_move_is_left(class, trial)
+  trial.places()
+}
+
+// Three of these load the first point to 43%, so it takes little to make it look for a neighbor.
+const walker = Pupil { activity: :video, distances: [:near, :middle, :beyond], attitude: :accepts }
+
+test "after walks, reboots and unplugged wires, invitations still help, and none is missed" (
+  others: Others,
+  upsets: Upsets,
+) {
+  set_time_limit(120s)
+  check_rebalancing(List.filled(3, walker) + others, upsets)
+}
+
+test "a tablet that walks away from its point costs more, and goes to the neighbor that it now hears best" {
+  class = List.filled(3, walker)
+  expect check_rebalancing(class, []) == [0, 0, 0]
+  expect check_rebalancing(class, [(0, :walk(1, [:far, :middle, :beyond]))]) == [0, 1, 0]
+  expect check_rebalancing(class, [(0, :walk(1, [:far, :beyond, :middle]))]) == [0, 2, 0]
+  expect check_rebalancing(class, [(0, :walk(1, [:far, :beyond, :beyond]))]) == [1, 0, 1]
 }

@@ -52,6 +52,21 @@ pub fn Point.hear_tablet(
   // A tablet's answer, such as a refusal, leaves every connection and queue as it was.
   claim if frame is :answer(_, _) { identical(@clients, old @clients) }
 
+  // What the point knows of a tablet is what it heard last, unless that's from an older session.
+  claim if frame is :hello(hello)
+      and hello.session >= ((old @clients).get(tablet)?.session else 0) {
+    @clients.get(tablet) is some(client)
+      and client.session == hello.session
+      and client.demand == hello.demand
+      and client.signal == signal
+      and identical(client.signals, hello.signals)
+  }
+
+  // No tablet's frame changes what the point knows of another.
+  claim every other: TabletId {
+    other == tablet or identical(@clients.get(other), (old @clients).get(other))
+  }
+
   match frame {
     :hello(hello) => @welcome(now, tablet, signal, hello, edit out)
     :receipt(number, next_packet) => if edit @clients.get(tablet) is some(client) {

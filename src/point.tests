@@ -48,6 +48,14 @@ test "a point welcomes a tablet and counts its load, but ignores an older sessio
   expect point.load() == 28_500
 }
 
+test "each hello replaces the signals that the point knew, in the same session or a new one" {
+  var point = Point.new(here), out = Outbox {}
+  point.hear(0s, :hello(Hello { ..greeting, signals: Map.of_pairs([(there, -60)]) }))
+  hello = Hello { ..greeting, session: each(1, 2), signals: Map.of_pairs([(PointId(2), -70)]) }
+  point.hear_tablet(100ms, tablet, -82, :hello(hello), edit out)
+  expect point.load() == 194_700 and point.clients[tablet].signals == hello.signals
+}
+
 test "a point sends what it holds, and tells the server what it lacks" {
   var point = serving_point()
   expect point.sends(0s) == [
