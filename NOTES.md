@@ -28,7 +28,8 @@
 - A neighbor that's full, or doesn't reply within 200 ms, is left alone for 2 s. So a wire that takes
   over 100 ms each way allows no invitations.
 - A tablet that refuses is left alone for 10 s, then 1 minute, and then 10 minutes each time, until it
-  says yes. No answer within 200 ms counts as a refusal, even if the radio lost it.
+  says yes. No answer within 200 ms counts as a refusal, even if the radio lost it, or the move
+  stopped helping in the meantime. Only a reboot in those 200 ms makes a point forget that it asked.
 - A failed move earns the same pauses, but only for moves to that neighbor.
 - Each point learns for itself. A reboot loses its tablets, queues and moves, but not what it has
   learned about tablets.

@@ -1,3 +1,4 @@
+import ./lesson { Lesson }
 import ./network { Conditions, Position }
 import ./scenario { TabletSetup }
 import ./trial { Trial, event, pupil, school }
@@ -97,4 +98,20 @@ test "a tablet that the neighbor can't hear tries once, goes back and loses noth
   trial = Trial.run(school([quiet, pupil(12_000, [-50])]))
   expect trial.places() == [0, 0] and trial.delivered == [2_500, 2_500]
   expect trial.simulation.tablets[0].session == 3
+}
+
+test "a silent tablet isn't asked again each time that the point's load flickers" {
+  // Every 200ms, another lesson opens for 150ms, and takes the point from 47.5% to 71%.
+  var tablets: List<TabletSetup> = [
+    TabletSetup { ..pupil(10_000, [-50, -60]), attitude: :ignores },
+    pupil(10_000, [-50]),
+  ]
+  for burst in 0..10 {
+    opens_at = 590ms + burst * 200ms
+    lesson = Lesson { demand: 10_000, opens_at, closes_at: opens_at + 150ms }
+    tablets.push(TabletSetup { ..pupil(0, [-50]), lesson })
+  }
+
+  trial = Trial.run(school(tablets))
+  expect trial.simulation.points[0].steering.setbacks.refusals[TabletId(0)].count == 1
 }

@@ -21,6 +21,7 @@ data News { load: Load?, until: Duration }
 
 type Stage =
   | offered(Estimate, retry_at: Duration, deadline: Duration)
+  | agreed(target_load: Load)  // The tablet hasn't been asked yet.
   | invited(target_load: Load, retry_at: Duration, deadline: Duration)
   // The tablet will come back, turn up elsewhere or time out, so this needs no deadline.
   | accepted
@@ -101,7 +102,7 @@ pub fn Steering.hear_reply(edit self, now: Duration, reply: Reply) {
   :offered(estimate, _, _) = move.stage else return
   @news[move.target] = News { load: reply.load, until: now + news_lifetime }
   if reply.is_accepted {
-    move.stage = :invited(reply.load, retry_at: now, deadline: now + answer_timeout)
+    move.stage = :agreed(reply.load)
   } else {
     @move = none
 
@@ -145,18 +146,41 @@ fn Steering.follow(edit self, now: Duration, move: Move, clients: Clients, edit 
       out.send(:peer(@point, move.target, :offer(offer)))
       @move = Move { ..move, stage: :offered(estimate, now + offer_retry, deadline) }
     }
+    :agreed(target_load) => if @invite(move, clients, target_load, edit out) {
+      @move = Move {
+        ..move,
+        stage: :invited(target_load, now + invitation_retry, now + answer_timeout),
+      }
+    } else {
+      @end(edit out)
+    }
     :invited(_, _, deadline) if now >= deadline => @end_in_refusal(now, move.tablet, edit out)
+    // Once a tablet has been asked, the point waits for its answer even if the move no longer
+    // helps. Otherwise it would never learn that the tablet is silent, and would ask it over and
+    // over.
     :invited(target_load, retry_at, deadline) => if now >= retry_at {
-      // Loads and signals change, so each copy of the invitation is justified afresh.
-      plan =
-        plan_move(client, move.target, total_load(clients), target_load) else return @end(edit out)
-      invitation = Invitation { move: move.id, session: move.session, target: move.target, plan }
-      out.send(:down(@point, move.tablet, :invitation(invitation)))
-      out.note(:invited(@point, move.tablet, invitation))
+      _ = @invite(move, clients, target_load, edit out)
       @move = Move { ..move, stage: :invited(target_load, now + invitation_retry, deadline) }
     }
     :accepted => {}
   }
+}
+
+// Loads and signals change, so each copy of an invitation is justified afresh. Returns false, and
+// sends nothing, if it can't be.
+fn Steering.invite(
+  self,
+  move: Move,
+  clients: Clients,
+  target_load: Load,
+  edit out: Outbox,
+) -> Bool {
+  plan =
+    plan_move(clients[move.tablet], move.target, total_load(clients), target_load) else return false
+  invitation = Invitation { move: move.id, session: move.session, target: move.target, plan }
+  out.send(:down(@point, move.tablet, :invitation(invitation)))
+  out.note(:invited(@point, move.tablet, invitation))
+  true
 }
 
 fn Steering.end_in_refusal(edit self, now: Duration, tablet: TabletId, edit out: Outbox) {

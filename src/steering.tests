@@ -55,6 +55,14 @@ test "an invitation is withdrawn if it would no longer help" {
   expect steering.sends(0s, clients) == [:cancel]
 }
 
+test "an invitation that stops helping isn't repeated, but silence still counts as a refusal" {
+  var steering = agreed(), clients = two_clients()
+  expect steering.sends(0s, clients) == [:invitation(distant, 7)]
+  clients[distant].demand = 0
+  expect steering.sends(20ms, clients) == [] and steering.sends(200ms, clients) == [:cancel]
+  expect steering.sends(201ms) == [:offer(near)]
+}
+
 test "a neighbor that's full or silent is left alone for a while" {
   var steering = Steering.new(here)
   expect steering.sends(0s) == [:offer(distant)]

@@ -1,11 +1,12 @@
-// Runs whole scenarios for the tests, and checks the order of packets and the airtime at every
-// tick.
+// Runs whole scenarios for the tests, and checks the order of packets, the airtime and the
+// invitations at every tick.
 import ./airtime { Demand, Signal }
 import ./lesson { Lesson }
 import ./network { Position }
 import ./protocol { Note, Outbox, PointId }
 import ./scenario { Change, Event, Scenario, TabletSetup }
 import ./simulation { Simulation }
+import ./witness { Witness }
 
 // The signals are from the first point, the second and so on.
 pub fn position(signals: [Signal]) -> Position {
@@ -28,6 +29,7 @@ pub fn event(at: Duration, take change: Change) -> Event { Event { at, change } 
 
 pub data Trial {
   simulation: Simulation,
+  witness: Witness,
   delivered: List<Int>,                // For each tablet.
   airtime: List<Int>,                  // For each point.
   notes: List<(Duration, Note)> = [],  // Apart from those that are counted above.
@@ -36,6 +38,7 @@ pub data Trial {
 pub fn Trial.new(scenario: Scenario) -> Trial {
   Trial {
     simulation: Simulation.new(scenario),
+    witness: Witness.new(),
     delivered: List.filled(scenario.tablets.size, 0),
     airtime: List.filled(scenario.points.size, 0),
   }
@@ -50,6 +53,7 @@ pub fn Trial.run(scenario: Scenario) -> Trial {
 pub fn Trial.step(edit self) -> ignorable Outbox {
   now = @simulation.now
   out = @simulation.step()
+  @witness.watch(now, out)
   for note in out.notes {
     match note {
       :delivered(tablet, packet) => {
