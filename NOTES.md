@@ -2,14 +2,17 @@
 
 ## Open questions about the spec
 - **What signal is adequate?** The spec gives no number. It's -75 dBm or better at the new point.
+- **How old may a signal be?** The spec doesn't say, and no point can know of a walk at once. The
+  tablet has to have heard the new point less than 300 ms before the invitation, which allows for one
+  lost beacon. A tablet that walks out of range within that time may still be invited, and goes back.
 - **May a move overload the neighbor?** The spec only asks that the busier point's load would fall,
   so it may: points at 200% and 90% can end near 150% each. That helps the worst served tablets, and
   costs the class next door. The neighbor always stays below the load that the busier point had.
 - **Is a refusal for ever?** No. The tablet is left alone for longer each time.
 
 ## Rules that must always hold
-1. A tablet is invited to move only when its signal at the new point is adequate, and the estimated
-   load of the busier of the two points would fall.
+1. A tablet is invited to move only when its signal at the new point, heard less than 300 ms before,
+   is adequate, and the estimated load of the busier of the two points would fall.
 2. A tablet's packets reach its lesson in order, with none repeated and none skipped.
 3. A tablet that refuses to move keeps its connection, and isn't pestered.
 4. No failed move, reboot or lost message strands a tablet. Once the trouble ends, a tablet in range

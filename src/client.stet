@@ -1,13 +1,13 @@
 // What a point knows about each tablet that it serves.
 import ./airtime { Demand, Load, Signal, cost }
-import ./protocol { PointId, Session, TabletId }
+import ./protocol { PointId, Session, Sighting, TabletId }
 import ./queue { Queue }
 
 pub data Client {
   session: Session,
   demand: Demand,
-  signal: Signal,                         // As this point hears the tablet.
-  signals: Map<PointId, Signal> = Map(),  // As the tablet hears each point.
+  signal: Signal,                           // As this point hears the tablet.
+  signals: Map<PointId, Sighting> = Map(),  // As the tablet hears each point.
   heard_at: Duration = 0s,
   queue: Queue = Queue.new(),
   joined_at: Duration = 0s,

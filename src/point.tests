@@ -1,5 +1,5 @@
 import ./plan { Estimate }
-import ./protocol { Message, MoveId, Offer, Reply }
+import ./protocol { Message, MoveId, Offer, Reply, Sighting }
 
 const here = PointId(0)
 const there = PointId(1)
@@ -50,8 +50,17 @@ test "a point welcomes a tablet and counts its load, but ignores an older sessio
 
 test "each hello replaces the signals that the point knew, in the same session or a new one" {
   var point = Point.new(here), out = Outbox {}
-  point.hear(0s, :hello(Hello { ..greeting, signals: Map.of_pairs([(there, -60)]) }))
-  hello = Hello { ..greeting, session: each(1, 2), signals: Map.of_pairs([(PointId(2), -70)]) }
+  point.hear(0s, :hello(Hello {
+    ..greeting,
+    signals: Map.of_pairs([(there, Sighting { signal: -60, at: 0s })]),
+  }))
+
+  hello = Hello {
+    ..greeting,
+    session: each(1, 2),
+    signals: Map.of_pairs([(PointId(2), Sighting { signal: -70, at: 90ms })]),
+  }
+
   point.hear_tablet(100ms, tablet, -82, :hello(hello), edit out)
   expect point.load() == 194_700 and point.clients[tablet].signals == hello.signals
 }

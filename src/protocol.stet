@@ -13,6 +13,9 @@ pub type Session = Size
 // A point numbers the moves that it starts.
 pub type MoveId = distinct Int
 
+// The last beacon that a tablet heard from a point.
+pub data Sighting { signal: Signal, at: Duration }
+
 // A tablet sends this to join a point, and keeps sending it for as long as it stays. It holds all
 // that the point needs to know, so a point that has rebooted can carry on from the next one.
 pub data Hello {
@@ -20,7 +23,7 @@ pub data Hello {
   previous: List<PointId> = [],  // The other points that may hold its queue.
   next_packet: Size,
   demand: Demand,
-  signals: Map<PointId, Signal>,  // The points whose beacons the tablet hears.
+  signals: Map<PointId, Sighting>,  // The points whose beacons the tablet hears.
 }
 
 pub data Invitation { move: MoveId, session: Session, target: PointId, plan: Plan }

@@ -1,7 +1,7 @@
 import ./lesson { Lesson }
 import ./network { Conditions, Position }
 import ./scenario { TabletSetup }
-import ./trial { Trial, event, pupil, school }
+import ./trial { Trial, event, position, pupil, school }
 
 test "each tablet joins its strongest point, and gets its whole lesson" {
   trial = Trial.run(school([pupil(1_200, [-50, -60]), pupil(2_400, [-82, -81]), pupil(1_200, [])]))
@@ -114,4 +114,22 @@ test "a silent tablet isn't asked again each time that the point's load flickers
 
   trial = Trial.run(school(tablets))
   expect trial.simulation.points[0].steering.setbacks.refusals[TabletId(0)].count == 1
+}
+
+// Thirty tablets, which load the first point to 143% from 1s, and walk out of the second's range.
+fn crowd_that_walks(at: Duration) -> Trial {
+  var setup = pupil(2_000, [-55, -62])
+  setup.lesson.opens_at = 1s
+  events = List.filled_by(30, id => event(at, :walk(TabletId(id), position([-55]))))
+  Trial.run(Scenario { ..school(List.filled(30, setup), duration: 2_500ms), events })
+}
+
+test "nobody is invited to a point that it last heard 400ms ago" {
+  expect crowd_that_walks(800ms).count(note => note is :invited(_, _, _)) == 0
+}
+
+test "a walk may come at any time between two beacons, and only the first tablet is caught out" {
+  trial = crowd_that_walks(each(902, 950, 1_001) * 1ms)
+  expect trial.count(note => note is :invited(_, _, _)) == 1
+  expect trial.places().all(place => place == 0)
 }

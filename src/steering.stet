@@ -13,6 +13,10 @@ const reply_timeout = 200ms
 const invitation_retry = 20ms
 const answer_timeout = 200ms
 
+// How long a tablet's sighting of a neighbor can justify a move. A beacon comes every 100ms, and
+// the hello that reports it up to 100ms later, so this leaves room for one beacon to be lost.
+const signal_lifetime = 300ms
+
 // How long a point believes what it last learned of a neighbor.
 const news_lifetime = 2s
 
@@ -64,7 +68,7 @@ fn Steering.best_candidate(self, now: Duration, clients: Clients) -> Candidate? 
     for target, _ in client.signals {
       if target == @point or not @setbacks.allows(now, tablet, target) { continue }
       target_load = @believed_load(now, target) else continue
-      plan = plan_move(client, target, source_load, target_load) else continue
+      plan = plan_move(now, client, target, source_load, target_load) else continue
       candidates.push(Candidate { tablet, target, estimate: plan.estimate })
     }
   }
@@ -77,11 +81,19 @@ fn Steering.believed_load(self, now: Duration, neighbor: PointId) -> Load? {
   if @news.get(neighbor) is some(news) and now < news.until { news.load } else { 0 }
 }
 
-fn plan_move(client: Client, target: PointId, source_load: Load, target_load: Load) -> Plan? {
+fn plan_move(
+  now: Duration,
+  client: Client,
+  target: PointId,
+  source_load: Load,
+  target_load: Load,
+) -> Plan? {
+  sighting = try client.signals.get(target)
+  if now - sighting.at >= signal_lifetime { return none }
   Plan.of(Estimate {
     demand: client.demand,
     source_signal: client.signal,
-    target_signal: try client.signals.get(target),
+    target_signal: sighting.signal,
     source_load,
     target_load,
   })
@@ -146,7 +158,7 @@ fn Steering.follow(edit self, now: Duration, move: Move, clients: Clients, edit 
       out.send(:peer(@point, move.target, :offer(offer)))
       @move = Move { ..move, stage: :offered(estimate, now + offer_retry, deadline) }
     }
-    :agreed(target_load) => if @invite(move, clients, target_load, edit out) {
+    :agreed(target_load) => if @invite(now, move, clients, target_load, edit out) {
       @move = Move {
         ..move,
         stage: :invited(target_load, now + invitation_retry, now + answer_timeout),
@@ -159,7 +171,7 @@ fn Steering.follow(edit self, now: Duration, move: Move, clients: Clients, edit 
     // helps. Otherwise it would never learn that the tablet is silent, and would ask it over and
     // over.
     :invited(target_load, retry_at, deadline) => if now >= retry_at {
-      _ = @invite(move, clients, target_load, edit out)
+      _ = @invite(now, move, clients, target_load, edit out)
       @move = Move { ..move, stage: :invited(target_load, now + invitation_retry, deadline) }
     }
     :accepted => {}
@@ -170,13 +182,14 @@ fn Steering.follow(edit self, now: Duration, move: Move, clients: Clients, edit 
 // sends nothing, if it can't be.
 fn Steering.invite(
   self,
+  now: Duration,
   move: Move,
   clients: Clients,
   target_load: Load,
   edit out: Outbox,
 ) -> Bool {
-  plan =
-    plan_move(clients[move.tablet], move.target, total_load(clients), target_load) else return false
+  plan = plan_move(now, clients[move.tablet], move.target, total_load(clients), target_load)
+    else return false
   invitation = Invitation { move: move.id, session: move.session, target: move.target, plan }
   out.send(:down(@point, move.tablet, :invitation(invitation)))
   out.note(:invited(@point, move.tablet, invitation))

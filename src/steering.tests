@@ -1,4 +1,4 @@
-import ./protocol { Message }
+import ./protocol { Message, Sighting }
 
 const here = PointId(0)
 const there = PointId(1)
@@ -7,7 +7,13 @@ const distant = TabletId(1)
 
 // `near` costs 28.5% here, and `distant` 56.2%. Either would cost 28.5% there.
 fn two_clients() -> Clients {
-  client = Client { session: 1, demand: 12_000, signal: -50, signals: Map.of_pairs([(there, -60)]) }
+  client = Client {
+    session: 1,
+    demand: 12_000,
+    signal: -50,
+    signals: Map.of_pairs([(there, Sighting { signal: -60, at: 0s })]),
+  }
+
   Map.of_pairs([(near, client), (distant, Client { ..client, signal: -72 })])
 }
 
@@ -22,8 +28,15 @@ fn summarize(message: Message) -> Sent {
   }
 }
 
-fn Steering.sends(edit self, now: Duration, clients: Clients = two_clients()) -> List<Sent> {
+// The tablets last heard the neighbor `signal_age` ago.
+fn Steering.sends(
+  edit self,
+  now: Duration,
+  take clients: Clients = two_clients(),
+  signal_age: Duration = 0s,
+) -> List<Sent> {
   var out = Outbox {}
+  for _, edit client in clients { client.signals[there].at = now - signal_age }
   @tick(now, clients, edit out)
   out.messages.map(summarize)
 }
@@ -49,10 +62,21 @@ test "an invitation is withdrawn if it would no longer help" {
   if each(true, false) {
     clients[distant].demand = 0
   } else {
-    clients[distant].signals[there] = -76
+    clients[distant].signals[there].signal = -76
   }
 
   expect steering.sends(0s, clients) == [:cancel]
+}
+
+test "a signal that's 300ms old starts no offer, and justifies no invitation" {
+  var fresh = Steering.new(here), stale = Steering.new(here)
+  expect fresh.sends(1s, signal_age: 299ms) == [:offer(distant)]
+  expect stale.sends(1s, signal_age: 300ms) == []
+
+  (fresh, stale) = (agreed(), agreed())
+  expect fresh.sends(0s, signal_age: 299ms) == [:invitation(distant, 7)]
+  expect fresh.sends(20ms, signal_age: 319ms) == []
+  expect stale.sends(0s, signal_age: 300ms) == [:cancel]
 }
 
 test "an invitation that stops helping isn't repeated, but silence still counts as a refusal" {

@@ -3,7 +3,9 @@ import json { Json }
 import ./airtime { Demand, Signal }
 import ./inbox { Inbox, Packet }
 import ./lesson { Lesson }
-import ./protocol { Answer, Downlink, Hello, Invitation, Outbox, PointId, Session, TabletId }
+import ./protocol {
+  Answer, Downlink, Hello, Invitation, Outbox, PointId, Session, Sighting, TabletId,
+}
 
 const first_scan = 250ms  // Long enough for three beacons from each point.
 const sighting_lifetime = 1s
@@ -16,8 +18,6 @@ const silence_timeout = 500ms
 pub type Attitude = accepts | refuses | ignores
 
 Attitude is Json
-
-data Sighting { signal: Signal, at: Duration }
 
 // The point that a tablet is connected to, or is trying to join.
 pub data Link {
@@ -123,13 +123,13 @@ fn Tablet.give_up(edit self, now: Duration, link: Link, edit out: Outbox) {
 // be down, or unable to hear the tablet.
 fn Tablet.best_point(self, now: Duration) -> PointId? {
   heard = @signals(now).entry_list()
-  heard.min_by(entry => (@failures.get(entry.key) else 0, -entry.value))?.key
+  heard.min_by(entry => (@failures.get(entry.key) else 0, -entry.value.signal))?.key
 }
 
-fn Tablet.signals(self, now: Duration) -> Map<PointId, Signal> {
-  var signals = Map<PointId, Signal>()
+fn Tablet.signals(self, now: Duration) -> Map<PointId, Sighting> {
+  var signals = Map<PointId, Sighting>()
   for point, sighting in @sightings {
-    if now - sighting.at < sighting_lifetime { signals[point] = sighting.signal }
+    if now - sighting.at < sighting_lifetime { signals[point] = sighting }
   }
 
   signals

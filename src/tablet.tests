@@ -63,6 +63,20 @@ test "a tablet that hears no point any more stays quiet" {
   expect out == Outbox { notes: [:lost_point(me, near)] }
 }
 
+test "a hello says when each beacon was heard, and leaves out those of a second ago" {
+  var tablet = new_tablet(), out = Outbox {}
+  tablet.hear_beacon(0s, PointId(2), -30)
+  tablet.hear_beacon(1ms, far, -70)
+  tablet.hear_beacon(800ms, near, -40)
+  tablet.hear_beacon(900ms, near, -50)
+  tablet.tick(1s, edit out)
+  [:up(_, _, :hello(hello))] = out.messages else panic("it greets one point")
+  expect hello.signals == Map.of_pairs([
+    (far, Sighting { signal: -70, at: 1ms }),
+    (near, Sighting { signal: -50, at: 900ms }),
+  ])
+}
+
 test "a tablet confirms every packet from its point, and delivers each once" {
   var tablet = connected_tablet()
   first = Packet { number: 0, due_at: 10ms }

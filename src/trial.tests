@@ -38,7 +38,7 @@ pub data Trial {
 pub fn Trial.new(scenario: Scenario) -> Trial {
   Trial {
     simulation: Simulation.new(scenario),
-    witness: Witness.new(),
+    witness: Witness.new(scenario),
     delivered: List.filled(scenario.tablets.size, 0),
     airtime: List.filled(scenario.points.size, 0),
   }

@@ -1,12 +1,32 @@
 // Watches every message of a trial, and holds each invitation to the rules. It sees no node's
 // state.
+import ./airtime { Signal }
 import ./protocol { Invitation, MoveId, Outbox, PointId, Session, TabletId }
+import ./scenario { Scenario }
 
 data Asking { move: MoveId, at: Duration }
 
-pub type Witness { last_asked: Map<(PointId, TabletId, Session), Asking> = Map() }
+pub type Witness {
+  scenario: Scenario,
+  last_asked: Map<(PointId, TabletId, Session), Asking> = Map(),
+}
 
-pub fn Witness.new() -> Witness { Witness {} }
+pub fn Witness.new(take scenario: Scenario) -> Witness {
+  scenario.events.sort_by(event => event.at)
+  Witness { scenario }
+}
+
+// Where the scenario has put the tablet at that time.
+fn Witness.real_signal(self, at: Duration, tablet: TabletId, point: PointId) -> Signal? {
+  var signal = @scenario.tablets[Int(tablet)].position.signals.get(point)
+  for event in @scenario.events {
+    if event.at <= at and event.change is :walk(walker, position) and walker == tablet {
+      signal = position.signals.get(point)
+    }
+  }
+
+  signal
+}
 
 pub fn Witness.watch(edit self, now: Duration, out: Outbox) {
   for note in out.notes {
@@ -15,6 +35,7 @@ pub fn Witness.watch(edit self, now: Duration, out: Outbox) {
 
   for message in out.messages {
     if message is :down(from, tablet, :invitation(invitation)) {
+      @check_signals(now, from, tablet, invitation)
       @check_not_pestered(now, from, tablet, invitation)
     }
   }
@@ -23,6 +44,21 @@ pub fn Witness.watch(edit self, now: Duration, out: Outbox) {
 // A point can't remember the answer that it was still waiting for.
 fn Witness.see_reboot(edit self, now: Duration, point: PointId) {
   @last_asked.retain(((asker, _, _), asking) => asker != point or now - asking.at > 200ms)
+}
+
+// The tablet really had both of the estimate's signals in the last 300ms.
+fn Witness.check_signals(
+  self,
+  now: Duration,
+  from: PointId,
+  tablet: TabletId,
+  invitation: Invitation,
+) {
+  estimate = invitation.plan.estimate
+  lately = List.filled_by(300, age => now - age * 1ms)
+  expect estimate.target_signal >= -75 and invitation.target != from
+  expect lately.any(at => @real_signal(at, tablet, invitation.target) == estimate.target_signal)
+  expect lately.any(at => @real_signal(at, tablet, from) == estimate.source_signal)
 }
 
 // A tablet that says yes starts a new session. So one that's asked twice in a session didn't.
