@@ -30,6 +30,7 @@
   least 2 percentage points below that load, counting the tablets that it has already agreed to take.
 - A neighbor that's full, or doesn't reply within 200 ms, is left alone for 2 s. So a wire that takes
   over 100 ms each way allows no invitations.
+- An invitation uses the load that the neighbor gave in its reply, which is less than 400 ms old.
 - A tablet that refuses is left alone for 10 s, then 1 minute, and then 10 minutes each time, until it
   says yes. No answer within 200 ms counts as a refusal, even if the radio lost it, or the move
   stopped helping in the meantime. Only a reboot in those 200 ms makes a point forget that it asked.

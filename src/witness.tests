@@ -1,13 +1,23 @@
 // Watches every message of a trial, and holds each invitation to the rules. It sees no node's
 // state.
-import ./airtime { Signal }
-import ./protocol { Invitation, MoveId, Outbox, PointId, Session, TabletId }
+import ./airtime { Demand, Signal, cost }
+import ./protocol { Invitation, MoveId, Offer, Outbox, PointId, Reply, Session, TabletId }
 import ./scenario { Scenario }
 
 data Asking { move: MoveId, at: Duration }
 
+// A point answered a tablet's hello, when the tablet really cost it `load`.
+data Welcome { at: Duration, session: Session, load: Int }
+
+// A neighbor agreed to an offer, and said that its own load was `load`.
+data Agreement { at: Duration, source: PointId, neighbor: PointId, offer: Offer, load: Int }
+
 pub type Witness {
   scenario: Scenario,
+  sessions: Map<TabletId, Session> = Map(),
+  welcomes: Map<(PointId, TabletId), Welcome> = Map(),
+  offers: Map<(PointId, MoveId), Offer> = Map(),
+  agreements: List<Agreement> = [],
   last_asked: Map<(PointId, TabletId, Session), Asking> = Map(),
 }
 
@@ -34,16 +44,93 @@ pub fn Witness.watch(edit self, now: Duration, out: Outbox) {
   }
 
   for message in out.messages {
-    if message is :down(from, tablet, :invitation(invitation)) {
-      @check_signals(now, from, tablet, invitation)
-      @check_not_pestered(now, from, tablet, invitation)
+    match message {
+      :up(tablet, _, :hello(hello)) => @sessions[tablet] = hello.session
+      :down(point, tablet, :welcome(session)) => @see_welcome(now, point, tablet, session)
+      :peer(source, _, :offer(offer)) => @offers[(source, offer.move)] = offer
+      :peer(neighbor, source, :reply(reply)) => @check_reply(now, neighbor, source, reply)
+      :down(from, tablet, :invitation(invitation)) => {
+        @check_signals(now, from, tablet, invitation)
+        @check_loads(now, from, tablet, invitation)
+        @check_not_pestered(now, from, tablet, invitation)
+      }
+      else => {}
     }
   }
 }
 
-// A point can't remember the answer that it was still waiting for.
+// A point loses its tablets, and can't remember an answer that it was still waiting for.
 fn Witness.see_reboot(edit self, now: Duration, point: PointId) {
+  @welcomes.retain(((host, _), _) => host != point)
   @last_asked.retain(((asker, _, _), asking) => asker != point or now - asking.at > 200ms)
+}
+
+fn Witness.real_demand(self, at: Duration, tablet: TabletId) -> Demand {
+  @scenario.tablets[Int(tablet)].lesson.demand_at(at)
+}
+
+// The hello was sent a millisecond ago.
+fn Witness.see_welcome(
+  edit self,
+  now: Duration,
+  point: PointId,
+  tablet: TabletId,
+  session: Session,
+) {
+  signal = @real_signal(now, tablet, point) else panic("a point only hears a tablet in range")
+  load = cost(@real_demand(now - 1ms, tablet), signal)
+  @welcomes[(point, tablet)] = Welcome { at: now, session, load }
+}
+
+// The least and the most that a point may count. It has to count each tablet that it heard in the
+// last second, unless that has moved on, and it looks for those to forget every 20ms.
+fn Witness.load_range(self, now: Duration, point: PointId) -> (Int, Int) {
+  var least = 0, most = 0
+  for (host, tablet), welcome in @welcomes {
+    if host != point { continue }
+    if now - welcome.at < 1s and @sessions[tablet] == welcome.session { least += welcome.load }
+    if now - welcome.at < 1_020ms { most += welcome.load }
+  }
+
+  (least, most)
+}
+
+// A neighbor's figure is its load, plus at most the tablets that it agreed to in the last second.
+fn Witness.check_reply(edit self, now: Duration, neighbor: PointId, source: PointId, reply: Reply) {
+  @agreements.retain(agreement => now - agreement.at < 1s)
+  offer = @offers[(source, reply.move)]
+  var reserved = Map<(PointId, MoveId), Int>()
+  for earlier in @agreements {
+    if earlier.neighbor != neighbor or earlier.offer.tablet == offer.tablet { continue }
+    estimate = earlier.offer.estimate
+    reserved[(earlier.source, earlier.offer.move)] = cost(estimate.demand, estimate.target_signal)
+  }
+
+  (least, most) = @load_range(now, neighbor)
+  expect least <= reply.load <= most + reserved.values().sum()
+  if reply.is_accepted {
+    @agreements.push(Agreement { at: now, source, neighbor, offer, load: reply.load })
+  }
+}
+
+// The loads are the source's own, and the one that the target gave when it agreed to this tablet.
+fn Witness.check_loads(
+  self,
+  now: Duration,
+  from: PointId,
+  tablet: TabletId,
+  invitation: Invitation,
+) {
+  estimate = invitation.plan.estimate
+  expect estimate.demand == @real_demand(@welcomes[(from, tablet)].at - 1ms, tablet)
+
+  (least, most) = @load_range(now, from)
+  expect least <= estimate.source_load <= most
+  expect @agreements.any(agreed => {
+    (agreed.source, agreed.offer.move, agreed.offer.tablet) == (from, invitation.move, tablet)
+      and (agreed.neighbor, agreed.load) == (invitation.target, estimate.target_load)
+      and now - agreed.at < 400ms
+  })
 }
 
 // The tablet really had both of the estimate's signals in the last 300ms.
