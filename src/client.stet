@@ -17,7 +17,13 @@ pub data Client {
 
 pub type Clients = Map<TabletId, Client>
 
+pub spec fn sum_of_costs(clients: Clients) -> Int {
+  clients.values().sum(client => cost(client.demand, client.signal))
+}
+
 pub fn total_load(clients: Clients) -> Load {
+  claim result == sum_of_costs(clients)
+
   var load = 0
   for _, client in clients { load += cost(client.demand, client.signal) }
   load

@@ -127,7 +127,7 @@ pub fn Point.hear_peer(
       reply = @reservations.consider(now, from, offer, @load())
       out.send(:peer(@id, from, :reply(reply)))
     }
-    :reply(reply) => @steering.hear_reply(now, reply)
+    :reply(reply) => @steering.hear_reply(now, from, reply)
     :cancel(move) => @reservations.cancel(from, move)
     :arrived(tablet, session) => @hand_over(now, from, tablet, session, edit out)
     // These packets are never forwarded again, so they can't go around in a loop.

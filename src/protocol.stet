@@ -82,3 +82,13 @@ pub data Outbox { messages: List<Message> = [], notes: List<Note> = [] }
 
 pub fn Outbox.send(edit self, take message: Message) { @messages.push(message) }
 pub fn Outbox.note(edit self, take note: Note) { @notes.push(note) }
+
+// For claims about what a call sends: it leaves the `earlier` messages alone, and adds these.
+pub spec fn Outbox.extends(self, earlier: Outbox) -> Bool {
+  @messages.size >= earlier.messages.size
+    and identical(@messages[..earlier.messages.size], earlier.messages[..])
+}
+
+pub spec fn Outbox.since(self, earlier: Outbox) -> [Message] {
+  @messages[min(earlier.messages.size, @messages.size)..]
+}

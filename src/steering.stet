@@ -2,9 +2,11 @@
 // the tablet once the neighbor has agreed. It can only read the point's clients, so nothing that
 // happens here can cut a tablet off.
 import ./airtime { Load }
-import ./client { Client, Clients, total_load }
+import ./client { Client, Clients, sum_of_costs, total_load }
 import ./plan { Estimate, Plan }
-import ./protocol { Answer, Invitation, MoveId, Offer, Outbox, PointId, Reply, Session, TabletId }
+import ./protocol {
+  Answer, Invitation, Message, MoveId, Offer, Outbox, PointId, Reply, Session, TabletId,
+}
 import ./setbacks { Setbacks }
 
 const search_interval = 100ms
@@ -41,6 +43,34 @@ pub type Steering {
   next_search_at: Duration = 0s,
   moves_started: Int = 0,
   pub readonly setbacks: Setbacks = Setbacks.new(),
+  // All that it has heard since booting.
+  replies: ProofOnly<List<(PointId, Reply)>> = proof_only([]),
+}
+  claim if @move is some(move) { move.target != @point }
+
+  // A move only goes ahead on its own target's word.
+  claim if @move is some(move) and move.stage is :agreed(load) | :invited(load, _, _) {
+    @replies.has((move.target, Reply { move: move.id, is_accepted: true, load }))
+  }
+
+// Rule 1. An invitation's Plan has an adequate signal, and lowers the busier load. This says that
+// the figures in it are this tablet's, this point's and those of the neighbor that it names.
+pub spec fn Steering.justifies(self, now: Duration, clients: Clients, message: Message) -> Bool {
+  :down(from, tablet, :invitation(invitation)) = message else return true
+  client = clients.get(tablet) else return false
+  sighting = client.signals.get(invitation.target) else return false
+  estimate = invitation.plan.estimate
+  agreement = Reply { move: invitation.move, is_accepted: true, load: estimate.target_load }
+
+  from == @point
+    and invitation.target != @point
+    and invitation.session == client.session
+    and estimate.demand == client.demand
+    and estimate.source_signal == client.signal
+    and estimate.target_signal == sighting.signal
+    and now - sighting.at < 300ms
+    and estimate.source_load == sum_of_costs(clients)
+    and @replies.has((invitation.target, agreement))
 }
 
 pub fn Steering.new(point: PointId) -> Steering { Steering { point } }
@@ -52,6 +82,10 @@ pub fn Steering.after_reboot(take self) -> Steering {
 }
 
 pub fn Steering.tick(edit self, now: Duration, clients: Clients, edit out: Outbox) {
+  claim out.extends(old out)
+  claim every message in out.since(old out) { @justifies(now, clients, message) }
+  claim @replies == old @replies
+
   if @move is none and now >= @next_search_at {
     @next_search_at = now + search_interval
     if @best_candidate(now, clients) is some(best) { @start(now, best, clients) }
@@ -62,6 +96,8 @@ pub fn Steering.tick(edit self, now: Duration, clients: Clients, edit out: Outbo
 
 // The move that leaves the busier point with the least load, and among those, the neighbor.
 fn Steering.best_candidate(self, now: Duration, clients: Clients) -> Candidate? {
+  claim if result is some(best) { best.target != @point }
+
   source_load = total_load(clients)
   var candidates = List<Candidate>()
   for tablet, client in clients {
@@ -100,6 +136,8 @@ fn plan_move(
 }
 
 fn Steering.start(edit self, now: Duration, candidate: Candidate, clients: Clients) {
+  proved require candidate.target != @point
+
   Candidate { tablet, target, estimate } = candidate
   @moves_started += 1
   id = MoveId(@moves_started)
@@ -108,9 +146,12 @@ fn Steering.start(edit self, now: Duration, candidate: Candidate, clients: Clien
   @move = Move { id, tablet, session, target, stage }
 }
 
-pub fn Steering.hear_reply(edit self, now: Duration, reply: Reply) {
+pub fn Steering.hear_reply(edit self, now: Duration, from: PointId, reply: Reply) {
+  claim @replies == old @replies + [(from, reply)]
+
+  @replies = proof_only(@replies + [(from, reply)])
   edit move = @move else return
-  if reply.move != move.id { return }
+  if from != move.target or reply.move != move.id { return }
   :offered(estimate, _, _) = move.stage else return
   @news[move.target] = News { load: reply.load, until: now + news_lifetime }
   if reply.is_accepted {
@@ -142,6 +183,8 @@ pub fn Steering.hear_answer(
 }
 
 fn Steering.follow(edit self, now: Duration, move: Move, clients: Clients, edit out: Outbox) {
+  proved require @move == move
+
   client = clients.get(move.tablet) else return @end(edit out)  // It has left.
   if client.session != move.session {                           // It has left, and come back.
     if move.stage is :accepted { @setbacks.add_failed_move(now, move.tablet, move.target) }

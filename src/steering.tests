@@ -45,7 +45,7 @@ fn Steering.sends(
 fn agreed() -> Steering {
   var steering = Steering.new(here)
   expect steering.sends(0s) == [:offer(distant)]
-  steering.hear_reply(0s, Reply { move: MoveId(1), is_accepted: true, load: 7 })
+  steering.hear_reply(0s, there, Reply { move: MoveId(1), is_accepted: true, load: 7 })
   steering
 }
 
@@ -90,7 +90,7 @@ test "an invitation that stops helping isn't repeated, but silence still counts 
 test "a neighbor that's full or silent is left alone for a while" {
   var steering = Steering.new(here)
   expect steering.sends(0s) == [:offer(distant)]
-  steering.hear_reply(0s, Reply { move: MoveId(1), is_accepted: false, load: 900_000 })
+  steering.hear_reply(0s, there, Reply { move: MoveId(1), is_accepted: false, load: 900_000 })
   expect steering.sends(1_900ms) == [] and steering.sends(2s) == [:offer(distant)]
   expect steering.sends(2_049ms) == [] and steering.sends(2_050ms) == [:offer(distant)]
   expect steering.sends(2_200ms) == [:cancel]
@@ -100,8 +100,15 @@ test "a neighbor that's full or silent is left alone for a while" {
 test "a reply from before a reboot doesn't start an invitation" {
   var steering = agreed().after_reboot()
   expect steering.sends(1ms) == [:offer(distant)]
-  steering.hear_reply(2ms, Reply { move: MoveId(1), is_accepted: true, load: 7 })
+  steering.hear_reply(2ms, there, Reply { move: MoveId(1), is_accepted: true, load: 7 })
   expect steering.sends(2ms) == []
+}
+
+test "only the neighbor that was asked can agree" {
+  var steering = Steering.new(here)
+  expect steering.sends(0s) == [:offer(distant)]
+  steering.hear_reply(1ms, PointId(2), Reply { move: MoveId(1), is_accepted: true, load: 7 })
+  expect steering.sends(1ms) == []
 }
 
 test "after a refusal, silence or a failed move, another tablet is tried, even after a reboot" {
@@ -122,9 +129,9 @@ test "after a refusal, silence or a failed move, another tablet is tried, even a
 test "a point tries again at once only if the reply taught it something" {
   var steering = Steering.new(here)
   expect steering.sends(0s) == [:offer(distant)]
-  steering.hear_reply(4ms, Reply { move: MoveId(1), is_accepted: false, load: 7 })
+  steering.hear_reply(4ms, there, Reply { move: MoveId(1), is_accepted: false, load: 7 })
   expect steering.sends(4ms) == [:offer(distant)]
-  steering.hear_reply(8ms, Reply { move: MoveId(2), is_accepted: false, load: 7 })
+  steering.hear_reply(8ms, there, Reply { move: MoveId(2), is_accepted: false, load: 7 })
   expect steering.sends(103ms) == [] and steering.sends(104ms) == [:offer(distant)]
 }
 
