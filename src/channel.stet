@@ -1,7 +1,7 @@
 // Shares a point's airtime among its tablets. Each gets equal time and not an equal number of
 // packets, so a distant tablet slows only itself.
 import ./airtime { packet_micros }
-import ./client { Clients }
+import ./client { Client, Clients, sum_of_costs }
 import ./inbox { Packet }
 import ./protocol { TabletId }
 
@@ -22,6 +22,13 @@ pub fn Channel.new() -> Channel { Channel {} }
 pub fn Channel.transmit(edit self, now: Duration, edit clients: Clients) -> List<Transmission> {
   // Every packet is paid for, out of 1,000 microseconds a tick.
   claim result.sum(sent => sent.micros) + @spent <= old @spent + 1000
+
+  // Only the tablets' queues and turns change.
+  claim sum_of_costs(clients) == sum_of_costs(old clients)
+  claim every tablet, was in old clients {
+    clients.get(tablet) is some(client)
+      and identical(client, Client { ..was, queue: client.queue, turn: client.turn })
+  }
 
   var finished = List<Transmission>()
   @spent += tick.micros()

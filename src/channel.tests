@@ -1,5 +1,4 @@
 import ./airtime { Signal }
-import ./client { Client }
 
 type Signals = List<Signal> where 1 <= it.size <= 6
 

@@ -20,7 +20,7 @@ const transfer_period = 1s
 data Departure { to: PointId, until: Duration }
 
 pub type Point {
-  id: PointId,
+  pub readonly id: PointId,
   is_steering: Bool,
   pub readonly steering: Steering,
   pub readonly clients: Clients = Map(),
@@ -30,6 +30,7 @@ pub type Point {
   next_beacon_at: Duration = 0s,
   next_status_at: Duration = 0s,
 }
+  claim @steering.point == @id
 
 pub fn Point.new(id: PointId, is_steering: Bool = true) -> Point {
   Point { id, is_steering, steering: Steering.new(id) }
@@ -170,6 +171,9 @@ fn Point.forward(
 }
 
 pub fn Point.tick(edit self, now: Duration, edit out: Outbox) {
+  claim out.extends(old out) and @id == old @id
+  claim every message in out.since(old out) { @steering.justifies(now, @clients, message) }
+
   if now >= @next_beacon_at {
     @next_beacon_at = now + beacon_interval
     out.send(:beacon(@id))
@@ -190,6 +194,8 @@ pub fn Point.tick(edit self, now: Duration, edit out: Outbox) {
 }
 
 fn Point.announce_clients(self, now: Duration, edit out: Outbox) {
+  claim out.adds_no_invitation(old out)
+
   for tablet, client in @clients {
     out.send(:to_server(@id, status(tablet, client)))
     if now < client.joined_at + transfer_period {

@@ -92,3 +92,8 @@ pub spec fn Outbox.extends(self, earlier: Outbox) -> Bool {
 pub spec fn Outbox.since(self, earlier: Outbox) -> [Message] {
   @messages[min(earlier.messages.size, @messages.size)..]
 }
+
+pub spec fn Outbox.adds_no_invitation(self, earlier: Outbox) -> Bool {
+  @extends(earlier)
+    and every message in @since(earlier) { message is not :down(_, _, :invitation(_)) }
+}

@@ -24,6 +24,8 @@ pub fn Stream.new(tablet: TabletId, lesson: Lesson) -> Stream { Stream { tablet,
 
 // Sends the packets that have come due, as far as the window allows.
 pub fn Stream.tick(edit self, now: Duration, edit out: Outbox) {
+  claim out.adds_no_invitation(old out)
+
   route = @route else return
   due = @lesson.packets_due(now)
   while @resend_at.size < window and @confirmed + @resend_at.size < due {

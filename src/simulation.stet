@@ -19,6 +19,7 @@ pub type Simulation {
   outages: List<Outage>,
   events: Deque<Event>,  // Those still to come, in order.
 }
+  claim every id, point in @points { point.id == PointId(id) }
 
 pub fn Simulation.new(scenario: Scenario) -> Simulation {
   setups = scenario.tablets
@@ -40,8 +41,19 @@ pub fn Simulation.new(scenario: Scenario) -> Simulation {
   }
 }
 
+// Whichever node sent an invitation, the point that it comes from can justify it.
+spec fn are_justified(now: Duration, points: [Point], out: Outbox) -> Bool {
+  every message in out.messages {
+    if message is :down(from, _, :invitation(_)) {
+      points.get(Int(from)) is some(point) and point.steering.justifies(now, point.clients, message)
+    }
+  }
+}
+
 // Runs one tick, and returns all that the nodes sent and noted in it.
 pub fn Simulation.step(edit self) -> Outbox {
+  claim are_justified(old @now, @points, result)
+
   var out = Outbox {}
   while @events.first() is some(event) and event.at <= @now {
     @apply(@events.remove(0).change, edit out)
@@ -50,6 +62,8 @@ pub fn Simulation.step(edit self) -> Outbox {
   for message in @network.take_arrivals(@now) { @deliver(message, edit out) }
   for edit stream in @streams { stream.tick(@now, edit out) }
   for id in 0..@points.size {
+    invariant are_justified(@now, @points[..id], out)
+
     if @is_up(PointId(id)) { @points[id].tick(@now, edit out) }
   }
 
@@ -82,6 +96,8 @@ fn Simulation.is_wired(self, point: PointId) -> Bool {
 }
 
 fn Simulation.deliver(edit self, message: Message, edit out: Outbox) {
+  claim out.adds_no_invitation(old out)
+
   match message {
     :beacon(from) => for (to, signal) in @network.carry_beacon(from) {
       @tablets[Int(to)].hear_beacon(@now, from, signal)

@@ -37,7 +37,7 @@ data Move { id: MoveId, tablet: TabletId, session: Session, target: PointId, sta
 data Candidate { tablet: TabletId, target: PointId, estimate: Estimate }
 
 pub type Steering {
-  point: PointId,
+  pub readonly point: PointId,
   move: Move? = none,
   news: Map<PointId, News> = Map(),
   next_search_at: Duration = 0s,

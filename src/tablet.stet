@@ -103,6 +103,8 @@ fn Tablet.accept_packet(edit self, from: PointId, packet: Packet, edit out: Outb
 }
 
 pub fn Tablet.tick(edit self, now: Duration, edit out: Outbox) {
+  claim out.adds_no_invitation(old out)
+
   if @link is some(link) and now >= link.give_up_at { @give_up(now, link, edit out) }
   if @link is none and now >= first_scan and @best_point(now) is some(point) { @join(now, point) }
 
