@@ -1,7 +1,7 @@
 // The rules that an access point follows.
 import ./airtime { Load, Signal }
 import ./channel { Channel }
-import ./client { Client, Clients, total_load }
+import ./client { Client, Clients, sum_of_costs, total_load }
 import ./inbox { Packet }
 import ./protocol { Hello, Outbox, PeerMessage, PointId, Session, Status, TabletId, Uplink }
 import ./reservations { Reservations }
@@ -123,6 +123,13 @@ pub fn Point.hear_peer(
   message: PeerMessage,
   edit out: Outbox,
 ) {
+  // Its reply to an offer never understates the load of the tablets that it serves.
+  claim if message is :offer(offer) {
+    out.since(old out) is [:peer(sender, to, :reply(reply))]
+      and (sender, to, reply.move) == (@id, from, offer.move)
+      and reply.load >= sum_of_costs(@clients)
+  }
+
   match message {
     :offer(offer) => {
       reply = @reservations.consider(now, from, offer, @load())

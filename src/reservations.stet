@@ -30,6 +30,14 @@ pub fn Reservations.consider(
   offer: Offer,
   client_load: Load,
 ) -> Reply {
+  claim result.move == offer.move and result.load >= client_load
+
+  // It only agrees if it would stay below the source's load.
+  claim if result.is_accepted {
+    result.load + cost(offer.estimate.demand, offer.estimate.target_signal)
+      < offer.estimate.source_load
+  }
+
   @release(offer.tablet)  // The offer may be a repeat.
   @by_tablet.retain((_, reservation) => now < reservation.until)
   load = client_load + @by_tablet.values().sum(reservation => reservation.load())
