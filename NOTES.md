@@ -23,6 +23,8 @@
 ## Other rules
 - Packets have 1,500 bytes, and only go from the server to tablets. Each costs 100 µs plus its time
   at the 802.11n rate for the signal. Other frames cost no airtime, and points don't interfere.
+- A point goes by the signal of a tablet's last hello, so packets keep their old cost for about
+  100 ms after a walk.
 - Time moves in steps of 1 ms, and every message takes at least one.
 - A tablet listens for 250 ms, and then joins the strongest point. However weak that gets, it only
   leaves when it's invited, or after 500 ms with no welcome. It gives each new point 200 ms.

@@ -40,6 +40,9 @@ pub fn cost(demand: Demand, signal: Signal) -> Load {
   // Only an idle tablet is free.
   claim (result == 0) == (demand == 0)
 
+  // It's the packets in a second, one for each 12 kbit/s, times what each takes, rounded up.
+  claim 0 <= result * 12 - demand * packet_micros(signal) < 12
+
   (demand * 1000 * packet_micros(signal)).ceil_div(packet_bits)
 }
 
@@ -53,10 +56,14 @@ test packet_micros {
   -64 => 285
   -65 => 306
   -66 => 331
+  -67 => 408
   -70 => 408
   -71 => 562
+  -74 => 562
   -75 => 716
+  -77 => 716
   -78 => 1_024
+  -79 => 1_024
   -80 => 1_947
   -82 => 1_947
 }

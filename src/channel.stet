@@ -15,6 +15,7 @@ pub type Channel {
   spent: Size = 0,  // The microseconds that have gone toward a packet that isn't finished.
   current_turn: Int = 0,
 }
+  claim @spent < 1_947  // No more can be saved up than the slowest packet takes.
 
 pub fn Channel.new() -> Channel { Channel {} }
 
@@ -22,6 +23,9 @@ pub fn Channel.new() -> Channel { Channel {} }
 pub fn Channel.transmit(edit self, now: Duration, edit clients: Clients) -> List<Transmission> {
   // Every packet is paid for, out of 1,000 microseconds a tick.
   claim result.sum(sent => sent.micros) + @spent <= old @spent + 1000
+  claim every sent in result {
+    (old clients).get(sent.tablet) is some(client) and sent.micros == packet_micros(client.signal)
+  }
 
   // Only the tablets' queues and turns change.
   claim sum_of_costs(clients) == sum_of_costs(old clients)

@@ -1,13 +1,13 @@
-// Watches every message of a trial, and holds each invitation to the rules. It sees no node's
-// state.
-import ./airtime { Demand, Signal, cost }
+// Watches every message of a trial, and holds the invitations and the airtime to the rules. It
+// knows where the tablets really are, and sees no node's state.
+import ./airtime { Demand, Signal, cost, packet_micros }
 import ./protocol { Invitation, MoveId, Offer, Outbox, PointId, Reply, Session, TabletId }
 import ./scenario { Scenario }
 
 data Asking { move: MoveId, at: Duration }
 
 // A point answered a tablet's hello, when the tablet really cost it `load`.
-data Welcome { at: Duration, session: Session, load: Int }
+data Welcome { at: Duration, session: Session, signal: Signal, load: Int }
 
 // A neighbor agreed to an offer, and said that its own load was `load`.
 data Agreement { at: Duration, source: PointId, neighbor: PointId, offer: Offer, load: Int }
@@ -39,14 +39,18 @@ fn Witness.real_signal(self, at: Duration, tablet: TabletId, point: PointId) -> 
 }
 
 pub fn Witness.watch(edit self, now: Duration, out: Outbox) {
+  var noted_airtime = List.filled(@scenario.points.size, 0), real_airtime = copy noted_airtime
   for note in out.notes {
     if note is :rebooted(point) { @see_reboot(now, point) }
+    if note is :used_airtime(point, micros) { noted_airtime[Int(point)] += micros }
   }
 
   for message in out.messages {
     match message {
       :up(tablet, _, :hello(hello)) => @sessions[tablet] = hello.session
       :down(point, tablet, :welcome(session)) => @see_welcome(now, point, tablet, session)
+      :down(point, tablet, :packet(_)) =>
+        real_airtime[Int(point)] += packet_micros(@welcomes[(point, tablet)].signal)
       :peer(source, _, :offer(offer)) => @offers[(source, offer.move)] = offer
       :peer(neighbor, source, :reply(reply)) => @check_reply(now, neighbor, source, reply)
       :down(from, tablet, :invitation(invitation)) => {
@@ -57,6 +61,8 @@ pub fn Witness.watch(edit self, now: Duration, out: Outbox) {
       else => {}
     }
   }
+
+  expect noted_airtime == real_airtime
 }
 
 // A point loses its tablets, and can't remember an answer that it was still waiting for.
@@ -79,7 +85,7 @@ fn Witness.see_welcome(
 ) {
   signal = @real_signal(now, tablet, point) else panic("a point only hears a tablet in range")
   load = cost(@real_demand(now - 1ms, tablet), signal)
-  @welcomes[(point, tablet)] = Welcome { at: now, session, load }
+  @welcomes[(point, tablet)] = Welcome { at: now, session, signal, load }
 }
 
 // The least and the most that a point may count. It has to count each tablet that it heard in the
