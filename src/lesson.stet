@@ -33,3 +33,8 @@ test "a packet is counted from the moment that it's due" (demand: Demand, number
   due_at = lesson.packet(number).due_at
   expect lesson.packets_due(due_at - 1ms) <= number < lesson.packets_due(due_at)
 }
+
+test "a lesson may close as it opens" {
+  lesson = Lesson { demand: 1_200, opens_at: 1s, closes_at: 1s }
+  expect lesson.demand_at(1s) == 0 and lesson.packets_due(2s) == 0
+}

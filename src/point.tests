@@ -78,6 +78,12 @@ test "a point sends what it holds, and tells the server what it lacks" {
   expect point.sends(10ms) == [:down(here, tablet, :packet(packet(7)))]
 }
 
+test "a receipt or a hello also stands for the earlier receipts that were lost" {
+  var point = serving_point()
+  point.hear(0s, each(:receipt(6, 7), :hello(Hello { ..greeting, next_packet: 7 })))
+  expect point.clients[tablet].queue.packets() == [packet(7)]
+}
+
 test "a point forgets a tablet after a second of silence" {
   var point = serving_point()
   point.sends(980ms)

@@ -133,3 +133,10 @@ test "a walk may come at any time between two beacons, and only the first tablet
   expect trial.count(note => note is :invited(_, _, _)) == 1
   expect trial.places().all(place => place == 0)
 }
+
+test "no tablet is invited while either point is unplugged" {
+  var scenario = school([pupil(12_000, [-50, -60]), pupil(12_000, [-50])])
+  scenario.events = [event(0s, :unplug(PointId(each(0, 1)), 1h))]
+  trial = Trial.run(scenario)
+  expect trial.places() == [0, 0] and trial.count(note => note is :invited(_, _, _)) == 0
+}

@@ -53,7 +53,8 @@ test "the costliest tablet is invited, with the neighbor's own figure, until it 
   var steering = agreed(), out = Outbox {}
   expect steering.sends(0s) == [:invitation(distant, 7)]
   expect steering.sends(19ms) == [] and steering.sends(20ms) == [:invitation(distant, 7)]
-  steering.hear_answer(21ms, MoveId(1), :yes, edit out)
+  expect steering.sends(39ms) == [] and steering.sends(40ms) == [:invitation(distant, 7)]
+  steering.hear_answer(41ms, MoveId(1), :yes, edit out)
   expect steering.sends(300ms) == []
 }
 
@@ -139,4 +140,14 @@ test "an answer to another move is ignored" {
   var steering = agreed(), out = Outbox {}
   steering.hear_answer(0s, MoveId(0), :no, edit out)
   expect steering.sends(0s) == [:invitation(distant, 7)]
+}
+
+test "a tablet that says yes is forgiven its refusals" {
+  var steering = agreed(), out = Outbox {}
+  steering.hear_answer(0s, MoveId(1), :no, edit out)
+  expect steering.setbacks.refusals.has(distant) and steering.sends(10s) == [:offer(distant)]
+  steering.hear_reply(10s, there, Reply { move: MoveId(2), is_accepted: true, load: 7 })
+  expect steering.sends(10s) == [:invitation(distant, 7)]
+  steering.hear_answer(10s, MoveId(2), :yes, edit out)
+  expect steering.setbacks.refusals.is_empty()
 }

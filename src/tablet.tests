@@ -126,3 +126,39 @@ test "an unwilling tablet says no, or nothing, and stays" {
   expect ignoring.hear(1s, near, invitation_to(far, 1)) == Outbox {}
   expect refusing.connected_point() == near and ignoring.connected_point() == near
 }
+
+test "a tablet that hasn't been welcomed takes no invitation" {
+  var tablet = new_tablet()
+  expect tablet.greetings(1s) == [(near, 1)]
+  expect tablet.hear(1s, near, invitation_to(far, 1)) == Outbox {}
+}
+
+test "a tablet that has moved starts its next search afresh, with the strongest point" {
+  var tablet = connected_tablet()
+  tablet.hear(1s, near, invitation_to(far, 1))
+  tablet.hear(1s, far, :welcome(2))
+  tablet.hear_beacon(1_400ms, PointId(2), -30)
+  expect tablet.greetings(1_500ms) == [(PointId(2), 3)]  // It doesn't fall back on `near`.
+  expect tablet.greetings(1_700ms) == [(near, 4)]
+
+  tablet.hear(1_700ms, near, :welcome(4))
+  expect tablet.greetings(2_200ms) == [(PointId(2), 5)]
+  expect tablet.greetings(2_400ms) == [(far, 6)]  // Its old failure isn't held against it.
+}
+
+// Runs one tick, and returns the points that its hello says may hold the queue.
+fn Tablet.previous_points(edit self, now: Duration) -> List<PointId> {
+  var out = Outbox {}
+  @tick(now, edit out)
+  [:up(_, _, :hello(hello))] = out.messages else panic("it's time for a hello")
+  hello.previous
+}
+
+test "a hello names each point that was tried since the last welcome" {
+  var tablet = connected_tablet()
+  tablet.hear(1s, near, invitation_to(far, 1))
+  expect tablet.previous_points(1s) == [near]
+  expect tablet.previous_points(1_200ms) == [far]  // It may have heard, and taken the queue.
+  tablet.hear(1_200ms, near, :welcome(3))
+  expect tablet.previous_points(1_300ms) == []
+}
