@@ -35,7 +35,8 @@
 - An invitation uses the load that the neighbor gave in its reply, which is less than 400 ms old.
 - A tablet that refuses is left alone for 10 s, then 1 minute, and then 10 minutes each time, until it
   says yes. No answer within 200 ms counts as a refusal, even if the radio lost it, or the move
-  stopped helping in the meantime. Only a reboot in those 200 ms makes a point forget that it asked.
+  stopped helping in the meantime. It isn't counted if the point reboots in those 200 ms, or the
+  tablet loses its connection.
 - A failed move earns the same pauses, but only for moves to that neighbor.
 - Each point learns for itself. A reboot loses its tablets, queues and moves, but not what it has
   learned about tablets.

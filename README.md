@@ -71,25 +71,54 @@ The points, the tablets and the lesson server share nothing but messages (src/pr
 
 ## What's proved, and what's tested
 
+The numbers are those of the rules in NOTES.md.
+
 Proved, for every input:
-- Every invitation carries an estimate in which the new signal is -75 dBm or better, and the busier
-  point's load falls. That the estimate has the right figures is only tested.
+- **Invitations (1).** Every invitation that's sent in a run carries an estimate in which the new
+  signal is -75 dBm or better, and the busier point's load falls. Its figures are the right ones, as
+  far as the point knows:
+  - The demand and both signals are the invited tablet's. The new signal is that of the point that
+    it's invited to, and is dated less than 300 ms ago.
+  - The source's load is the sum of what its tablets cost.
+  - The neighbor's load is one that it gave in agreeing to this move.
+
+  A point takes a tablet's demand and signals from each hello of its current or a newer session. A
+  neighbor's reply never understates what its own tablets cost. The proof stops at what the points
+  have heard: that the tablets and the network tell them the truth, and that a point drops the
+  tablets that have left, is only tested.
 - By that rule, an overloaded point may always give an active tablet to a neighbor that has an
-  adequate signal and would stay within 98%. The rule never sends a tablet straight back if nothing
-  else has changed.
-- A tablet's inbox gives out packets 0, 1, 2 and so on, with none repeated or skipped, however they
-  arrive. That each then reaches the lesson in that order is checked on every delivery.
-- An invitation changes nothing in a tablet that refuses or ignores it, and a tablet's answer
-  changes none of its point's connections or queues.
-- Late news from a tablet's old point changes nothing at the server.
-- In each step, a point spends at most 1 ms of airtime, plus what it had already put toward an
-  unfinished packet. A weaker signal never costs less, but the costs themselves are only tested.
+  adequate signal and would stay within 98%. That it then does is only tested. The rule never sends a
+  tablet straight back if nothing else has changed.
+- **Order (2).** A tablet's inbox gives out packets 0, 1, 2 and so on, with none repeated or skipped,
+  however they arrive.
+- **Refusals (3).** An invitation changes nothing in a tablet that refuses or ignores it, and a
+  tablet's answer changes none of its point's connections or queues. A refusal that's recorded bars
+  the tablet for at least 10 s. That points record refusals, and heed them, is only tested.
+- **Recovery (4).** Late news from a tablet's old point changes nothing at the server. The rest is
+  only tested.
+- **Airtime (5).** In each step, a point spends at most 1 ms of airtime, plus less than 2 ms that it
+  had already put toward an unfinished packet. Each packet is charged by its tablet's signal. A weaker
+  signal never costs less, but the time of a packet at each signal is only tested.
+- **Delays (6).** A tablet's mean delay is the mean of all its recorded deliveries, and its worst is
+  the longest of those and of the wait for a packet that's still due at the end. Recording each
+  delivery, and printing the figures, is only tested.
+
+Checked at run time, on every delivery: the packet that reaches a lesson is the next one (2).
 
 Only tested:
 - On a clean network, each invitation lowers the real load, no helpful move is left unmade, and a
-  tablet that refuses is asked once and keeps its session (src/balance.tests, against a model).
+  tablet that refuses is asked once and keeps its session. The first two also hold after walks,
+  reboots and unplugged wires, once the news has spread (src/balance.tests, against a model).
+- In the generated runs, whatever their faults, src/witness.tests watches every message:
+  - An invited tablet really had both signals in the last 300 ms.
+  - Both loads match the tablets that the points really heard in the last second, and the
+    neighbor's reply is less than 400 ms old.
+  - A point doesn't ask a tablet that stayed again within 10 s, unless it rebooted while it asked.
+  - The airtime that's counted is that of the packets that were sent.
 - After generated mixes of reboots, unplugged wires, walks and bad networks, each tablet ends up
   with exactly one point and its whole lesson. That includes a reboot at each millisecond of a
   handover (src/faults.tests).
-- Queues follow their tablets, airtime is shared equally, the report's figures are right, and a seed
-  repeats a run.
+- The printed rows for tablets, handovers, points and loads agree with a log of the run, under the
+  same mixes (src/report.tests). The totals of handovers, and what the points learned, are tested on
+  examples.
+- Queues follow their tablets, airtime is shared equally, and a seed repeats a run.
