@@ -18,6 +18,19 @@ test "a tablet passes over a point that can't hear it" {
   expect trial.places() == [1] and trial.delivered == [250]
 }
 
+test "a tablet that went unheard for a long time is served as soon as it walks nearer" {
+  var quiet = pupil(1_200, [-70])
+  quiet.position.unheard_by = [PointId(0)]
+  between = Position { ..position([-70, -80]), unheard_by: [PointId(0), PointId(1)] }
+  nearer = Position { ..position([-50, -80]), unheard_by: [PointId(1)] }
+  events: List<Event> = [
+    event(9s, :walk(TabletId(0), between)),
+    event(10s, :walk(TabletId(0), nearer)),
+  ]
+  trial = Trial.run(Scenario { ..school([quiet], duration: 11s), events })
+  expect trial.places() == [0] and trial.delivered == [250]
+}
+
 test "a distant tablet with a large demand doesn't slow a near one" {
   trial = Trial.run(school([pupil(12_000, [-82]), pupil(12_000, [-50])], duration: 3_020ms))
   expect trial.delivered[1] == 2_500
