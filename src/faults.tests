@@ -1,9 +1,10 @@
 // Whatever goes wrong, each tablet ends up with one point and its whole lesson.
-import ./network { Conditions }
+import ./airtime { Signal }
+import ./network { Conditions, Position }
 import ./protocol { PointId, TabletId }
 import ./scenario { Change, Scenario, TabletSetup }
 import ./trial { Trial, event, pupil, school }
-import ./trouble { Faults, Network, Pupils, troubled_school }
+import ./trouble { Faults, Index, Network, Pupils, troubled_school }
 
 // Every tablet in the scenario has to end up within reach of a point.
 fn check_recovery(scenario: Scenario) -> ignorable Trial {
@@ -48,6 +49,33 @@ test "tablets recover from any mix of faults" (
     conditions: network.conditions,
     seed,
   })
+}
+
+type Millisecond = Int where 0 <= it <= 20_000
+
+// From this time on, the tablet hears a point that can't hear it.
+data Deafness { signal: Signal, from_ms: Millisecond }
+
+// It takes up to 200ms to try each of the three points.
+test "however long a tablet has searched, it joins a point soon after that can hear it" (
+  points: [Deafness; 3],
+  helper: Index,
+  wait_ms: Millisecond,
+) {
+  set_time_limit(120s)
+  var scenario = school([pupil(0, [])]), place = Position { signals: Map() }, now = 0s
+  for id in [0, 1, 2].sorted_by(id => points[id].from_ms) {
+    now = points[id].from_ms * 1ms
+    place.signals[PointId(id)] = points[id].signal
+    place.unheard_by.push(PointId(id))
+    scenario.events.push(event(now, :walk(TabletId(0), place)))
+  }
+
+  now += 250ms + wait_ms * 1ms
+  place.unheard_by.retain(point => point != PointId(helper))
+  scenario.events.push(event(now, :walk(TabletId(0), place)))
+  scenario.duration = now + 600ms
+  expect Trial.run(scenario).places() == [helper]
 }
 
 // There's no promise of recovery here, but the trial checks every packet that does get through.
