@@ -28,6 +28,7 @@
 - Time moves in steps of 1 ms, and every message takes at least one.
 - A tablet listens for 250 ms, and then joins the strongest point. However weak that gets, it only
   leaves when it's invited, or after 500 ms with no welcome. It gives each new point 200 ms.
+  It tries the strongest that it hasn't tried yet, and then the one that it tried longest ago.
 - A point makes offers only when its load is over 50%, one at a time. The neighbor has to end up at
   least 2 percentage points below that load, counting the tablets that it has already agreed to take.
 - A neighbor that's full, or doesn't reply within 200 ms, is left alone for 2 s. So a wire that takes

@@ -37,7 +37,7 @@ pub type Tablet {
   trail: List<PointId> = [],  // Its last point, and each one that it has greeted since.
   demand: Demand = 0,
   sightings: Map<PointId, Sighting> = Map(),
-  failures: Map<PointId, Int> = Map(),  // How often each has fallen silent in the current search.
+  failed_at: Map<PointId, Duration> = Map(),  // When each last fell silent in the current search.
   inbox: Inbox = Inbox.new(),
 }
 
@@ -93,7 +93,7 @@ fn Tablet.accept_welcome(edit self, now: Duration, edit out: Outbox) {
   link.next_hello_at = now + hello_interval
   link.give_up_at = now + silence_timeout
   @trail = [link.point]
-  @failures.clear()
+  @failed_at.clear()
 }
 
 fn Tablet.accept_packet(edit self, from: PointId, packet: Packet, edit out: Outbox) {
@@ -116,16 +116,16 @@ pub fn Tablet.tick(edit self, now: Duration, edit out: Outbox) {
 
 fn Tablet.give_up(edit self, now: Duration, link: Link, edit out: Outbox) {
   if link.is_connected { out.note(:lost_point(@id, link.point)) }
-  @failures.increment(link.point)
+  @failed_at[link.point] = now
   @link = none
   if link.fallback is some(point) { @join(now, point) }
 }
 
-// The strongest point, except that each gets a turn before any is tried again. The strongest may
-// be down, or unable to hear the tablet.
+// The strongest point that hasn't been tried, or else the one that was tried longest ago. The
+// strongest may be down, or unable to hear the tablet.
 fn Tablet.best_point(self, now: Duration) -> PointId? {
   heard = @signals(now).entry_list()
-  heard.min_by(entry => (@failures.get(entry.key) else 0, -entry.value.signal))?.key
+  heard.min_by(entry => (@failed_at.get(entry.key) else 0s, -entry.value.signal))?.key
 }
 
 fn Tablet.signals(self, now: Duration) -> Map<PointId, Sighting> {
