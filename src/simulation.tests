@@ -1,3 +1,4 @@
+import ./airtime { Signal }
 import ./lesson { Lesson }
 import ./network { Conditions, Position }
 import ./scenario { TabletSetup }
@@ -103,6 +104,21 @@ test "tablets that won't move stay connected, and the others go in their place" 
   expect trial.simulation.tablets[..2].all(tablet => tablet.session == 1)
   expect trial.simulation.points[0].steering.setbacks.refusals.size == 2
   expect trial.delivered == List.filled(6, 1_250)
+}
+
+test "a point finds the one neighbor that works, behind eleven that are unplugged" {
+  signals = List.filled(12, Signal(-60)) + [-66]
+  var scenario = school(List.filled(2, pupil(12_000, signals)))
+  scenario.points = List.filled_by(13, id => "p{id}")
+  scenario.events = List.filled_by(11, id => event(0s, :unplug(PointId(id + 1), 1h)))
+  expect Trial.run(scenario).places() == [12, 0]
+}
+
+test "a point finds the one tablet that will move, behind sixty that ignore it" {
+  var tablets = List.filled(60, TabletSetup { ..pupil(400, [-50, -60]), attitude: :ignores })
+  tablets.push(pupil(300, [-50, -60]))
+  for edit tablet in tablets { tablet.lesson.closes_at = 1h }
+  expect Trial.run(school(tablets, duration: 14s)).places()[60] == 1
 }
 
 test "a tablet that the neighbor can't hear tries once, goes back and loses nothing" {
