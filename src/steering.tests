@@ -151,3 +151,69 @@ test "a tablet that says yes is forgiven its refusals" {
   steering.hear_answer(10s, MoveId(2), :yes, edit out)
   expect steering.setbacks.refusals.is_empty()
 }
+
+type NeighborCount = Int where 0 <= it <= 30
+type TabletCount = Int where 0 <= it <= 120
+type Stubbornness = ignores | refuses | comes_back
+
+// The last tablet is the cheapest, and the last neighbor the faintest, so both are tried last.
+fn crowd(now: Duration, last_tablet: Int, last_neighbor: Int, sessions: [Session]) -> Clients {
+  var signals = Map<PointId, Sighting>(), clients = Clients()
+  for id in 1..=last_neighbor {
+    signals[PointId(id)] = Sighting { signal: if id < last_neighbor { -60 } else { -66 }, at: now }
+  }
+
+  for id in 0..=last_tablet {
+    demand = if id < last_tablet { 12_000 } else { 9_000 }
+    clients[TabletId(id)] = Client { session: sessions[id], demand, signal: -72, signals }
+  }
+
+  // This one can't move.
+  clients[TabletId(-1)] = Client { session: 1, demand: 12_000, signal: -50 }
+  clients
+}
+
+test "each useless neighbor or tablet delays a move that would work by one try at most" (
+  silent: NeighborCount,
+  full: NeighborCount,
+  stubborn: TabletCount,
+  stubbornness: Stubbornness,
+) {
+  set_time_limit(120s)
+  idle = silent + full + 1
+  var steering = Steering.new(here), sessions = List.filled(stubborn + 1, Session(1))
+  var moves = Set<MoveId>()
+  for tenth in 0..10 * (idle + stubborn) {
+    now = tenth * 100ms
+    var out = Outbox {}, unheard = Outbox {}
+    steering.tick(now, crowd(now, stubborn, idle, sessions), edit out)
+    for message in out.messages {
+      match message {
+        :peer(_, to, :offer(offer)) => {
+          moves.add(offer.move)
+          expect moves.size <= idle + stubborn
+          is_accepted = Int(to) == idle
+          reply = Reply {
+            move: offer.move,
+            is_accepted,
+            load: if is_accepted { 0 } else { 99_000_000 },
+          }
+
+          if Int(to) > silent { steering.hear_reply(now, to, reply) }
+        }
+        :down(_, tablet, :invitation(_)) if Int(tablet) == stubborn => return
+        :down(_, tablet, :invitation(invitation)) => match stubbornness {
+          :ignores => {}
+          :refuses => steering.hear_answer(now, invitation.move, :no, edit unheard)
+          :comes_back => {
+            steering.hear_answer(now, invitation.move, :yes, edit unheard)
+            sessions[Int(tablet)] += 2
+          }
+        }
+        else => {}
+      }
+    }
+  }
+
+  panic("the willing tablet was never invited")
+}
