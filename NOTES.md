@@ -39,6 +39,8 @@
   stopped helping in the meantime. It isn't counted if the point reboots in those 200 ms, or the
   tablet loses its connection.
 - A failed move earns the same pauses, but only for moves to that neighbor.
+- A pause, for a tablet or a neighbor, lasts longer while the point still has other moves to try.
+  So the report's "Left alone until" is the earliest that the tablet may be asked again.
 - Each point learns for itself. A reboot loses its tablets, queues and moves, but not what it has
   learned about tablets.
 - A point goes on counting a tablet that vanished for 1 s. A closed lesson counts as no load, even

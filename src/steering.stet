@@ -19,7 +19,7 @@ const answer_timeout = 200ms
 // the hello that reports it up to 100ms later, so this leaves room for one beacon to be lost.
 const signal_lifetime = 300ms
 
-// How long a point believes what it last learned of a neighbor.
+// How long a point believes what it last learned of a neighbor, at the least.
 const news_lifetime = 2s
 
 // A neighbor's load, or none if it didn't reply.
@@ -41,6 +41,7 @@ pub type Steering {
   move: Move? = none,
   news: Map<PointId, News> = Map(),
   next_search_at: Duration = 0s,
+  round_started_at: Duration? = none,  // A round lasts until a search finds nothing to try.
   moves_started: Int = 0,
   pub readonly setbacks: Setbacks = Setbacks.new(),
   // All that it has heard since booting.
@@ -86,24 +87,35 @@ pub fn Steering.tick(edit self, now: Duration, clients: Clients, edit out: Outbo
   claim every message in out.since(old out) { @justifies(now, clients, message) }
   claim @replies == old @replies
 
-  if @move is none and now >= @next_search_at {
-    @next_search_at = now + search_interval
-    if @best_candidate(now, clients) is some(best) { @start(now, best, clients) }
-  }
-
+  if @move is none and now >= @next_search_at { @search(now, clients) }
   if @move is some(move) { @follow(now, move, clients, edit out) }
 }
 
+// News and pauses only run out between rounds. Otherwise, with enough neighbors or tablets that are
+// no use, the first would be due again before the point got to one that is.
+fn Steering.search(edit self, now: Duration, clients: Clients) {
+  @next_search_at = now + search_interval
+  round_started_at = @round_started_at.take() else now
+  best = @best_candidate(now, round_started_at, clients) else return
+  @round_started_at = round_started_at
+  @start(now, best, clients)
+}
+
 // The move that leaves the busier point with the least load, and among those, the neighbor.
-fn Steering.best_candidate(self, now: Duration, clients: Clients) -> Candidate? {
+fn Steering.best_candidate(
+  self,
+  now: Duration,
+  round_started_at: Duration,
+  clients: Clients,
+) -> Candidate? {
   claim if result is some(best) { best.target != @point }
 
   source_load = total_load(clients)
   var candidates = List<Candidate>()
   for tablet, client in clients {
     for target, _ in client.signals {
-      if target == @point or not @setbacks.allows(now, tablet, target) { continue }
-      target_load = @believed_load(now, target) else continue
+      if target == @point or not @setbacks.allows(round_started_at, tablet, target) { continue }
+      target_load = @believed_load(round_started_at, target) else continue
       plan = plan_move(now, client, target, source_load, target_load) else continue
       candidates.push(Candidate { tablet, target, estimate: plan.estimate })
     }
@@ -113,8 +125,8 @@ fn Steering.best_candidate(self, now: Duration, clients: Clients) -> Candidate? 
 }
 
 // With no news, a neighbor is taken to be idle. An offer will find out.
-fn Steering.believed_load(self, now: Duration, neighbor: PointId) -> Load? {
-  if @news.get(neighbor) is some(news) and now < news.until { news.load } else { 0 }
+fn Steering.believed_load(self, as_of: Duration, neighbor: PointId) -> Load? {
+  if @news.get(neighbor) is some(news) and as_of < news.until { news.load } else { 0 }
 }
 
 fn plan_move(

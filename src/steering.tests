@@ -145,6 +145,7 @@ test "an answer to another move is ignored" {
 test "a tablet that says yes is forgiven its refusals" {
   var steering = agreed(), out = Outbox {}
   steering.hear_answer(0s, MoveId(1), :no, edit out)
+  expect steering.sends(1s, signal_age: 300ms) == []  // With nothing to try, the round ends.
   expect steering.setbacks.refusals.has(distant) and steering.sends(10s) == [:offer(distant)]
   steering.hear_reply(10s, there, Reply { move: MoveId(2), is_accepted: true, load: 7 })
   expect steering.sends(10s) == [:invitation(distant, 7)]
