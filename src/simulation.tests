@@ -96,6 +96,18 @@ test "a crowded class is shared with the point next door" {
   expect trial.count(note => note is :answered(_, _, _, _)) == 5
 }
 
+// The third point agrees to a tablet of the first's at 690ms, and opens a lesson of its own. The
+// offer is repeated at 740ms, and the second point's comes at 750ms. That would take it to 98%.
+test "a neighbor that has second thoughts still counts the tablet that it agreed to take" {
+  var west = pupil(12_000, [-50, -82, -60]), east = pupil(12_000, [-82, -50, -70])
+  var local = pupil(12_000, [-82, -82, -50])
+  (east.lesson.opens_at, local.lesson.opens_at) = (600ms, 700ms)
+  var scenario = school([west, west, east, east, east, local], duration: 900ms)
+  scenario.conditions = Conditions { wire_delay_ms: 90 }
+  scenario.events = [event(0s, :reboot(PointId(1), 60ms))]  // Its searches come 60ms later.
+  expect Trial.run(scenario).places() == [2, 0, 1, 1, 1, 2]
+}
+
 test "tablets that won't move stay connected, and the others go in their place" {
   // These two cost the most, so they're asked first.
   stubborn = TabletSetup { ..pupil(6_000, [-66, -67]), attitude: each(:refuses, :ignores) }
