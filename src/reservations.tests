@@ -2,6 +2,14 @@ const west = PointId(0)
 const east = PointId(1)
 
 // A point at 60% offers a tablet that costs 28.5%. An idle neighbor has room for two of those.
+const estimate = Estimate {
+  demand: 12_000,
+  source_signal: -50,
+  target_signal: -50,
+  source_load: 600_000,
+  target_load: 0,
+}
+
 fn Reservations.reply(
   edit self,
   now: Duration,
@@ -9,14 +17,6 @@ fn Reservations.reply(
   tablet: Int,
   move: Int,
 ) -> (Bool, Int) {
-  estimate = Estimate {
-    demand: 12_000,
-    source_signal: -50,
-    target_signal: -50,
-    source_load: 600_000,
-    target_load: 0,
-  }
-
   offer = Offer { move: MoveId(move), tablet: TabletId(tablet), estimate }
   reply = @consider(now, source, offer, client_load: 1_000)
   (reply.is_accepted, reply.load)
@@ -39,4 +39,44 @@ test "canceling frees only that move's room" {
   expect reservations.reply(0s, east, tablet: 2, move: 3) == (true, 286_000)
   reservations.cancel(west, MoveId(2))
   expect reservations.reply(0s, east, tablet: 2, move: 4) == (true, 1_000)
+}
+
+type Source = Int where 0 <= it <= 1
+type Move = Int where 0 <= it <= 2
+type Step = offer(Source, Move, is_busy: Bool) | cancel(Source, Move) | arrive(Source, Move) | wait
+
+// Several moves are of the same tablet, from one source or from both.
+fn tablet_of(source: Source, move: Move) -> TabletId { TabletId((source + move) / 2) }
+
+// The wire may repeat and reorder these steps in any way. Once a source has been told yes, it may
+// invite its tablet, whatever it's told later.
+test "every reply counts each other tablet that may still come, and no more" (steps: List<Step>) {
+  var reservations = Reservations.new(), now = 0s
+  var agreed_at = Map<(Source, Move), Duration>()
+  for step in steps {
+    match step {
+      :offer(source, move, is_busy) => {
+        tablet = tablet_of(source, move)
+        client_load = if is_busy { 900_000 } else { 1_000 }
+        offer = Offer { move: MoveId(move), tablet, estimate }
+        reply = reservations.consider(now, PointId(source), offer, client_load)
+        coming = agreed_at.keys().map(((s, m)) => tablet_of(s, m)).filter(other => other != tablet)
+        expect Set.of(coming).size * 285_000 <= reply.load - client_load <= coming.size * 285_000
+        expect reply.is_accepted == (reply.load + 285_000 + 20_000 <= 600_000)
+        if reply.is_accepted { agreed_at[(source, move)] = now }
+      }
+      :cancel(source, move) => {
+        reservations.cancel(PointId(source), MoveId(move))
+        agreed_at.swap_remove((source, move))
+      }
+      :arrive(source, move) => {
+        reservations.release(tablet_of(source, move))
+        agreed_at.retain(((s, m), _) => tablet_of(s, m) != tablet_of(source, move))
+      }
+      :wait => {
+        now += 500ms
+        agreed_at.retain((_, at) => now - at < 1s)
+      }
+    }
+  }
 }
