@@ -31,6 +31,7 @@
   It tries the strongest that it hasn't tried yet, and then the one that it tried longest ago.
 - A point makes offers only when its load is over 50%, one at a time. The neighbor has to end up at
   least 2 percentage points below that load, counting the tablets that it has already agreed to take.
+  An agreement counts until the tablet arrives or the move is canceled, or else for 1 s.
 - A neighbor that's full, or doesn't reply within 200 ms, is left alone for 2 s. So a wire that takes
   over 100 ms each way allows no invitations.
 - An invitation uses the load that the neighbor gave in its reply, which is less than 400 ms old.

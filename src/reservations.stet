@@ -7,7 +7,7 @@ import ./protocol { MoveId, Offer, PointId, Reply, TabletId }
 // Longer than a move can take, so this only ends a reservation whose source has gone quiet.
 const lifetime = 1s
 
-data Reservation { source: PointId, move: MoveId, estimate: Estimate, until: Duration }
+data Reservation { tablet: TabletId, estimate: Estimate, until: Duration }
 
 fn Reservation.load(self) -> Load { cost(@estimate.demand, @estimate.target_signal) }
 
@@ -16,7 +16,9 @@ fn Reservation.helps(self, total: Load) -> Bool {
   Plan.of(Estimate { ..@estimate, target_load: total - @load() }) is not none
 }
 
-pub type Reservations { by_tablet: Map<TabletId, Reservation> = Map() }
+// A source may act on any acceptance that it was sent, so no later offer ends a reservation, even
+// a repeat that's refused.
+pub type Reservations { by_move: Map<(PointId, MoveId), Reservation> = Map() }
 
 pub fn Reservations.new() -> Reservations { Reservations {} }
 
@@ -38,20 +40,21 @@ pub fn Reservations.consider(
       < offer.estimate.source_load
   }
 
-  @release(offer.tablet)  // The offer may be a repeat.
-  @by_tablet.retain((_, reservation) => now < reservation.until)
-  load = client_load + @by_tablet.values().sum(reservation => reservation.load())
+  @by_move.retain((_, reservation) => now < reservation.until)
+  others = @by_move.values().filter(reservation => reservation.tablet != offer.tablet)
+  load = client_load + others.sum(reservation => reservation.load())
 
-  wanted = Reservation { source, move: offer.move, estimate: offer.estimate, until: now + lifetime }
+  wanted = Reservation { tablet: offer.tablet, estimate: offer.estimate, until: now + lifetime }
   total = load + wanted.load()
-  is_accepted = wanted.helps(total) and @by_tablet.all((_, earlier) => earlier.helps(total))
-  if is_accepted { @by_tablet[offer.tablet] = wanted }
+  is_accepted = wanted.helps(total) and others.all(earlier => earlier.helps(total))
+  if is_accepted { @by_move[(source, offer.move)] = wanted }
   Reply { move: offer.move, is_accepted, load }
 }
 
-pub fn Reservations.release(edit self, tablet: TabletId) { @by_tablet.swap_remove(tablet) }
+pub fn Reservations.release(edit self, tablet: TabletId) {
+  @by_move.retain((_, reservation) => reservation.tablet != tablet)
+}
 
-// This goes by the move, since it may arrive after a later offer of the same tablet.
 pub fn Reservations.cancel(edit self, source: PointId, move: MoveId) {
-  @by_tablet.retain((_, reservation) => reservation.source != source or reservation.move != move)
+  @by_move.swap_remove((source, move))
 }
