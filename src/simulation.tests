@@ -181,3 +181,11 @@ test "no tablet is invited while either point is unplugged" {
   trial = Trial.run(scenario)
   expect trial.places() == [0, 0] and trial.count(note => note is :invited(_, _, _)) == 0
 }
+
+// The point offers a tablet at 600ms, and repeats that until 750ms.
+test "what a point sends while it's unplugged is lost, even if the wire is back before it's due" {
+  var scenario = school([pupil(12_000, [-50, -60]), pupil(12_000, [-50])], duration: 1s)
+  scenario.conditions = Conditions { wire_delay_ms: 90 }
+  scenario.events = [event(0s, :unplug(PointId(0), 680ms))]
+  expect Trial.run(scenario).count(note => note is :invited(_, _, _)) == 0
+}
