@@ -189,3 +189,40 @@ test "what a point sends while it's unplugged is lost, even if the wire is back 
   scenario.events = [event(0s, :unplug(PointId(0), 680ms))]
   expect Trial.run(scenario).count(note => note is :invited(_, _, _)) == 0
 }
+
+type DelayMs = Int where 1 <= it <= 300
+type Millisecond = Int where 0 <= it <= 1_000
+
+// A neighbor replies to every offer that reaches it. The server answers the first status that
+// reaches it, as both lessons are open from the start.
+test "a message crosses the wire if its sender is plugged in as it leaves, and its receiver as it arrives" (
+  delay_ms: DelayMs,
+  is_source: Bool,
+  from_ms: Millisecond,
+  for_ms: Millisecond,
+) {
+  (delay, from, until) = (delay_ms * 1ms, from_ms * 1ms, (from_ms + for_ms) * 1ms)
+  var scenario = school([pupil(12_000, [-50, -60]), pupil(12_000, [-50])])
+  for edit tablet in scenario.tablets { tablet.lesson.opens_at = 0s }
+  scenario.conditions = Conditions { wire_delay_ms: delay_ms }
+  scenario.events = [event(from, :unplug(PointId(if is_source { 0 } else { 1 }), until - from))]
+
+  var trial = Trial.new(scenario), replies_due = List<Duration>(), replies = List<Duration>()
+  var first_packet_due: Duration? = none, first_packet: Duration? = none
+  while trial.simulation.now < 3s {
+    now = trial.simulation.now
+    can_send = not (is_source and from <= now < until)
+    can_arrive = is_source or not (from <= now + delay < until)
+    for message in trial.step().messages {
+      match message {
+        :peer(_, _, :offer(_)) if can_send and can_arrive => replies_due.push(now + delay)
+        :peer(_, _, :reply(_)) => replies.push(now)
+        :to_server(_, _) if can_send => first_packet_due = first_packet_due else (now + delay)
+        :from_server(_, _, _) => first_packet = first_packet else now
+        else => {}
+      }
+    }
+  }
+
+  expect replies == replies_due.filter(at => at < 3s) and first_packet == first_packet_due
+}
