@@ -46,7 +46,8 @@
   learned about tablets.
 - A point goes on counting a tablet that vanished for 1 s. A closed lesson counts as no load, even
   while its backlog drains.
-- An unplugged point keeps its tablets, which wait until the wire is back.
+- An unplugged point keeps its tablets, which wait until the wire is back. It loses the messages
+  that it sends meanwhile, and those that arrive for it. What it sent before still gets there.
 - No packet is too late to deliver. At most 256 are on their way to a tablet, and the rest wait at
   the server.
 - A tablet's worst delay includes the packet that it's still waiting for at the end.

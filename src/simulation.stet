@@ -68,7 +68,10 @@ pub fn Simulation.step(edit self) -> Outbox {
   }
 
   for edit tablet in @tablets { tablet.tick(@now, edit out) }
-  for message in out.messages { @network.send(@now, message) }
+  for message in out.messages {
+    if @can_leave(message) { @network.send(@now, message) }
+  }
+
   @now += tick
   out
 }
@@ -95,6 +98,11 @@ fn Simulation.is_wired(self, point: PointId) -> Bool {
   @is_up(point) and @now >= @outages[Int(point)].unplugged_until
 }
 
+// A point needs its wire as it sends a message, and as one arrives for it.
+fn Simulation.can_leave(self, message: Message) -> Bool {
+  if message is :peer(from, _, _) | :to_server(from, _) { @is_wired(from) } else { true }
+}
+
 fn Simulation.deliver(edit self, message: Message, edit out: Outbox) {
   claim out.adds_no_invitation(old out)
 
@@ -108,12 +116,10 @@ fn Simulation.deliver(edit self, message: Message, edit out: Outbox) {
     :down(from, to, frame) => if @network.carry_down(from, to) {
       @tablets[Int(to)].receive(@now, from, frame, edit out)
     }
-    :peer(from, to, content) => if @is_wired(from) and @is_wired(to) {
+    :peer(from, to, content) => if @is_wired(to) {
       @points[Int(to)].hear_peer(@now, from, content, edit out)
     }
-    :to_server(from, status) => if @is_wired(from) {
-      @streams[Int(status.tablet)].receive(@now, from, status, edit out)
-    }
+    :to_server(from, status) => @streams[Int(status.tablet)].receive(@now, from, status, edit out)
     :from_server(to, tablet, packet) => if @is_wired(to) {
       @points[Int(to)].hear_server(tablet, packet, edit out)
     }
