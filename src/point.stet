@@ -180,6 +180,7 @@ fn Point.forward(
 pub fn Point.tick(edit self, now: Duration, edit out: Outbox) {
   claim out.extends(old out) and @id == old @id
   claim every message in out.since(old out) { @steering.justifies(now, @clients, message) }
+  claim Channel.transmit.calls.size <= 1  // Each call uses a whole tick of airtime.
 
   if now >= @next_beacon_at {
     @next_beacon_at = now + beacon_interval

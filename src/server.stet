@@ -25,6 +25,7 @@ pub fn Stream.new(tablet: TabletId, lesson: Lesson) -> Stream { Stream { tablet,
 // Sends the packets that have come due, as far as the window allows.
 pub fn Stream.tick(edit self, now: Duration, edit out: Outbox) {
   claim out.adds_no_invitation(old out)
+  claim @route == old @route
 
   route = @route else return
   due = @lesson.packets_due(now)
@@ -39,6 +40,14 @@ pub fn Stream.receive(edit self, now: Duration, from: PointId, status: Status, e
   claim if old @route is some(route) and status.session < route.session {
     identical(self, old self) and identical(out, old out)
   }
+
+  // The route is to the first point that reported the newest session.
+  claim @route
+    == if old @route is some(route) and status.session <= route.session {
+      route
+    } else {
+      Route { point: from, session: status.session }
+    }
 
   if @route is some(route) and status.session < route.session { return }
   if @route?.session != status.session {

@@ -56,7 +56,7 @@ pub fn Tablet.hear_beacon(edit self, now: Duration, from: PointId, signal: Signa
 
 pub fn Tablet.receive(edit self, now: Duration, from: PointId, frame: Downlink, edit out: Outbox) {
   // An invitation changes nothing in a tablet that refuses or ignores it.
-  claim if frame is :invitation(_) and @attitude != :accepts { identical(self, old self) }
+  claim if frame is :invitation(_) and old @attitude != :accepts { identical(self, old self) }
 
   if @link?.point != from { return }  // The tablet's radio is on another channel.
   match frame {
