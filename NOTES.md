@@ -4,10 +4,24 @@
 - **What signal is adequate?** The spec gives no number. It's -75 dBm or better at the new point.
 - **How old may a signal be?** The spec doesn't say, and no point can know of a walk at once. The
   tablet has to have heard the new point less than 300 ms before the invitation, which allows for one
-  lost beacon. A tablet that walks out of range within that time may still be invited, and goes back.
+  lost beacon. A tablet that walks away within that time may still be invited. If the new point is out
+  of range it goes back, but at -76 to -82 dBm it moves, and stays while that point has room. The
+  alternative is for the tablet to wait for a fresh beacon before it says yes.
 - **May a move overload the neighbor?** The spec only asks that the busier point's load would fall,
   so it may: points at 200% and 90% can end near 150% each. That helps the worst served tablets, and
-  costs the class next door. The neighbor always stays below the load that the busier point had.
+  costs the class next door. The neighbor always stays below the load that the busier point had, but
+  the two together may deliver less. The alternative is to stop at 100%.
+- **How good does an estimated load have to be?** It's the sum of what a point's known tablets ask
+  for, so a move can lower the estimate and not the real load. The alternative is to go by the
+  airtime that's really used, and to make no moves just after a fault.
+  - A point counts a tablet that vanished for 1 s, and may send others away in the meantime.
+  - For about 100 ms after a short reboot, a full point looks idle, and may take a tablet.
+  - Retries count for nothing, and nor does the backlog of a closed lesson.
+- **Should a tablet leave a point that has no wire?** It doesn't, even if a working one is in range.
+  The alternative is for such a point to stop welcoming tablets.
+- **How slow may the wire be?** Over 100 ms each way, there are no invitations. And only 256 packets
+  may be on their way to a tablet, which at 100 ms is about 14 Mbit/s, whatever airtime is free. The
+  alternative is to scale both limits with the delay.
 - **Is a refusal for ever?** No. The tablet is left alone for longer each time.
 
 ## Rules that must always hold
@@ -16,7 +30,7 @@
 2. A tablet's packets reach its lesson in order, with none repeated and none skipped.
 3. A tablet that refuses to move keeps its connection, and isn't pestered.
 4. No failed move, reboot or lost message strands a tablet. Once the trouble ends, a tablet in range
-   is served by exactly one point, and gets every packet that there's airtime for.
+   is served by exactly one point, and gets every packet that the airtime and the wire allow.
 5. A point never spends more airtime than there is, and a distant tablet can't take the others' share.
 6. The report says what happened, and the same scenario and seed give the same report.
 
@@ -32,23 +46,22 @@
 - A point makes offers only when its load is over 50%, one at a time. The neighbor has to end up at
   least 2 percentage points below that load, counting the tablets that it has already agreed to take.
   An agreement counts until the tablet arrives or the move is canceled, or else for 1 s.
-- A neighbor that's full, or doesn't reply within 200 ms, is left alone for 2 s. So a wire that takes
-  over 100 ms each way allows no invitations.
+- A neighbor that's full, or doesn't reply within 200 ms, is left alone for 2 s.
 - An invitation uses the load that the neighbor gave in its reply, which is less than 400 ms old.
 - A tablet that refuses is left alone for 10 s, then 1 minute, and then 10 minutes each time, until it
-  says yes. No answer within 200 ms counts as a refusal, even if the radio lost it, or the move
-  stopped helping in the meantime. It isn't counted if the point reboots in those 200 ms, or the
-  tablet loses its connection.
-- A failed move earns the same pauses, but only for moves to that neighbor.
+  says yes. No answer within 200 ms counts as a refusal, even if the radio lost it, the tablet
+  walked out of range, or the move stopped helping in the meantime. It isn't counted if, in those
+  200 ms, the point reboots or learns that the tablet has connected afresh.
+- A failed move earns the same pauses, but only for moves to that neighbor. A later success doesn't
+  shorten them.
 - A pause, for a tablet or a neighbor, lasts longer while the point still has other moves to try.
   So the report's "Left alone until" is the earliest that the tablet may be asked again.
 - Each point learns for itself. A reboot loses its tablets, queues and moves, but not what it has
   learned about tablets.
-- A point goes on counting a tablet that vanished for 1 s. A closed lesson counts as no load, even
-  while its backlog drains.
-- An unplugged point keeps its tablets, which wait until the wire is back. It loses the messages
-  that it sends meanwhile, and those that arrive for it. What it sent before still gets there.
-- No packet is too late to deliver. At most 256 are on their way to a tablet, and the rest wait at
-  the server.
+- An unplugged point loses the messages that it sends, and those that arrive for it. What it sent
+  before still gets there.
+- No packet is too late to deliver. Those that aren't yet on their way wait at the server.
 - A tablet's worst delay includes the packet that it's still waiting for at the end.
+- The report gives the point that a tablet believes it has, which may have been gone for 500 ms.
+- "Forwarded" counts what the old point sent on, including copies and packets that the wire lost.
 - An event at or after the end of the run has no effect.

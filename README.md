@@ -94,11 +94,12 @@ Proved, for every input:
 - **Refusals (3).** An invitation changes nothing in a tablet that refuses or ignores it, and a
   tablet's answer changes none of its point's connections or queues. A refusal that's recorded bars
   the tablet for at least 10 s. That points record refusals, and heed them, is only tested.
-- **Recovery (4).** Late news from a tablet's old point changes nothing at the server. The rest is
-  only tested.
-- **Airtime (5).** In each step, a point spends at most 1 ms of airtime, plus less than 2 ms that it
-  had already put toward an unfinished packet. Each packet is charged by its tablet's signal. A weaker
-  signal never costs less, but the time of a packet at each signal is only tested.
+- **Recovery (4).** The server routes a tablet to the point that reported its newest session, and late
+  news from an older one changes nothing. The rest is only tested.
+- **Airtime (5).** In each of its ticks, a point's channel spends at most 1 ms of airtime, plus less
+  than 2 ms that it had already put toward an unfinished packet. It charges each packet by its
+  tablet's signal, and a weaker signal never costs less. The time of a packet at each signal, and
+  that a point ticks once a step and sends no other packets, is only tested.
 - **Delays (6).** A tablet's mean delay is the mean of all its recorded deliveries, and its worst is
   the longest of those and of the wait for a packet that's still due at the end. Recording each
   delivery, and printing the figures, is only tested.
@@ -118,6 +119,12 @@ Only tested:
 - After generated mixes of reboots, unplugged wires, walks and bad networks, each tablet ends up
   with exactly one point and its whole lesson. That includes a reboot at each millisecond of a
   handover (src/faults.tests).
+- However long a tablet has searched among three points, it joins within 600 ms once one can hear it
+  (src/faults.tests).
+- Each useless neighbor or tablet delays a move that would work by one try at most
+  (src/steering.tests).
+- A neighbor's reply counts every tablet that it has agreed to and that may still come, however
+  offers are repeated or reordered (src/reservations.tests).
 - The printed rows for tablets, handovers, points and loads agree with a log of the run, under the
   same mixes (src/report.tests). The totals of handovers, and what the points learned, are tested on
   examples.
