@@ -94,8 +94,8 @@ Proved, for every input:
 - **Refusals (3).** An invitation changes nothing in a tablet that refuses or ignores it, and a
   tablet's answer changes none of its point's connections or queues. A refusal that's recorded bars
   the tablet for at least 10 s. That points record refusals, and heed them, is only tested.
-- **Recovery (4).** The server routes a tablet to the point that reported its newest session, and late
-  news from an older one changes nothing. The rest is only tested.
+- **Recovery (4).** The server remembers which point reported a tablet's newest session, and late news
+  from an older one changes nothing. That it sends the packets there, and the rest, is only tested.
 - **Airtime (5).** In each of its ticks, a point's channel spends at most 1 ms of airtime, plus less
   than 2 ms that it had already put toward an unfinished packet. It charges each packet by its
   tablet's signal, and a weaker signal never costs less. The time of a packet at each signal, and
