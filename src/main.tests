@@ -89,3 +89,180 @@ test "the report shows each handover, and what the points have learned" with sce
     expect run_command("--no-invitations", input: crowded).stdout.contains("Handovers: none.")
   })
 }
+
+fn check_output(input: Str, expected: Str) {
+  with_tool(() => {
+    expect run_command("", input: input) == CommandResult { stdout: expected }
+  })
+}
+
+test "tablets leave a point that stays unplugged, even those that refuse invitations"
+    with scenarios {
+  input = """
+    \{"seconds": 40, "points": ["a", "b"], "tablets": [
+      \{"name": "x", "demand_kbps": 1200, "signals_dbm": \{"a": -55, "b": -60},
+       "closes_at_ms": 39000},
+      \{"name": "old", "demand_kbps": 1200, "signals_dbm": \{"a": -55, "b": -60},
+       "when_invited": "refuses", "closes_at_ms": 39000}
+    ], "events": [
+      \{"type": "unplug", "at_ms": 5050, "point": "a", "for_ms": 14950}
+    ]}
+    """
+
+  expected = """
+    2 tablets and 2 points for 40 s, with seed 1.
+    Packets delivered: 7600 of 7600 (100.0%).
+    Handovers: 2 lost point, reconnected.
+
+    TABLETS
+    Tablet  Point  dBm  kbit/s    Packets  Served  Mean delay  Worst delay  Copies dropped
+    x       b      -60    1200  3800/3800  100.0%       36 ms      1556 ms               0
+    old     b      -60    1200  3800/3800  100.0%       36 ms      1556 ms               0
+
+    HANDOVERS
+       Time  Tablet  From  Invited to  dBm  Busier load  Outcome                  Joined  Took  Forwarded
+    6.500 s  x       a     -             -            -  lost point, reconnected  b       2 ms          0
+    6.500 s  old     a     -             -            -  lost point, reconnected  b       2 ms          0
+
+    LEARNED
+    None.
+
+    POINTS
+    Point  Tablets  Peak load  Final load  Airtime used  Reboots
+    a            0         6%          0%          0.5%        0
+    b            2         6%          0%          4.8%        0
+
+    LOAD OVER TIME
+    Point  4.0 s  8.0 s  12.0 s  16.0 s  20.0 s  24.0 s  28.0 s  32.0 s  36.0 s  40.0 s
+    a         6%     0%      0%      0%      0%      0%      0%      0%      0%      0%
+    b         0%     6%      6%      6%      6%      6%      6%      6%      6%      0%
+
+    """
+
+  check_output(input, expected)
+}
+
+test "tablets wait out a short outage" with scenarios {
+  input = """
+    \{"seconds": 40, "points": ["a", "b"], "tablets": [
+      \{"name": "x", "demand_kbps": 1200, "signals_dbm": \{"a": -55, "b": -60},
+       "closes_at_ms": 39000},
+      \{"name": "old", "demand_kbps": 1200, "signals_dbm": \{"a": -55, "b": -60},
+       "when_invited": "refuses", "closes_at_ms": 39000}
+    ], "events": [
+      \{"type": "unplug", "at_ms": 5050, "point": "a", "for_ms": 900}
+    ]}
+    """
+
+  expected = """
+    2 tablets and 2 points for 40 s, with seed 1.
+    Packets delivered: 7600 of 7600 (100.0%).
+    Handovers: none.
+
+    TABLETS
+    Tablet  Point  dBm  kbit/s    Packets  Served  Mean delay  Worst delay  Copies dropped
+    x       a      -55    1200  3800/3800  100.0%       14 ms       906 ms               0
+    old     a      -55    1200  3800/3800  100.0%       14 ms       906 ms               0
+
+    HANDOVERS
+    None.
+
+    LEARNED
+    None.
+
+    POINTS
+    Point  Tablets  Peak load  Final load  Airtime used  Reboots
+    a            2         6%          0%          5.4%        0
+    b            0         0%          0%          0.0%        0
+
+    LOAD OVER TIME
+    Point  4.0 s  8.0 s  12.0 s  16.0 s  20.0 s  24.0 s  28.0 s  32.0 s  36.0 s  40.0 s
+    a         6%     6%      6%      6%      6%      6%      6%      6%      6%      0%
+    b         0%     0%      0%      0%      0%      0%      0%      0%      0%      0%
+
+    """
+
+  check_output(input, expected)
+}
+
+test "unplugs that touch are one outage, and the point is back as soon as its wire is"
+    with scenarios {
+  input = """
+    \{"seconds": 40, "points": ["a", "b"], "tablets": [
+      \{"name": "x", "demand_kbps": 1200, "signals_dbm": \{"a": -55}, "closes_at_ms": 39000}
+    ], "events": [
+      \{"type": "unplug", "at_ms": 5050, "point": "a", "for_ms": 600},
+      \{"type": "unplug", "at_ms": 5650, "point": "a", "for_ms": 4350}
+    ]}
+    """
+
+  expected = """
+    1 tablet and 2 points for 40 s, with seed 1.
+    Packets delivered: 3800 of 3800 (100.0%).
+    Handovers: 1 lost point, reconnected.
+
+    TABLETS
+    Tablet  Point  dBm  kbit/s    Packets  Served  Mean delay  Worst delay  Copies dropped
+    x       a      -55    1200  3800/3800  100.0%      349 ms      5057 ms               0
+
+    HANDOVERS
+       Time  Tablet  From  Invited to  dBm  Busier load  Outcome                  Joined     Took  Forwarded
+    6.500 s  x       a     -             -            -  lost point, reconnected  a       3503 ms          0
+
+    LEARNED
+    None.
+
+    POINTS
+    Point  Tablets  Peak load  Final load  Airtime used  Reboots
+    a            1         3%          0%          2.7%        0
+    b            0         0%          0%          0.0%        0
+
+    LOAD OVER TIME
+    Point  4.0 s  8.0 s  12.0 s  16.0 s  20.0 s  24.0 s  28.0 s  32.0 s  36.0 s  40.0 s
+    a         3%     0%      3%      3%      3%      3%      3%      3%      3%      0%
+    b         0%     0%      0%      0%      0%      0%      0%      0%      0%      0%
+
+    """
+
+  check_output(input, expected)
+}
+
+test "nobody joins a point that starts without its wire" with scenarios {
+  input = """
+    \{"seconds": 10, "points": ["a", "b"], "tablets": [
+      \{"name": "x", "demand_kbps": 1200, "signals_dbm": \{"a": -55, "b": -60},
+       "closes_at_ms": 9000}
+    ], "events": [
+      \{"type": "unplug", "at_ms": 0, "point": "a", "for_ms": 5000}
+    ]}
+    """
+
+  expected = """
+    1 tablet and 2 points for 10 s, with seed 1.
+    Packets delivered: 800 of 800 (100.0%).
+    Handovers: none.
+
+    TABLETS
+    Tablet  Point  dBm  kbit/s  Packets  Served  Mean delay  Worst delay  Copies dropped
+    x       b      -60    1200  800/800  100.0%        3 ms         3 ms               0
+
+    HANDOVERS
+    None.
+
+    LEARNED
+    None.
+
+    POINTS
+    Point  Tablets  Peak load  Final load  Airtime used  Reboots
+    a            0         0%          0%          0.0%        0
+    b            1         3%          0%          2.2%        0
+
+    LOAD OVER TIME
+    Point  1.0 s  2.0 s  3.0 s  4.0 s  5.0 s  6.0 s  7.0 s  8.0 s  9.0 s  10.0 s
+    a         0%     0%     0%     0%     0%     0%     0%     0%     0%      0%
+    b         0%     3%     3%     3%     3%     3%     3%     3%     3%      0%
+
+    """
+
+  check_output(input, expected)
+}
