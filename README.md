@@ -54,6 +54,12 @@ With no file, the scenario is read from standard input. The exit code is 1 for a
 | `events[]` of `type` `reboot` or `unplug` | At `at_ms`, `point` goes down, or loses its wire, for `for_ms` |
 | `events[]` of `type` `walk` | At `at_ms`, `tablet` (or a group) gets new `signals_dbm` and `unheard_by` |
 
+Once a point's wire has been out for 1 s, it goes off the air: it sends tablets nothing, not even
+beacons, and hears nothing from them. Unplugs that overlap or touch are one outage, and a point that
+starts or finishes a reboot without its wire stays off the air. Its tablets lose it and search,
+whatever they do with invitations, and with `--no-invitations` too. It's back as soon as it's up and
+has its wire. That's no reboot, and the tablets that left don't return just for that.
+
 ## How a handover works
 
 The points, the tablets and the lesson server share nothing but messages (src/protocol.stet).
@@ -95,7 +101,8 @@ Proved, for every input:
   tablet's answer changes none of its point's connections or queues. A refusal that's recorded bars
   the tablet for at least 10 s. That points record refusals, and heed them, is only tested.
 - **Recovery (4).** The server remembers which point reported a tablet's newest session, and late news
-  from an older one changes nothing. That it sends the packets there, and the rest, is only tested.
+  from an older one changes nothing. That it sends the packets there is only tested. A point that's
+  off the air sends no beacon, packet or invitation. When that is, and the rest, is only tested.
 - **Airtime (5).** In each of its ticks, a point's channel spends at most 1 ms of airtime, plus less
   than 2 ms that it had already put toward an unfinished packet. It charges each packet by its
   tablet's signal, and a weaker signal never costs less. The time of a packet at each signal, and
@@ -119,6 +126,9 @@ Only tested:
 - After generated mixes of reboots, unplugged wires, walks and bad networks, each tablet ends up
   with exactly one point and its whole lesson. That includes a reboot at each millisecond of a
   handover (src/faults.tests).
+- Whenever a point loses its wire for good, its tablets are with others 2 s later, and get their whole
+  lessons. Under any mix of unplugs and reboots, a point is silent and deaf at just the milliseconds
+  that it should be (src/outages.tests).
 - However long a tablet has searched among three points, it joins within 600 ms once one can hear it
   (src/faults.tests).
 - Each useless neighbor or tablet delays a move that would work by one try at most

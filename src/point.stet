@@ -13,6 +13,9 @@ const status_interval = 20ms
 // A tablet gives up on a silent point sooner than this, so it's never dropped while it's connected.
 const client_timeout = 1s
 
+// After this long without its wire, a point goes off the air, so that its tablets look elsewhere.
+const wire_patience = 1s
+
 // How long a point asks for a new tablet's queue, and forwards late packets for one that has left.
 // After that, it's up to the server to send them again.
 const transfer_period = 1s
@@ -29,6 +32,7 @@ pub type Point {
   channel: Channel = Channel.new(),
   next_beacon_at: Duration = 0s,
   next_status_at: Duration = 0s,
+  off_air_from: Duration? = 0s,  // It's none while the wire is in. A point boots off the air.
 }
   claim @steering.point == @id
 
@@ -41,6 +45,16 @@ pub fn Point.reboot(edit self) {
 }
 
 pub fn Point.load(self) -> Load { total_load(@clients) }
+
+// Call this at every tick, before the point hears or sends anything.
+pub fn Point.sense_wire(edit self, now: Duration, has_wire: Bool) {
+  @off_air_from = if has_wire { none } else { @off_air_from else (now + wire_patience) }
+}
+
+// Off the air, a point sends tablets nothing, and hears nothing from them.
+pub fn Point.is_on_air(self, now: Duration) -> Bool {
+  if @off_air_from is some(from) { now < from } else { true }
+}
 
 pub fn Point.hear_tablet(
   edit self,
@@ -181,8 +195,9 @@ pub fn Point.tick(edit self, now: Duration, edit out: Outbox) {
   claim out.extends(old out) and @id == old @id
   claim every message in out.since(old out) { @steering.justifies(now, @clients, message) }
   claim Channel.transmit.calls.size <= 1  // Each call uses a whole tick of airtime.
+  claim if not (old self).is_on_air(now) { out.adds_nothing_for_tablets(old out) }
 
-  if now >= @next_beacon_at {
+  if @is_on_air(now) and now >= @next_beacon_at {
     @next_beacon_at = now + beacon_interval
     out.send(:beacon(@id))
   }
@@ -194,6 +209,7 @@ pub fn Point.tick(edit self, now: Duration, edit out: Outbox) {
     @announce_clients(now, edit out)
   }
 
+  if not @is_on_air(now) { return @steering.end(edit out) }
   if @is_steering { @steering.tick(now, @clients, edit out) }
   for sent in @channel.transmit(now, edit @clients) {
     out.send(:down(@id, sent.tablet, :packet(sent.packet)))
@@ -202,7 +218,7 @@ pub fn Point.tick(edit self, now: Duration, edit out: Outbox) {
 }
 
 fn Point.announce_clients(self, now: Duration, edit out: Outbox) {
-  claim out.adds_no_invitation(old out)
+  claim out.adds_nothing_for_tablets(old out)
 
   for tablet, client in @clients {
     out.send(:to_server(@id, status(tablet, client)))

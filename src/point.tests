@@ -32,16 +32,22 @@ fn Point.sends(edit self, now: Duration) -> ignorable List<Message> {
   out.messages
 }
 
+fn wired_point() -> Point {
+  var point = Point.new(here)
+  point.sense_wire(0s, has_wire: true)
+  point
+}
+
 // It has served the tablet since 0s, and holds packets 5 and 7.
 fn serving_point() -> Point {
-  var point = Point.new(here)
+  var point = wired_point()
   point.hear(0s, :hello(greeting))
   for number in [4, 5, 7] { point.from_server(number) }
   point
 }
 
 test "a point welcomes a tablet and counts its load, but ignores an older session" {
-  var point = Point.new(here)
+  var point = wired_point()
   expect point.hear(0s, :hello(Hello { ..greeting, session: 2 }))
     == [:down(here, tablet, :welcome(2))]
   expect point.hear(0s, :hello(Hello { ..greeting, demand: 9 })) == []
@@ -49,7 +55,7 @@ test "a point welcomes a tablet and counts its load, but ignores an older sessio
 }
 
 test "each hello replaces the signals that the point knew, in the same session or a new one" {
-  var point = Point.new(here), out = Outbox {}
+  var point = wired_point(), out = Outbox {}
   point.hear(0s, :hello(Hello {
     ..greeting,
     signals: Map.of_pairs([(there, Sighting { signal: -60, at: 0s })]),
@@ -110,7 +116,7 @@ test "late news of a move doesn't take a tablet that has come back" {
 }
 
 test "a point asks for a new tablet's queue until it comes" {
-  var point = Point.new(here)
+  var point = wired_point()
   request: Message = :peer(here, there, :arrived(tablet, 1))
   point.hear(0s, :hello(Hello { ..greeting, previous: [there] }))
   expect point.sends(0s).has(request) and point.sends(20ms).has(request)
@@ -120,7 +126,7 @@ test "a point asks for a new tablet's queue until it comes" {
 }
 
 test "a tablet that arrives is counted once, in place of its reservation" {
-  var point = Point.new(here)
+  var point = wired_point()
   estimate = Estimate {
     demand: 1_200,
     source_signal: -50,

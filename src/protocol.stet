@@ -97,3 +97,8 @@ pub spec fn Outbox.adds_no_invitation(self, earlier: Outbox) -> Bool {
   @extends(earlier)
     and every message in @since(earlier) { message is not :down(_, _, :invitation(_)) }
 }
+
+pub spec fn Outbox.adds_nothing_for_tablets(self, earlier: Outbox) -> Bool {
+  @extends(earlier)
+    and every message in @since(earlier) { message is not :beacon(_) | :down(_, _, _) }
+}

@@ -25,5 +25,5 @@ pub data Event { at: Duration, change: Change }
 
 pub type Change =
   | reboot(PointId, downtime: Duration)
-  | unplug(PointId, downtime: Duration)  // Its radio goes on working.
+  | unplug(PointId, downtime: Duration)  // It stays up, but has no wire.
   | walk(TabletId, Position)

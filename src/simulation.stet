@@ -59,6 +59,7 @@ pub fn Simulation.step(edit self) -> Outbox {
     @apply(@events.remove(0).change, edit out)
   }
 
+  for id in 0..@points.size { @points[id].sense_wire(@now, @is_wired(PointId(id))) }
   for message in @network.take_arrivals(@now) { @deliver(message, edit out) }
   for edit stream in @streams { stream.tick(@now, edit out) }
   for id in 0..@points.size {
@@ -98,6 +99,10 @@ fn Simulation.is_wired(self, point: PointId) -> Bool {
   @is_up(point) and @now >= @outages[Int(point)].unplugged_until
 }
 
+fn Simulation.is_on_air(self, point: PointId) -> Bool {
+  @is_up(point) and @points[Int(point)].is_on_air(@now)
+}
+
 // A point needs its wire as it sends a message, and as one arrives for it.
 fn Simulation.can_leave(self, message: Message) -> Bool {
   if message is :peer(from, _, _) | :to_server(from, _) { @is_wired(from) } else { true }
@@ -110,7 +115,7 @@ fn Simulation.deliver(edit self, message: Message, edit out: Outbox) {
     :beacon(from) => for (to, signal) in @network.carry_beacon(from) {
       @tablets[Int(to)].hear_beacon(@now, from, signal)
     }
-    :up(from, to, frame) => if @is_up(to) and @network.carry_up(from, to) is some(signal) {
+    :up(from, to, frame) => if @is_on_air(to) and @network.carry_up(from, to) is some(signal) {
       @points[Int(to)].hear_tablet(@now, from, signal, frame, edit out)
     }
     :down(from, to, frame) => if @network.carry_down(from, to) {

@@ -72,9 +72,18 @@ test "a tablet waits for the first point to come back when all are down" {
   expect trial.places() == [1] and trial.delivered == [250]
 }
 
-test "packets stop while a point is unplugged, and then catch up" {
-  expect with_events([event(1s, :unplug(PointId(0), 1h))]).delivered == [49]
-  expect with_events([event(1s, :unplug(PointId(0), 2s))]).delivered == [250]
+test "packets stop while a tablet's only point is unplugged, and then catch up" {
+  (downtime, delivered) = each((1h, 49), (2s, 250))
+  events = [event(1s, :unplug(PointId(0), downtime))]
+  expect Trial.run(Scenario { ..school([pupil(1_200, [-50])]), events }).delivered == [delivered]
+}
+
+// The point offers a tablet at 1,300ms, goes off the air at 1,400ms and is back at 1,600ms.
+test "an offer from before a point went off the air doesn't hold up its next one" {
+  var scenario = school([pupil(12_000, [-50, -60]), pupil(12_000, [-50])], duration: 2s)
+  for edit tablet in scenario.tablets { tablet.lesson.opens_at = 1_200ms }
+  scenario.events = [event(400ms, :unplug(PointId(0), 1_200ms))]
+  expect Trial.run(scenario).places() == [1, 0]
 }
 
 test "a tablet that walks out of range finds another point, and the first forgets it" {
@@ -122,7 +131,14 @@ test "a point finds the one neighbor that works, behind eleven that are unplugge
   signals = List.filled(12, Signal(-60)) + [-66]
   var scenario = school(List.filled(2, pupil(12_000, signals)))
   scenario.points = List.filled_by(13, id => "p{id}")
-  scenario.events = List.filled_by(11, id => event(0s, :unplug(PointId(id + 1), 1h)))
+
+  // Their wires come back for a millisecond each second, which keeps them on the air.
+  for second in 0..4 {
+    for id in 1..=11 {
+      scenario.events.push(event(second * 1s + 1ms, :unplug(PointId(id), 999ms)))
+    }
+  }
+
   expect Trial.run(scenario).places() == [12, 0]
 }
 
@@ -176,17 +192,19 @@ test "a walk may come at any time between two beacons, and only the first tablet
 }
 
 test "no tablet is invited while either point is unplugged" {
-  var scenario = school([pupil(12_000, [-50, -60]), pupil(12_000, [-50])])
-  scenario.events = [event(0s, :unplug(PointId(each(0, 1)), 1h))]
-  trial = Trial.run(scenario)
-  expect trial.places() == [0, 0] and trial.count(note => note is :invited(_, _, _)) == 0
+  var scenario = school([pupil(12_000, [-50, -60]), pupil(12_000, [-50])], duration: 1_400ms)
+  scenario.events = [event(400ms, :unplug(PointId(each(0, 1)), 1h))]
+  var trial = Trial.run(scenario)
+  expect trial.places() == [0, 0]  // The point is about to go off the air.
+  while trial.simulation.now < 4s { trial.step() }
+  expect trial.count(note => note is :invited(_, _, _)) == 0
 }
 
 // The point offers a tablet at 600ms, and repeats that until 750ms.
 test "what a point sends while it's unplugged is lost, even if the wire is back before it's due" {
   var scenario = school([pupil(12_000, [-50, -60]), pupil(12_000, [-50])], duration: 1s)
   scenario.conditions = Conditions { wire_delay_ms: 90 }
-  scenario.events = [event(0s, :unplug(PointId(0), 680ms))]
+  scenario.events = [event(1ms, :unplug(PointId(0), 679ms))]
   expect Trial.run(scenario).count(note => note is :invited(_, _, _)) == 0
 }
 
@@ -205,19 +223,22 @@ test "a message crosses the wire if its sender is plugged in as it leaves, and i
   var scenario = school([pupil(12_000, [-50, -60]), pupil(12_000, [-50])])
   for edit tablet in scenario.tablets { tablet.lesson.opens_at = 0s }
   scenario.conditions = Conditions { wire_delay_ms: delay_ms }
-  scenario.events = [event(from, :unplug(PointId(if is_source { 0 } else { 1 }), until - from))]
+  unplugged = PointId(if is_source { 0 } else { 1 })
+  scenario.events = [event(from, :unplug(unplugged, until - from))]
 
   var trial = Trial.new(scenario), replies_due = List<Duration>(), replies = List<Duration>()
   var first_packet_due: Duration? = none, first_packet: Duration? = none
   while trial.simulation.now < 3s {
     now = trial.simulation.now
-    can_send = not (is_source and from <= now < until)
-    can_arrive = is_source or not (from <= now + delay < until)
+    cant_send: PointId? = if from <= now < until { unplugged } else { none }
+    cant_receive: PointId? = if from <= now + delay < until { unplugged } else { none }
     for message in trial.step().messages {
       match message {
-        :peer(_, _, :offer(_)) if can_send and can_arrive => replies_due.push(now + delay)
+        :peer(sender, receiver, :offer(_)) if sender != cant_send and receiver != cant_receive =>
+          replies_due.push(now + delay)
         :peer(_, _, :reply(_)) => replies.push(now)
-        :to_server(_, _) if can_send => first_packet_due = first_packet_due else (now + delay)
+        :to_server(sender, _) if sender != cant_send =>
+          first_packet_due = first_packet_due else (now + delay)
         :from_server(_, _, _) => first_packet = first_packet else now
         else => {}
       }

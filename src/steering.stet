@@ -257,6 +257,6 @@ fn Steering.end_in_refusal(edit self, now: Duration, tablet: TabletId, edit out:
 }
 
 // However a move ends, the neighbor needn't keep room for it any longer.
-fn Steering.end(edit self, edit out: Outbox) {
+pub fn Steering.end(edit self, edit out: Outbox) {
   if @move.take() is some(move) { out.send(:peer(@point, move.target, :cancel(move.id))) }
 }
