@@ -266,3 +266,141 @@ test "nobody joins a point that starts without its wire" with scenarios {
 
   check_output(input, expected)
 }
+
+test "nobody is invited to a neighbor that it would overload" with scenarios {
+  input = """
+    \{"seconds": 10, "points": ["a", "b"], "tablets": [
+      \{"name": "x", "demand_kbps": 12000, "signals_dbm": \{"a": -55, "b": -74}, "count": 7},
+      \{"name": "next", "demand_kbps": 12000, "signals_dbm": \{"b": -50}, "count": 3}
+    ]}
+    """
+
+  expected = """
+    10 tablets and 2 points for 10 s, with seed 1.
+    Packets delivered: 58552 of 90000 (65.0%).
+    Handovers: none.
+
+    TABLETS
+    Tablet  Point  dBm  kbit/s    Packets  Served  Mean delay  Worst delay  Copies dropped
+    x-1     a      -55   12000  4510/9000   50.1%     2246 ms      4489 ms               0
+    x-2     a      -55   12000  4509/9000   50.1%     2245 ms      4490 ms               0
+    x-3     a      -55   12000  4509/9000   50.1%     2246 ms      4490 ms               0
+    x-4     a      -55   12000  4509/9000   50.1%     2246 ms      4490 ms               0
+    x-5     a      -55   12000  4509/9000   50.1%     2246 ms      4490 ms               0
+    x-6     a      -55   12000  4509/9000   50.1%     2246 ms      4490 ms               0
+    x-7     a      -55   12000  4509/9000   50.1%     2247 ms      4490 ms               0
+    next-1  b      -50   12000  8996/9000   99.9%        3 ms         3 ms               0
+    next-2  b      -50   12000  8996/9000   99.9%        3 ms         3 ms               0
+    next-3  b      -50   12000  8996/9000   99.9%        3 ms         3 ms               0
+
+    HANDOVERS
+    None.
+
+    LEARNED
+    None.
+
+    POINTS
+    Point  Tablets  Peak load  Final load  Airtime used  Reboots
+    a            7       200%        200%         89.9%        0
+    b            3        86%         86%         76.9%        0
+
+    LOAD OVER TIME
+    Point  1.0 s  2.0 s  3.0 s  4.0 s  5.0 s  6.0 s  7.0 s  8.0 s  9.0 s  10.0 s
+    a         0%   200%   200%   200%   200%   200%   200%   200%   200%    200%
+    b         0%    86%    86%    86%    86%    86%    86%    86%    86%     86%
+
+    """
+
+  check_output(input, expected)
+}
+
+test "a move may fill a neighbor to exactly 100%" with scenarios {
+  input = """
+    \{"seconds": 10, "points": ["a", "b"], "tablets": [
+      \{"name": "x", "demand_kbps": 10015, "signals_dbm": \{"a": -55, "b": -67}, "count": 7},
+      \{"name": "next", "demand_kbps": 27768, "signals_dbm": \{"b": -50}}
+    ]}
+    """
+
+  expected = """
+    8 tablets and 2 points for 10 s, with seed 1.
+    Packets delivered: 59777 of 73403 (81.4%).
+    Handovers: 1 moved.
+
+    TABLETS
+    Tablet  Point  dBm  kbit/s      Packets  Served  Mean delay  Worst delay  Copies dropped
+    x-1     b      -67   10015    7507/7511   99.9%        3 ms        49 ms               0
+    x-2     a      -55   10015    5252/7511   69.9%     1361 ms      2706 ms               0
+    x-3     a      -55   10015    5252/7511   69.9%     1362 ms      2706 ms               0
+    x-4     a      -55   10015    5251/7511   69.9%     1362 ms      2707 ms               0
+    x-5     a      -55   10015    5251/7511   69.9%     1362 ms      2707 ms               0
+    x-6     a      -55   10015    5251/7511   69.9%     1362 ms      2707 ms               0
+    x-7     a      -55   10015    5252/7511   69.9%     1361 ms      2706 ms               0
+    next    b      -50   27768  20761/20826   99.6%       26 ms        28 ms               0
+
+    HANDOVERS
+       Time  Tablet  From  Invited to  dBm   Busier load  Outcome  Joined  Took  Forwarded
+    1.104 s  x-1     a     b           -67  166% -> 143%  moved    b       2 ms         39
+
+    LEARNED
+    None.
+
+    POINTS
+    Point  Tablets  Peak load  Final load  Airtime used  Reboots
+    a            6       166%        143%         89.9%        0
+    b            2       100%        100%         89.6%        0
+
+    LOAD OVER TIME
+    Point  1.0 s  2.0 s  3.0 s  4.0 s  5.0 s  6.0 s  7.0 s  8.0 s  9.0 s  10.0 s
+    a         0%   143%   143%   143%   143%   143%   143%   143%   143%    143%
+    b         0%   100%   100%   100%   100%   100%   100%   100%   100%    100%
+
+    """
+
+  check_output(input, expected)
+}
+
+test "a move may not fill a neighbor to a hair over 100%" with scenarios {
+  input = """
+    \{"seconds": 10, "points": ["a", "b"], "tablets": [
+      \{"name": "x", "demand_kbps": 10015, "signals_dbm": \{"a": -55, "b": -67}, "count": 7},
+      \{"name": "next", "demand_kbps": 27769, "signals_dbm": \{"b": -50}}
+    ]}
+    """
+
+  expected = """
+    8 tablets and 2 points for 10 s, with seed 1.
+    Packets delivered: 52378 of 73403 (71.3%).
+    Handovers: none.
+
+    TABLETS
+    Tablet  Point  dBm  kbit/s      Packets  Served  Mean delay  Worst delay  Copies dropped
+    x-1     a      -55   10015    4509/7511   60.0%     1799 ms      3596 ms               0
+    x-2     a      -55   10015    4509/7511   60.0%     1799 ms      3596 ms               0
+    x-3     a      -55   10015    4509/7511   60.0%     1799 ms      3596 ms               0
+    x-4     a      -55   10015    4509/7511   60.0%     1799 ms      3596 ms               0
+    x-5     a      -55   10015    4509/7511   60.0%     1800 ms      3596 ms               0
+    x-6     a      -55   10015    4508/7511   60.0%     1800 ms      3597 ms               0
+    x-7     a      -55   10015    4508/7511   60.0%     1800 ms      3597 ms               0
+    next    b      -50   27769  20817/20826   99.9%        3 ms         3 ms               0
+
+    HANDOVERS
+    None.
+
+    LEARNED
+    None.
+
+    POINTS
+    Point  Tablets  Peak load  Final load  Airtime used  Reboots
+    a            7       166%        166%         89.9%        0
+    b            1        66%         66%         59.3%        0
+
+    LOAD OVER TIME
+    Point  1.0 s  2.0 s  3.0 s  4.0 s  5.0 s  6.0 s  7.0 s  8.0 s  9.0 s  10.0 s
+    a         0%   166%   166%   166%   166%   166%   166%   166%   166%    166%
+    b         0%    66%    66%    66%    66%    66%    66%    66%    66%     66%
+
+    """
+
+  check_output(input, expected)
+}
