@@ -2,7 +2,7 @@
 // shares no arithmetic with the program.
 import ./airtime { Signal }
 import ./protocol { PointId, TabletId }
-import ./scenario { Change, TabletSetup }
+import ./scenario { Change, Scenario, TabletSetup }
 import ./tablet { Attitude }
 import ./trial { Trial, event, position, pupil, school }
 
@@ -47,6 +47,7 @@ fn real_loads(class: Class, trial: Trial) -> List<Int> {
 fn check_move_helps(class: Class, trial: Trial, tablet: TabletId, from: Int, to: Int) {
   (mover, loads) = (class[Int(tablet)], real_loads(class, trial))
   expect mover.distances[to].is_adequate
+  expect loads[to] + mover.cost(to) <= 1_000_000
   expect max(loads[from] - mover.cost(from), loads[to] + mover.cost(to))
     < max(loads[from], loads[to])
 }
@@ -60,6 +61,7 @@ fn check_no_helpful_move_is_left(class: Class, trial: Trial) {
       expect to == from
         or not distance.is_adequate
         or loads[to] + each.cost(to) + 20_000 > loads[from]
+        or loads[to] + each.cost(to) > 1_000_000
     }
   }
 }
@@ -88,6 +90,21 @@ fn check_balancing(class: Class) -> ignorable Int {
 test "every invitation really helps, no helpful move is missed, and refusers stay" (class: Class) {
   set_time_limit(120s)
   check_balancing(class)
+}
+
+// The first point starts at 143%, and the second at 86%.
+test "invitations cost no tablet over 2% of its lesson" (others: Class) {
+  set_time_limit(120s)
+  crowded = Pupil { activity: :video, distances: [:near, :edge, :far], attitude: :accepts }
+  next_door = Pupil { ..crowded, distances: [:far, :near, :far] }
+  class = List.filled(10, crowded) + List.filled(6, next_door) + others
+  scenario = school(class.map(each => each.setup()))
+  steered = Trial.run(scenario)
+  left_alone = Trial.run(Scenario { ..scenario, is_steering: false })
+  for id, setup in scenario.tablets {
+    loss = left_alone.delivered[id] - steered.delivered[id]
+    expect loss * 50 <= setup.lesson.packets_due(scenario.duration)
+  }
 }
 
 test "two busy points share an idle one between them" {

@@ -31,6 +31,9 @@ pub type Plan { pub readonly estimate: Estimate }
   claim @estimate.target_signal >= -75
   claim lowers_the_busier_load(@estimate)
 
+  // The neighbor has airtime for all of its tablets, with this one.
+  claim @estimate.target_load + cost(@estimate.demand, @estimate.target_signal) <= 1_000_000
+
 spec fn lowers_the_busier_load(estimate: Estimate) -> Bool {
   source_after = estimate.source_load - cost(estimate.demand, estimate.source_signal)
   target_after = estimate.target_load + cost(estimate.demand, estimate.target_signal)

@@ -34,10 +34,10 @@ pub fn Reservations.consider(
 ) -> Reply {
   claim result.move == offer.move and result.load >= client_load
 
-  // It only agrees if it would stay below the source's load.
+  // It only agrees if it would stay below the source's load, and within its airtime.
   claim if result.is_accepted {
-    result.load + cost(offer.estimate.demand, offer.estimate.target_signal)
-      < offer.estimate.source_load
+    load_after = result.load + cost(offer.estimate.demand, offer.estimate.target_signal)
+    load_after < offer.estimate.source_load and load_after <= 1_000_000
   }
 
   @by_move.retain((_, reservation) => now < reservation.until)

@@ -1,4 +1,4 @@
-import ./airtime { Signal }
+import ./airtime { Signal, cost }
 import ./lesson { Lesson }
 import ./network { Conditions, Position }
 import ./scenario { TabletSetup }
@@ -115,6 +115,55 @@ test "a neighbor that has second thoughts still counts the tablet that it agreed
   scenario.conditions = Conditions { wire_delay_ms: 90 }
   scenario.events = [event(0s, :reboot(PointId(1), 60ms))]  // Its searches come 60ms later.
   expect Trial.run(scenario).places() == [2, 0, 1, 1, 1, 2]
+}
+
+type WireMs = Int where 1 <= it <= 100
+type Offset = Int where 0 <= it <= 300
+type Lag = Int where 0 <= it <= 99
+type Weaker = Int where -75 <= it <= -60
+
+// Two points at 143% each have one tablet that can move to a third, which is at 28.5%. That has
+// room for both, unless the first tablet walks far enough from it.
+fn check_room_is_shared(wire_ms: WireMs, walk_ms: Offset, lag_ms: Lag, signal: Weaker) {
+  var tablets: List<TabletSetup> = [pupil(12_000, [-50, -82, -60]), pupil(12_000, [-82, -50, -70])]
+  tablets.grow_by(4, pupil(12_000, [-50]))
+  tablets.grow_by(4, pupil(12_000, [-82, -50]))
+  tablets.push(pupil(12_000, [-82, -82, -50]))
+
+  var scenario = school(tablets)
+  scenario.conditions = Conditions { wire_delay_ms: wire_ms }
+  scenario.events = [
+    event(400ms + walk_ms * 1ms, :walk(TabletId(0), position([-50, -82, signal]))),
+    event(0s, :reboot(PointId(0), lag_ms * 1ms)),  // Its searches come this much later.
+  ]
+
+  var trial = Trial.new(scenario), guests = Map<TabletId, Int>()
+  while trial.simulation.now < 1_500ms {
+    for message in trial.step().messages {
+      :down(_, tablet, :invitation(invitation)) = message else continue
+      if invitation.target != PointId(2) { continue }
+      estimate = invitation.plan.estimate
+      guests[tablet] = cost(estimate.demand, estimate.target_signal)
+      expect 285_000 + guests.values().sum() <= 1_000_000
+    }
+  }
+
+  expect not guests.is_empty()
+}
+
+test "the tablets that are invited to a point fit there together, even if one has walked" (
+  wire_ms: WireMs,
+  walk_ms: Offset,
+  lag_ms: Lag,
+  signal: Weaker,
+) {
+  set_time_limit(120s)
+  check_room_is_shared(wire_ms, walk_ms, lag_ms, signal)
+}
+
+// The third point agrees to 28.5% at 650ms, and to 40.8% at 690ms. By 740ms, the first is 56.2%.
+test "a tablet that has got costlier since its offer doesn't take another's room" {
+  check_room_is_shared(wire_ms: 90, walk_ms: 120, lag_ms: 60, signal: -72)
 }
 
 test "tablets that won't move stay connected, and the others go in their place" {

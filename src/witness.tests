@@ -120,6 +120,7 @@ fn Witness.check_reply(edit self, now: Duration, neighbor: PointId, source: Poin
 }
 
 // The loads are the source's own, and the one that the target gave when it agreed to this tablet.
+// The tablet fits in the room that was agreed.
 fn Witness.check_loads(
   self,
   now: Duration,
@@ -132,10 +133,14 @@ fn Witness.check_loads(
 
   (least, most) = @load_range(now, from)
   expect least <= estimate.source_load <= most
+
+  needed = cost(estimate.demand, estimate.target_signal)
+  expect estimate.target_load + needed <= 1_000_000
   expect @agreements.any(agreed => {
     (agreed.source, agreed.offer.move, agreed.offer.tablet) == (from, invitation.move, tablet)
       and (agreed.neighbor, agreed.load) == (invitation.target, estimate.target_load)
       and now - agreed.at < 400ms
+      and needed <= cost(agreed.offer.estimate.demand, agreed.offer.estimate.target_signal)
   })
 }
 
