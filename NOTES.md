@@ -7,10 +7,6 @@
   lost beacon. A tablet that walks away within that time may still be invited. If the new point is out
   of range it goes back, but at -76 to -82 dBm it moves, and stays while that point has room. The
   alternative is for the tablet to wait for a fresh beacon before it says yes.
-- **May a move overload the neighbor?** The spec only asks that the busier point's load would fall,
-  so it may: points at 200% and 90% can end near 150% each. That helps the worst served tablets, and
-  costs the class next door. The neighbor always stays below the load that the busier point had, but
-  the two together may deliver less. The alternative is to stop at 100%.
 - **How good does an estimated load have to be?** It's the sum of what a point's known tablets ask
   for, so a move can lower the estimate and not the real load. The alternative is to go by the
   airtime that's really used, and to make no moves just after a fault.
@@ -24,7 +20,9 @@
 
 ## Rules that must always hold
 1. A tablet is invited to move only when its signal at the new point, heard less than 300 ms before,
-   is adequate, and the estimated load of the busier of the two points would fall.
+   is adequate, and the estimated load of the busier of the two points would fall. No invitation
+   takes the neighbor's estimated load past exactly 100%, counting the tablets that it has already
+   agreed to take.
 2. A tablet's packets reach its lesson in order, with none repeated and none skipped.
 3. A tablet that refuses to move keeps its connection, and isn't pestered.
 4. No failed move, reboot or lost message strands a tablet. Once the trouble ends, a tablet in range
@@ -48,10 +46,13 @@
   An agreement counts until the tablet arrives or the move is canceled, or else for 1 s.
 - A neighbor that's full, or doesn't reply within 200 ms, is left alone for 2 s.
 - An invitation uses the load that the neighbor gave in its reply, which is less than 400 ms old.
+- A tablet isn't invited if it would now cost the neighbor more than its offer said, as the rest of
+  the room may be promised to others. It can be offered again at its new cost.
+- A point welcomes a tablet that comes by its own search, however full it is.
 - A tablet that refuses is left alone for 10 s, then 1 minute, and then 10 minutes each time, until it
   says yes. No answer within 200 ms counts as a refusal, even if the radio lost it, the tablet
-  walked out of range, or the move stopped helping in the meantime. It isn't counted if, in those
-  200 ms, the point reboots or learns that the tablet has connected afresh.
+  walked out of range, or the move stopped helping or got costlier in the meantime. It isn't counted
+  if, in those 200 ms, the point reboots or learns that the tablet has connected afresh.
 - A failed move earns the same pauses, but only for moves to that neighbor. A later success doesn't
   shorten them.
 - A pause, for a tablet or a neighbor, lasts longer while the point still has other moves to try.

@@ -66,8 +66,8 @@ The points, the tablets and the lesson server share nothing but messages (src/pr
 
 1. A busy point picks the move that helps most, and **offers** the tablet to that neighbor
    (src/steering.stet, src/plan.stet).
-2. The neighbor checks the offer against its own load, and **reserves** the airtime
-   (src/reservations.stet).
+2. The neighbor checks the offer against its own load, and **reserves** the airtime if that leaves it
+   at 100% or less (src/reservations.stet).
 3. The point **invites** the tablet, and goes on serving it. If the tablet refuses or says nothing,
    the point remembers that, and tries another (src/setbacks.stet).
 4. The tablet **greets** the neighbor in a new session, and goes back if there's no welcome
@@ -81,20 +81,22 @@ The numbers are those of the rules in NOTES.md.
 
 Proved, for every input:
 - **Invitations (1).** Every invitation that's sent in a run carries an estimate in which the new
-  signal is -75 dBm or better, and the busier point's load falls. Its figures are the right ones, as
-  far as the point knows:
+  signal is -75 dBm or better, the busier point's load falls, and the neighbor ends up at 100% or
+  less. Its figures are the right ones, as far as the point knows:
   - The demand and both signals are the invited tablet's. The new signal is that of the point that
     it's invited to, and is dated less than 300 ms ago.
   - The source's load is the sum of what its tablets cost.
   - The neighbor's load is one that it gave in agreeing to this move.
+  - The tablet costs the neighbor no more than it did when the point chose to offer it.
 
   A point takes a tablet's demand and signals from each hello of its current or a newer session. A
-  neighbor's reply never understates what its own tablets cost. The proof stops at what the points
-  have heard: that the tablets and the network tell them the truth, and that a point drops the
-  tablets that have left, is only tested.
+  neighbor's reply never understates what its own tablets cost, and it only agrees if that reply
+  and the offered tablet come to 100% or less. The proof stops at what the points have heard: that
+  the tablets and the network tell them the truth, that a point drops the tablets that have left,
+  and that a reply counts the tablets that are still to come, is only tested.
 - By that rule, an overloaded point may always give an active tablet to a neighbor that has an
-  adequate signal and would stay within 98%. That it then does is only tested. The rule never sends a
-  tablet straight back if nothing else has changed.
+  adequate signal and would stay within 98%, or within 100% if the point is at 102% or more. That it
+  then does is only tested. The rule never sends a tablet straight back if nothing else has changed.
 - **Order (2).** A tablet's inbox gives out packets 0, 1, 2 and so on, with none repeated or skipped,
   however they arrive.
 - **Refusals (3).** An invitation changes nothing in a tablet that refuses or ignores it, and a
@@ -117,10 +119,13 @@ Only tested:
 - On a clean network, each invitation lowers the real load, no helpful move is left unmade, and a
   tablet that refuses is asked once and keeps its session. The first two also hold after walks,
   reboots and unplugged wires, once the news has spread (src/balance.tests, against a model).
+- On a clean network, invitations cost no tablet of a crowded class, or of the one next door, over 2%
+  of its lesson (src/balance.tests). The tablets that two points invite to a third fit there
+  together, even if one walks after its offer (src/simulation.tests).
 - In the generated runs, whatever their faults, src/witness.tests watches every message:
   - An invited tablet really had both signals in the last 300 ms.
   - Both loads match the tablets that the points really heard in the last second, and the
-    neighbor's reply is less than 400 ms old.
+    neighbor's reply is less than 400 ms old. The tablet fits in the room that was agreed.
   - A point doesn't ask a tablet that stayed again within 10 s, unless it rebooted while it asked.
   - The airtime that's counted is that of the packets that were sent.
 - After generated mixes of reboots, unplugged wires, walks and bad networks, each tablet ends up

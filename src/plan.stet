@@ -10,6 +10,9 @@ const comfortable_load = 50 * one_percent
 // change in a signal would send the tablet straight back.
 const margin = 2 * one_percent
 
+// Past this, a point's tablets would lose some of their lessons to the newcomer.
+const full_load = 100 * one_percent
+
 // What a point knows about a tablet of its own (the source's), and a neighbor (the target).
 pub data Estimate {
   demand: Demand,
@@ -19,8 +22,11 @@ pub data Estimate {
   target_load: Load,  // This doesn't.
 }
 
+// What the tablet would cost the target.
+pub fn Estimate.target_cost(self) -> Load { cost(@demand, @target_signal) }
+
 pub fn Estimate.source_load_after(self) -> Int { @source_load - cost(@demand, @source_signal) }
-pub fn Estimate.target_load_after(self) -> Int { @target_load + cost(@demand, @target_signal) }
+pub fn Estimate.target_load_after(self) -> Int { @target_load + @target_cost() }
 
 // The load of the busier of the two points, before and after the move.
 pub fn Estimate.peak_before(self) -> Int { max(@source_load, @target_load) }
@@ -57,9 +63,18 @@ pub fn Plan.of(estimate: Estimate) -> Plan? {
     result is not none
   }
 
+  // One that's at 102% or more may fill the neighbor to the brim.
+  claim if estimate.source_load >= 102 * one_percent
+      and estimate.demand > 0
+      and estimate.target_signal >= -75 {
+    (result is not none)
+      == (estimate.target_load + cost(estimate.demand, estimate.target_signal) <= 1_000_000)
+  }
+
   if estimate.target_signal < adequate_signal { return none }
   if estimate.source_load <= comfortable_load or estimate.demand == 0 { return none }
   if estimate.target_load_after() + margin > estimate.source_load { return none }
+  if estimate.target_load_after() > full_load { return none }
   Plan { estimate }
 }
 

@@ -25,6 +25,12 @@ test "the neighbor has to end up two points below the source's load" {
   expect not is_allowed(Estimate { ..crowded, target_load: 900_000 })
 }
 
+test "the neighbor may end up exactly full, and no more" {
+  swamped = Estimate { ..crowded, source_load: 2_000_000 }
+  expect is_allowed(Estimate { ..swamped, target_load: 928_400 })
+  expect not is_allowed(Estimate { ..swamped, target_load: 928_401 })
+}
+
 test "a point that's at most half full keeps its tablets" {
   expect is_allowed(Estimate { ..crowded, source_load: 500_001 })
   expect not is_allowed(Estimate { ..crowded, source_load: 500_000 })

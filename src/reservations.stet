@@ -9,7 +9,7 @@ const lifetime = 1s
 
 data Reservation { tablet: TabletId, estimate: Estimate, until: Duration }
 
-fn Reservation.load(self) -> Load { cost(@estimate.demand, @estimate.target_signal) }
+fn Reservation.load(self) -> Load { @estimate.target_cost() }
 
 // Whether the move is worth making, if this point ends up with `total`, this tablet included.
 fn Reservation.helps(self, total: Load) -> Bool {

@@ -166,6 +166,13 @@ test "a tablet that has got costlier since its offer doesn't take another's room
   check_room_is_shared(wire_ms: 90, walk_ms: 120, lag_ms: 60, signal: -72)
 }
 
+test "a full point still welcomes a tablet that comes by its own search" {
+  var scenario = school([pupil(1_200, [-50, -60]), pupil(50_000, [-82, -50])])
+  scenario.events = [event(1s, :unplug(PointId(0), 1h))]
+  trial = Trial.run(scenario)
+  expect trial.places() == [1, 1] and trial.delivered[0] == 250
+}
+
 test "tablets that won't move stay connected, and the others go in their place" {
   // These two cost the most, so they're asked first.
   stubborn = TabletSetup { ..pupil(6_000, [-66, -67]), attitude: each(:refuses, :ignores) }

@@ -1,7 +1,7 @@
 // The busy point's side of a handover. It offers one tablet at a time to a neighbor, and invites
 // the tablet once the neighbor has agreed. It can only read the point's clients, so nothing that
 // happens here can cut a tablet off.
-import ./airtime { Load }
+import ./airtime { Load, cost }
 import ./client { Client, Clients, sum_of_costs, total_load }
 import ./plan { Estimate, Plan }
 import ./protocol {
@@ -26,13 +26,20 @@ const news_lifetime = 2s
 data News { load: Load?, until: Duration }
 
 type Stage =
-  | offered(Estimate, retry_at: Duration, deadline: Duration)
+  | offered(retry_at: Duration, deadline: Duration)
   | agreed(target_load: Load)  // The tablet hasn't been asked yet.
   | invited(target_load: Load, retry_at: Duration, deadline: Duration)
   // The tablet will come back, turn up elsewhere or time out, so this needs no deadline.
   | accepted
 
-data Move { id: MoveId, tablet: TabletId, session: Session, target: PointId, stage: Stage }
+data Move {
+  id: MoveId,
+  tablet: TabletId,
+  session: Session,
+  target: PointId,
+  offered: Estimate,  // The neighbor reserves room by this.
+  stage: Stage,
+}
 
 data Candidate { tablet: TabletId, target: PointId, estimate: Estimate }
 
@@ -54,12 +61,14 @@ pub type Steering {
     @replies.has((move.target, Reply { move: move.id, is_accepted: true, load }))
   }
 
-// Rule 1. An invitation's Plan has an adequate signal, and lowers the busier load. This says that
-// the figures in it are this tablet's, this point's and those of the neighbor that it names.
+// Rule 1. An invitation's Plan has an adequate signal, lowers the busier load and fits the
+// neighbor. This says that the figures in it are this tablet's, this point's and those of the
+// neighbor that it names, and that the tablet needs no more room than its offer asked for.
 pub spec fn Steering.justifies(self, now: Duration, clients: Clients, message: Message) -> Bool {
   :down(from, tablet, :invitation(invitation)) = message else return true
   client = clients.get(tablet) else return false
   sighting = client.signals.get(invitation.target) else return false
+  move = @move else return false
   estimate = invitation.plan.estimate
   agreement = Reply { move: invitation.move, is_accepted: true, load: estimate.target_load }
 
@@ -72,6 +81,9 @@ pub spec fn Steering.justifies(self, now: Duration, clients: Clients, message: M
     and now - sighting.at < 300ms
     and estimate.source_load == sum_of_costs(clients)
     and @replies.has((invitation.target, agreement))
+    and invitation.move == move.id
+    and cost(estimate.demand, estimate.target_signal)
+      <= cost(move.offered.demand, move.offered.target_signal)
 }
 
 pub fn Steering.new(point: PointId) -> Steering { Steering { point } }
@@ -154,8 +166,8 @@ fn Steering.start(edit self, now: Duration, candidate: Candidate, clients: Clien
   @moves_started += 1
   id = MoveId(@moves_started)
   session = clients[tablet].session
-  stage = Stage.offered(estimate, retry_at: now, deadline: now + reply_timeout)
-  @move = Move { id, tablet, session, target, stage }
+  stage = Stage.offered(retry_at: now, deadline: now + reply_timeout)
+  @move = Move { id, tablet, session, target, offered: estimate, stage }
 }
 
 pub fn Steering.hear_reply(edit self, now: Duration, from: PointId, reply: Reply) {
@@ -164,15 +176,14 @@ pub fn Steering.hear_reply(edit self, now: Duration, from: PointId, reply: Reply
   @replies = proof_only(@replies + [(from, reply)])
   edit move = @move else return
   if from != move.target or reply.move != move.id { return }
-  :offered(estimate, _, _) = move.stage else return
+  if move.stage is not :offered(_, _) { return }
   @news[move.target] = News { load: reply.load, until: now + news_lifetime }
   if reply.is_accepted {
     move.stage = :agreed(reply.load)
   } else {
-    @move = none
-
     // If the offer rested on a wrong guess, another neighbor may do, so there's no need to wait.
-    if reply.load > estimate.target_load { @next_search_at = now }
+    if reply.load > move.offered.target_load { @next_search_at = now }
+    @move = none
   }
 }
 
@@ -204,14 +215,14 @@ fn Steering.follow(edit self, now: Duration, move: Move, clients: Clients, edit 
   }
 
   match move.stage {
-    :offered(_, _, deadline) if now >= deadline => {
+    :offered(_, deadline) if now >= deadline => {
       @news[move.target] = News { load: none, until: now + news_lifetime }
       @end(edit out)
     }
-    :offered(estimate, retry_at, deadline) => if now >= retry_at {
-      offer = Offer { move: move.id, tablet: move.tablet, estimate }
+    :offered(retry_at, deadline) => if now >= retry_at {
+      offer = Offer { move: move.id, tablet: move.tablet, estimate: move.offered }
       out.send(:peer(@point, move.target, :offer(offer)))
-      @move = Move { ..move, stage: :offered(estimate, now + offer_retry, deadline) }
+      @move = Move { ..move, stage: :offered(now + offer_retry, deadline) }
     }
     :agreed(target_load) => if @invite(now, move, clients, target_load, edit out) {
       @move = Move {
@@ -245,6 +256,9 @@ fn Steering.invite(
 ) -> Bool {
   plan = plan_move(now, clients[move.tablet], move.target, total_load(clients), target_load)
     else return false
+
+  // The neighbor may have promised the rest of its room to others.
+  if plan.estimate.target_cost() > move.offered.target_cost() { return false }
   invitation = Invitation { move: move.id, session: move.session, target: move.target, plan }
   out.send(:down(@point, move.tablet, :invitation(invitation)))
   out.note(:invited(@point, move.tablet, invitation))

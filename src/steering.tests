@@ -69,6 +69,13 @@ test "an invitation is withdrawn if it would no longer help" {
   expect steering.sends(0s, clients) == [:cancel]
 }
 
+test "a tablet that has got costlier since its offer is offered afresh" {
+  var steering = agreed(), clients = two_clients()
+  clients[distant].signals[there].signal = -65
+  expect steering.sends(0s, clients) == [:cancel]
+  expect steering.sends(100ms, clients) == [:offer(distant)]
+}
+
 test "a signal that's 300ms old starts no offer, and justifies no invitation" {
   var fresh = Steering.new(here), stale = Steering.new(here)
   expect fresh.sends(1s, signal_age: 299ms) == [:offer(distant)]
