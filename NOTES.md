@@ -13,9 +13,6 @@
   - A point counts a tablet that vanished for 1 s, and may send others away in the meantime.
   - For about 100 ms after a short reboot, a full point looks idle, and may take a tablet.
   - Retries count for nothing, and nor does the backlog of a closed lesson.
-- **How slow may the wire be?** Over 100 ms each way, there are no invitations. And only 256 packets
-  may be on their way to a tablet, which at 100 ms is about 14 Mbit/s, whatever airtime is free. The
-  alternative is to scale both limits with the delay.
 - **Is a refusal for ever?** No. The tablet is left alone for longer each time.
 
 ## Rules that must always hold
@@ -26,9 +23,9 @@
 2. A tablet's packets reach its lesson in order, with none repeated and none skipped.
 3. A tablet that refuses to move keeps its connection, and isn't pestered.
 4. No failed move, reboot or lost message strands a tablet. Once the trouble ends, a tablet in range
-   is served by exactly one point, and gets every packet that the airtime and the wire allow.
-   On a clean network, a tablet whose point stays unplugged joins another within 2 s, if it hears
-   others, and they all work and hear it.
+   is served by exactly one point, and on a wire of up to 100 ms each way that loses nothing, it
+   gets every packet that there's airtime for. On a clean network, a tablet whose point stays
+   unplugged joins another within 2 s, if it hears others, and they all work and hear it.
 5. A point never spends more airtime than there is, and a distant tablet can't take the others' share.
 6. The report says what happened, and the same scenario and seed give the same report.
 
@@ -64,6 +61,8 @@
 - A point that's off the air gives up any move that it had begun. It keeps each tablet, with its queue
   and its load, until it hasn't heard it for 1 s, as it always does.
 - No packet is too late to deliver. Those that aren't yet on their way wait at the server.
+  On the default wire, 256 may be on their way to a tablet. That grows by 8 for each millisecond more
+  of delay and jitter, up to 1,040 at 100 ms.
 - A tablet's worst delay includes the packet that it's still waiting for at the end.
 - The report gives the point that a tablet believes it has, which may have been gone for 500 ms.
 - "Forwarded" counts what the old point sent on, including copies and packets that the wire lost.

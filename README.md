@@ -60,6 +60,17 @@ starts or finishes a reboot without its wire stays off the air. Its tablets lose
 whatever they do with invitations, and with `--no-invitations` too. It's back as soon as it's up and
 has its wire. That's no reboot, and the tablets that left don't return just for that.
 
+On a wire that takes up to 100 ms each way, jitter included, and loses nothing, a tablet gets every
+packet that there's airtime for. A slower wire has two limits:
+- **It allows no invitations,** as a neighbor's reply has to be back within 200 ms. With jitter, only
+  the offers whose round trip happens to be that quick go ahead. Tablets still search for a new point
+  when they lose theirs.
+- **It caps each tablet's rate,** as at most 1,040 packets may be on their way to one. That's about
+  39 Mbit/s at 150 ms, 30 at 200 ms, 12 at 500 ms and 6 at 1 s. The best signal carries 42.
+
+Tablets that are far behind take more time and memory to simulate on a slow wire. 10,000 of them need
+0.7 GB on the default wire, and 3.2 GB at 100 ms.
+
 ## How a handover works
 
 The points, the tablets and the lesson server share nothing but messages (src/protocol.stet).
@@ -105,6 +116,10 @@ Proved, for every input:
 - **Recovery (4).** The server remembers which point reported a tablet's newest session, and late news
   from an older one changes nothing. That it sends the packets there is only tested. A point that's
   off the air sends no beacon, packet or invitation. When that is, and the rest, is only tested.
+- **Slow wires (4).** Once it has a route, the server holds back a packet that's due only while its
+  limit of packets is on the way. For any delay up to 100 ms, the limit is at least as many as a
+  channel can send in two trips on the wire and 22 ms more. That it's told the right delay, and that
+  the tablet then gets all that there's airtime for, is only tested.
 - **Airtime (5).** In each of its ticks, a point's channel spends at most 1 ms of airtime, plus less
   than 2 ms that it had already put toward an unfinished packet. It charges each packet by its
   tablet's signal, and a weaker signal never costs less. The time of a packet at each signal, and
@@ -134,6 +149,9 @@ Only tested:
 - Whenever a point loses its wire for good, its tablets are with others 2 s later, and get their whole
   lessons. Under any mix of unplugs and reboots, a point is silent and deaf at just the milliseconds
   that it should be (src/outages.tests).
+- On wires of up to 100 ms, with any jitter and repeats, each tablet gets all the packets that fit in
+  its share of the airtime, against a model. The channel stays busy while the radio loses up to 30% of
+  its frames, and tablets catch up after a handover (src/throughput.tests).
 - However long a tablet has searched among three points, it joins within 600 ms once one can hear it
   (src/faults.tests).
 - Each useless neighbor or tablet delays a move that would work by one try at most

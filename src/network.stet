@@ -19,6 +19,8 @@ pub data Conditions {
 
 Conditions is Json
 
+pub fn Conditions.longest_wire_delay(self) -> Duration { (@wire_delay_ms + @wire_jitter_ms) * 1ms }
+
 // Where a tablet is, as radios see it.
 pub data Position {
   signals: Map<PointId, Signal>,

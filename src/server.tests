@@ -5,7 +5,7 @@ const empty = Status { tablet, session: 1, next_packet: 0, missing: [], end: 0 }
 
 // A packet comes due every 10ms.
 fn new_stream() -> Stream {
-  Stream.new(tablet, Lesson { demand: 1_200, opens_at: 0s, closes_at: 1h })
+  Stream.new(tablet, Lesson { demand: 1_200, opens_at: 0s, closes_at: 1h }, wire_delay: 2ms)
 }
 
 fn sent(out: Outbox) -> List<(PointId, Size)> {
@@ -40,6 +40,14 @@ test "packets wait for a route, and then for room in the window" {
   expect stream.sends(10s).size == 254
   expect stream.resends(10s, here, Status { ..empty, next_packet: 1, end: 256 }) == []
   expect stream.sends(10s) == [(here, 256)]
+}
+
+test window_for {
+  0s    => 256
+  2ms   => 256
+  3ms   => 264
+  100ms => 1_040
+  20s   => 1_040
 }
 
 test "only what the point lacks is sent again, and not too often" {

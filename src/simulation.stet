@@ -23,6 +23,7 @@ pub type Simulation {
 
 pub fn Simulation.new(scenario: Scenario) -> Simulation {
   setups = scenario.tablets
+  wire_delay = scenario.conditions.longest_wire_delay()
   var network = Network.new(scenario.points.size, scenario.conditions, scenario.seed)
   for id, setup in setups { network.place(TabletId(id), setup.position) }
   Simulation {
@@ -34,7 +35,10 @@ pub fn Simulation.new(scenario: Scenario) -> Simulation {
       setups.size,
       id => Tablet.new(TabletId(id), setups[id].lesson, setups[id].attitude),
     ),
-    streams: List.filled_by(setups.size, id => Stream.new(TabletId(id), setups[id].lesson)),
+    streams: List.filled_by(
+      setups.size,
+      id => Stream.new(TabletId(id), setups[id].lesson, wire_delay),
+    ),
     network,
     outages: List.filled(scenario.points.size, Outage {}),
     events: Deque.of(scenario.events.sorted_by(event => event.at)),

@@ -256,6 +256,13 @@ test "no tablet is invited while either point is unplugged" {
   expect trial.count(note => note is :invited(_, _, _)) == 0
 }
 
+test "a wire of 100ms allows invitations, and a slower one doesn't" {
+  (wire_delay_ms, place) = each((100, 1), (101, 0))
+  var scenario = school([pupil(12_000, [-50, -60]), pupil(12_000, [-50])])
+  scenario.conditions = Conditions { wire_delay_ms }
+  expect Trial.run(scenario).places() == [place, 0]
+}
+
 // The point offers a tablet at 600ms, and repeats that until 750ms.
 test "what a point sends while it's unplugged is lost, even if the wire is back before it's due" {
   var scenario = school([pupil(12_000, [-50, -60]), pupil(12_000, [-50])], duration: 1s)

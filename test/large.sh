@@ -1,5 +1,6 @@
 #!/bin/sh
-# Runs the built program, $PROGRAM, on a whole school, and on the largest group and demand.
+# Runs the built program, $PROGRAM, on a whole school, on a slow wire, and on the largest group and
+# demand.
 set -eu
 
 # Fifty classes of 30 tablets, each with an idle room next door.
@@ -15,6 +16,18 @@ done
  "network": {"radio_loss_percent": 2, "wire_loss_percent": 1}}
 END
 grep -q '^Packets delivered: 1999500 of 1999500 (100.0%)' school
+
+# On the slowest wire that's promised, each of 50 tablets takes nearly all of a point's airtime.
+tablets=''
+for n in $(seq 50); do
+  tablets="$tablets${tablets:+,} {\"name\": \"t$n\", \"demand_kbps\": 42000,
+    \"closes_at_ms\": 9800, \"signals_dbm\": {\"class-$n\": -55}}"
+done
+
+"$PROGRAM" > slow <<END
+{"seconds": 10, "points": [$points], "tablets": [$tablets], "network": {"wire_delay_ms": 100}}
+END
+grep -q '^Packets delivered: 1540000 of 1540000 (100.0%)' slow
 
 "$PROGRAM" > swamped <<END
 {"seconds": 2, "points": ["a"], "tablets": [
