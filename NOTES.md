@@ -1,19 +1,11 @@
 # Notes
 
 ## Open questions about the spec
-- **What signal is adequate?** The spec gives no number. It's -75 dBm or better at the new point.
-- **How old may a signal be?** The spec doesn't say, and no point can know of a walk at once. The
-  tablet has to have heard the new point less than 300 ms before the invitation, which allows for one
-  lost beacon. A tablet that walks away within that time may still be invited. If the new point is out
-  of range it goes back, but at -76 to -82 dBm it moves, and stays while that point has room. The
-  alternative is for the tablet to wait for a fresh beacon before it says yes.
-- **How good does an estimated load have to be?** It's the sum of what a point's known tablets ask
-  for, so a move can lower the estimate and not the real load. The alternative is to go by the
-  airtime that's really used, and to make no moves just after a fault.
-  - A point counts a tablet that vanished for 1 s, and may send others away in the meantime.
-  - For about 100 ms after a short reboot, a full point looks idle, and may take a tablet.
-  - Retries count for nothing, and nor does the backlog of a closed lesson.
-- **Is a refusal for ever?** No. The tablet is left alone for longer each time.
+- **How fresh must a neighbor's load be, for the limit of 100%?** The invitation goes by the
+  neighbor's reply. If a lesson opens there, or a searching tablet joins, before the invited tablet
+  arrives, the neighbor can still end up over 100%. That gap is 4 ms on the default wire, about 100 ms
+  on a 100 ms wire, and longer if the radio loses frames. The alternative is for the neighbor to turn
+  the invited tablet away, at the cost of a failed move.
 
 ## Rules that must always hold
 1. A tablet is invited to move only when its signal at the new point, heard less than 300 ms before,
@@ -30,6 +22,17 @@
 6. The report says what happened, and the same scenario and seed give the same report.
 
 ## Other rules
+The owner has decided these four:
+- An adequate signal is -75 dBm or better at the new point.
+- A signal may be up to 300 ms old, so a tablet that walks just then may still be invited. If the new
+  point is out of range it goes back, but at -76 to -82 dBm it moves, and stays while that point has
+  room.
+- A load is estimated from known tablets' demands, even just after a fault. So a point counts a tablet
+  that vanished for 1 s, and a full point looks idle for about 100 ms after a short reboot. Retries
+  count for nothing, and nor does the backlog of a closed lesson.
+- A refusal isn't for ever. The tablet is left alone for longer each time.
+
+And the rest:
 - Packets have 1,500 bytes, and only go from the server to tablets. Each costs 100 µs plus its time
   at the 802.11n rate for the signal. Other frames cost no airtime, and points don't interfere.
 - A point goes by the signal of a tablet's last hello, so packets keep their old cost for about
