@@ -114,8 +114,9 @@ Proved, for every input:
   tablet's answer changes none of its point's connections or queues. A refusal that's recorded bars
   the tablet for at least 10 s. That points record refusals, and heed them, is only tested.
 - **Recovery (4).** The server remembers which point reported a tablet's newest session, and late news
-  from an older one changes nothing. That it sends the packets there is only tested. A point that's
-  off the air sends no beacon, packet or invitation. When that is, and the rest, is only tested.
+  from an older one changes nothing. That it sends the packets there is only tested. In its ticks, a
+  point that's off the air sends tablets nothing. When it's off the air, that it then hears and
+  welcomes nobody, and the rest, is only tested.
 - **Slow wires (4).** Once it has a route, the server holds back a packet that's due only while its
   limit of packets is on the way. For any delay up to 100 ms, the limit is at least as many as a
   channel can send in two trips on the wire and 22 ms more. That it's told the right delay, and that
@@ -146,9 +147,9 @@ Only tested:
 - After generated mixes of reboots, unplugged wires, walks and bad networks, each tablet ends up
   with exactly one point and its whole lesson. That includes a reboot at each millisecond of a
   handover (src/faults.tests).
-- Whenever a point loses its wire for good, its tablets are with others 2 s later, and get their whole
-  lessons. Under any mix of unplugs and reboots, a point is silent and deaf at just the milliseconds
-  that it should be (src/outages.tests).
+- On a clean network, when a point loses its wire for good, its tablets are with others 2 s later, and
+  get their whole lessons. Under generated mixes of unplugs and reboots, a point is silent and deaf at
+  just the milliseconds that it should be (src/outages.tests).
 - On wires of up to 100 ms, with any jitter and repeats, each tablet gets all the packets that fit in
   its share of the airtime, against a model. The channel stays busy while the radio loses up to 30% of
   its frames, and tablets catch up after a handover (src/throughput.tests).

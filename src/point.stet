@@ -209,6 +209,7 @@ pub fn Point.tick(edit self, now: Duration, edit out: Outbox) {
     @announce_clients(now, edit out)
   }
 
+  // An offer that was kept until the wire is back would be taken for one that a neighbor ignored.
   if not @is_on_air(now) { return @steering.end(edit out) }
   if @is_steering { @steering.tick(now, @clients, edit out) }
   for sent in @channel.transmit(now, edit @clients) {
