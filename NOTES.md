@@ -1,28 +1,30 @@
 # Notes
 
 ## Open questions about the spec
-- **How fresh must a neighbor's load be, for the limit of 100%?** The invitation goes by the
-  neighbor's reply. If a lesson opens there, or a searching tablet joins, before the invited tablet
-  arrives, the neighbor can still end up over 100%. That gap is 4 ms on the default wire, about 100 ms
-  on a 100 ms wire, and longer if the radio loses frames. The alternative is for the neighbor to turn
-  the invited tablet away, at the cost of a failed move.
+- **Should an agreement outlive a reboot of the point that made it, if another on its channel
+  overheard it?** Today it's lost, as the point's tablets are, and the other points keep their own.
+  So if a point is back within the few milliseconds that its guest takes to arrive, its channel may
+  have promised that room again, as a lone point may.
 
 ## Rules that must always hold
 1. A tablet is invited to move only when its signal at the new point, heard less than 300 ms before,
-   is adequate, and the estimated load of the busier of the two points would fall. No invitation
-   takes the neighbor's estimated load past exactly 100%, counting the tablets that it has already
-   agreed to take.
+   is adequate, and the estimated load of the busier of the two channels would fall. No invitation
+   raises a channel's estimated load past exactly 100%, counting the tablets that any of its points
+   has agreed to take, even when several points act at once. An unlisted point is a channel of one.
 2. A tablet's packets reach its lesson in order, with none repeated and none skipped.
 3. A tablet that refuses to move keeps its connection, and isn't pestered.
 4. No failed move, reboot or lost message strands a tablet. Once the trouble ends, a tablet in range
    is served by exactly one point, and on a wire of up to 100 ms each way that loses nothing, it
    gets every packet that there's airtime for. On a clean network, a tablet whose point stays
-   unplugged joins another within 2 s, if it hears others, and they all work and hear it.
-5. A point never spends more airtime than there is, and a distant tablet can't take the others' share.
+   unplugged joins another within 2 s, if it hears others, and they all work and hear it. No
+   reboot, unplug or failed move at one point keeps the others on its channel from serving tablets,
+   or stops their moves for good.
+5. A channel's points together never spend more airtime than there is, and a distant tablet can't
+   take another's share, whichever points they're on.
 6. The report says what happened, and the same scenario and seed give the same report.
 
 ## Other rules
-The owner has decided these four:
+The owner has decided these five:
 - An adequate signal is -75 dBm or better at the new point.
 - A signal may be up to 300 ms old, so a tablet that walks just then may still be invited. If the new
   point is out of range it goes back, but at -76 to -82 dBm it moves, and stays while that point has
@@ -31,23 +33,37 @@ The owner has decided these four:
   that vanished for 1 s, and a full point looks idle for about 100 ms after a short reboot. Retries
   count for nothing, and nor does the backlog of a closed lesson.
 - A refusal isn't for ever. The tablet is left alone for longer each time.
+- The limit of 100% goes by the neighbor's reply. So a lesson that opens there, or a tablet that joins
+  by its own search, before the invited tablet arrives can still take it over.
 
 And the rest:
 - Packets have 1,500 bytes, and only go from the server to tablets. Each costs 100 µs plus its time
-  at the 802.11n rate for the signal. Other frames cost no airtime, and points don't interfere.
+  at the 802.11n rate for the signal. Other frames cost no airtime, and channels don't interfere.
 - A point goes by the signal of a tablet's last hello, so packets keep their old cost for about
   100 ms after a walk.
 - Time moves in steps of 1 ms, and every message takes at least one.
 - A tablet listens for 250 ms, and then joins the strongest point. However weak that gets, it only
   leaves when it's invited, or after 500 ms with no welcome. It gives each new point 200 ms.
   It tries the strongest that it hasn't tried yet, and then the one that it tried longest ago.
-- A point makes offers only when its load is over 50%, one at a time. The neighbor has to end up at
-  least 2 percentage points below that load, counting the tablets that it has already agreed to take.
-  An agreement counts until the tablet arrives or the move is canceled, or else for 1 s.
-- A neighbor that's full, or doesn't reply within 200 ms, is left alone for 2 s.
-- An invitation uses the load that the neighbor gave in its reply, which is less than 400 ms old.
+- A tablet that several of a channel's points know counts toward its load once, where it connected
+  last. Only that point sends it packets or offers it, and it keeps its place in the line for airtime.
+- A point makes offers only when its channel's load is over 50%. Another channel has to end up at
+  least 2 percentage points below that load, counting the tablets that its points have agreed to take.
+  An agreement counts until the tablet arrives at any of them, the move is canceled or the point that
+  agreed reboots, or else for 1 s.
+- A move within a channel needs a tablet that costs strictly less at the new point. It needs no margin,
+  reserves nothing and is allowed above 100%. Its offer and reply still cross the wire.
+- A channel's points make one move at a time. Every 100 ms, those on the air get a turn each, in the
+  order of the scenario's points, and a turn lasts until its move ends. An offer that's turned down
+  uses up a turn. A move within the channel ends as soon as the new point hears the tablet.
+- A point believes a neighbor's reply for 2 s, of every point on that neighbor's channel, so it leaves
+  a full channel alone for that long. It also leaves alone for 2 s a neighbor that doesn't reply within
+  200 ms, but not the others on its channel. It doesn't share what it hears in this way.
+- An invitation to another channel uses the load that the neighbor gave in its reply, which is less
+  than 400 ms old.
 - A tablet isn't invited if it would now cost the neighbor more than its offer said, as the rest of
-  the room may be promised to others. It can be offered again at its new cost.
+  the room may be promised to others. It can be offered again at its new cost. A move within a
+  channel follows the same rule.
 - A point welcomes a tablet that comes by its own search, however full it is.
 - A tablet that refuses is left alone for 10 s, then 1 minute, and then 10 minutes each time, until it
   says yes. No answer within 200 ms counts as a refusal, even if the radio lost it, the tablet
