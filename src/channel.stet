@@ -1,64 +1,88 @@
-// Shares a point's airtime among its tablets. Each gets equal time and not an equal number of
-// packets, so a distant tablet slows only itself.
-import ./airtime { packet_micros }
-import ./client { Client, Clients, sum_of_costs }
+// The points that share a radio channel, and what they have in common.
+import ./air { Air }
+import ./airtime { Signal }
 import ./inbox { Packet }
-import ./protocol { TabletId }
+import ./point { Point }
+import ./protocol { Message, Outbox, PeerMessage, PointId, TabletId, Uplink }
 
-pub const tick = 1ms
-
-pub data Transmission { tablet: TabletId, packet: Packet, micros: Int }
-
-// This is start-time fair queuing. A tablet's turn is put back by the airtime that it uses, and one
-// that was idle rejoins the line at the current turn, with nothing saved up.
+// Its methods name a point by its position in `points`.
 pub type Channel {
-  spent: Size = 0,  // The microseconds that have gone toward a packet that isn't finished.
-  current_turn: Int = 0,
+  pub readonly points: List<Point> = [],  // In the scenario's order.
+  air: Air = Air.new(),
 }
-  claim @spent < 1_947  // No more can be saved up than the slowest packet takes.
 
 pub fn Channel.new() -> Channel { Channel {} }
 
-// Uses one tick of airtime, and returns the packets that were finished in it.
-pub fn Channel.transmit(edit self, now: Duration, edit clients: Clients) -> List<Transmission> {
-  // Every packet is paid for, out of 1,000 microseconds a tick.
-  claim result.sum(sent => sent.micros) + @spent <= old @spent + 1000
-  claim every sent in result {
-    (old clients).get(sent.tablet) is some(client) and sent.micros == packet_micros(client.signal)
-  }
+pub fn Channel.add(edit self, take point: Point) { @points.push(point) }
 
-  // Only the tablets' queues and turns change.
-  claim sum_of_costs(clients) == sum_of_costs(old clients)
-  claim every tablet, was in old clients {
-    clients.get(tablet) is some(client)
-      and identical(client, Client { ..was, queue: client.queue, turn: client.turn })
-  }
-
-  var finished = List<Transmission>()
-  @spent += tick.micros()
-  while next_in_line(now, clients) is some(next) {
-    if next.micros > @spent { return finished }
-    @spent -= next.micros
-
-    edit client = clients[next.tablet]
-    @current_turn = max(@current_turn, client.turn)
-    client.turn = @current_turn + next.micros
-    client.queue.mark_sent(now, next.packet)
-    finished.push(next)
-  }
-
-  @spent = 0  // Idle time can't be used later.
-  finished
+pub fn Channel.reboot(edit self, position: Size) {
+  @points[position].reboot()
+  if @points.size == 1 { @air = Air.new() }  // Otherwise the others are still using it.
 }
 
-fn next_in_line(now: Duration, clients: Clients) -> Transmission? {
-  var next: Transmission? = none, earliest_turn = Int.max_value()
-  for tablet, client in clients {
-    if client.turn < earliest_turn and client.queue.next_to_send(now) is some(packet) {
-      next = Transmission { tablet, packet, micros: packet_micros(client.signal) }
-      earliest_turn = client.turn
+pub fn Channel.sense_wire(edit self, now: Duration, position: Size, has_wire: Bool) {
+  @points[position].sense_wire(now, has_wire)
+}
+
+pub fn Channel.hear_tablet(
+  edit self,
+  now: Duration,
+  position: Size,
+  tablet: TabletId,
+  signal: Signal,
+  frame: Uplink,
+  edit out: Outbox,
+) {
+  @points[position].hear_tablet(now, tablet, signal, frame, edit out)
+}
+
+pub fn Channel.hear_server(
+  edit self,
+  position: Size,
+  tablet: TabletId,
+  packet: Packet,
+  edit out: Outbox,
+) {
+  @points[position].hear_server(tablet, packet, edit out)
+}
+
+pub fn Channel.hear_peer(
+  edit self,
+  now: Duration,
+  position: Size,
+  from: PointId,
+  message: PeerMessage,
+  edit out: Outbox,
+) {
+  @points[position].hear_peer(now, from, message, edit out)
+}
+
+// If the message is an invitation, the point that it comes from can justify it.
+pub spec fn Channel.justifies(self, now: Duration, message: Message) -> Bool {
+  :down(from, _, :invitation(_)) = message else return true
+  any point in @points {
+    point.id == from and point.steering.justifies(now, point.clients, message)
+  }
+}
+
+// A point that's down is off the air and has no tablets, so it does nothing here.
+pub fn Channel.tick(edit self, now: Duration, edit out: Outbox) {
+  claim out.extends(old out)
+  claim every message in out.since(old out) { @justifies(now, message) }
+  claim Air.transmit.calls.size <= 1  // Each call uses a whole tick of airtime.
+
+  // A point that's off the air sends tablets nothing.
+  claim every message in out.since(old out) {
+    if message is :beacon(from) | :down(from, _, _) {
+      any point in old @points { point.id == from and point.is_on_air(now) }
     }
   }
 
-  next
+  for edit point in @points { point.tick(now, edit out) }
+  if not @points.any(point => point.is_on_air(now)) { return }
+  for sent in @air.transmit(now, edit @points) {
+    sender = @points[sent.sender].id
+    out.send(:down(sender, sent.tablet, :packet(sent.packet)))
+    out.note(:used_airtime(sender, sent.micros))
+  }
 }

@@ -16,8 +16,8 @@ fn check_recovery(scenario: Scenario) -> ignorable Trial {
   for _ in 0..2_000 { trial.step() }  // Time for a point to forget a tablet that left unannounced.
   for id, place in trial.places() {
     expect place is not none
-    for point_id, point in trial.simulation.points {
-      expect point.clients.has(TabletId(id)) == (place == point_id)
+    for point in 0..scenario.points.size {
+      expect trial.simulation.point(PointId(point)).clients.has(TabletId(id)) == (place == point)
     }
   }
 

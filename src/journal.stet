@@ -92,12 +92,14 @@ pub fn Journal.of_run(scenario: Scenario) -> Journal {
       now = simulation.now
       out = simulation.step()
       for note in out.notes { journal.record(now, note) }
-      for id, point in simulation.points {
-        journal.points[id].peak_load = max(journal.points[id].peak_load, point.load())
+      for id, edit usage in journal.points {
+        usage.peak_load = max(usage.peak_load, simulation.point(PointId(id)).load())
       }
     }
 
-    for id, point in simulation.points { journal.points[id].load_samples.push(point.load()) }
+    for id, edit usage in journal.points {
+      usage.load_samples.push(simulation.point(PointId(id)).load())
+    }
   }
 
   journal.finish(scenario, simulation)
@@ -123,7 +125,10 @@ fn Journal.record(edit self, now: Duration, note: Note) {
 }
 
 fn Journal.finish(edit self, scenario: Scenario, simulation: Simulation) {
-  for id, point in simulation.points { @points[id].refusals = point.steering.setbacks.refusals }
+  for id, edit usage in @points {
+    usage.refusals = simulation.point(PointId(id)).steering.setbacks.refusals
+  }
+
   for id, setup in scenario.tablets {
     edit service = @tablets[id]
     service.point = simulation.tablets[id].connected_point()

@@ -2,8 +2,8 @@
 // reorders messages.
 import json { Json }
 import random
+import ./air { tick }
 import ./airtime { Signal }
-import ./channel { tick }
 import ./protocol { Message, PointId, TabletId }
 
 pub type Percent = Int where 0 <= it <= 100

@@ -78,7 +78,8 @@ fn check_radio(troubles: Troubles) {
     } else {
       expect not messages.has(:beacon(troubled))
       expect not messages.any(message => message is :down(_, _, _))
-      expect trial.simulation.points[0].clients.all((_, client) => client.heard_at < ms * 1ms)
+      expect trial.simulation.point(PointId(0)).clients
+        .all((_, client) => client.heard_at < ms * 1ms)
     }
 
     was_greeted = messages.any(message => message is :up(_, _, :hello(_)))

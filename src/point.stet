@@ -1,6 +1,5 @@
 // The rules that an access point follows.
 import ./airtime { Load, Signal }
-import ./channel { Channel }
 import ./client { Client, Clients, sum_of_costs, total_load }
 import ./inbox { Packet }
 import ./protocol { Hello, Outbox, PeerMessage, PointId, Session, Status, TabletId, Uplink }
@@ -29,7 +28,6 @@ pub type Point {
   pub readonly clients: Clients = Map(),
   departures: Map<TabletId, Departure> = Map(),
   reservations: Reservations = Reservations.new(),
-  channel: Channel = Channel.new(),
   next_beacon_at: Duration = 0s,
   next_status_at: Duration = 0s,
   off_air_from: Duration? = 0s,  // It's none while the wire is in. A point boots off the air.
@@ -194,7 +192,6 @@ fn Point.forward(
 pub fn Point.tick(edit self, now: Duration, edit out: Outbox) {
   claim out.extends(old out) and @id == old @id
   claim every message in out.since(old out) { @steering.justifies(now, @clients, message) }
-  claim Channel.transmit.calls.size <= 1  // Each call uses a whole tick of airtime.
   claim if not (old self).is_on_air(now) { out.adds_nothing_for_tablets(old out) }
 
   if @is_on_air(now) and now >= @next_beacon_at {
@@ -212,10 +209,25 @@ pub fn Point.tick(edit self, now: Duration, edit out: Outbox) {
   // An offer that was kept until the wire is back would be taken for one that a neighbor ignored.
   if not @is_on_air(now) { return @steering.end(edit out) }
   if @is_steering { @steering.tick(now, @clients, edit out) }
-  for sent in @channel.transmit(now, edit @clients) {
-    out.send(:down(@id, sent.tablet, :packet(sent.packet)))
-    out.note(:used_airtime(@id, sent.micros))
-  }
+}
+
+// The channel decides when each packet is sent.
+pub fn Point.mark_sent(edit self, now: Duration, tablet: TabletId, packet: Packet, next_turn: Int) {
+  claim @has_only_sent(old self)
+
+  edit client = @clients[tablet]
+  client.turn = next_turn
+  client.queue.mark_sent(now, packet)
+}
+
+// Nothing has changed but its tablets' queues and turns.
+pub spec fn Point.has_only_sent(self, earlier: Point) -> Bool {
+  identical(self, Point { ..earlier, clients: @clients })
+    and sum_of_costs(@clients) == sum_of_costs(earlier.clients)
+    and every tablet, was in earlier.clients {
+      @clients.get(tablet) is some(client)
+        and identical(client, Client { ..was, queue: client.queue, turn: client.turn })
+    }
 }
 
 fn Point.announce_clients(self, now: Duration, edit out: Outbox) {

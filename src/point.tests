@@ -1,3 +1,4 @@
+import ./channel { Channel }
 import ./plan { Estimate }
 import ./protocol { Message, MoveId, Offer, Reply, Sighting }
 
@@ -26,9 +27,12 @@ fn Point.from_peer(edit self, now: Duration, message: PeerMessage) -> ignorable 
   out.messages
 }
 
+// It has a channel to itself.
 fn Point.sends(edit self, now: Duration) -> ignorable List<Message> {
-  var out = Outbox {}
-  @tick(now, edit out)
+  var out = Outbox {}, channel = Channel.new()
+  channel.add(self)
+  channel.tick(now, edit out)
+  self = copy channel.points[0]
   out.messages
 }
 

@@ -5,6 +5,7 @@ import ./plan { Estimate, Plan }
 
 pub type PointId = distinct Int
 pub type TabletId = distinct Int
+pub type ChannelId = distinct Int
 
 // A tablet counts its attempts to connect. Whoever hears of two believes the higher, so a late
 // message can't undo a move.

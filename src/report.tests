@@ -28,7 +28,7 @@ fn Log.of_run(scenario: Scenario) -> Log {
       log.delays[Int(tablet)].push(ms - due_ms(scenario.tablets[Int(tablet)], packet.number))
     }
 
-    for id, point in log.trial.simulation.points { log.loads[id].push(point.load()) }
+    for id, edit loads in log.loads { loads.push(log.trial.simulation.point(PointId(id)).load()) }
   }
 
   log.notes = log.trial.notes.map(((at, note)) => (at.ms(), note))

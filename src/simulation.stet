@@ -1,8 +1,9 @@
 // Runs the nodes a tick at a time, and carries their messages over the simulated network.
-import ./channel { tick }
+import ./air { tick }
+import ./channel { Channel }
 import ./network { Network }
 import ./point { Point }
-import ./protocol { Message, Outbox, PointId, TabletId }
+import ./protocol { ChannelId, Message, Outbox, PointId, TabletId }
 import ./scenario { Change, Event, Scenario }
 import ./server { Stream }
 import ./tablet { Tablet }
@@ -12,25 +13,35 @@ data Outage { down_until: Duration = 0s, unplugged_until: Duration = 0s }
 
 pub type Simulation {
   pub readonly now: Duration = 0s,  // The time of the next step.
-  pub readonly points: List<Point>,
+  pub readonly channels: List<Channel>,
   pub readonly tablets: List<Tablet>,
   pub readonly network: Network,
+  channel_ids: List<ChannelId>,  // For each point, as is its position among that channel's.
+  positions: List<Size>,
   streams: List<Stream>,
   outages: List<Outage>,
   events: Deque<Event>,  // Those still to come, in order.
 }
-  claim every id, point in @points { point.id == PointId(id) }
 
 pub fn Simulation.new(scenario: Scenario) -> Simulation {
   setups = scenario.tablets
   wire_delay = scenario.conditions.longest_wire_delay()
   var network = Network.new(scenario.points.size, scenario.conditions, scenario.seed)
   for id, setup in setups { network.place(TabletId(id), setup.position) }
+
+  channel_ids = List.filled_by(scenario.points.size, id => ChannelId(id))
+  var channels = List<Channel>(), positions = List<Size>()
+  for id, channel_id in channel_ids {
+    channels.grow_to(Int(channel_id) + 1, Channel.new())
+    edit channel = channels[Int(channel_id)]
+    positions.push(channel.points.size)
+    channel.add(Point.new(PointId(id), scenario.is_steering))
+  }
+
   Simulation {
-    points: List.filled_by(
-      scenario.points.size,
-      id => Point.new(PointId(id), scenario.is_steering),
-    ),
+    channels,
+    channel_ids,
+    positions,
     tablets: List.filled_by(
       setups.size,
       id => Tablet.new(TabletId(id), setups[id].lesson, setups[id].attitude),
@@ -45,31 +56,45 @@ pub fn Simulation.new(scenario: Scenario) -> Simulation {
   }
 }
 
+pub fn Simulation.point(self, id: PointId) -> read Point {
+  (channel, position) = @locate(id)
+  @channels[channel].points[position]
+}
+
+// The point's channel, and its position there.
+fn Simulation.locate(self, point: PointId) -> (Int, Size) {
+  (Int(@channel_ids[Int(point)]), @positions[Int(point)])
+}
+
 // Whichever node sent an invitation, the point that it comes from can justify it.
-spec fn are_justified(now: Duration, points: [Point], out: Outbox) -> Bool {
+spec fn are_justified(now: Duration, channels: [Channel], out: Outbox) -> Bool {
   every message in out.messages {
-    if message is :down(from, _, :invitation(_)) {
-      points.get(Int(from)) is some(point) and point.steering.justifies(now, point.clients, message)
+    if message is :down(_, _, :invitation(_)) {
+      any channel in channels { channel.justifies(now, message) }
     }
   }
 }
 
 // Runs one tick, and returns all that the nodes sent and noted in it.
 pub fn Simulation.step(edit self) -> Outbox {
-  claim are_justified(old @now, @points, result)
+  claim are_justified(old @now, @channels, result)
 
   var out = Outbox {}
   while @events.first() is some(event) and event.at <= @now {
     @apply(@events.remove(0).change, edit out)
   }
 
-  for id in 0..@points.size { @points[id].sense_wire(@now, @is_wired(PointId(id))) }
+  for id in 0..@positions.size {
+    (channel, position) = @locate(PointId(id))
+    @channels[channel].sense_wire(@now, position, @is_wired(PointId(id)))
+  }
+
   for message in @network.take_arrivals(@now) { @deliver(message, edit out) }
   for edit stream in @streams { stream.tick(@now, edit out) }
-  for id in 0..@points.size {
-    invariant are_justified(@now, @points[..id], out)
+  for id in 0..@channels.size {
+    invariant are_justified(@now, @channels[..id], out)
 
-    if @is_up(PointId(id)) { @points[id].tick(@now, edit out) }
+    @channels[id].tick(@now, edit out)
   }
 
   for edit tablet in @tablets { tablet.tick(@now, edit out) }
@@ -86,7 +111,8 @@ fn Simulation.apply(edit self, change: Change, edit out: Outbox) {
     :reboot(point, downtime) => {
       edit outage = @outages[Int(point)]
       outage.down_until = max(outage.down_until, @now + downtime)
-      @points[Int(point)].reboot()
+      (channel, position) = @locate(point)
+      @channels[channel].reboot(position)
       out.note(:rebooted(point))
     }
     :unplug(point, downtime) => {
@@ -104,7 +130,7 @@ fn Simulation.is_wired(self, point: PointId) -> Bool {
 }
 
 fn Simulation.is_on_air(self, point: PointId) -> Bool {
-  @is_up(point) and @points[Int(point)].is_on_air(@now)
+  @is_up(point) and @point(point).is_on_air(@now)
 }
 
 // A point needs its wire as it sends a message, and as one arrives for it.
@@ -120,17 +146,20 @@ fn Simulation.deliver(edit self, message: Message, edit out: Outbox) {
       @tablets[Int(to)].hear_beacon(@now, from, signal)
     }
     :up(from, to, frame) => if @is_on_air(to) and @network.carry_up(from, to) is some(signal) {
-      @points[Int(to)].hear_tablet(@now, from, signal, frame, edit out)
+      (channel, position) = @locate(to)
+      @channels[channel].hear_tablet(@now, position, from, signal, frame, edit out)
     }
     :down(from, to, frame) => if @network.carry_down(from, to) {
       @tablets[Int(to)].receive(@now, from, frame, edit out)
     }
     :peer(from, to, content) => if @is_wired(to) {
-      @points[Int(to)].hear_peer(@now, from, content, edit out)
+      (channel, position) = @locate(to)
+      @channels[channel].hear_peer(@now, position, from, content, edit out)
     }
     :to_server(from, status) => @streams[Int(status.tablet)].receive(@now, from, status, edit out)
     :from_server(to, tablet, packet) => if @is_wired(to) {
-      @points[Int(to)].hear_server(tablet, packet, edit out)
+      (channel, position) = @locate(to)
+      @channels[channel].hear_server(position, tablet, packet, edit out)
     }
   }
 }

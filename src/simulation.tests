@@ -91,7 +91,7 @@ test "a tablet that walks out of range finds another point, and the first forget
     event(1s, :walk(TabletId(0), Position { signals: Map.of_pairs([(PointId(2), -70)]) })),
   ])
   expect trial.places() == [2] and trial.delivered == [250]
-  expect trial.simulation.points[0].clients.is_empty()
+  expect trial.simulation.point(PointId(0)).clients.is_empty()
 
   // The packets of the half second that it took to notice were waiting there.
   expect trial.count(note => note is :forwarded(_, _, count) and count > 40) == 1
@@ -179,7 +179,7 @@ test "tablets that won't move stay connected, and the others go in their place" 
   trial = Trial.run(school(List.filled(2, stubborn) + List.filled(4, pupil(6_000, [-50, -60]))))
   expect trial.places()[..2] == [0, 0] and trial.places().count(place => place == 1) == 3
   expect trial.simulation.tablets[..2].all(tablet => tablet.session == 1)
-  expect trial.simulation.points[0].steering.setbacks.refusals.size == 2
+  expect trial.simulation.point(PointId(0)).steering.setbacks.refusals.size == 2
   expect trial.delivered == List.filled(6, 1_250)
 }
 
@@ -226,7 +226,7 @@ test "a silent tablet isn't asked again each time that the point's load flickers
   }
 
   trial = Trial.run(school(tablets))
-  expect trial.simulation.points[0].steering.setbacks.refusals[TabletId(0)].count == 1
+  expect trial.simulation.point(PointId(0)).steering.setbacks.refusals[TabletId(0)].count == 1
 }
 
 // Thirty tablets, which load the first point to 143% from 1s, and walk out of the second's range.

@@ -1,0 +1,67 @@
+// Shares a channel's airtime among its tablets, whichever points they're on. Each gets equal time
+// and not an equal number of packets, so a distant tablet slows only itself.
+import ./airtime { packet_micros }
+import ./inbox { Packet }
+import ./point { Point }
+import ./protocol { TabletId }
+
+pub const tick = 1ms
+
+// `sender` is a position in the channel's list of points.
+pub data Transmission { sender: Size, tablet: TabletId, packet: Packet, micros: Int }
+
+// This is start-time fair queuing. A tablet's turn is put back by the airtime that it uses, and one
+// that was idle rejoins the line at the current turn, with nothing saved up.
+pub type Air {
+  spent: Size = 0,  // The microseconds that have gone toward a packet that isn't finished.
+  current_turn: Int = 0,
+}
+  claim @spent < 1_947  // No more can be saved up than the slowest packet takes.
+
+pub fn Air.new() -> Air { Air {} }
+
+// Uses one tick of airtime, and returns the packets that were finished in it.
+pub fn Air.transmit(edit self, now: Duration, edit points: [Point]) -> List<Transmission> {
+  // Every packet is paid for, out of 1,000 microseconds a tick.
+  claim result.sum(sent => sent.micros) + @spent <= old @spent + 1000
+  claim every sent in result {
+    (old points).get(sent.sender) is some(point)
+      and point.is_on_air(now)
+      and point.clients.get(sent.tablet) is some(client)
+      and sent.micros == packet_micros(client.signal)
+  }
+
+  // Only the tablets' queues and turns change.
+  claim every position, was in old points { points[position].has_only_sent(was) }
+
+  var finished = List<Transmission>()
+  @spent += tick.micros()
+  while next_in_line(now, points) is some(next) {
+    if next.micros > @spent { return finished }
+    @spent -= next.micros
+
+    edit point = points[next.sender]
+    @current_turn = max(@current_turn, point.clients[next.tablet].turn)
+    point.mark_sent(now, next.tablet, next.packet, next_turn: @current_turn + next.micros)
+    finished.push(next)
+  }
+
+  @spent = 0  // Idle time can't be used later.
+  finished
+}
+
+// A tie goes to the first point.
+fn next_in_line(now: Duration, points: [Point]) -> Transmission? {
+  var next: Transmission? = none, earliest_turn = Int.max_value()
+  for sender, point in points {
+    if not point.is_on_air(now) { continue }
+    for tablet, client in point.clients {
+      if client.turn < earliest_turn and client.queue.next_to_send(now) is some(packet) {
+        next = Transmission { sender, tablet, packet, micros: packet_micros(client.signal) }
+        earliest_turn = client.turn
+      }
+    }
+  }
+
+  next
+}
