@@ -4,7 +4,7 @@ import ./airtime { Demand, Signal }
 import ./lesson { Lesson }
 import ./network { Conditions, Position }
 import ./protocol { PointId, TabletId }
-import ./scenario { Event, Scenario, TabletSetup }
+import ./scenario { ChannelSetup, Event, Scenario, TabletSetup }
 import ./tablet { Attitude }
 
 // These ranges keep the arithmetic exact, and are far beyond any classroom.
@@ -19,10 +19,14 @@ data ScenarioFile is Json {
   seconds: Seconds,
   seed: Int = 1,
   points: List<Name>,
+  channels: List<ChannelEntry> = [],
   tablets: List<Group>,
   network: Conditions = Conditions {},
   events: List<EventEntry> = [],
 }
+
+// `points` has a default so that leaving it out gets the message that names the channel.
+data ChannelEntry is Json { name: Name, points: List<Text> = [] }
 
 // One tablet, or `count` that are alike.
 data Group is Json {
@@ -83,10 +87,32 @@ pub fn parse(source: [u8]) -> Scenario {
     duration: Duration.from_seconds(file.seconds),
     seed: file.seed,
     points: file.points,
+    channels: find_channels(points, file.channels),
     tablets,
     conditions: file.network,
     events: file.events.flat_map(entry => entry.events(points, tablet_ids)),
   }
+}
+
+fn find_channels(points: PointIds, entries: [ChannelEntry]) -> List<ChannelSetup> {
+  var names = Set<Text>(), listed = Set<Text>()
+  for entry in entries {
+    if not names.add(entry.name) { fail named_twice(entry.name) }
+    if entry.points.is_empty() {
+      fail Invalid { message: "the channel \"{entry.name}\" has no points" }
+    }
+
+    for name in entry.points {
+      if not listed.add(name) {
+        fail Invalid { message: "the point \"{name}\" is listed twice in the channels" }
+      }
+    }
+  }
+
+  entries.map(entry => ChannelSetup {
+    name: entry.name,
+    points: entry.points.map(name => find_point(points, name)),
+  })
 }
 
 fn add_name(edit tablet_ids: TabletIds, name: Str, take members: List<TabletId>) {

@@ -62,3 +62,38 @@ test problem {
   `-40`, `40`                        => `"tablets[1].signals_dbm.*, line 5": must be -150 to 0`
   `"seed"`, `"sead"`                 => "line 2: sead isn't allowed here. Did you mean seed?"
 }
+
+fn with_channels(channels: Str) -> Text {
+  `{"seconds": 1, "points": ["a", "b", "c", "d"], "tablets": [], "channels": [` + channels + "]}"
+}
+
+test "a channel may have a point's name, and an unlisted point has one to itself" {
+  scenario =
+    parse(with_channels(`{"name": "a", "points": ["c"]}, {"name": "6", "points": ["d", "a"]}`))
+  expect scenario.channels == [
+    ChannelSetup { name: "a", points: [PointId(2)] },
+    ChannelSetup { name: "6", points: [PointId(3), PointId(0)] },
+  ]
+
+  expect scenario.channel_ids().map(id => Int(id)) == [0, 1, 2, 0]
+  expect parse(with_channels("")).channel_ids().map(id => Int(id)) == [0, 1, 2, 3]
+}
+
+// The message for this channel, after one named "1" that has the point a.
+fn channel_problem(channel: Str) -> Text {
+  _ = parse(with_channels(`{"name": "1", "points": ["a"]}, ` + channel)) catch e {
+    return e.message
+  }
+
+  "none"
+}
+
+test channel_problem {
+  `{"name": " ", "points": ["b"]}`      => `"channels[1].name": can't be blank`
+  `{"name": "1", "points": ["b"]}`      => `the name "1" is used twice`
+  `{"name": "6", "points": []}`         => `the channel "6" has no points`
+  `{"name": "6"}`                       => `the channel "6" has no points`
+  `{"name": "6", "points": ["z"]}`      => `there's no point named "z"`
+  `{"name": "6", "points": ["b", "b"]}` => `the point "b" is listed twice in the channels`
+  `{"name": "6", "points": ["b", "a"]}` => `the point "a" is listed twice in the channels`
+}

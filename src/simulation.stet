@@ -29,7 +29,7 @@ pub fn Simulation.new(scenario: Scenario) -> Simulation {
   var network = Network.new(scenario.points.size, scenario.conditions, scenario.seed)
   for id, setup in setups { network.place(TabletId(id), setup.position) }
 
-  channel_ids = List.filled_by(scenario.points.size, id => ChannelId(id))
+  channel_ids = scenario.channel_ids()
   var channels = List<Channel>(), positions = List<Size>()
   for id, channel_id in channel_ids {
     channels.grow_to(Int(channel_id) + 1, Channel.new())

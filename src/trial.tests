@@ -4,7 +4,7 @@ import ./airtime { Demand, Signal }
 import ./lesson { Lesson }
 import ./network { Position }
 import ./protocol { Note, Outbox, PointId }
-import ./scenario { Change, Event, Scenario, TabletSetup }
+import ./scenario { Change, ChannelSetup, Event, Scenario, TabletSetup }
 import ./simulation { Simulation }
 import ./witness { Witness }
 
@@ -25,9 +25,21 @@ pub fn school(take tablets: List<TabletSetup>, duration: Duration = 4s) -> Scena
   Scenario { duration, points: ["a", "b", "c"], tablets }
 }
 
+// These points share a channel.
+pub fn sharing(points: [Int]) -> List<ChannelSetup> {
+  [ChannelSetup { name: "shared", points: points.map(id => PointId(id)) }]
+}
+
 pub fn event(at: Duration, take change: Change) -> Event { Event { at, change } }
 
+// The points that share this one's channel, with itself.
+pub fn peers_of(scenario: Scenario, point: PointId) -> List<PointId> {
+  listed = scenario.channels.first_where(channel => channel.points.has(point)) else return [point]
+  listed.points
+}
+
 pub data Trial {
+  peers: List<List<PointId>>,  // For each point.
   simulation: Simulation,
   witness: Witness,
   delivered: List<Int>,                // For each tablet.
@@ -37,6 +49,7 @@ pub data Trial {
 
 pub fn Trial.new(scenario: Scenario) -> Trial {
   Trial {
+    peers: List.filled_by(scenario.points.size, id => peers_of(scenario, PointId(id))),
     simulation: Simulation.new(scenario),
     witness: Witness.new(scenario),
     delivered: List.filled(scenario.tablets.size, 0),
@@ -62,7 +75,7 @@ pub fn Trial.step(edit self) -> ignorable Outbox {
       }
       :used_airtime(point, micros) => {
         @airtime[Int(point)] += micros
-        expect @airtime[Int(point)] <= @simulation.now.micros()
+        expect @peers[Int(point)].sum(peer => @airtime[Int(peer)]) <= @simulation.now.micros()
       }
       else => @notes.push((now, note))
     }
