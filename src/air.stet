@@ -28,6 +28,7 @@ pub fn Air.transmit(edit self, now: Duration, edit points: [Point]) -> List<Tran
     (old points).get(sent.sender) is some(point)
       and point.is_on_air(now)
       and point.clients.get(sent.tablet) is some(client)
+      and not client.has_moved_on
       and sent.micros == packet_micros(client.signal)
   }
 
@@ -50,13 +51,14 @@ pub fn Air.transmit(edit self, now: Duration, edit points: [Point]) -> List<Tran
   finished
 }
 
-// A tie goes to the first point.
+// A tie goes to the first point. A tablet that several points know gets only one place in the line.
 fn next_in_line(now: Duration, points: [Point]) -> Transmission? {
   var next: Transmission? = none, earliest_turn = Int.max_value()
   for sender, point in points {
     if not point.is_on_air(now) { continue }
     for tablet, client in point.clients {
-      if client.turn < earliest_turn and client.queue.next_to_send(now) is some(packet) {
+      if client.turn >= earliest_turn or client.has_moved_on { continue }
+      if client.queue.next_to_send(now) is some(packet) {
         next = Transmission { sender, tablet, packet, micros: packet_micros(client.signal) }
         earliest_turn = client.turn
       }

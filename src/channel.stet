@@ -1,9 +1,10 @@
 // The points that share a radio channel, and what they have in common.
 import ./air { Air }
-import ./airtime { Signal }
+import ./airtime { Load, Signal }
+import ./client { current_load, sum_of_current_costs }
 import ./inbox { Packet }
 import ./point { Point }
-import ./protocol { Message, Outbox, PeerMessage, PointId, TabletId, Uplink }
+import ./protocol { Message, Outbox, PeerMessage, PointId, Session, TabletId, Uplink }
 
 // Its methods name a point by its position in `points`.
 pub type Channel {
@@ -15,8 +16,33 @@ pub fn Channel.new() -> Channel { Channel {} }
 
 pub fn Channel.add(edit self, take point: Point) { @points.push(point) }
 
+pub spec fn Channel.sum_of_costs(self) -> Int {
+  @points.sum(point => sum_of_current_costs(point.clients))
+}
+
+pub fn Channel.load(self) -> Load {
+  claim result == @sum_of_costs()
+
+  @points.sum(point => current_load(point.clients))
+}
+
+// The points overhear one another, so they know at once where a tablet connected last. Call this
+// whenever one of them gets a new session from the tablet, or drops it.
+fn Channel.compare_notes(edit self, tablet: TabletId) {
+  var newest: Session = 0, turn = 0
+  for point in @points {
+    client = point.clients.get(tablet) else continue
+    newest = max(newest, client.session)
+    turn = max(turn, client.turn)
+  }
+
+  for edit point in @points { point.overhear(tablet, newest, turn) }
+}
+
 pub fn Channel.reboot(edit self, position: Size) {
+  forgotten = @points[position].clients.keys()
   @points[position].reboot()
+  for tablet in forgotten { @compare_notes(tablet) }
   if @points.size == 1 { @air = Air.new() }  // Otherwise the others are still using it.
 }
 
@@ -33,7 +59,10 @@ pub fn Channel.hear_tablet(
   frame: Uplink,
   edit out: Outbox,
 ) {
-  @points[position].hear_tablet(now, tablet, signal, frame, edit out)
+  edit point = @points[position]
+  is_joining = frame is :hello(hello) and point.is_new_session(tablet, hello.session)
+  point.hear_tablet(now, tablet, signal, frame, edit out)
+  if is_joining { @compare_notes(tablet) }
 }
 
 pub fn Channel.hear_server(
@@ -55,6 +84,7 @@ pub fn Channel.hear_peer(
   edit out: Outbox,
 ) {
   @points[position].hear_peer(now, from, message, edit out)
+  if message is :arrived(tablet, _) { @compare_notes(tablet) }
 }
 
 // If the message is an invitation, the point that it comes from can justify it.
@@ -78,7 +108,10 @@ pub fn Channel.tick(edit self, now: Duration, edit out: Outbox) {
     }
   }
 
-  for edit point in @points { point.tick(now, edit out) }
+  for position in 0..@points.size {
+    for tablet in @points[position].tick(now, edit out) { @compare_notes(tablet) }
+  }
+
   if not @points.any(point => point.is_on_air(now)) { return }
   for sent in @air.transmit(now, edit @points) {
     sender = @points[sent.sender].id

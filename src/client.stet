@@ -13,6 +13,7 @@ pub data Client {
   joined_at: Duration = 0s,
   awaited: List<PointId> = [],  // The points that have yet to hand over its queue.
   turn: Int = 0,                // Its place in the line for airtime.
+  has_moved_on: Bool = false,   // Another point on the channel knows it by a newer session.
 }
 
 pub type Clients = Map<TabletId, Client>
@@ -26,5 +27,22 @@ pub fn total_load(clients: Clients) -> Load {
 
   var load = 0
   for _, client in clients { load += cost(client.demand, client.signal) }
+  load
+}
+
+// A point's part of its channel's load. A tablet counts only where it connected last.
+pub spec fn sum_of_current_costs(clients: Clients) -> Int {
+  clients.values()
+    .sum(client => if client.has_moved_on { 0 } else { cost(client.demand, client.signal) })
+}
+
+pub fn current_load(clients: Clients) -> Load {
+  claim result == sum_of_current_costs(clients)
+
+  var load = 0
+  for _, client in clients {
+    if not client.has_moved_on { load += cost(client.demand, client.signal) }
+  }
+
   load
 }

@@ -74,9 +74,13 @@ pub data Usage {
   refusals: Map<TabletId, Setback> = Map(),  // What it has learned by the end.
 }
 
+// The load of one of the channels that the scenario lists.
+pub data ChannelLoad { peak: Load = 0, latest: Load = 0 }
+
 pub data Journal {
   tablets: List<Service>,
   points: List<Usage>,
+  channels: List<ChannelLoad>,
   handovers: Handovers = Handovers.new(),
 }
 
@@ -85,6 +89,7 @@ pub fn Journal.of_run(scenario: Scenario) -> Journal {
   var journal = Journal {
     tablets: List.filled(scenario.tablets.size, Service {}),
     points: List.filled(scenario.points.size, Usage {}),
+    channels: List.filled(scenario.channels.size, ChannelLoad {}),
   }
 
   for sample in 0..sample_count {
@@ -94,6 +99,11 @@ pub fn Journal.of_run(scenario: Scenario) -> Journal {
       for note in out.notes { journal.record(now, note) }
       for id, edit usage in journal.points {
         usage.peak_load = max(usage.peak_load, simulation.point(PointId(id)).load())
+      }
+
+      for id, edit load in journal.channels {
+        load.latest = simulation.channel_of(scenario.channels[id].points[0]).load()
+        load.peak = max(load.peak, load.latest)
       }
     }
 

@@ -90,9 +90,9 @@ test "the report shows each handover, and what the points have learned" with sce
   })
 }
 
-fn check_output(input: Str, expected: Str) {
+fn check_output(input: Str, expected: Str, options: Str = "") {
   with_tool(() => {
-    expect run_command("", input: input) == CommandResult { stdout: expected }
+    expect run_command(options, input: input) == CommandResult { stdout: expected }
   })
 }
 
@@ -438,4 +438,121 @@ test "a slow wire delays a lesson, but takes nothing from it" with scenarios {
     """
 
   check_output(input, expected)
+}
+
+test "the points of a channel share its airtime, with no invitations too" with scenarios {
+  input = """
+    \{"seconds": 5, "points": ["a", "b", "c"],
+     "channels": [\{"name": "1-east", "points": ["b", "a"]}],
+     "tablets": [
+       \{"name": "near", "count": 2, "demand_kbps": 20000, "signals_dbm": \{"a": -55}},
+       \{"name": "small", "demand_kbps": 1200, "signals_dbm": \{"a": -55}},
+       \{"name": "far", "demand_kbps": 9000, "signals_dbm": \{"b": -75}},
+       \{"name": "apart", "demand_kbps": 9000, "signals_dbm": \{"c": -75}}
+     ]}
+    """
+
+  expected = """
+    5 tablets and 3 points for 5 s, with seed 1.
+    Packets delivered: 14283 of 19732 (72.3%).
+    Handovers: none.
+
+    TABLETS
+    Tablet  Point  dBm  kbit/s    Packets  Served  Mean delay  Worst delay  Copies dropped
+    near-1  a      -55   20000  4540/6666   68.1%      639 ms      1275 ms               0
+    near-2  a      -55   20000  4540/6666   68.1%      639 ms      1275 ms               0
+    small   a      -55    1200    399/400   99.7%        3 ms         3 ms               0
+    far     b      -75    9000  1807/3000   60.2%      795 ms      1589 ms               0
+    apart   c      -75    9000  2997/3000   99.9%        3 ms         3 ms               0
+
+    HANDOVERS
+    None.
+
+    LEARNED
+    None.
+
+    POINTS
+    Point  Tablets  Peak load  Final load  Airtime used  Reboots
+    a            3        98%         98%         54.0%        0
+    b            1        54%         54%         25.8%        0
+    c            1        54%         54%         42.9%        0
+
+    CHANNELS
+    Channel  Points  Tablets  Peak load  Final load  Airtime used
+    1-east        2        4       152%        152%         79.9%
+
+    LOAD OVER TIME
+    Point  0.5 s  1.0 s  1.5 s  2.0 s  2.5 s  3.0 s  3.5 s  4.0 s  4.5 s  5.0 s
+    a         0%     0%    98%    98%    98%    98%    98%    98%    98%    98%
+    b         0%     0%    54%    54%    54%    54%    54%    54%    54%    54%
+    c         0%     0%    54%    54%    54%    54%    54%    54%    54%    54%
+
+    """
+
+  check_output(input, expected, options: "--no-invitations")
+}
+
+test "a channel counts a tablet once, as it leaves one of its points for another" with scenarios {
+  input = """
+    \{"seconds": 5, "points": ["a", "b"],
+     "channels": [\{"name": "1", "points": ["a", "b"]}],
+     "tablets": [
+       \{"name": "x", "demand_kbps": 1200, "signals_dbm": \{"a": -55, "b": -70},
+        "when_invited": "refuses"},
+       \{"name": "y", "demand_kbps": 2400, "signals_dbm": \{"b": -55}}
+     ],
+     "events": [
+       \{"type": "unplug", "at_ms": 2000, "point": "a", "for_ms": 10000}
+     ]}
+    """
+
+  expected = """
+    2 tablets and 2 points for 5 s, with seed 1.
+    Packets delivered: 1198 of 1200 (99.8%).
+    Handovers: 1 lost point, reconnected.
+
+    TABLETS
+    Tablet  Point  dBm  kbit/s  Packets  Served  Mean delay  Worst delay  Copies dropped
+    x       b      -70    1200  399/400   99.7%      316 ms      1546 ms               0
+    y       b      -55    2400  799/800   99.8%        3 ms         3 ms               0
+
+    HANDOVERS
+       Time  Tablet  From  Invited to  dBm  Busier load  Outcome                  Joined  Took  Forwarded
+    3.440 s  x       a     -             -            -  lost point, reconnected  b       2 ms          0
+
+    LEARNED
+    None.
+
+    POINTS
+    Point  Tablets  Peak load  Final load  Airtime used  Reboots
+    a            0         3%          0%          0.5%        0
+    b            2        10%         10%          7.0%        0
+
+    CHANNELS
+    Channel  Points  Tablets  Peak load  Final load  Airtime used
+    1             2        2        10%         10%          7.5%
+
+    LOAD OVER TIME
+    Point  0.5 s  1.0 s  1.5 s  2.0 s  2.5 s  3.0 s  3.5 s  4.0 s  4.5 s  5.0 s
+    a         0%     0%     3%     3%     3%     3%     3%     0%     0%     0%
+    b         0%     0%     6%     6%     6%     6%    10%    10%    10%    10%
+
+    """
+
+  check_output(input, expected)
+}
+
+test "a point can't be on two channels" with scenarios {
+  input = """
+    \{"seconds": 5, "points": ["hall", "library", "lab"],
+     "channels": [\{"name": "1", "points": ["hall", "library"]}, \{"name": "6", "points": ["library", "lab"]}],
+     "tablets": [
+       \{"name": "x", "demand_kbps": 1200, "signals_dbm": \{"hall": -55}}
+     ]}
+    """
+
+  stderr = "tablets: the point \"library\" is listed twice in the channels\n"
+  with_tool(() => {
+    expect run_command("", input: input) == CommandResult { exit_code: 1, stderr }
+  })
 }

@@ -54,6 +54,10 @@ pub fn Point.is_on_air(self, now: Duration) -> Bool {
   if @off_air_from is some(from) { now < from } else { true }
 }
 
+pub fn Point.is_new_session(self, tablet: TabletId, session: Session) -> Bool {
+  if @clients.get(tablet) is some(client) { session > client.session } else { true }
+}
+
 pub fn Point.hear_tablet(
   edit self,
   now: Duration,
@@ -189,7 +193,8 @@ fn Point.forward(
   out.send(:peer(@id, to, :transfer(tablet, packets)))
 }
 
-pub fn Point.tick(edit self, now: Duration, edit out: Outbox) {
+// Returns the tablets that it has just forgotten.
+pub fn Point.tick(edit self, now: Duration, edit out: Outbox) -> List<TabletId> {
   claim out.extends(old out) and @id == old @id
   claim every message in out.since(old out) { @steering.justifies(now, @clients, message) }
   claim if not (old self).is_on_air(now) { out.adds_nothing_for_tablets(old out) }
@@ -199,16 +204,35 @@ pub fn Point.tick(edit self, now: Duration, edit out: Outbox) {
     out.send(:beacon(@id))
   }
 
+  var forgotten = List<TabletId>()
   if now >= @next_status_at {
     @next_status_at = now + status_interval
-    @clients.retain((_, client) => now - client.heard_at < client_timeout)
+    for tablet, client in @clients {
+      if is_silent(now, client) { forgotten.push(tablet) }
+    }
+
+    @clients.retain((_, client) => not is_silent(now, client))
     @departures.retain((_, departure) => now < departure.until)
     @announce_clients(now, edit out)
   }
 
   // An offer that was kept until the wire is back would be taken for one that a neighbor ignored.
-  if not @is_on_air(now) { return @steering.end(edit out) }
-  if @is_steering { @steering.tick(now, @clients, edit out) }
+  if not @is_on_air(now) {
+    @steering.end(edit out)
+  } else if @is_steering {
+    @steering.tick(now, @clients, edit out)
+  }
+
+  forgotten
+}
+
+fn is_silent(now: Duration, client: Client) -> Bool { now - client.heard_at >= client_timeout }
+
+// `newest` is the tablet's newest session on this channel, and `turn` its place in the line.
+pub fn Point.overhear(edit self, tablet: TabletId, newest: Session, turn: Int) {
+  edit client = @clients.get(tablet) else return
+  client.has_moved_on = client.session < newest
+  client.turn = turn
 }
 
 // The channel decides when each packet is sent.

@@ -9,14 +9,17 @@ import ./scenario { Scenario, TabletSetup }
 const blank = "-"
 
 pub fn write(scenario: Scenario, journal: Journal) -> Text {
-  [
+  var sections: List<Text> = [
     summary(scenario, journal),
     tablet_section(scenario, journal),
     handover_section(scenario, journal),
     refusal_section(scenario, journal),
     point_section(scenario, journal),
-    load_section(scenario, journal),
-  ].join("\n")
+  ]
+
+  if not scenario.channels.is_empty() { sections.push(channel_section(scenario, journal)) }
+  sections.push(load_section(scenario, journal))
+  sections.join("\n")
 }
 
 fn summary(scenario: Scenario, journal: Journal) -> Text {
@@ -113,7 +116,7 @@ fn point_section(scenario: Scenario, journal: Journal) -> Text {
   for id, usage in journal.points {
     rows.push([
       scenario.points[id],
-      "{journal.tablets.count(service => service.point == PointId(id))}",
+      "{tablet_count(journal, PointId(id))}",
       percent(usage.peak_load),
       percent(usage.load_samples[sample_count - 1]),
       share(usage.airtime_micros, scenario.duration.micros()),
@@ -123,6 +126,28 @@ fn point_section(scenario: Scenario, journal: Journal) -> Text {
 
   headings = "Point|Tablets|Peak load|Final load|Airtime used|Reboots"
   section("POINTS", headings, rows, left_columns: [0])
+}
+
+fn channel_section(scenario: Scenario, journal: Journal) -> Text {
+  var rows = List<List<Text>>()
+  for id, channel in scenario.channels {
+    airtime_micros = channel.points.sum(point => journal.points[Int(point)].airtime_micros)
+    rows.push([
+      channel.name,
+      "{channel.points.size}",
+      "{channel.points.sum(point => tablet_count(journal, point))}",
+      percent(journal.channels[id].peak),
+      percent(journal.channels[id].latest),
+      share(airtime_micros, scenario.duration.micros()),
+    ])
+  }
+
+  headings = "Channel|Points|Tablets|Peak load|Final load|Airtime used"
+  section("CHANNELS", headings, rows, left_columns: [0])
+}
+
+fn tablet_count(journal: Journal, point: PointId) -> Int {
+  journal.tablets.count(service => service.point == point)
 }
 
 fn load_section(scenario: Scenario, journal: Journal) -> Text {

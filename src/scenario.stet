@@ -15,7 +15,7 @@ pub data Scenario {
   events: List<Event> = [],  // In any order.
 }
 
-pub data ChannelSetup { name: Text, points: List<PointId> }
+pub data ChannelSetup { name: Text, points: List<PointId> } where not points.is_empty()
 
 // Each point's channel. An unlisted point has one to itself. They're numbered in the order of their
 // first points, so the order of the lists in `channels` has no effect on a run.

@@ -61,6 +61,10 @@ pub fn Simulation.point(self, id: PointId) -> read Point {
   @channels[channel].points[position]
 }
 
+pub fn Simulation.channel_of(self, point: PointId) -> read Channel {
+  @channels[Int(@channel_ids[Int(point)])]
+}
+
 // The point's channel, and its position there.
 fn Simulation.locate(self, point: PointId) -> (Int, Size) {
   (Int(@channel_ids[Int(point)]), @positions[Int(point)])
