@@ -5,11 +5,13 @@ import ./client { current_load, sum_of_current_costs }
 import ./inbox { Packet }
 import ./point { Point }
 import ./protocol { Message, Outbox, PeerMessage, PointId, Session, TabletId, Uplink }
+import ./reservations { Reservations }
 
 // Its methods name a point by its position in `points`.
 pub type Channel {
   pub readonly points: List<Point> = [],  // In the scenario's order.
   air: Air = Air.new(),
+  reservations: Reservations = Reservations.new(),
 }
 
 pub fn Channel.new() -> Channel { Channel {} }
@@ -42,6 +44,7 @@ fn Channel.compare_notes(edit self, tablet: TabletId) {
 pub fn Channel.reboot(edit self, position: Size) {
   forgotten = @points[position].clients.keys()
   @points[position].reboot()
+  @reservations.forget_host(@points[position].id)
   for tablet in forgotten { @compare_notes(tablet) }
   if @points.size == 1 { @air = Air.new() }  // Otherwise the others are still using it.
 }
@@ -62,7 +65,10 @@ pub fn Channel.hear_tablet(
   edit point = @points[position]
   is_joining = frame is :hello(hello) and point.is_new_session(tablet, hello.session)
   point.hear_tablet(now, tablet, signal, frame, edit out)
-  if is_joining { @compare_notes(tablet) }
+  if is_joining {
+    @compare_notes(tablet)
+    @reservations.release(tablet)
+  }
 }
 
 pub fn Channel.hear_server(
@@ -83,8 +89,27 @@ pub fn Channel.hear_peer(
   message: PeerMessage,
   edit out: Outbox,
 ) {
-  @points[position].hear_peer(now, from, message, edit out)
-  if message is :arrived(tablet, _) { @compare_notes(tablet) }
+  // A reply to an offer never understates the load of the tablets that the channel serves.
+  claim if message is :offer(offer) {
+    out.since(old out) is [:peer(sender, to, :reply(reply))]
+      and (sender, to, reply.move) == (@points[position].id, from, offer.move)
+      and reply.load >= @sum_of_costs()
+  }
+
+  match message {
+    :offer(offer) => {
+      host = @points[position].id
+      reply = @reservations.consider(now, host, from, offer, @load())
+      out.send(:peer(host, from, :reply(reply)))
+    }
+    :reply(reply) => @points[position].hear_reply(now, from, reply)
+    :cancel(move) => @reservations.cancel(from, move)
+    :arrived(tablet, session) => {
+      @points[position].hand_over(now, from, tablet, session, edit out)
+      @compare_notes(tablet)
+    }
+    :transfer(tablet, packets) => @points[position].take_over(from, tablet, packets)
+  }
 }
 
 // If the message is an invitation, the point that it comes from can justify it.

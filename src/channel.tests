@@ -1,5 +1,6 @@
 import ./airtime { cost }
-import ./protocol { Hello }
+import ./plan { Estimate }
+import ./protocol { Hello, MoveId, Offer }
 
 const walker = TabletId(0)
 
@@ -104,4 +105,43 @@ test "a point that still knows a tablet counts it again, once the newer point ha
   expect channel.load() == 2 * 285_000
   channel.tick(1_001ms, edit out)
   expect channel.load() == 1_947_000 + 285_000
+}
+
+// A swamped point offers a tablet that would cost 28.5%. Returns the answer and the load.
+fn Channel.reply(edit self, position: Size, tablet: Int) -> (Bool, Int) {
+  var out = Outbox {}
+  estimate = Estimate {
+    demand: 12_000,
+    source_signal: -50,
+    target_signal: -50,
+    source_load: 2_000_000,
+    target_load: 0,
+  }
+
+  offer = Offer { move: MoveId(tablet), tablet: TabletId(tablet), estimate }
+  @hear_peer(0s, position, PointId(9), :offer(offer), edit out)
+  [:peer(_, _, :reply(reply))] = out.messages else panic("every offer gets a reply")
+  (reply.is_accepted, reply.load)
+}
+
+test "a reply counts what all of the channel's points serve, and have agreed to take" {
+  var channel = three_points()
+  channel.greet(0s, 2, walker, session: 1)
+  expect channel.reply(0, tablet: 1) == (true, 285_000)
+  expect channel.reply(1, tablet: 2) == (true, 570_000)
+  expect channel.reply(each(0..3), tablet: 3) == (false, 855_000)
+}
+
+test "a tablet that arrives at any of the points is counted once, in place of its reservation" {
+  var channel = three_points()
+  expect channel.reply(0, tablet: 0) == (true, 0)
+  channel.greet(0s, each(0..3), walker, session: 1)
+  expect channel.reply(0, tablet: 1) == (true, 285_000)
+}
+
+test "a reboot loses only that point's agreements" {
+  var channel = three_points()
+  for id in 0..3 { _ = channel.reply(id, tablet: id) }
+  channel.reboot(0)
+  expect channel.reply(0, tablet: 3) == (true, 570_000)
 }

@@ -2,8 +2,7 @@
 import ./airtime { Load, Signal }
 import ./client { Client, Clients, sum_of_costs, total_load }
 import ./inbox { Packet }
-import ./protocol { Hello, Outbox, PeerMessage, PointId, Session, Status, TabletId, Uplink }
-import ./reservations { Reservations }
+import ./protocol { Hello, Outbox, PointId, Reply, Session, Status, TabletId, Uplink }
 import ./steering { Steering }
 
 const beacon_interval = 100ms
@@ -27,7 +26,6 @@ pub type Point {
   pub readonly steering: Steering,
   pub readonly clients: Clients = Map(),
   departures: Map<TabletId, Departure> = Map(),
-  reservations: Reservations = Reservations.new(),
   next_beacon_at: Duration = 0s,
   next_status_at: Duration = 0s,
   off_air_from: Duration? = 0s,  // It's none while the wire is in. A point boots off the air.
@@ -111,7 +109,6 @@ fn Point.welcome(
     client.joined_at = now
     client.awaited = previous
     @departures.swap_remove(tablet)
-    @reservations.release(tablet)
     @next_status_at = now  // Tell the server and the old point at once.
   }
 
@@ -132,39 +129,20 @@ pub fn Point.hear_server(edit self, tablet: TabletId, packet: Packet, edit out: 
   }
 }
 
-pub fn Point.hear_peer(
-  edit self,
-  now: Duration,
-  from: PointId,
-  message: PeerMessage,
-  edit out: Outbox,
-) {
-  // Its reply to an offer never understates the load of the tablets that it serves.
-  claim if message is :offer(offer) {
-    out.since(old out) is [:peer(sender, to, :reply(reply))]
-      and (sender, to, reply.move) == (@id, from, offer.move)
-      and reply.load >= sum_of_costs(@clients)
-  }
+pub fn Point.hear_reply(edit self, now: Duration, from: PointId, reply: Reply) {
+  @steering.hear_reply(now, from, reply)
+}
 
-  match message {
-    :offer(offer) => {
-      reply = @reservations.consider(now, from, offer, @load())
-      out.send(:peer(@id, from, :reply(reply)))
-    }
-    :reply(reply) => @steering.hear_reply(now, from, reply)
-    :cancel(move) => @reservations.cancel(from, move)
-    :arrived(tablet, session) => @hand_over(now, from, tablet, session, edit out)
-    // These packets are never forwarded again, so they can't go around in a loop.
-    :transfer(tablet, packets) => if edit @clients.get(tablet) is some(client) {
-      for packet in packets { client.queue.add(packet) }
-      client.awaited.retain(point => point != from)
-    }
-  }
+// These packets are never forwarded again, so they can't go around in a loop.
+pub fn Point.take_over(edit self, from: PointId, tablet: TabletId, packets: [Packet]) {
+  edit client = @clients.get(tablet) else return
+  for packet in packets { client.queue.add(packet) }
+  client.awaited.retain(point => point != from)
 }
 
 // A point only lets go of a tablet once that has greeted another point, so a move that fails costs
 // it no packets.
-fn Point.hand_over(
+pub fn Point.hand_over(
   edit self,
   now: Duration,
   to: PointId,

@@ -1,6 +1,5 @@
 import ./channel { Channel }
-import ./plan { Estimate }
-import ./protocol { Message, MoveId, Offer, Reply, Sighting }
+import ./protocol { Message, PeerMessage, Sighting }
 
 const here = PointId(0)
 const there = PointId(1)
@@ -21,16 +20,22 @@ fn Point.from_server(edit self, number: Size) -> ignorable List<Message> {
   out.messages
 }
 
+// A channel that has just this point.
+fn Point.alone(self) -> Channel {
+  var channel = Channel.new()
+  channel.add(self)
+  channel
+}
+
 fn Point.from_peer(edit self, now: Duration, message: PeerMessage) -> ignorable List<Message> {
-  var out = Outbox {}
-  @hear_peer(now, there, message, edit out)
+  var out = Outbox {}, channel = @alone()
+  channel.hear_peer(now, 0, there, message, edit out)
+  self = copy channel.points[0]
   out.messages
 }
 
-// It has a channel to itself.
 fn Point.sends(edit self, now: Duration) -> ignorable List<Message> {
-  var out = Outbox {}, channel = Channel.new()
-  channel.add(self)
+  var out = Outbox {}, channel = @alone()
   channel.tick(now, edit out)
   self = copy channel.points[0]
   out.messages
@@ -127,20 +132,4 @@ test "a point asks for a new tablet's queue until it comes" {
   point.from_peer(21ms, :transfer(tablet, [packet(4), packet(5)]))
   expect point.clients[tablet].queue.packets() == [packet(5)]
   expect not point.sends(40ms).has(request)
-}
-
-test "a tablet that arrives is counted once, in place of its reservation" {
-  var point = wired_point()
-  estimate = Estimate {
-    demand: 1_200,
-    source_signal: -50,
-    target_signal: -50,
-    source_load: 900_000,
-    target_load: 0,
-  }
-
-  point.from_peer(0s, :offer(Offer { move: MoveId(1), tablet, estimate }))
-  point.hear(0s, :hello(greeting))
-  expect point.from_peer(0s, :offer(Offer { move: MoveId(2), tablet: TabletId(1), estimate }))
-    == [:peer(here, there, :reply(Reply { move: MoveId(2), is_accepted: true, load: 28_500 }))]
 }

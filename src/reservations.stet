@@ -1,5 +1,5 @@
-// The neighbor's side of a handover. It sets airtime aside for each tablet that it agrees to take,
-// so that several busy points can't all count on the same room.
+// The neighbor's side of a handover. A channel sets airtime aside for each tablet that one of its
+// points agrees to take, so that several busy points can't all count on the same room.
 import ./airtime { Load, cost }
 import ./plan { Estimate, Plan }
 import ./protocol { MoveId, Offer, PointId, Reply, TabletId }
@@ -7,11 +7,12 @@ import ./protocol { MoveId, Offer, PointId, Reply, TabletId }
 // Longer than a move can take, so this only ends a reservation whose source has gone quiet.
 const lifetime = 1s
 
-data Reservation { tablet: TabletId, estimate: Estimate, until: Duration }
+// `host` is the point that agreed.
+data Reservation { host: PointId, tablet: TabletId, estimate: Estimate, until: Duration }
 
 fn Reservation.load(self) -> Load { @estimate.target_cost() }
 
-// Whether the move is worth making, if this point ends up with `total`, this tablet included.
+// Whether the move is worth making, if this channel ends up with `total`, this tablet included.
 fn Reservation.helps(self, total: Load) -> Bool {
   Plan.of(Estimate { ..@estimate, target_load: total - @load() }) is not none
 }
@@ -22,12 +23,13 @@ pub type Reservations { by_move: Map<(PointId, MoveId), Reservation> = Map() }
 
 pub fn Reservations.new() -> Reservations { Reservations {} }
 
-// The source could only guess at this point's load, so the rule is applied again with the real one.
-// The moves that are already agreed have to stay worthwhile too, as their invitations are going
-// out.
+// The source could only guess at this channel's load, so the rule is applied again with the real
+// one. The moves that are already agreed have to stay worthwhile too, as their invitations are
+// going out.
 pub fn Reservations.consider(
   edit self,
   now: Duration,
+  host: PointId,
   source: PointId,
   offer: Offer,
   client_load: Load,
@@ -44,7 +46,13 @@ pub fn Reservations.consider(
   others = @by_move.values().filter(reservation => reservation.tablet != offer.tablet)
   load = client_load + others.sum(reservation => reservation.load())
 
-  wanted = Reservation { tablet: offer.tablet, estimate: offer.estimate, until: now + lifetime }
+  wanted = Reservation {
+    host,
+    tablet: offer.tablet,
+    estimate: offer.estimate,
+    until: now + lifetime,
+  }
+
   total = load + wanted.load()
   is_accepted = wanted.helps(total) and others.all(earlier => earlier.helps(total))
   if is_accepted { @by_move[(source, offer.move)] = wanted }
@@ -57,4 +65,8 @@ pub fn Reservations.release(edit self, tablet: TabletId) {
 
 pub fn Reservations.cancel(edit self, source: PointId, move: MoveId) {
   @by_move.swap_remove((source, move))
+}
+
+pub fn Reservations.forget_host(edit self, host: PointId) {
+  @by_move.retain((_, reservation) => reservation.host != host)
 }

@@ -1,5 +1,6 @@
 const west = PointId(0)
 const east = PointId(1)
+const here = PointId(2)
 
 // A point at 60% offers a tablet that costs 28.5%. An idle neighbor has room for two of those.
 const estimate = Estimate {
@@ -18,7 +19,7 @@ fn Reservations.reply(
   move: Int,
 ) -> (Bool, Int) {
   offer = Offer { move: MoveId(move), tablet: TabletId(tablet), estimate }
-  reply = @consider(now, source, offer, client_load: 1_000)
+  reply = @consider(now, here, source, offer, client_load: 1_000)
   (reply.is_accepted, reply.load)
 }
 
@@ -59,7 +60,7 @@ test "every reply counts each other tablet that may still come, and no more" (st
         tablet = tablet_of(source, move)
         client_load = if is_busy { 900_000 } else { 1_000 }
         offer = Offer { move: MoveId(move), tablet, estimate }
-        reply = reservations.consider(now, PointId(source), offer, client_load)
+        reply = reservations.consider(now, here, PointId(source), offer, client_load)
         coming = agreed_at.keys().map(((s, m)) => tablet_of(s, m)).filter(other => other != tablet)
         expect Set.of(coming).size * 285_000 <= reply.load - client_load <= coming.size * 285_000
         expect reply.is_accepted == (reply.load + 285_000 + 20_000 <= 600_000)
