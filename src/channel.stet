@@ -4,7 +4,7 @@ import ./airtime { Load, Signal }
 import ./client { current_load, sum_of_current_costs }
 import ./inbox { Packet }
 import ./point { Point }
-import ./protocol { Message, Outbox, PeerMessage, PointId, Session, TabletId, Uplink }
+import ./protocol { ChannelId, Message, Outbox, PeerMessage, PointId, Session, TabletId, Uplink }
 import ./reservations { Reservations }
 
 // Its methods name a point by its position in `points`.
@@ -12,11 +12,19 @@ pub type Channel {
   pub readonly points: List<Point> = [],  // In the scenario's order.
   air: Air = Air.new(),
   reservations: Reservations = Reservations.new(),
+  is_steering: Bool,
+  next_turn: Size = 0,  // The position of the point that's next to look for a move.
 }
+  // The points make one move at a time between them.
+  claim @points.count(point => point.steering.is_moving()) <= 1
 
-pub fn Channel.new() -> Channel { Channel {} }
+pub fn Channel.new(is_steering: Bool = true) -> Channel { Channel { is_steering } }
 
-pub fn Channel.add(edit self, take point: Point) { @points.push(point) }
+pub fn Channel.add(edit self, take point: Point) {
+  require not point.steering.is_moving()
+
+  @points.push(point)
+}
 
 pub spec fn Channel.sum_of_costs(self) -> Int {
   @points.sum(point => sum_of_current_costs(point.clients))
@@ -116,12 +124,12 @@ pub fn Channel.hear_peer(
 pub spec fn Channel.justifies(self, now: Duration, message: Message) -> Bool {
   :down(from, _, :invitation(_)) = message else return true
   any point in @points {
-    point.id == from and point.steering.justifies(now, point.clients, message)
+    point.id == from and point.steering.justifies(now, point.clients, @sum_of_costs(), message)
   }
 }
 
 // A point that's down is off the air and has no tablets, so it does nothing here.
-pub fn Channel.tick(edit self, now: Duration, edit out: Outbox) {
+pub fn Channel.tick(edit self, now: Duration, channel_ids: [ChannelId], edit out: Outbox) {
   claim out.extends(old out)
   claim every message in out.since(old out) { @justifies(now, message) }
   claim Air.transmit.calls.size <= 1  // Each call uses a whole tick of airtime.
@@ -138,9 +146,32 @@ pub fn Channel.tick(edit self, now: Duration, edit out: Outbox) {
   }
 
   if not @points.any(point => point.is_on_air(now)) { return }
+  if @is_steering { @steer(now, channel_ids, edit out) }
   for sent in @air.transmit(now, edit @points) {
     sender = @points[sent.sender].id
     out.send(:down(sender, sent.tablet, :packet(sent.packet)))
     out.note(:used_airtime(sender, sent.micros))
   }
+}
+
+// When any of the points wants a turn, they each get one, from the first to the last. A turn lasts
+// until the point's move ends, or takes no time if it has none to make.
+fn Channel.steer(edit self, now: Duration, channel_ids: [ChannelId], edit out: Outbox) {
+  if @points.find_where(point => point.steering.is_moving()) is some(position) {
+    return @points[position].steer(now, @load(), channel_ids, edit out)
+  }
+
+  if not @has_turn_to_give(now) { return }
+  load = @load()
+  for _ in 0..@points.size {
+    position = @next_turn
+    @next_turn = (position + 1) % @points.size
+    edit point = @points[position]
+    if point.is_on_air(now) { point.steer(now, load, channel_ids, edit out) }
+    if point.steering.is_moving() or not @has_turn_to_give(now) { return }
+  }
+}
+
+fn Channel.has_turn_to_give(self, now: Duration) -> Bool {
+  @next_turn > 0 or @points.any(point => point.is_on_air(now) and point.steering.wants_a_turn(now))
 }

@@ -3,6 +3,7 @@ import ./plan { Estimate }
 import ./protocol { Hello, MoveId, Offer }
 
 const walker = TabletId(0)
+const channel_ids = [ChannelId(0); 3]
 
 fn three_points() -> Channel {
   var channel = Channel.new()
@@ -37,7 +38,7 @@ fn Channel.fill_queue(edit self, position: Size, tablet: TabletId) {
 // The point and the tablet of each packet that's sent in that many ticks.
 fn Channel.packets(edit self, ticks: Int) -> List<(Int, Int)> {
   var out = Outbox {}
-  for _ in 0..ticks { @tick(0s, edit out) }
+  for _ in 0..ticks { @tick(0s, channel_ids, edit out) }
   out.messages.filter_map(message => {
     :down(from, to, :packet(_)) = message else return none
     (Int(from), Int(to))
@@ -84,7 +85,7 @@ test "a tablet that several points know counts once, where it connected last" (s
       }
       :wait => {
         now += 500ms
-        channel.tick(now, edit out)
+        channel.tick(now, channel_ids, edit out)
         joins.retain(join => now - join.3 < 1s)
       }
     }
@@ -99,11 +100,11 @@ test "a point that still knows a tablet counts it again, once the newer point ha
   var channel = three_points(), out = Outbox {}
   channel.greet(0s, 0, walker, session: 1, signal: -82)
   channel.greet(1ms, 1, walker, session: 2)
-  channel.tick(981ms, edit out)
+  channel.tick(981ms, channel_ids, edit out)
   channel.greet(990ms, 0, TabletId(1), session: 1)
-  channel.tick(990ms, edit out)
+  channel.tick(990ms, channel_ids, edit out)
   expect channel.load() == 2 * 285_000
-  channel.tick(1_001ms, edit out)
+  channel.tick(1_001ms, channel_ids, edit out)
   expect channel.load() == 1_947_000 + 285_000
 }
 

@@ -2,7 +2,7 @@
 import ./airtime { Load, Signal }
 import ./client { Client, Clients, sum_of_costs, total_load }
 import ./inbox { Packet }
-import ./protocol { Hello, Outbox, PointId, Reply, Session, Status, TabletId, Uplink }
+import ./protocol { ChannelId, Hello, Outbox, PointId, Reply, Session, Status, TabletId, Uplink }
 import ./steering { Steering }
 
 const beacon_interval = 100ms
@@ -22,7 +22,6 @@ data Departure { to: PointId, until: Duration }
 
 pub type Point {
   pub readonly id: PointId,
-  is_steering: Bool,
   pub readonly steering: Steering,
   pub readonly clients: Clients = Map(),
   departures: Map<TabletId, Departure> = Map(),
@@ -32,13 +31,9 @@ pub type Point {
 }
   claim @steering.point == @id
 
-pub fn Point.new(id: PointId, is_steering: Bool = true) -> Point {
-  Point { id, is_steering, steering: Steering.new(id) }
-}
+pub fn Point.new(id: PointId) -> Point { Point { id, steering: Steering.new(id) } }
 
-pub fn Point.reboot(edit self) {
-  self = Point { id: @id, is_steering: @is_steering, steering: @steering.after_reboot() }
-}
+pub fn Point.reboot(edit self) { self = Point { id: @id, steering: @steering.after_reboot() } }
 
 pub fn Point.load(self) -> Load { total_load(@clients) }
 
@@ -173,8 +168,7 @@ fn Point.forward(
 
 // Returns the tablets that it has just forgotten.
 pub fn Point.tick(edit self, now: Duration, edit out: Outbox) -> List<TabletId> {
-  claim out.extends(old out) and @id == old @id
-  claim every message in out.since(old out) { @steering.justifies(now, @clients, message) }
+  claim out.adds_no_invitation(old out) and @id == old @id
   claim if not (old self).is_on_air(now) { out.adds_nothing_for_tablets(old out) }
 
   if @is_on_air(now) and now >= @next_beacon_at {
@@ -195,13 +189,23 @@ pub fn Point.tick(edit self, now: Duration, edit out: Outbox) -> List<TabletId> 
   }
 
   // An offer that was kept until the wire is back would be taken for one that a neighbor ignored.
-  if not @is_on_air(now) {
-    @steering.end(edit out)
-  } else if @is_steering {
-    @steering.tick(now, @clients, edit out)
+  if not @is_on_air(now) { @steering.end(edit out) }
+  forgotten
+}
+
+pub fn Point.steer(
+  edit self,
+  now: Duration,
+  channel_load: Load,
+  channel_ids: [ChannelId],
+  edit out: Outbox,
+) {
+  claim out.extends(old out) and identical(self, Point { ..old self, steering: @steering })
+  claim every message in out.since(old out) {
+    @steering.justifies(now, @clients, channel_load, message)
   }
 
-  forgotten
+  @steering.tick(now, @clients, channel_load, channel_ids, edit out)
 }
 
 fn is_silent(now: Duration, client: Client) -> Bool { now - client.heard_at >= client_timeout }

@@ -36,7 +36,7 @@ fn Point.from_peer(edit self, now: Duration, message: PeerMessage) -> ignorable 
 
 fn Point.sends(edit self, now: Duration) -> ignorable List<Message> {
   var out = Outbox {}, channel = @alone()
-  channel.tick(now, edit out)
+  channel.tick(now, [ChannelId(0), ChannelId(1)], edit out)
   self = copy channel.points[0]
   out.messages
 }

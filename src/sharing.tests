@@ -1,6 +1,7 @@
 // Whole runs in which points share a channel.
 import ./protocol { PointId }
-import ./scenario { Change, Scenario }
+import ./scenario { Change, Scenario, TabletSetup }
+import ./tablet { Attitude }
 import ./trial { Trial, event, pupil, school, sharing }
 
 test "a distant tablet at one point doesn't slow a near one at another" {
@@ -25,4 +26,77 @@ test "a point that keeps rebooting takes nothing from a slow packet at another" 
   scenario = Scenario { ..school([pupil(12_000, [-82])]), channels: sharing([0, 1]) }
   events = List.filled_by(4_000, ms => event(ms * 1ms, :reboot(PointId(1), 0s)))
   expect Trial.run(Scenario { ..scenario, events }).delivered == Trial.run(scenario).delivered
+}
+
+// The first two points share a channel, and each has three tablets that could go to the third. They
+// cost 9.5% each, and one more that can't move costs 71%.
+fn two_crowds() -> Scenario {
+  tablets = List.filled(3, pupil(4_000, [-50, -82, -60]))
+    + List.filled(3, pupil(4_000, [-82, -50, -60]))
+    + [pupil(30_000, [-50])]
+  Scenario { ..school(tablets), channels: sharing([1, 0]) }
+}
+
+// When each invitation was first sent, and by which point.
+fn Trial.invitations(self) -> List<(Duration, Int)> {
+  var first_sent = Map<(Int, Int), Duration>()
+  for (at, note) in @notes {
+    :invited(from, _, invitation) = note else continue
+    _ = first_sent.get_or_insert((Int(from), Int(invitation.move)), at)
+  }
+
+  first_sent.map(((from, _), at) => (at, from))
+}
+
+fn Trial.inviters(self) -> List<Int> { @invitations().map(invitation => invitation.1) }
+
+test "points take turns, and each move begins when the last has ended" {
+  expect Trial.run(two_crowds()).invitations()
+    == [(604ms, 0), (613ms, 1), (704ms, 0), (713ms, 1), (804ms, 0), (813ms, 1)]
+}
+
+test "the first point begins, even if the second started at another time" {
+  var scenario = two_crowds()
+  scenario.events = [event(0s, :reboot(PointId(1), each(10, 50, 90) * 1ms))]
+  expect Trial.run(scenario).inviters() == [0, 1, 0, 1, 0, 1]
+}
+
+test "a point whose moves all fail doesn't keep the turn" {
+  var scenario = two_crowds()
+  attitude = each(Attitude.all)
+  for edit tablet in scenario.tablets[..3] {
+    tablet.attitude = attitude
+    tablet.position.unheard_by = [PointId(2)]
+  }
+
+  trial = Trial.run(scenario)
+  expect trial.inviters() == [0, 1, 0, 1, 0, 1] and trial.places() == [0, 0, 0, 2, 2, 2, 0]
+}
+
+test "a point may fail at any millisecond of its move, and the other still makes its own" {
+  set_time_limit(120s)
+  var scenario = two_crowds()
+  for edit tablet in scenario.tablets[..3] { tablet.position.signals.swap_remove(PointId(1)) }
+  scenario.tablets[6] = pupil(40_000, [-82, -50])
+  first = PointId(0)
+  change: Change = each(:reboot(first, 0s), :reboot(first, 1h), :unplug(first, 1h))
+  scenario.events = [event(each(599..=609) * 1ms, change)]
+  expect Trial.run(scenario).places()[3..] == [2, 2, 2, 1]
+}
+
+// The first point is at 114%. Its tablets would cost 28.5% at the second, and 40.8% at the third.
+fn crowd_beside_a_channel() -> Scenario {
+  Scenario { ..school(List.filled(4, pupil(12_000, [-50, -60, -70]))), channels: sharing([1, 2]) }
+}
+
+test "what one point says of its channel's load goes for the others too" {
+  var scenario = crowd_beside_a_channel()
+  scenario.tablets.push(pupil(6_000, [-82, -50]))
+  expect Trial.run(scenario).places() == [1, 0, 0, 1, 1]
+}
+
+test "a point that doesn't reply is no reason to leave its channel alone" {
+  var scenario = crowd_beside_a_channel()
+  scenario.events = [event(500ms, :unplug(PointId(1), 1h))]
+  expect Trial.run(Scenario { ..scenario, duration: 900ms }).places() == [2, 0, 0, 0]
 }

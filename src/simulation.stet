@@ -32,10 +32,10 @@ pub fn Simulation.new(scenario: Scenario) -> Simulation {
   channel_ids = scenario.channel_ids()
   var channels = List<Channel>(), positions = List<Size>()
   for id, channel_id in channel_ids {
-    channels.grow_to(Int(channel_id) + 1, Channel.new())
+    channels.grow_to(Int(channel_id) + 1, Channel.new(scenario.is_steering))
     edit channel = channels[Int(channel_id)]
     positions.push(channel.points.size)
-    channel.add(Point.new(PointId(id), scenario.is_steering))
+    channel.add(Point.new(PointId(id)))
   }
 
   Simulation {
@@ -98,7 +98,7 @@ pub fn Simulation.step(edit self) -> Outbox {
   for id in 0..@channels.size {
     invariant are_justified(@now, @channels[..id], out)
 
-    @channels[id].tick(@now, edit out)
+    @channels[id].tick(@now, @channel_ids, edit out)
   }
 
   for edit tablet in @tablets { tablet.tick(@now, edit out) }

@@ -2,10 +2,10 @@
 // the tablet once the neighbor has agreed. It can only read the point's clients, so nothing that
 // happens here can cut a tablet off.
 import ./airtime { Load, cost }
-import ./client { Client, Clients, sum_of_costs, total_load }
+import ./client { Client, Clients }
 import ./plan { Estimate, Plan }
 import ./protocol {
-  Answer, Invitation, Message, MoveId, Offer, Outbox, PointId, Reply, Session, TabletId,
+  Answer, ChannelId, Invitation, Message, MoveId, Offer, Outbox, PointId, Reply, Session, TabletId,
 }
 import ./setbacks { Setbacks }
 
@@ -22,8 +22,8 @@ const signal_lifetime = 300ms
 // How long a point believes what it last learned of a neighbor, at the least.
 const news_lifetime = 2s
 
-// A neighbor's load, or none if it didn't reply.
-data News { load: Load?, until: Duration }
+// Another channel's load, as one of its points gave it.
+data News { load: Load, until: Duration }
 
 type Stage =
   | offered(retry_at: Duration, deadline: Duration)
@@ -37,6 +37,7 @@ data Move {
   tablet: TabletId,
   session: Session,
   target: PointId,
+  target_channel: ChannelId,
   offered: Estimate,  // The neighbor reserves room by this.
   stage: Stage,
 }
@@ -46,7 +47,8 @@ data Candidate { tablet: TabletId, target: PointId, estimate: Estimate }
 pub type Steering {
   pub readonly point: PointId,
   move: Move? = none,
-  news: Map<PointId, News> = Map(),
+  news: Map<ChannelId, News> = Map(),
+  silent_until: Map<PointId, Duration> = Map(),  // For the neighbors that didn't reply.
   next_search_at: Duration = 0s,
   round_started_at: Duration? = none,  // A round lasts until a search finds nothing to try.
   moves_started: Int = 0,
@@ -62,9 +64,15 @@ pub type Steering {
   }
 
 // Rule 1. An invitation's Plan has an adequate signal, lowers the busier load and fits the
-// neighbor. This says that the figures in it are this tablet's, this point's and those of the
-// neighbor that it names, and that the tablet needs no more room than its offer asked for.
-pub spec fn Steering.justifies(self, now: Duration, clients: Clients, message: Message) -> Bool {
+// neighbor. This says that the figures in it are this tablet's, this channel's and those of
+// the neighbor that it names, and that the tablet needs no more room than its offer asked for.
+pub spec fn Steering.justifies(
+  self,
+  now: Duration,
+  clients: Clients,
+  channel_load: Int,
+  message: Message,
+) -> Bool {
   :down(from, tablet, :invitation(invitation)) = message else return true
   client = clients.get(tablet) else return false
   sighting = client.signals.get(invitation.target) else return false
@@ -75,11 +83,12 @@ pub spec fn Steering.justifies(self, now: Duration, clients: Clients, message: M
   from == @point
     and invitation.target != @point
     and invitation.session == client.session
+    and not client.has_moved_on
     and estimate.demand == client.demand
     and estimate.source_signal == client.signal
     and estimate.target_signal == sighting.signal
     and now - sighting.at < 300ms
-    and estimate.source_load == sum_of_costs(clients)
+    and estimate.source_load == channel_load
     and @replies.has((invitation.target, agreement))
     and invitation.move == move.id
     and cost(estimate.demand, estimate.target_signal)
@@ -94,40 +103,64 @@ pub fn Steering.after_reboot(take self) -> Steering {
   Steering { point: @point, moves_started: @moves_started, setbacks: @setbacks }
 }
 
-pub fn Steering.tick(edit self, now: Duration, clients: Clients, edit out: Outbox) {
+pub fn Steering.is_moving(self) -> Bool { @move is not none }
+
+pub fn Steering.wants_a_turn(self, now: Duration) -> Bool { now >= @next_search_at }
+
+// Call this when the point's turn comes, and then at every tick for as long as it's moving a
+// tablet. `channel_ids` has each point's channel.
+pub fn Steering.tick(
+  edit self,
+  now: Duration,
+  clients: Clients,
+  channel_load: Load,
+  channel_ids: [ChannelId],
+  edit out: Outbox,
+) {
   claim out.extends(old out)
-  claim every message in out.since(old out) { @justifies(now, clients, message) }
+  claim every message in out.since(old out) { @justifies(now, clients, channel_load, message) }
   claim @replies == old @replies
 
-  if @move is none and now >= @next_search_at { @search(now, clients) }
-  if @move is some(move) { @follow(now, move, clients, edit out) }
+  if @move is none { @search(now, clients, channel_load, channel_ids) }
+  if @move is some(move) { @follow(now, move, clients, channel_load, edit out) }
 }
 
 // News and pauses only run out between rounds. Otherwise, with enough neighbors or tablets that are
 // no use, the first would be due again before the point got to one that is.
-fn Steering.search(edit self, now: Duration, clients: Clients) {
+fn Steering.search(
+  edit self,
+  now: Duration,
+  clients: Clients,
+  channel_load: Load,
+  channel_ids: [ChannelId],
+) {
   @next_search_at = now + search_interval
   round_started_at = @round_started_at.take() else now
-  best = @best_candidate(now, round_started_at, clients) else return
+  best = @best_candidate(now, round_started_at, clients, channel_load, channel_ids) else return
   @round_started_at = round_started_at
-  @start(now, best, clients)
+  @start(now, best, clients, channel_ids[Int(best.target)])
 }
 
-// The move that leaves the busier point with the least load, and among those, the neighbor.
+// The move that leaves the busier channel with the least load, and among those, the neighbor.
 fn Steering.best_candidate(
   self,
   now: Duration,
   round_started_at: Duration,
   clients: Clients,
+  source_load: Load,
+  channel_ids: [ChannelId],
 ) -> Candidate? {
   claim if result is some(best) { best.target != @point }
 
-  source_load = total_load(clients)
   var candidates = List<Candidate>()
   for tablet, client in clients {
+    if client.has_moved_on { continue }
     for target, _ in client.signals {
       if target == @point or not @setbacks.allows(round_started_at, tablet, target) { continue }
-      target_load = @believed_load(round_started_at, target) else continue
+      if @is_silent(round_started_at, target) { continue }
+      channel = channel_ids[Int(target)]
+      if channel == channel_ids[Int(@point)] { continue }
+      target_load = @believed_load(round_started_at, channel)
       plan = plan_move(now, client, target, source_load, target_load) else continue
       candidates.push(Candidate { tablet, target, estimate: plan.estimate })
     }
@@ -136,9 +169,13 @@ fn Steering.best_candidate(
   candidates.min_by(each => (each.estimate.peak_after(), each.estimate.target_load_after()))
 }
 
-// With no news, a neighbor is taken to be idle. An offer will find out.
-fn Steering.believed_load(self, as_of: Duration, neighbor: PointId) -> Load? {
-  if @news.get(neighbor) is some(news) and as_of < news.until { news.load } else { 0 }
+fn Steering.is_silent(self, as_of: Duration, neighbor: PointId) -> Bool {
+  @silent_until.get(neighbor) is some(until) and as_of < until
+}
+
+// With no news, a channel is taken to be idle. An offer will find out.
+fn Steering.believed_load(self, as_of: Duration, channel: ChannelId) -> Load {
+  if @news.get(channel) is some(news) and as_of < news.until { news.load } else { 0 }
 }
 
 fn plan_move(
@@ -159,7 +196,13 @@ fn plan_move(
   })
 }
 
-fn Steering.start(edit self, now: Duration, candidate: Candidate, clients: Clients) {
+fn Steering.start(
+  edit self,
+  now: Duration,
+  candidate: Candidate,
+  clients: Clients,
+  target_channel: ChannelId,
+) {
   proved require candidate.target != @point
 
   Candidate { tablet, target, estimate } = candidate
@@ -167,7 +210,7 @@ fn Steering.start(edit self, now: Duration, candidate: Candidate, clients: Clien
   id = MoveId(@moves_started)
   session = clients[tablet].session
   stage = Stage.offered(retry_at: now, deadline: now + reply_timeout)
-  @move = Move { id, tablet, session, target, offered: estimate, stage }
+  @move = Move { id, tablet, session, target, target_channel, offered: estimate, stage }
 }
 
 pub fn Steering.hear_reply(edit self, now: Duration, from: PointId, reply: Reply) {
@@ -177,7 +220,7 @@ pub fn Steering.hear_reply(edit self, now: Duration, from: PointId, reply: Reply
   edit move = @move else return
   if from != move.target or reply.move != move.id { return }
   if move.stage is not :offered(_, _) { return }
-  @news[move.target] = News { load: reply.load, until: now + news_lifetime }
+  @news[move.target_channel] = News { load: reply.load, until: now + news_lifetime }
   if reply.is_accepted {
     move.stage = :agreed(reply.load)
   } else {
@@ -205,18 +248,26 @@ pub fn Steering.hear_answer(
   }
 }
 
-fn Steering.follow(edit self, now: Duration, move: Move, clients: Clients, edit out: Outbox) {
+fn Steering.follow(
+  edit self,
+  now: Duration,
+  move: Move,
+  clients: Clients,
+  channel_load: Load,
+  edit out: Outbox,
+) {
   proved require @move == move
 
   client = clients.get(move.tablet) else return @end(edit out)  // It has left.
-  if client.session != move.session {                           // It has left, and come back.
+  if client.has_moved_on { return @end(edit out) }
+  if client.session != move.session {  // It has left, and come back.
     if move.stage is :accepted { @setbacks.add_failed_move(now, move.tablet, move.target) }
     return @end(edit out)
   }
 
   match move.stage {
     :offered(_, deadline) if now >= deadline => {
-      @news[move.target] = News { load: none, until: now + news_lifetime }
+      @silent_until[move.target] = now + news_lifetime
       @end(edit out)
     }
     :offered(retry_at, deadline) => if now >= retry_at {
@@ -224,7 +275,7 @@ fn Steering.follow(edit self, now: Duration, move: Move, clients: Clients, edit 
       out.send(:peer(@point, move.target, :offer(offer)))
       @move = Move { ..move, stage: :offered(now + offer_retry, deadline) }
     }
-    :agreed(target_load) => if @invite(now, move, clients, target_load, edit out) {
+    :agreed(target_load) => if @invite(now, move, client, channel_load, target_load, edit out) {
       @move = Move {
         ..move,
         stage: :invited(target_load, now + invitation_retry, now + answer_timeout),
@@ -237,7 +288,7 @@ fn Steering.follow(edit self, now: Duration, move: Move, clients: Clients, edit 
     // helps. Otherwise it would never learn that the tablet is silent, and would ask it over and
     // over.
     :invited(target_load, retry_at, deadline) => if now >= retry_at {
-      _ = @invite(now, move, clients, target_load, edit out)
+      _ = @invite(now, move, client, channel_load, target_load, edit out)
       @move = Move { ..move, stage: :invited(target_load, now + invitation_retry, deadline) }
     }
     :accepted => {}
@@ -250,12 +301,12 @@ fn Steering.invite(
   self,
   now: Duration,
   move: Move,
-  clients: Clients,
+  client: Client,
+  source_load: Load,
   target_load: Load,
   edit out: Outbox,
 ) -> Bool {
-  plan = plan_move(now, clients[move.tablet], move.target, total_load(clients), target_load)
-    else return false
+  plan = plan_move(now, client, move.target, source_load, target_load) else return false
 
   // The neighbor may have promised the rest of its room to others.
   if plan.estimate.target_cost() > move.offered.target_cost() { return false }

@@ -1,3 +1,4 @@
+import ./client { current_load }
 import ./protocol { Message, Sighting }
 
 const here = PointId(0)
@@ -28,6 +29,13 @@ fn summarize(message: Message) -> Sent {
   }
 }
 
+// Ticks a point that has a channel to itself, as has each of its neighbors.
+fn Steering.tick_alone(edit self, now: Duration, clients: Clients, edit out: Outbox) {
+  if @is_moving() or @wants_a_turn(now) {
+    @tick(now, clients, current_load(clients), List.filled_by(62, id => ChannelId(id)), edit out)
+  }
+}
+
 // The tablets last heard the neighbor `signal_age` ago.
 fn Steering.sends(
   edit self,
@@ -37,7 +45,7 @@ fn Steering.sends(
 ) -> List<Sent> {
   var out = Outbox {}
   for _, edit client in clients { client.signals[there].at = now - signal_age }
-  @tick(now, clients, edit out)
+  @tick_alone(now, clients, edit out)
   out.messages.map(summarize)
 }
 
@@ -194,7 +202,7 @@ test "each useless neighbor or tablet delays a move that would work by one try a
   for tenth in 0..10 * (idle + stubborn) {
     now = tenth * 100ms
     var out = Outbox {}, unheard = Outbox {}
-    steering.tick(now, crowd(now, stubborn, idle, sessions), edit out)
+    steering.tick_alone(now, crowd(now, stubborn, idle, sessions), edit out)
     for message in out.messages {
       match message {
         :peer(_, to, :offer(offer)) => {

@@ -6,7 +6,7 @@ import ./network { Position }
 import ./protocol { Note, Outbox, PointId }
 import ./scenario { Change, ChannelSetup, Event, Scenario, TabletSetup }
 import ./simulation { Simulation }
-import ./witness { Witness }
+import ./witness { Witness, peers_of }
 
 // The signals are from the first point, the second and so on.
 pub fn position(signals: [Signal]) -> Position {
@@ -31,12 +31,6 @@ pub fn sharing(points: [Int]) -> List<ChannelSetup> {
 }
 
 pub fn event(at: Duration, take change: Change) -> Event { Event { at, change } }
-
-// The points that share this one's channel, with itself.
-pub fn peers_of(scenario: Scenario, point: PointId) -> List<PointId> {
-  listed = scenario.channels.first_where(channel => channel.points.has(point)) else return [point]
-  listed.points
-}
 
 pub data Trial {
   peers: List<List<PointId>>,  // For each point.

@@ -21,6 +21,12 @@ pub type Witness {
   last_asked: Map<(PointId, TabletId, Session), Asking> = Map(),
 }
 
+// The points that share this one's channel, with itself.
+pub fn peers_of(scenario: Scenario, point: PointId) -> List<PointId> {
+  listed = scenario.channels.first_where(channel => channel.points.has(point)) else return [point]
+  listed.points
+}
+
 pub fn Witness.new(take scenario: Scenario) -> Witness {
   scenario.events.sort_by(event => event.at)
   Witness { scenario }
@@ -88,26 +94,30 @@ fn Witness.see_welcome(
   @welcomes[(point, tablet)] = Welcome { at: now, session, signal, load }
 }
 
-// The least and the most that a point may count. It has to count each tablet that it heard in the
-// last second, unless that has moved on, and it looks for those to forget every 20ms.
+// The least and the most that a point's channel may count. It has to count each tablet that one of
+// its points heard in the last second, unless that has moved on, and they look for those to forget
+// every 20ms. No tablet may count twice.
 fn Witness.load_range(self, now: Duration, point: PointId) -> (Int, Int) {
-  var least = 0, most = 0
+  peers = peers_of(@scenario, point)
+  var least = 0, most = Map<TabletId, Int>()
   for (host, tablet), welcome in @welcomes {
-    if host != point { continue }
+    if not peers.has(host) { continue }
     if now - welcome.at < 1s and @sessions[tablet] == welcome.session { least += welcome.load }
-    if now - welcome.at < 1_020ms { most += welcome.load }
+    if now - welcome.at < 1_020ms { most[tablet] = max(most.get(tablet) else 0, welcome.load) }
   }
 
-  (least, most)
+  (least, most.values().sum())
 }
 
-// A neighbor's figure is its load, plus at most the tablets that it agreed to in the last second.
+// A neighbor's figure is its channel's load, plus at most the tablets that the channel's points
+// agreed to in the last second.
 fn Witness.check_reply(edit self, now: Duration, neighbor: PointId, source: PointId, reply: Reply) {
   @agreements.retain(agreement => now - agreement.at < 1s)
   offer = @offers[(source, reply.move)]
+  peers = peers_of(@scenario, neighbor)
   var reserved = Map<(PointId, MoveId), Int>()
   for earlier in @agreements {
-    if earlier.neighbor != neighbor or earlier.offer.tablet == offer.tablet { continue }
+    if not peers.has(earlier.neighbor) or earlier.offer.tablet == offer.tablet { continue }
     estimate = earlier.offer.estimate
     reserved[(earlier.source, earlier.offer.move)] = cost(estimate.demand, estimate.target_signal)
   }
@@ -119,8 +129,8 @@ fn Witness.check_reply(edit self, now: Duration, neighbor: PointId, source: Poin
   }
 }
 
-// The loads are the source's own, and the one that the target gave when it agreed to this tablet.
-// The tablet fits in the room that was agreed.
+// The loads are that of the source's channel, and the one that the target gave when it agreed to
+// this tablet. The tablet fits in the room that was agreed.
 fn Witness.check_loads(
   self,
   now: Duration,
