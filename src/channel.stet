@@ -6,6 +6,7 @@ import ./inbox { Packet }
 import ./point { Point }
 import ./protocol { ChannelId, Message, Outbox, PeerMessage, PointId, Session, TabletId, Uplink }
 import ./reservations { Reservations }
+import ./steering { Outlook }
 
 // Its methods name a point by its position in `points`.
 pub type Channel {
@@ -121,17 +122,23 @@ pub fn Channel.hear_peer(
 }
 
 // If the message is an invitation, the point that it comes from can justify it.
-pub spec fn Channel.justifies(self, now: Duration, message: Message) -> Bool {
+pub spec fn Channel.justifies(
+  self,
+  now: Duration,
+  channel_ids: [ChannelId],
+  message: Message,
+) -> Bool {
   :down(from, _, :invitation(_)) = message else return true
   any point in @points {
-    point.id == from and point.steering.justifies(now, point.clients, @sum_of_costs(), message)
+    point.id == from
+      and point.steering.justifies(now, point.clients, @sum_of_costs(), channel_ids, message)
   }
 }
 
 // A point that's down is off the air and has no tablets, so it does nothing here.
 pub fn Channel.tick(edit self, now: Duration, channel_ids: [ChannelId], edit out: Outbox) {
   claim out.extends(old out)
-  claim every message in out.since(old out) { @justifies(now, message) }
+  claim every message in out.since(old out) { @justifies(now, channel_ids, message) }
   claim Air.transmit.calls.size <= 1  // Each call uses a whole tick of airtime.
 
   // A point that's off the air sends tablets nothing.
@@ -158,16 +165,16 @@ pub fn Channel.tick(edit self, now: Duration, channel_ids: [ChannelId], edit out
 // until the point's move ends, or takes no time if it has none to make.
 fn Channel.steer(edit self, now: Duration, channel_ids: [ChannelId], edit out: Outbox) {
   if @points.find_where(point => point.steering.is_moving()) is some(position) {
-    return @points[position].steer(now, @load(), channel_ids, edit out)
+    return @points[position].steer(now, Outlook { load: @load(), channel_ids }, edit out)
   }
 
   if not @has_turn_to_give(now) { return }
-  load = @load()
+  outlook = Outlook { load: @load(), channel_ids }
   for _ in 0..@points.size {
     position = @next_turn
     @next_turn = (position + 1) % @points.size
     edit point = @points[position]
-    if point.is_on_air(now) { point.steer(now, load, channel_ids, edit out) }
+    if point.is_on_air(now) { point.steer(now, outlook, edit out) }
     if point.steering.is_moving() or not @has_turn_to_give(now) { return }
   }
 }

@@ -3,24 +3,26 @@ import ./airtime { Demand, Load, Signal, cost, one_percent }
 
 const adequate_signal = -75
 
-// A point that's no busier than this has room to spare, so it disturbs nobody.
+// A channel that's no busier than this has room to spare, so it disturbs nobody.
 const comfortable_load = 50 * one_percent
 
 // The neighbor has to end up this far below the load that the source had. Without a margin, a small
 // change in a signal would send the tablet straight back.
 const margin = 2 * one_percent
 
-// Past this, a point's tablets would lose some of their lessons to the newcomer.
+// Past this, a channel's tablets would lose some of their lessons to the newcomer.
 const full_load = 100 * one_percent
 
-// What a point knows about a tablet of its own (the source's), and a neighbor (the target).
+// What a point knows about a tablet of its own (the source's), and a neighbor (the target). The
+// loads are those of their channels.
 pub data Estimate {
   demand: Demand,
   source_signal: Signal,
   target_signal: Signal,
   source_load: Load,  // This includes the tablet.
   target_load: Load,  // This doesn't.
-}
+  is_within_channel: Bool = false,
+} where not is_within_channel or target_load == source_load - cost(demand, source_signal)
 
 // What the tablet would cost the target.
 pub fn Estimate.target_cost(self) -> Load { cost(@demand, @target_signal) }
@@ -28,7 +30,7 @@ pub fn Estimate.target_cost(self) -> Load { cost(@demand, @target_signal) }
 pub fn Estimate.source_load_after(self) -> Int { @source_load - cost(@demand, @source_signal) }
 pub fn Estimate.target_load_after(self) -> Int { @target_load + @target_cost() }
 
-// The load of the busier of the two points, before and after the move.
+// The load of the busier of the two channels, before and after the move.
 pub fn Estimate.peak_before(self) -> Int { max(@source_load, @target_load) }
 pub fn Estimate.peak_after(self) -> Int { max(@source_load_after(), @target_load_after()) }
 
@@ -37,8 +39,10 @@ pub type Plan { pub readonly estimate: Estimate }
   claim @estimate.target_signal >= -75
   claim lowers_the_busier_load(@estimate)
 
-  // The neighbor has airtime for all of its tablets, with this one.
-  claim @estimate.target_load + cost(@estimate.demand, @estimate.target_signal) <= 1_000_000
+  // The neighbor's channel has airtime for all of its tablets, with this one, or else it's the
+  // source's own and ends up with less to carry.
+  claim @estimate.target_load + cost(@estimate.demand, @estimate.target_signal)
+    <= if @estimate.is_within_channel { @estimate.source_load - 1 } else { 1_000_000 }
 
 spec fn lowers_the_busier_load(estimate: Estimate) -> Bool {
   source_after = estimate.source_load - cost(estimate.demand, estimate.source_signal)
@@ -50,13 +54,23 @@ spec fn lowers_the_busier_load(estimate: Estimate) -> Bool {
 pub fn Plan.of(estimate: Estimate) -> Plan? {
   claim if result is some(plan) { plan.estimate == estimate }
 
-  // Nobody is sent to a busier point, or disturbed while idle.
+  // Nobody is sent to a busier channel, or disturbed while idle.
   claim if result is not none {
     estimate.target_load < estimate.source_load and estimate.demand > 0
   }
 
-  // An overloaded point may always give an active tablet to a neighbor that has room for it.
-  claim if estimate.source_load > 100 * one_percent
+  // Within a channel, there's no margin and no limit.
+  claim if estimate.is_within_channel {
+    (result is not none)
+      == (estimate.source_load > 500_000
+        and estimate.target_signal >= -75
+        and cost(estimate.demand, estimate.target_signal)
+          < cost(estimate.demand, estimate.source_signal))
+  }
+
+  // An overloaded channel may always give an active tablet to another that has room for it.
+  claim if not estimate.is_within_channel
+      and estimate.source_load > 100 * one_percent
       and estimate.demand > 0
       and estimate.target_signal >= -75
       and estimate.target_load + cost(estimate.demand, estimate.target_signal) <= 98 * one_percent {
@@ -64,7 +78,8 @@ pub fn Plan.of(estimate: Estimate) -> Plan? {
   }
 
   // One that's at 102% or more may fill the neighbor to the brim.
-  claim if estimate.source_load >= 102 * one_percent
+  claim if not estimate.is_within_channel
+      and estimate.source_load >= 102 * one_percent
       and estimate.demand > 0
       and estimate.target_signal >= -75 {
     (result is not none)
@@ -73,8 +88,13 @@ pub fn Plan.of(estimate: Estimate) -> Plan? {
 
   if estimate.target_signal < adequate_signal { return none }
   if estimate.source_load <= comfortable_load or estimate.demand == 0 { return none }
-  if estimate.target_load_after() + margin > estimate.source_load { return none }
-  if estimate.target_load_after() > full_load { return none }
+  if estimate.is_within_channel {
+    if estimate.target_load_after() >= estimate.source_load { return none }
+  } else {
+    if estimate.target_load_after() + margin > estimate.source_load { return none }
+    if estimate.target_load_after() > full_load { return none }
+  }
+
   Plan { estimate }
 }
 

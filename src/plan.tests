@@ -39,3 +39,27 @@ test "a point that's at most half full keeps its tablets" {
 test "a tablet that would swamp an idle neighbor stays" {
   expect not is_allowed(Estimate { ..crowded, demand: 24_000 })
 }
+
+// The tablet costs 30,600 at the source, which is only 0.21% more than at -64 dBm.
+fn within_channel(load: Int, target_signal: Signal, source_signal: Signal = -65) -> Estimate {
+  Estimate {
+    demand: 1_200,
+    source_signal,
+    target_signal,
+    source_load: load,
+    target_load: load - cost(1_200, source_signal),
+    is_within_channel: true,
+  }
+}
+
+test "within a channel, any saving will do, however full it is" {
+  estimate = within_channel(each(500_001, 2_000_000), -64)
+  expect is_allowed(estimate) and estimate.peak_after() == estimate.peak_before() - 2_100
+}
+
+test "within a channel, a move still needs a load over half, an adequate signal and a saving" {
+  expect not is_allowed(within_channel(500_000, -64))
+  expect is_allowed(within_channel(900_000, -75, source_signal: -82))
+  expect not is_allowed(within_channel(900_000, -76, source_signal: -82))
+  expect not is_allowed(within_channel(900_000, -40, source_signal: -64))
+}

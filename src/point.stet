@@ -2,8 +2,8 @@
 import ./airtime { Load, Signal }
 import ./client { Client, Clients, sum_of_costs, total_load }
 import ./inbox { Packet }
-import ./protocol { ChannelId, Hello, Outbox, PointId, Reply, Session, Status, TabletId, Uplink }
-import ./steering { Steering }
+import ./protocol { Hello, Outbox, PointId, Reply, Session, Status, TabletId, Uplink }
+import ./steering { Outlook, Steering }
 
 const beacon_interval = 100ms
 const status_interval = 20ms
@@ -193,19 +193,13 @@ pub fn Point.tick(edit self, now: Duration, edit out: Outbox) -> List<TabletId> 
   forgotten
 }
 
-pub fn Point.steer(
-  edit self,
-  now: Duration,
-  channel_load: Load,
-  channel_ids: [ChannelId],
-  edit out: Outbox,
-) {
+pub fn Point.steer(edit self, now: Duration, outlook: Outlook, edit out: Outbox) {
   claim out.extends(old out) and identical(self, Point { ..old self, steering: @steering })
   claim every message in out.since(old out) {
-    @steering.justifies(now, @clients, channel_load, message)
+    @steering.justifies(now, @clients, outlook.load, outlook.channel_ids, message)
   }
 
-  @steering.tick(now, @clients, channel_load, channel_ids, edit out)
+  @steering.tick(now, @clients, outlook, edit out)
 }
 
 fn is_silent(now: Duration, client: Client) -> Bool { now - client.heard_at >= client_timeout }

@@ -1,5 +1,5 @@
 import ./channel { Channel }
-import ./protocol { Message, PeerMessage, Sighting }
+import ./protocol { ChannelId, Message, PeerMessage, Sighting }
 
 const here = PointId(0)
 const there = PointId(1)

@@ -130,7 +130,7 @@ fn Log.journey(self, start: Int, tablet: TabletId, from: PointId, target: PointI
 }
 
 fn Log.invitation_cells(self, tablet: TabletId, from: PointId, invitation: Invitation) -> Text {
-  Estimate { demand, source_signal, target_signal, source_load, target_load } =
+  Estimate { demand, source_signal, target_signal, source_load, target_load, .. } =
     invitation.plan.estimate
   after = max(source_load - cost(demand, source_signal), target_load + cost(demand, target_signal))
   loads = "{rounded_percent(source_load)} -> {rounded_percent(after)}"

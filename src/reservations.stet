@@ -36,8 +36,9 @@ pub fn Reservations.consider(
 ) -> Reply {
   claim result.move == offer.move and result.load >= client_load
 
-  // It only agrees if it would stay below the source's load, and within its airtime.
-  claim if result.is_accepted {
+  // It only takes another channel's tablet if it would stay below that one's load, and within its
+  // airtime.
+  claim if result.is_accepted and not offer.estimate.is_within_channel {
     load_after = result.load + cost(offer.estimate.demand, offer.estimate.target_signal)
     load_after < offer.estimate.source_load and load_after <= 1_000_000
   }
@@ -45,6 +46,9 @@ pub fn Reservations.consider(
   @by_move.retain((_, reservation) => now < reservation.until)
   others = @by_move.values().filter(reservation => reservation.tablet != offer.tablet)
   load = client_load + others.sum(reservation => reservation.load())
+
+  // Such a move only lowers the load, so it needs no room.
+  if offer.estimate.is_within_channel { return Reply { move: offer.move, is_accepted: true, load } }
 
   wanted = Reservation {
     host,

@@ -81,3 +81,18 @@ test "every reply counts each other tablet that may still come, and no more" (st
     }
   }
 }
+
+test "a move within the channel is agreed however full that is, and reserves nothing" {
+  var reservations = Reservations.new()
+  within = Estimate {
+    ..estimate,
+    source_signal: -70,
+    source_load: 2_000_000,
+    target_load: 1_592_000,
+    is_within_channel: true,
+  }
+
+  offer = Offer { move: MoveId(1), tablet: TabletId(1), estimate: within }
+  expect reservations.consider(0s, here, west, offer, client_load: 2_000_000).is_accepted
+  expect reservations.reply(0s, east, tablet: 2, move: 1) == (true, 1_000)
+}

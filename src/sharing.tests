@@ -1,8 +1,8 @@
 // Whole runs in which points share a channel.
-import ./protocol { PointId }
+import ./protocol { PointId, TabletId }
 import ./scenario { Change, Scenario, TabletSetup }
 import ./tablet { Attitude }
-import ./trial { Trial, event, pupil, school, sharing }
+import ./trial { Trial, event, position, pupil, school, sharing }
 
 test "a distant tablet at one point doesn't slow a near one at another" {
   scenario = school([pupil(12_000, [-82]), pupil(12_000, [-82, -50])], duration: 3_020ms)
@@ -99,4 +99,38 @@ test "a point that doesn't reply is no reason to leave its channel alone" {
   var scenario = crowd_beside_a_channel()
   scenario.events = [event(500ms, :unplug(PointId(1), 1h))]
   expect Trial.run(Scenario { ..scenario, duration: 900ms }).places() == [2, 0, 0, 0]
+}
+
+// Two tablets join the first point, and walk toward the second. Each then costs 97% where it is,
+// and would cost 14%.
+fn two_walkers() -> Scenario {
+  events = List.filled_by(2, id => event(400ms, :walk(TabletId(id), position([-82, -50]))))
+  Scenario { ..school(List.filled(2, pupil(6_000, [-50, -82]))), channels: sharing([0, 1]), events }
+}
+
+test "tablets move within a channel until none would cost less elsewhere, and miss nothing" {
+  trial = Trial.run(two_walkers())
+  expect trial.places() == [1, 1] and trial.delivered == [1_250, 1_250]
+  expect trial.inviters() == [0, 0]
+}
+
+// The first tablet is invited at 604ms.
+test "a point knows that its tablet has arrived at another on the channel, even with no wire" {
+  var scenario = two_walkers()
+  scenario.events.push(event(605ms, :unplug(PointId(0), 1h)))
+  var trial = Trial.run(Scenario { ..scenario, duration: 607ms })
+  source = trial.simulation.point(PointId(0))
+  expect source.clients.has(TabletId(0)) and not source.steering.is_moving()
+  expect trial.simulation.channel_of(PointId(0)).load() == 973_500 + 142_500
+  for _ in 0..1_000 {
+    expect not trial.step().messages.any(message => {
+      message is :down(from, to, _) and (from, to) == (PointId(0), TabletId(0))
+    })
+  }
+}
+
+test "a move within a channel needs the wire, as any other does" {
+  var scenario = two_walkers()
+  scenario.events.push(event(400ms, :unplug(PointId(each(0, 1)), 1h)))
+  expect Trial.run(Scenario { ..scenario, duration: 1_400ms }).inviters() == []
 }

@@ -71,17 +71,22 @@ fn Simulation.locate(self, point: PointId) -> (Int, Size) {
 }
 
 // Whichever node sent an invitation, the point that it comes from can justify it.
-spec fn are_justified(now: Duration, channels: [Channel], out: Outbox) -> Bool {
+spec fn are_justified(
+  now: Duration,
+  channels: [Channel],
+  channel_ids: [ChannelId],
+  out: Outbox,
+) -> Bool {
   every message in out.messages {
     if message is :down(_, _, :invitation(_)) {
-      any channel in channels { channel.justifies(now, message) }
+      any channel in channels { channel.justifies(now, channel_ids, message) }
     }
   }
 }
 
 // Runs one tick, and returns all that the nodes sent and noted in it.
 pub fn Simulation.step(edit self) -> Outbox {
-  claim are_justified(old @now, @channels, result)
+  claim are_justified(old @now, @channels, @channel_ids, result)
 
   var out = Outbox {}
   while @events.first() is some(event) and event.at <= @now {
@@ -96,7 +101,7 @@ pub fn Simulation.step(edit self) -> Outbox {
   for message in @network.take_arrivals(@now) { @deliver(message, edit out) }
   for edit stream in @streams { stream.tick(@now, edit out) }
   for id in 0..@channels.size {
-    invariant are_justified(@now, @channels[..id], out)
+    invariant are_justified(@now, @channels[..id], @channel_ids, out)
 
     @channels[id].tick(@now, @channel_ids, edit out)
   }

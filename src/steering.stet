@@ -42,6 +42,9 @@ data Move {
   stage: Stage,
 }
 
+// What a point knows beyond its own tablets: its channel's load, and each point's channel.
+pub data Outlook { load: Load, channel_ids: [ChannelId] }
+
 data Candidate { tablet: TabletId, target: PointId, estimate: Estimate }
 
 pub type Steering {
@@ -71,6 +74,7 @@ pub spec fn Steering.justifies(
   now: Duration,
   clients: Clients,
   channel_load: Int,
+  channel_ids: [ChannelId],
   message: Message,
 ) -> Bool {
   :down(from, tablet, :invitation(invitation)) = message else return true
@@ -78,7 +82,8 @@ pub spec fn Steering.justifies(
   sighting = client.signals.get(invitation.target) else return false
   move = @move else return false
   estimate = invitation.plan.estimate
-  agreement = Reply { move: invitation.move, is_accepted: true, load: estimate.target_load }
+  :invited(neighbor_load, _, _) = move.stage else return false
+  agreement = Reply { move: invitation.move, is_accepted: true, load: neighbor_load }
 
   from == @point
     and invitation.target != @point
@@ -89,6 +94,9 @@ pub spec fn Steering.justifies(
     and estimate.target_signal == sighting.signal
     and now - sighting.at < 300ms
     and estimate.source_load == channel_load
+    and estimate.is_within_channel
+      == (channel_ids.get(Int(invitation.target)) == channel_ids.get(Int(from)))
+    and (estimate.is_within_channel or estimate.target_load == neighbor_load)
     and @replies.has((invitation.target, agreement))
     and invitation.move == move.id
     and cost(estimate.demand, estimate.target_signal)
@@ -108,37 +116,33 @@ pub fn Steering.is_moving(self) -> Bool { @move is not none }
 pub fn Steering.wants_a_turn(self, now: Duration) -> Bool { now >= @next_search_at }
 
 // Call this when the point's turn comes, and then at every tick for as long as it's moving a
-// tablet. `channel_ids` has each point's channel.
+// tablet.
 pub fn Steering.tick(
   edit self,
   now: Duration,
   clients: Clients,
-  channel_load: Load,
-  channel_ids: [ChannelId],
+  outlook: Outlook,
   edit out: Outbox,
 ) {
   claim out.extends(old out)
-  claim every message in out.since(old out) { @justifies(now, clients, channel_load, message) }
+  claim every message in out.since(old out) {
+    @justifies(now, clients, outlook.load, outlook.channel_ids, message)
+  }
+
   claim @replies == old @replies
 
-  if @move is none { @search(now, clients, channel_load, channel_ids) }
-  if @move is some(move) { @follow(now, move, clients, channel_load, edit out) }
+  if @move is none { @search(now, clients, outlook) }
+  if @move is some(move) { @follow(now, move, clients, outlook, edit out) }
 }
 
 // News and pauses only run out between rounds. Otherwise, with enough neighbors or tablets that are
 // no use, the first would be due again before the point got to one that is.
-fn Steering.search(
-  edit self,
-  now: Duration,
-  clients: Clients,
-  channel_load: Load,
-  channel_ids: [ChannelId],
-) {
+fn Steering.search(edit self, now: Duration, clients: Clients, outlook: Outlook) {
   @next_search_at = now + search_interval
   round_started_at = @round_started_at.take() else now
-  best = @best_candidate(now, round_started_at, clients, channel_load, channel_ids) else return
+  best = @best_candidate(now, round_started_at, clients, outlook) else return
   @round_started_at = round_started_at
-  @start(now, best, clients, channel_ids[Int(best.target)])
+  @start(now, best, clients, outlook.channel_ids[Int(best.target)])
 }
 
 // The move that leaves the busier channel with the least load, and among those, the neighbor.
@@ -147,8 +151,7 @@ fn Steering.best_candidate(
   now: Duration,
   round_started_at: Duration,
   clients: Clients,
-  source_load: Load,
-  channel_ids: [ChannelId],
+  outlook: Outlook,
 ) -> Candidate? {
   claim if result is some(best) { best.target != @point }
 
@@ -158,10 +161,8 @@ fn Steering.best_candidate(
     for target, _ in client.signals {
       if target == @point or not @setbacks.allows(round_started_at, tablet, target) { continue }
       if @is_silent(round_started_at, target) { continue }
-      channel = channel_ids[Int(target)]
-      if channel == channel_ids[Int(@point)] { continue }
-      target_load = @believed_load(round_started_at, channel)
-      plan = plan_move(now, client, target, source_load, target_load) else continue
+      neighbor_load = @believed_load(round_started_at, outlook.channel_ids[Int(target)])
+      plan = @plan_move(now, client, target, outlook, neighbor_load) else continue
       candidates.push(Candidate { tablet, target, estimate: plan.estimate })
     }
   }
@@ -178,21 +179,29 @@ fn Steering.believed_load(self, as_of: Duration, channel: ChannelId) -> Load {
   if @news.get(channel) is some(news) and as_of < news.until { news.load } else { 0 }
 }
 
-fn plan_move(
+// `neighbor_load` isn't needed for a move within the channel, as the point knows that one's load.
+fn Steering.plan_move(
+  self,
   now: Duration,
   client: Client,
   target: PointId,
-  source_load: Load,
-  target_load: Load,
+  outlook: Outlook,
+  neighbor_load: Load,
 ) -> Plan? {
   sighting = try client.signals.get(target)
   if now - sighting.at >= signal_lifetime { return none }
+  is_within_channel = outlook.channel_ids[Int(target)] == outlook.channel_ids[Int(@point)]
   Plan.of(Estimate {
     demand: client.demand,
     source_signal: client.signal,
     target_signal: sighting.signal,
-    source_load,
-    target_load,
+    source_load: outlook.load,
+    target_load: if is_within_channel {
+      outlook.load - cost(client.demand, client.signal)
+    } else {
+      neighbor_load
+    },
+    is_within_channel,
   })
 }
 
@@ -253,7 +262,7 @@ fn Steering.follow(
   now: Duration,
   move: Move,
   clients: Clients,
-  channel_load: Load,
+  outlook: Outlook,
   edit out: Outbox,
 ) {
   proved require @move == move
@@ -275,7 +284,7 @@ fn Steering.follow(
       out.send(:peer(@point, move.target, :offer(offer)))
       @move = Move { ..move, stage: :offered(now + offer_retry, deadline) }
     }
-    :agreed(target_load) => if @invite(now, move, client, channel_load, target_load, edit out) {
+    :agreed(target_load) => if @invite(now, move, client, outlook, target_load, edit out) {
       @move = Move {
         ..move,
         stage: :invited(target_load, now + invitation_retry, now + answer_timeout),
@@ -288,7 +297,7 @@ fn Steering.follow(
     // helps. Otherwise it would never learn that the tablet is silent, and would ask it over and
     // over.
     :invited(target_load, retry_at, deadline) => if now >= retry_at {
-      _ = @invite(now, move, client, channel_load, target_load, edit out)
+      _ = @invite(now, move, client, outlook, target_load, edit out)
       @move = Move { ..move, stage: :invited(target_load, now + invitation_retry, deadline) }
     }
     :accepted => {}
@@ -302,11 +311,11 @@ fn Steering.invite(
   now: Duration,
   move: Move,
   client: Client,
-  source_load: Load,
+  outlook: Outlook,
   target_load: Load,
   edit out: Outbox,
 ) -> Bool {
-  plan = plan_move(now, client, move.target, source_load, target_load) else return false
+  plan = @plan_move(now, client, move.target, outlook, target_load) else return false
 
   // The neighbor may have promised the rest of its room to others.
   if plan.estimate.target_cost() > move.offered.target_cost() { return false }

@@ -32,7 +32,8 @@ fn summarize(message: Message) -> Sent {
 // Ticks a point that has a channel to itself, as has each of its neighbors.
 fn Steering.tick_alone(edit self, now: Duration, clients: Clients, edit out: Outbox) {
   if @is_moving() or @wants_a_turn(now) {
-    @tick(now, clients, current_load(clients), List.filled_by(62, id => ChannelId(id)), edit out)
+    channel_ids = List.filled_by(62, id => ChannelId(id))
+    @tick(now, clients, Outlook { load: current_load(clients), channel_ids }, edit out)
   }
 }
 

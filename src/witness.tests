@@ -117,6 +117,7 @@ fn Witness.check_reply(edit self, now: Duration, neighbor: PointId, source: Poin
   peers = peers_of(@scenario, neighbor)
   var reserved = Map<(PointId, MoveId), Int>()
   for earlier in @agreements {
+    if peers.has(earlier.source) { continue }  // A move within the channel reserves nothing.
     if not peers.has(earlier.neighbor) or earlier.offer.tablet == offer.tablet { continue }
     estimate = earlier.offer.estimate
     reserved[(earlier.source, earlier.offer.move)] = cost(estimate.demand, estimate.target_signal)
@@ -145,10 +146,18 @@ fn Witness.check_loads(
   expect least <= estimate.source_load <= most
 
   needed = cost(estimate.demand, estimate.target_signal)
-  expect estimate.target_load + needed <= 1_000_000
+  is_within_channel = peers_of(@scenario, from).has(invitation.target)
+  expect estimate.is_within_channel == is_within_channel
+  if is_within_channel {
+    expect needed < cost(estimate.demand, estimate.source_signal)
+  } else {
+    expect estimate.target_load + needed <= 1_000_000
+  }
+
   expect @agreements.any(agreed => {
     (agreed.source, agreed.offer.move, agreed.offer.tablet) == (from, invitation.move, tablet)
-      and (agreed.neighbor, agreed.load) == (invitation.target, estimate.target_load)
+      and agreed.neighbor == invitation.target
+      and (is_within_channel or agreed.load == estimate.target_load)
       and now - agreed.at < 400ms
       and needed <= cost(agreed.offer.estimate.demand, agreed.offer.estimate.target_signal)
   })
