@@ -2,9 +2,10 @@
 // shares no arithmetic with the program.
 import ./airtime { Signal }
 import ./protocol { PointId, TabletId }
-import ./scenario { Change, Scenario, TabletSetup }
+import ./scenario { Change, ChannelSetup, Scenario, TabletSetup }
 import ./tablet { Attitude }
 import ./trial { Trial, event, position, pupil, school }
+import ./trouble { Layout }
 
 table Distance | signal: Signal | packet_micros: Int | is_adequate: Bool {
   near         | -50            | 285                | true
@@ -34,11 +35,17 @@ fn Pupil.setup(self) -> TabletSetup {
   setup
 }
 
-// A tablet that's on its way counts toward the point that it's joining.
+fn shares_channel(trial: Trial, point: Int, other: Int) -> Bool {
+  trial.peers[point].has(PointId(other))
+}
+
+// The load of each point's channel. A tablet that's on its way counts toward the point that it's
+// joining.
 fn real_loads(class: Class, trial: Trial) -> List<Int> {
   var loads = List.filled(3, 0)
   for id, tablet in trial.simulation.tablets {
-    if tablet.link is some(link) { loads[Int(link.point)] += class[id].cost(Int(link.point)) }
+    link = tablet.link else continue
+    for peer in trial.peers[Int(link.point)] { loads[Int(peer)] += class[id].cost(Int(link.point)) }
   }
 
   loads
@@ -47,6 +54,11 @@ fn real_loads(class: Class, trial: Trial) -> List<Int> {
 fn check_move_helps(class: Class, trial: Trial, tablet: TabletId, from: Int, to: Int) {
   (mover, loads) = (class[Int(tablet)], real_loads(class, trial))
   expect mover.distances[to].is_adequate
+  if shares_channel(trial, from, to) {
+    expect loads[from] > 500_000 and mover.cost(to) < mover.cost(from)
+    return
+  }
+
   expect loads[to] + mover.cost(to) <= 1_000_000
   expect max(loads[from] - mover.cost(from), loads[to] + mover.cost(to))
     < max(loads[from], loads[to])
@@ -58,17 +70,20 @@ fn check_no_helpful_move_is_left(class: Class, trial: Trial) {
     from = trial.places()[id] else panic("every tablet is in range")
     if each.attitude != :accepts or loads[from] <= 500_000 or each.activity == :idle { continue }
     for to, distance in each.distances {
-      expect to == from
-        or not distance.is_adequate
-        or loads[to] + each.cost(to) + 20_000 > loads[from]
-        or loads[to] + each.cost(to) > 1_000_000
+      if not distance.is_adequate { continue }
+      if shares_channel(trial, from, to) {
+        expect each.cost(to) >= each.cost(from)
+      } else {
+        expect loads[to] + each.cost(to) + 20_000 > loads[from]
+          or loads[to] + each.cost(to) > 1_000_000
+      }
     }
   }
 }
 
 // Returns how many invitations there were.
-fn check_balancing(class: Class) -> ignorable Int {
-  var trial = Trial.new(school(class.map(each => each.setup())))
+fn check_balancing(class: Class, channels: List<ChannelSetup> = []) -> ignorable Int {
+  var trial = Trial.new(Scenario { ..school(class.map(each => each.setup())), channels })
   var invitations = List.filled(class.size, Set<(Int, Int)>())
   while trial.simulation.now < 8s {
     for message in trial.step().messages {
@@ -90,6 +105,14 @@ fn check_balancing(class: Class) -> ignorable Int {
 test "every invitation really helps, no helpful move is missed, and refusers stay" (class: Class) {
   set_time_limit(120s)
   check_balancing(class)
+}
+
+test "on shared channels too, every invitation helps and none is missed" (
+  layout: Layout,
+  class: Class,
+) {
+  set_time_limit(120s)
+  check_balancing(class, layout.channels())
 }
 
 // The first point starts at 143%, and the second at 86%.
@@ -151,8 +174,13 @@ fn Upset.change(self) -> Change {
 }
 
 // Returns where each tablet ends up. The upsets' times count from 1s, when the class has settled.
-fn check_rebalancing(take class: Class, upsets: Upsets) -> ignorable List<Int?> {
+fn check_rebalancing(
+  take class: Class,
+  upsets: Upsets,
+  channels: List<ChannelSetup> = [],
+) -> ignorable List<Int?> {
   var scenario = school(class.map(each => each.setup())), settled_at = 0s
+  scenario.channels = channels
   scenario.events = upsets.map(((ms, upset)) => event(1s + ms * 1ms, upset.change()))
   var trial = Trial.new(scenario)
   while trial.simulation.now < 18s {  // This outlasts the pause that a failed move earns.
@@ -183,6 +211,15 @@ test "after walks, reboots and unplugged wires, invitations still help, and none
 ) {
   set_time_limit(120s)
   check_rebalancing(List.filled(3, walker) + others, upsets)
+}
+
+test "no upset at one point stops the moves of its channel for good" (
+  layout: Layout,
+  others: Others,
+  upsets: Upsets,
+) {
+  set_time_limit(120s)
+  check_rebalancing(List.filled(3, walker) + others, upsets, layout.channels())
 }
 
 test "a tablet that walks away from its point costs more, and goes to the neighbor that it now hears best" {

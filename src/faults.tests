@@ -4,7 +4,7 @@ import ./network { Conditions, Position }
 import ./protocol { PointId, TabletId }
 import ./scenario { Change, Scenario, TabletSetup }
 import ./trial { Trial, event, pupil, school }
-import ./trouble { Faults, Index, Network, Pupils, troubled_school }
+import ./trouble { Faults, Index, Layout, Network, Pupils, troubled_school }
 
 // Every tablet in the scenario has to end up within reach of a point.
 fn check_recovery(scenario: Scenario) -> ignorable Trial {
@@ -46,6 +46,22 @@ test "tablets recover from any mix of faults" (
   set_time_limit(120s)
   check_recovery(Scenario {
     ..troubled_school(others, faults),
+    conditions: network.conditions,
+    seed,
+  })
+}
+
+test "tablets on shared channels recover from any mix of faults" (
+  layout: Layout,
+  others: Pupils,
+  faults: Faults,
+  network: Network,
+  seed: Int,
+) {
+  set_time_limit(120s)
+  check_recovery(Scenario {
+    ..troubled_school(others, faults),
+    channels: layout.channels(),
     conditions: network.conditions,
     seed,
   })

@@ -2,15 +2,16 @@
 import ./airtime { cost }
 import ./plan { Estimate }
 import ./protocol { Invitation, MoveId, Note, TabletId }
-import ./scenario { Event }
-import ./trial { Trial, event, position, pupil, school }
-import ./trouble { Faults, Network, Pupils, troubled_school }
+import ./scenario { ChannelSetup, Event }
+import ./trial { Trial, event, position, pupil, school, sharing }
+import ./trouble { Faults, Layout, Network, Pupils, troubled_school }
 
 data Log {
   scenario: Scenario,
-  notes: List<(Int, Note)> = [],  // By the millisecond, apart from deliveries and airtime.
-  delays: List<List<Int>>,        // For each tablet, by packet.
-  loads: List<List<Int>>,         // For each point, by millisecond.
+  notes: List<(Int, Note)> = [],   // By the millisecond, apart from deliveries and airtime.
+  delays: List<List<Int>>,         // For each tablet, by packet.
+  loads: List<List<Int>>,          // For each point, by millisecond.
+  channel_loads: List<List<Int>>,  // For each listed channel, by millisecond.
   trial: Trial,
 }
 
@@ -19,6 +20,7 @@ fn Log.of_run(scenario: Scenario) -> Log {
     scenario,
     delays: List.filled(scenario.tablets.size, []),
     loads: List.filled(scenario.points.size, []),
+    channel_loads: List.filled(scenario.channels.size, []),
     trial: Trial.new(scenario),
   }
 
@@ -29,10 +31,26 @@ fn Log.of_run(scenario: Scenario) -> Log {
     }
 
     for id, edit loads in log.loads { loads.push(log.trial.simulation.point(PointId(id)).load()) }
+    for id, channel in scenario.channels { log.channel_loads[id].push(load_of(log.trial, channel)) }
   }
 
   log.notes = log.trial.notes.map(((at, note)) => (at.ms(), note))
   log
+}
+
+// Each tablet counts at the point that has its newest session.
+fn load_of(trial: Trial, channel: ChannelSetup) -> Int {
+  var load = 0
+  for id in 0..trial.delivered.size {
+    known = channel.points.filter_map(point => {
+      client = try trial.simulation.point(point).clients.get(TabletId(id))
+      (client.session, cost(client.demand, client.signal))
+    })
+
+    load += known.max()?.1 else 0
+  }
+
+  load
 }
 
 fn due_ms(setup: TabletSetup, number: Int) -> Int {
@@ -86,6 +104,16 @@ fn Log.point_line(self, id: Int) -> Text {
   used = floored_percent(@trial.airtime[id], @scenario.duration.micros())
   reboots = @events().count(event => event.change is :reboot(point, _) and point == PointId(id))
   "{@scenario.points[id]} {tablets} {peak} {last} {used} {reboots}"
+}
+
+fn Log.channel_line(self, id: Int) -> Text {
+  ChannelSetup { name, points } = @scenario.channels[id]
+  tablets = @trial.places().count(place => points.any(point => place == Int(point)))
+  peak = rounded_percent(@channel_loads[id].max() else 0)
+  last = rounded_percent(@channel_loads[id].last() else 0)
+  used =
+    floored_percent(points.sum(point => @trial.airtime[Int(point)]), @scenario.duration.micros())
+  "{name} {points.size} {tablets} {peak} {last} {used}"
 }
 
 fn Log.load_line(self, id: Int) -> Text {
@@ -186,6 +214,13 @@ fn check_report(take scenario: Scenario) -> ignorable Text {
   expect rows(report, "HANDOVERS") == log.handover_lines()
   expect rows(report, "POINTS") == List.filled_by(points, id => log.point_line(id))
   expect rows(report, "LOAD OVER TIME") == List.filled_by(points, id => log.load_line(id))
+  if scenario.channels.is_empty() {
+    expect not report.contains("CHANNELS")
+  } else {
+    expect rows(report, "CHANNELS")
+      == List.filled_by(scenario.channels.size, id => log.channel_line(id))
+  }
+
   report
 }
 
@@ -199,6 +234,31 @@ test "the report agrees with a log of the run, whatever goes wrong" (
   set_time_limit(120s)
   scenario = troubled_school(others, faults)
   check_report(Scenario { ..scenario, duration: 2_500ms, conditions: network.conditions, seed })
+}
+
+test "the report agrees with a log of a run on shared channels" (
+  layout: Layout,
+  others: Pupils,
+  faults: Faults,
+  network: Network,
+  seed: Int,
+) {
+  set_time_limit(120s)
+  scenario = Scenario { ..troubled_school(others, faults), channels: layout.channels() }
+  check_report(Scenario { ..scenario, duration: 2_500ms, conditions: network.conditions, seed })
+}
+
+test "listing a point as a channel of one only adds a section to the report" (
+  faults: Faults,
+  network: Network,
+  seed: Int,
+) {
+  set_time_limit(120s)
+  unlisted = Scenario { ..troubled_school([], faults), conditions: network.conditions, seed }
+  listed = Scenario { ..unlisted, channels: sharing([1]) }
+  journal = Journal.of_run(listed)
+  expect write(listed, journal).replace(channel_section(listed, journal) + "\n", "")
+    == write(unlisted, Journal.of_run(unlisted))
 }
 
 test "an outage shows in the delays, long after the tablet has caught up" {

@@ -1,4 +1,6 @@
 // Whole runs in which points share a channel.
+import ./airtime { cost }
+import ./network { Conditions }
 import ./protocol { PointId, TabletId }
 import ./scenario { Change, Scenario, TabletSetup }
 import ./tablet { Attitude }
@@ -133,4 +135,37 @@ test "a move within a channel needs the wire, as any other does" {
   var scenario = two_walkers()
   scenario.events.push(event(400ms, :unplug(PointId(each(0, 1)), 1h)))
   expect Trial.run(Scenario { ..scenario, duration: 1_400ms }).inviters() == []
+}
+
+type WireMs = Int where 1 <= it <= 100
+type Lag = Int where 0 <= it <= 99
+type Adequate = Int where -74 <= it <= -55
+
+// Four points at 143% or more each have a tablet that can move to one of two others. Those share a
+// channel, which is at 28.5%.
+test "the tablets that are invited to a channel fit there together" (
+  guests: [Adequate; 4],
+  lags: [Lag; 4],
+  wire_ms: WireMs,
+) {
+  set_time_limit(120s)
+  var scenario = school([pupil(12_000, [-50])], duration: 2s)
+  scenario.points = List.filled_by(6, id => "p{id}")
+  scenario.channels = sharing([0, 1])
+  scenario.conditions = Conditions { wire_delay_ms: wire_ms }
+  for id, signal in guests {
+    home = PointId(id + 2)
+    var stays = pupil(60_000, []), guest = pupil(12_000, [])
+    stays.position.signals[home] = -50
+    guest.position.signals = Map.of_pairs([(home, -50), (PointId(id % 2), signal)])
+    scenario.tablets.append([stays, guest])
+    scenario.events.push(event(0s, :reboot(home, lags[id] * 1ms)))  // Its searches come later.
+  }
+
+  var invited = Set<Int>()
+  for (_, note) in Trial.run(scenario).notes {
+    if note is :invited(from, _, _) { invited.add(Int(from) - 2) }
+  }
+
+  expect 0 < invited.keys().sum(id => cost(12_000, guests[id])) <= 1_000_000 - 285_000
 }

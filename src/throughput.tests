@@ -1,8 +1,9 @@
 // On a wire of up to 100ms that loses nothing, a tablet gets every packet that there's airtime for.
 import ./airtime { Signal, packet_micros }
 import ./network { Conditions, Percent }
+import ./protocol { PointId }
 import ./scenario { Scenario, TabletSetup }
-import ./trial { Trial, pupil, school }
+import ./trial { Trial, pupil, school, sharing }
 
 type WireMs = Int where 0 <= it <= 100
 
@@ -22,6 +23,7 @@ fn Wire.conditions(self) -> Conditions {
 
 type Mbps = Int where 1 <= it <= 60  // The best signal carries 42.
 data Pupil { mbps: Mbps, signal: Signal }
+type Place = Int where 0 <= it <= 2
 type Class = List<Pupil> where 1 <= it.size <= 4
 
 // Its lesson opens at 500ms, and stays open.
@@ -45,8 +47,17 @@ fn fair_shares(class: Class) -> List<Int> {
 }
 
 // Two seconds of lesson have had time to cross the wire, and 10ms to wait for their turn.
-fn check_fair_shares(class: Class, wire: Wire, seed: Int) {
-  scenario = school(class.map(each => each.setup()), duration: 2_510ms + wire.slowest_ms() * 1ms)
+// With `places`, the tablets are spread over three points that share a channel.
+fn check_fair_shares(class: Class, wire: Wire, seed: Int, places: [Place; 4]? = none) {
+  var scenario =
+    school(class.map(each => each.setup()), duration: 2_510ms + wire.slowest_ms() * 1ms)
+  if places is some(points) {
+    scenario.channels = sharing([0, 1, 2])
+    for id, edit tablet in scenario.tablets {
+      tablet.position.signals = Map.of_pairs([(PointId(points[id]), class[id].signal)])
+    }
+  }
+
   trial = Trial.run(Scenario { ..scenario, conditions: wire.conditions(), seed })
   for id, share in fair_shares(class) {
     expect trial.delivered[id] >= 2 * share / packet_micros(class[id].signal)
@@ -60,6 +71,16 @@ test "each tablet gets all the packets that fit in its share of the airtime" (
 ) {
   set_time_limit(120s)
   check_fair_shares(class, wire, seed)
+}
+
+test "each tablet gets its share of a channel's airtime, whichever point it's on" (
+  class: Class,
+  places: [Place; 4],
+  wire: Wire,
+  seed: Int,
+) {
+  set_time_limit(120s)
+  check_fair_shares(class, wire, seed, places)
 }
 
 test "one tablet can use all of the airtime, at every delay" {

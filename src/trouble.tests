@@ -2,15 +2,27 @@
 import ./airtime { Signal }
 import ./network { Conditions, Position }
 import ./protocol { PointId, TabletId }
-import ./scenario { Change, Scenario, TabletSetup }
+import ./scenario { Change, ChannelSetup, Scenario, TabletSetup }
 import ./tablet { Attitude }
-import ./trial { event, position, pupil, school }
+import ./trial { event, position, pupil, school, sharing }
 
 pub table Network | conditions: Conditions {
   poor            | Conditions { radio_loss_percent: 10, wire_loss_percent: 10, wire_repeat_percent: 10, wire_jitter_ms: 20 }
   dire            | Conditions { radio_loss_percent: 30, wire_loss_percent: 40, wire_repeat_percent: 50, wire_jitter_ms: 300 }
   slow            | Conditions { wire_delay_ms: 90, wire_jitter_ms: 1_500, wire_repeat_percent: 30 }
   clean           | Conditions {}
+}
+
+// Which of the three points share a channel.
+pub type Layout = first_two | last_two | outer_two | all_three
+
+pub fn Layout.channels(self) -> List<ChannelSetup> {
+  match self {
+    :first_two => sharing([0, 1])
+    :last_two => sharing([2, 1])
+    :outer_two => sharing([2, 0])
+    :all_three => sharing([0, 1, 2])
+  }
 }
 
 pub type Index = Int where 0 <= it <= 2

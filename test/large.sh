@@ -1,14 +1,15 @@
 #!/bin/sh
-# Runs the built program, $PROGRAM, on a whole school, on a slow wire, and on the largest group and
-# demand.
+# Runs the built program, $PROGRAM, on a whole school with and without shared channels, on a slow
+# wire, and on the largest group and demand.
 set -eu
 
 # Fifty classes of 30 tablets, each with an idle room next door.
-points='' classes=''
+points='' classes='' pairs=''
 for n in $(seq 50); do
   points="$points${points:+,} \"class-$n\", \"spare-$n\""
   classes="$classes${classes:+,} {\"name\": \"c$n\", \"count\": 30, \"demand_kbps\": 2000,
     \"closes_at_ms\": 9000, \"signals_dbm\": {\"class-$n\": -55, \"spare-$n\": -68}}"
+  pairs="$pairs${pairs:+,} {\"name\": \"$n\", \"points\": [\"class-$n\", \"spare-$n\"]}"
 done
 
 "$PROGRAM" > school <<END
@@ -16,6 +17,20 @@ done
  "network": {"radio_loss_percent": 2, "wire_loss_percent": 1}}
 END
 grep -q '^Packets delivered: 1999500 of 1999500 (100.0%)' school
+
+# If each class shares a channel with the room next door, no move helps.
+"$PROGRAM" > paired <<END
+{"seconds": 9, "points": [$points], "channels": [$pairs], "tablets": [$classes]}
+END
+grep -q '^Packets delivered: .* (70.1%)' paired
+grep -q '^Handovers: none.$' paired
+
+# The whole school on one channel has the airtime of one point, from 1 s on.
+"$PROGRAM" > one <<END
+{"seconds": 9, "points": [$points], "channels": [{"name": "all", "points": [$points]}],
+ "tablets": [$classes]}
+END
+grep -Eq '^all +100 +1500 +7125% +7125% +88.7%$' one
 
 # On the slowest wire that's promised, each of 50 tablets takes nearly all of a point's airtime.
 tablets=''
