@@ -10,6 +10,16 @@ pub const tick = 1ms
 // `sender` is a position in the channel's list of points.
 pub data Transmission { sender: Size, tablet: TabletId, packet: Packet, micros: Int }
 
+// It's from a point on the air, to a tablet that connected there last, and is charged by its
+// signal.
+spec fn Transmission.is_proper(self, now: Duration, points: [Point]) -> Bool {
+  points.get(@sender) is some(point)
+    and point.is_on_air(now)
+    and point.clients.get(@tablet) is some(client)
+    and not client.has_moved_on
+    and @micros == packet_micros(client.signal)
+}
+
 // This is start-time fair queuing. A tablet's turn is put back by the airtime that it uses, and one
 // that was idle rejoins the line at the current turn, with nothing saved up.
 pub type Air {
@@ -24,13 +34,7 @@ pub fn Air.new() -> Air { Air {} }
 pub fn Air.transmit(edit self, now: Duration, edit points: [Point]) -> List<Transmission> {
   // Every packet is paid for, out of 1,000 microseconds a tick.
   claim result.sum(sent => sent.micros) + @spent <= old @spent + 1000
-  claim every sent in result {
-    (old points).get(sent.sender) is some(point)
-      and point.is_on_air(now)
-      and point.clients.get(sent.tablet) is some(client)
-      and not client.has_moved_on
-      and sent.micros == packet_micros(client.signal)
-  }
+  claim every sent in result { sent.is_proper(now, old points) }
 
   // Only the tablets' queues and turns change.
   claim every position, was in old points { points[position].has_only_sent(was) }
@@ -53,6 +57,8 @@ pub fn Air.transmit(edit self, now: Duration, edit points: [Point]) -> List<Tran
 
 // A tie goes to the first point. A tablet that several points know gets only one place in the line.
 fn next_in_line(now: Duration, points: [Point]) -> Transmission? {
+  claim if result is some(sent) { sent.is_proper(now, points) }
+
   var next: Transmission? = none, earliest_turn = Int.max_value()
   for sender, point in points {
     if not point.is_on_air(now) { continue }

@@ -37,24 +37,41 @@ pub fn Channel.load(self) -> Load {
   @points.sum(point => current_load(point.clients))
 }
 
+// The tablet has moved on from just those points that know it by an older session than another
+// does.
+spec fn agree_on(points: [Point], tablet: TabletId) -> Bool {
+  every point in points {
+    if point.clients.get(tablet) is some(client) {
+      client.has_moved_on == any other in points { other.knows_newer(tablet, client.session) }
+    }
+  }
+}
+
 // The points overhear one another, so they know at once where a tablet connected last. Call this
 // whenever one of them gets a new session from the tablet, or drops it.
-fn Channel.compare_notes(edit self, tablet: TabletId) {
+fn compare_notes(edit points: [Point], tablet: TabletId) {
+  claim agree_on(points, tablet)
+  claim every position, was in old points { points[position].has_only_overheard(was, tablet) }
+
   var newest: Session = 0, turn = 0
-  for point in @points {
+  for position, point in points {
+    invariant every other in points[..position] { not other.knows_newer(tablet, newest) }
+    invariant newest == 0
+      or any other in points[..position] { other.clients.get(tablet)?.session == newest }
+
     client = point.clients.get(tablet) else continue
     newest = max(newest, client.session)
     turn = max(turn, client.turn)
   }
 
-  for edit point in @points { point.overhear(tablet, newest, turn) }
+  for edit point in points { point.overhear(tablet, newest, turn) }
 }
 
 pub fn Channel.reboot(edit self, position: Size) {
   forgotten = @points[position].clients.keys()
   @points[position].reboot()
   @reservations.forget_host(@points[position].id)
-  for tablet in forgotten { @compare_notes(tablet) }
+  for tablet in forgotten { compare_notes(edit @points, tablet) }
   if @points.size == 1 { @air = Air.new() }  // Otherwise the others are still using it.
 }
 
@@ -75,7 +92,7 @@ pub fn Channel.hear_tablet(
   is_joining = frame is :hello(hello) and point.is_new_session(tablet, hello.session)
   point.hear_tablet(now, tablet, signal, frame, edit out)
   if is_joining {
-    @compare_notes(tablet)
+    compare_notes(edit @points, tablet)
     @reservations.release(tablet)
   }
 }
@@ -115,7 +132,7 @@ pub fn Channel.hear_peer(
     :cancel(move) => @reservations.cancel(from, move)
     :arrived(tablet, session) => {
       @points[position].hand_over(now, from, tablet, session, edit out)
-      @compare_notes(tablet)
+      compare_notes(edit @points, tablet)
     }
     :transfer(tablet, packets) => @points[position].take_over(from, tablet, packets)
   }
@@ -135,25 +152,55 @@ pub spec fn Channel.justifies(
   }
 }
 
+// A point that's off the air sends tablets nothing.
+spec fn may_send(now: Duration, points: [Point], message: Message) -> Bool {
+  :beacon(from) | :down(from, _, _) = message else return true
+  any point in points { point.id == from and point.is_on_air(now) }
+}
+
+// They're the same points, and the same ones are on the air.
+spec fn have_same_radios(now: Duration, points: [Point], earlier: [Point]) -> Bool {
+  points.size == earlier.size and every position, point in points {
+    point.id == earlier[position].id and point.is_on_air(now) == earlier[position].is_on_air(now)
+  }
+}
+
+spec fn only_move_on_air(now: Duration, points: [Point]) -> Bool {
+  every point in points {
+    if point.steering.is_moving() { point.is_on_air(now) }
+  }
+}
+
 // A point that's down is off the air and has no tablets, so it does nothing here.
 pub fn Channel.tick(edit self, now: Duration, channel_ids: [ChannelId], edit out: Outbox) {
   claim out.extends(old out)
   claim every message in out.since(old out) { @justifies(now, channel_ids, message) }
+  claim every message in out.since(old out) { may_send(now, old @points, message) }
   claim Air.transmit.calls.size <= 1  // Each call uses a whole tick of airtime.
 
-  // A point that's off the air sends tablets nothing.
-  claim every message in out.since(old out) {
-    if message is :beacon(from) | :down(from, _, _) {
-      any point in old @points { point.id == from and point.is_on_air(now) }
-    }
-  }
-
-  for position in 0..@points.size {
-    for tablet in @points[position].tick(now, edit out) { @compare_notes(tablet) }
-  }
-
+  @tick_points(now, edit out)
   if not @points.any(point => point.is_on_air(now)) { return }
   if @is_steering { @steer(now, channel_ids, edit out) }
+  @transmit(now, edit out)
+}
+
+fn Channel.tick_points(edit self, now: Duration, edit out: Outbox) {
+  claim out.adds_no_invitation(old out) and have_same_radios(now, @points, old @points)
+  claim only_move_on_air(now, @points)
+  claim every message in out.since(old out) { may_send(now, old @points, message) }
+
+  for position in 0..@points.size {
+    for tablet in @points[position].tick(now, edit out) { compare_notes(edit @points, tablet) }
+  }
+}
+
+fn Channel.transmit(edit self, now: Duration, edit out: Outbox) {
+  claim out.adds_no_invitation(old out)
+  claim every message in out.since(old out) { may_send(now, old @points, message) }
+  claim @sum_of_costs() == (old self).sum_of_costs()
+  claim @points.size == (old @points).size
+  claim every position, was in old @points { @points[position].has_only_sent(was) }
+
   for sent in @air.transmit(now, edit @points) {
     sender = @points[sent.sender].id
     out.send(:down(sender, sent.tablet, :packet(sent.packet)))
@@ -164,8 +211,13 @@ pub fn Channel.tick(edit self, now: Duration, channel_ids: [ChannelId], edit out
 // When any of the points wants a turn, they each get one, from the first to the last. A turn lasts
 // until the point's move ends, or takes no time if it has none to make.
 fn Channel.steer(edit self, now: Duration, channel_ids: [ChannelId], edit out: Outbox) {
+  proved require only_move_on_air(now, @points)
+  claim out.extends(old out) and have_same_radios(now, @points, old @points)
+  claim every message in out.since(old out) { @justifies(now, channel_ids, message) }
+  claim every message in out.since(old out) { may_send(now, old @points, message) }
+
   if @points.find_where(point => point.steering.is_moving()) is some(position) {
-    return @points[position].steer(now, Outlook { load: @load(), channel_ids }, edit out)
+    return @steer_point(now, position, Outlook { load: @load(), channel_ids }, edit out)
   }
 
   if not @has_turn_to_give(now) { return }
@@ -173,10 +225,32 @@ fn Channel.steer(edit self, now: Duration, channel_ids: [ChannelId], edit out: O
   for _ in 0..@points.size {
     position = @next_turn
     @next_turn = (position + 1) % @points.size
-    edit point = @points[position]
-    if point.is_on_air(now) { point.steer(now, outlook, edit out) }
-    if point.steering.is_moving() or not @has_turn_to_give(now) { return }
+    if @points[position].is_on_air(now) { @steer_point(now, position, outlook, edit out) }
+    if @points[position].steering.is_moving() or not @has_turn_to_give(now) { return }
   }
+}
+
+fn Channel.steer_point(
+  edit self,
+  now: Duration,
+  position: Size,
+  outlook: Outlook,
+  edit out: Outbox,
+) {
+  proved require position < @points.size and @points[position].is_on_air(now)
+  proved require every other, point in @points {
+    other == position or not point.steering.is_moving()
+  }
+
+  proved require outlook.load == @sum_of_costs()
+  claim out.extends(old out) and have_same_radios(now, @points, old @points)
+  claim @sum_of_costs() == (old self).sum_of_costs()
+  claim every other, point in @points { other == position or not point.steering.is_moving() }
+  claim every message in out.since(old out) { @justifies(now, outlook.channel_ids, message) }
+  claim every message in out.since(old out) { may_send(now, old @points, message) }
+  claim @points[position].steering.is_moving() or out.adds_no_invitation(old out)
+
+  @points[position].steer(now, outlook, edit out)
 }
 
 fn Channel.has_turn_to_give(self, now: Duration) -> Bool {

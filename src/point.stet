@@ -1,6 +1,6 @@
 // The rules that an access point follows.
 import ./airtime { Load, Signal }
-import ./client { Client, Clients, sum_of_costs, total_load }
+import ./client { Client, Clients, sum_of_costs, sum_of_current_costs, total_load }
 import ./inbox { Packet }
 import ./protocol { Hello, Outbox, PointId, Reply, Session, Status, TabletId, Uplink }
 import ./steering { Outlook, Steering }
@@ -168,7 +168,12 @@ fn Point.forward(
 
 // Returns the tablets that it has just forgotten.
 pub fn Point.tick(edit self, now: Duration, edit out: Outbox) -> List<TabletId> {
-  claim out.adds_no_invitation(old out) and @id == old @id
+  claim out.adds_no_invitation(old out) and @id == old @id and @off_air_from == old @off_air_from
+  claim every message in out.since(old out) {
+    if message is :beacon(from) | :down(from, _, _) { from == @id }
+  }
+
+  claim if @steering.is_moving() { @is_on_air(now) and (old @steering).is_moving() }
   claim if not (old self).is_on_air(now) { out.adds_nothing_for_tablets(old out) }
 
   if @is_on_air(now) and now >= @next_beacon_at {
@@ -206,9 +211,31 @@ fn is_silent(now: Duration, client: Client) -> Bool { now - client.heard_at >= c
 
 // `newest` is the tablet's newest session on this channel, and `turn` its place in the line.
 pub fn Point.overhear(edit self, tablet: TabletId, newest: Session, turn: Int) {
+  claim @has_only_overheard(old self, tablet)
+  claim if @clients.get(tablet) is some(client) { client.has_moved_on == (client.session < newest) }
+
   edit client = @clients.get(tablet) else return
   client.has_moved_on = client.session < newest
   client.turn = turn
+}
+
+// Nothing has changed but whether that tablet has moved on, and its turn.
+pub spec fn Point.has_only_overheard(self, earlier: Point, tablet: TabletId) -> Bool {
+  @differs_only_in_clients(earlier) and every id: TabletId {
+    if id == tablet and earlier.clients.get(id) is some(was) {
+      @clients.get(id) is some(client) and identical(client, Client {
+        ..was,
+        has_moved_on: client.has_moved_on,
+        turn: client.turn,
+      })
+    } else {
+      identical(@clients.get(id), earlier.clients.get(id))
+    }
+  }
+}
+
+pub spec fn Point.knows_newer(self, tablet: TabletId, session: Session) -> Bool {
+  @clients.get(tablet) is some(client) and client.session > session
 }
 
 // The channel decides when each packet is sent.
@@ -220,10 +247,16 @@ pub fn Point.mark_sent(edit self, now: Duration, tablet: TabletId, packet: Packe
   client.queue.mark_sent(now, packet)
 }
 
+pub spec fn Point.differs_only_in_clients(self, earlier: Point) -> Bool {
+  identical(self, Point { ..earlier, clients: @clients })
+}
+
 // Nothing has changed but its tablets' queues and turns.
 pub spec fn Point.has_only_sent(self, earlier: Point) -> Bool {
-  identical(self, Point { ..earlier, clients: @clients })
+  @differs_only_in_clients(earlier)
     and sum_of_costs(@clients) == sum_of_costs(earlier.clients)
+    and sum_of_current_costs(@clients) == sum_of_current_costs(earlier.clients)
+    and @clients.size == earlier.clients.size
     and every tablet, was in earlier.clients {
       @clients.get(tablet) is some(client)
         and identical(client, Client { ..was, queue: client.queue, turn: client.turn })
