@@ -19,12 +19,17 @@ pub type Channel {
   // The points make one move at a time between them.
   claim @points.count(point => point.steering.is_moving()) <= 1
 
+  // A tablet that several of them know counts, and is served, only where it connected last.
+  claim every tablet: TabletId { agree_on(@points, tablet) }
+
 pub fn Channel.new(is_steering: Bool = true) -> Channel { Channel { is_steering } }
 
 pub fn Channel.add(edit self, take point: Point) {
   require not point.steering.is_moving()
 
+  tablets = point.clients.keys()
   @points.push(point)
+  compare_all_notes(edit @points, tablets)
 }
 
 pub spec fn Channel.sum_of_costs(self) -> Int {
@@ -47,6 +52,22 @@ spec fn agree_on(points: [Point], tablet: TabletId) -> Bool {
   }
 }
 
+// What one point learns of some tablets doesn't bear on the others.
+proof fn still_agree(points: [Point], earlier: [Point], changed: Size, tablets: [TabletId]) {
+  require points.size == earlier.size and changed < points.size
+  require every position, point in points {
+    position == changed or identical(point, earlier[position])
+  }
+
+  require every tablet: TabletId { agree_on(earlier, tablet) }
+  require every tablet: TabletId {
+    tablets.has(tablet)
+      or identical(points[changed].clients.get(tablet), earlier[changed].clients.get(tablet))
+  }
+
+  claim every tablet: TabletId { tablets.has(tablet) or agree_on(points, tablet) }
+}
+
 // The points overhear one another, so they know at once where a tablet connected last. Call this
 // whenever one of them gets a new session from the tablet, or drops it.
 fn compare_notes(edit points: [Point], tablet: TabletId) {
@@ -67,11 +88,23 @@ fn compare_notes(edit points: [Point], tablet: TabletId) {
   for edit point in points { point.overhear(tablet, newest, turn) }
 }
 
+fn compare_all_notes(edit points: [Point], tablets: [TabletId]) {
+  proved require every tablet: TabletId { tablets.has(tablet) or agree_on(points, tablet) }
+  claim every tablet: TabletId { agree_on(points, tablet) }
+  claim every position, was in old points { points[position].differs_only_in_clients(was) }
+
+  for done, next in tablets {
+    invariant every tablet: TabletId { tablets[done..].has(tablet) or agree_on(points, tablet) }
+
+    compare_notes(edit points, next)
+  }
+}
+
 pub fn Channel.reboot(edit self, position: Size) {
   forgotten = @points[position].clients.keys()
   @points[position].reboot()
   @reservations.forget_host(@points[position].id)
-  for tablet in forgotten { compare_notes(edit @points, tablet) }
+  compare_all_notes(edit @points, forgotten)
   if @points.size == 1 { @air = Air.new() }  // Otherwise the others are still using it.
 }
 
@@ -132,7 +165,8 @@ pub fn Channel.hear_peer(
     :cancel(move) => @reservations.cancel(from, move)
     :arrived(tablet, session) => {
       @points[position].hand_over(now, from, tablet, session, edit out)
-      compare_notes(edit @points, tablet)
+      proof still_agree(@points, old @points, position, [tablet])
+      compare_all_notes(edit @points, [tablet])
     }
     :transfer(tablet, packets) => @points[position].take_over(from, tablet, packets)
   }
@@ -190,7 +224,12 @@ fn Channel.tick_points(edit self, now: Duration, edit out: Outbox) {
   claim every message in out.since(old out) { may_send(now, old @points, message) }
 
   for position in 0..@points.size {
-    for tablet in @points[position].tick(now, edit out) { compare_notes(edit @points, tablet) }
+    invariant only_move_on_air(now, @points[..position])
+
+    spec before = @points
+    forgotten = @points[position].tick(now, edit out)
+    proof still_agree(@points, before, position, forgotten)
+    compare_all_notes(edit @points, forgotten)
   }
 }
 

@@ -145,6 +145,10 @@ pub fn Point.hand_over(
   session: Session,
   edit out: Outbox,
 ) {
+  claim every other: TabletId {
+    other == tablet or identical(@clients.get(other), (old @clients).get(other))
+  }
+
   var packets = List<Packet>()
   if @clients.get(tablet) is some(client) and client.session < session {
     packets = client.queue.packets()
@@ -173,6 +177,10 @@ pub fn Point.tick(edit self, now: Duration, edit out: Outbox) -> List<TabletId> 
     if message is :beacon(from) | :down(from, _, _) { from == @id }
   }
 
+  claim every tablet: TabletId {
+    result.has(tablet) or identical(@clients.get(tablet), (old @clients).get(tablet))
+  }
+
   claim if @steering.is_moving() { @is_on_air(now) and (old @steering).is_moving() }
   claim if not (old self).is_on_air(now) { out.adds_nothing_for_tablets(old out) }
 
@@ -184,11 +192,7 @@ pub fn Point.tick(edit self, now: Duration, edit out: Outbox) -> List<TabletId> 
   var forgotten = List<TabletId>()
   if now >= @next_status_at {
     @next_status_at = now + status_interval
-    for tablet, client in @clients {
-      if is_silent(now, client) { forgotten.push(tablet) }
-    }
-
-    @clients.retain((_, client) => not is_silent(now, client))
+    forgotten = @forget_silent_tablets(now)
     @departures.retain((_, departure) => now < departure.until)
     @announce_clients(now, edit out)
   }
@@ -205,6 +209,18 @@ pub fn Point.steer(edit self, now: Duration, outlook: Outlook, edit out: Outbox)
   }
 
   @steering.tick(now, @clients, outlook, edit out)
+}
+
+fn Point.forget_silent_tablets(edit self, now: Duration) -> List<TabletId> {
+  claim @differs_only_in_clients(old self)
+  claim every tablet: TabletId {
+    result.has(tablet) or identical(@clients.get(tablet), (old @clients).get(tablet))
+  }
+
+  silent =
+    @clients.filter_map((tablet, client) => if is_silent(now, client) { tablet } else { none })
+  @clients.retain((_, client) => not is_silent(now, client))
+  silent
 }
 
 fn is_silent(now: Duration, client: Client) -> Bool { now - client.heard_at >= client_timeout }
