@@ -22,6 +22,12 @@ pub type Simulation {
   outages: List<Outage>,
   events: Deque<Event>,  // Those still to come, in order.
 }
+  // Each point is where these lists say that it is.
+  claim @positions.size == @channel_ids.size
+  claim every id, channel_id in @channel_ids {
+    @channels.get(Int(channel_id)) is some(channel)
+      and channel.points.get(@positions[id])?.id == PointId(id)
+  }
 
 pub fn Simulation.new(scenario: Scenario) -> Simulation {
   setups = scenario.tablets
