@@ -226,9 +226,7 @@ fn Channel.tick_points(edit self, now: Duration, edit out: Outbox) {
   for position in 0..@points.size {
     invariant only_move_on_air(now, @points[..position])
 
-    spec before = @points
     forgotten = @points[position].tick(now, edit out)
-    proof still_agree(@points, before, position, forgotten)
     compare_all_notes(edit @points, forgotten)
   }
 }
