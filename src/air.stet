@@ -8,7 +8,7 @@ import ./protocol { TabletId }
 pub const tick = 1ms
 
 // `sender` is a position in the channel's list of points.
-pub data Transmission { sender: Size, tablet: TabletId, packet: Packet, micros: Int }
+pub data Transmission { sender: Size, tablet: TabletId, packet: Packet, micros: Int, turn: Int }
 
 // It's from a point on the air, to a tablet that connected there last, and is charged by its
 // signal.
@@ -45,9 +45,13 @@ pub fn Air.transmit(edit self, now: Duration, edit points: [Point]) -> List<Tran
     if next.micros > @spent { return finished }
     @spent -= next.micros
 
-    edit point = points[next.sender]
-    @current_turn = max(@current_turn, point.clients[next.tablet].turn)
-    point.mark_sent(now, next.tablet, next.packet, next_turn: @current_turn + next.micros)
+    @current_turn = max(@current_turn, next.turn)
+    points[next.sender].mark_sent(
+      now,
+      next.tablet,
+      next.packet,
+      next_turn: @current_turn + next.micros,
+    )
     finished.push(next)
   }
 
@@ -63,9 +67,10 @@ fn next_in_line(now: Duration, points: [Point]) -> Transmission? {
   for sender, point in points {
     if not point.is_on_air(now) { continue }
     for tablet, client in point.clients {
-      if client.turn >= earliest_turn or client.has_moved_on { continue }
-      if client.queue.next_to_send(now) is some(packet) {
-        next = Transmission { sender, tablet, packet, micros: packet_micros(client.signal) }
+      if client.turn < earliest_turn and client.queue.next_to_send(now) is some(packet) {
+        if client.has_moved_on { continue }
+        micros = packet_micros(client.signal)
+        next = Transmission { sender, tablet, packet, micros, turn: client.turn }
         earliest_turn = client.turn
       }
     }

@@ -61,8 +61,7 @@ proof fn still_agree(points: [Point], earlier: [Point], changed: Size, tablets: 
 
   require every tablet: TabletId { agree_on(earlier, tablet) }
   require every tablet: TabletId {
-    tablets.has(tablet)
-      or identical(points[changed].clients.get(tablet), earlier[changed].clients.get(tablet))
+    tablets.has(tablet) or points[changed].knows_as_before(earlier[changed], tablet)
   }
 
   claim every tablet: TabletId { tablets.has(tablet) or agree_on(points, tablet) }
@@ -168,7 +167,10 @@ pub fn Channel.hear_peer(
       proof still_agree(@points, old @points, position, [tablet])
       compare_all_notes(edit @points, [tablet])
     }
-    :transfer(tablet, packets) => @points[position].take_over(from, tablet, packets)
+    :transfer(tablet, packets) => {
+      @points[position].take_over(from, tablet, packets)
+      proof still_agree(@points, old @points, position, [])
+    }
   }
 }
 

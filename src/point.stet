@@ -1,5 +1,5 @@
 // The rules that an access point follows.
-import ./airtime { Load, Signal }
+import ./airtime { Load, Signal, cost }
 import ./client { Client, Clients, sum_of_costs, sum_of_current_costs, total_load }
 import ./inbox { Packet }
 import ./protocol { Hello, Outbox, PointId, Reply, Session, Status, TabletId, Uplink }
@@ -24,18 +24,20 @@ pub type Point {
   pub readonly id: PointId,
   pub readonly steering: Steering,
   pub readonly clients: Clients = Map(),
+  known_load: Load = 0,  // The journal reads this at every tick.
   departures: Map<TabletId, Departure> = Map(),
   next_beacon_at: Duration = 0s,
   next_status_at: Duration = 0s,
   off_air_from: Duration? = 0s,  // It's none while the wire is in. A point boots off the air.
 }
   claim @steering.point == @id
+  claim @known_load == sum_of_costs(@clients)
 
 pub fn Point.new(id: PointId) -> Point { Point { id, steering: Steering.new(id) } }
 
 pub fn Point.reboot(edit self) { self = Point { id: @id, steering: @steering.after_reboot() } }
 
-pub fn Point.load(self) -> Load { total_load(@clients) }
+pub fn Point.load(self) -> Load { @known_load }
 
 // Call this at every tick, before the point hears or sends anything.
 pub fn Point.sense_wire(edit self, now: Duration, has_wire: Bool) {
@@ -99,6 +101,8 @@ fn Point.welcome(
   known_session = @clients.get(tablet)?.session
   if known_session is some(known) and session < known { return }
 
+  if @clients.get(tablet) is some(known) { @known_load -= cost(known.demand, known.signal) }
+  @known_load += cost(demand, signal)
   edit client = @clients.get_or_insert(tablet, Client { session, demand, signal })
   if known_session != session {
     client.joined_at = now
@@ -130,6 +134,9 @@ pub fn Point.hear_reply(edit self, now: Duration, from: PointId, reply: Reply) {
 
 // These packets are never forwarded again, so they can't go around in a loop.
 pub fn Point.take_over(edit self, from: PointId, tablet: TabletId, packets: [Packet]) {
+  claim @differs_only_in_clients(old self)
+  claim every id: TabletId { @knows_as_before(old self, id) }
+
   edit client = @clients.get(tablet) else return
   for packet in packets { client.queue.add(packet) }
   client.awaited.retain(point => point != from)
@@ -152,6 +159,7 @@ pub fn Point.hand_over(
   var packets = List<Packet>()
   if @clients.get(tablet) is some(client) and client.session < session {
     packets = client.queue.packets()
+    @known_load -= cost(client.demand, client.signal)
     @clients.swap_remove(tablet)
     @departures[tablet] = Departure { to, until: now + transfer_period }
   }
@@ -220,6 +228,7 @@ fn Point.forget_silent_tablets(edit self, now: Duration) -> List<TabletId> {
   silent =
     @clients.filter_map((tablet, client) => if is_silent(now, client) { tablet } else { none })
   @clients.retain((_, client) => not is_silent(now, client))
+  @known_load = total_load(@clients)
   silent
 }
 
@@ -250,6 +259,12 @@ pub spec fn Point.has_only_overheard(self, earlier: Point, tablet: TabletId) -> 
   }
 }
 
+// It knows the tablet by the same session, and whether that has moved on hasn't changed.
+pub spec fn Point.knows_as_before(self, earlier: Point, tablet: TabletId) -> Bool {
+  @clients.get(tablet)?.session == earlier.clients.get(tablet)?.session
+    and @clients.get(tablet)?.has_moved_on == earlier.clients.get(tablet)?.has_moved_on
+}
+
 pub spec fn Point.knows_newer(self, tablet: TabletId, session: Session) -> Bool {
   @clients.get(tablet) is some(client) and client.session > session
 }
@@ -264,7 +279,7 @@ pub fn Point.mark_sent(edit self, now: Duration, tablet: TabletId, packet: Packe
 }
 
 pub spec fn Point.differs_only_in_clients(self, earlier: Point) -> Bool {
-  identical(self, Point { ..earlier, clients: @clients })
+  identical(self, Point { ..earlier, clients: @clients, known_load: @known_load })
 }
 
 // Nothing has changed but its tablets' queues and turns.
