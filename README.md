@@ -2,7 +2,8 @@
 
 Simulated wireless access points hand classroom tablets to one another by airtime cost. They forward
 buffered packets, recover from failed moves and reboots, and learn which tablets refuse to move. The
-report shows each tablet's service, each handover and each point's load.
+report shows each tablet's service, each handover and each point's load. Points may share a radio
+channel, and then share its airtime.
 
 ## Running it
 
@@ -19,13 +20,14 @@ The first delivers 99.9% of the lesson, and the second 83.5%. Here is part of th
     1.204 s  back-1    room-1  room-2      -70  126% -> 112%  moved    room-2  2 ms         24
     1.304 s  back-2    room-1  room-2      -70   112% -> 99%  moved    room-2  2 ms         33
 
-*Load* is a point's estimate of the airtime that its tablets ask for, so it can pass 100%. *Airtime
-used* is what it really spent, retries included. *Served* is the share of the packets due that had
-reached the lesson by the end, when a few are usually still on their way.
+*Load* is a point's estimate of the airtime that its tablets ask for, so it can pass 100%. A channel's
+is the sum of its points', with each tablet counted once, and *Busier load* gives channels' loads.
+*Airtime used* is what it really spent, retries included. *Served* is the share of the packets due
+that had reached the lesson by the end, when a few are usually still on their way.
 
 With no file, the scenario is read from standard input. The exit code is 1 for an invalid scenario,
 2 for a wrong option or an unreadable file, and 3 if the report couldn't be written. A minute of
-1,500 tablets and 100 points takes about 8 seconds.
+1,500 tablets and 100 points takes about 8 seconds, with or without shared channels.
 
 ## A scenario
 
@@ -44,6 +46,7 @@ With no file, the scenario is read from standard input. The exit code is 1 for a
 | `seconds` | The length of the run, up to a day |
 | `seed` | Chooses the network's faults (default 1) |
 | `points` | The points' names |
+| `channels[].name`, `points` | Points that share a radio channel, as in `[{"name": "1-east", "points": ["a", "b"]}]`. A name can't be blank or repeated. A channel needs a point, and no point may be listed twice |
 | `tablets[].name`, `count` | With a `count`, up to 10,000, it's a group: `row-1`, `row-2` and so on |
 | `tablets[].demand_kbps` | The lesson's steady rate, up to 1,000,000 |
 | `tablets[].signals_dbm` | The signal from each point. One that's left out, or below -82, is out of range |
@@ -53,6 +56,12 @@ With no file, the scenario is read from standard input. The exit code is 1 for a
 | `network` | `radio_loss_percent`, `wire_loss_percent`, `wire_repeat_percent`, `wire_jitter_ms` (all default 0) and `wire_delay_ms` (2). A delay or a jitter is at most 10,000 |
 | `events[]` of `type` `reboot` or `unplug` | At `at_ms`, `point` goes down, or loses its wire, for `for_ms` |
 | `events[]` of `type` `walk` | At `at_ms`, `tablet` (or a group) gets new `signals_dbm` and `unheard_by` |
+
+A channel has the airtime of one point. Its tablets share that as if one point served them all, each
+at its own point's signal, and with `--no-invitations` too. Give rooms that are out of earshot
+different channel names. An unlisted point is a channel of one. If any channels are listed, the report
+has a CHANNELS section, whose peak load is the highest at any one moment. POINTS and LOAD OVER TIME
+give each point's own figures.
 
 Once a point's wire has been out for 1 s, it goes off the air: it sends tablets nothing, not even
 beacons, and hears nothing from them. Unplugs that overlap or touch are one outage, and a point that
@@ -73,12 +82,14 @@ Tablets that are far behind take more time and memory to simulate on a slow wire
 
 ## How a handover works
 
-The points, the tablets and the lesson server share nothing but messages (src/protocol.stet).
+The points, the tablets and the lesson server share nothing but messages (src/protocol.stet), except
+that the points of a channel overhear one another, and take turns to make moves (src/channel.stet).
 
-1. A busy point picks the move that helps most, and **offers** the tablet to that neighbor
+1. A point on a busy channel picks the move that helps most, and **offers** the tablet to that neighbor
    (src/steering.stet, src/plan.stet).
-2. The neighbor checks the offer against its own load, and **reserves** the airtime if that leaves it
-   at 100% or less (src/reservations.stet).
+2. The neighbor checks the offer against its channel's load, and **reserves** the airtime if that
+   leaves it at 100% or less (src/reservations.stet). A move within a channel only has to make the
+   tablet cost less, and reserves nothing.
 3. The point **invites** the tablet, and goes on serving it. If the tablet refuses or says nothing,
    the point remembers that, and tries another (src/setbacks.stet).
 4. The tablet **greets** the neighbor in a new session, and goes back if there's no welcome
@@ -92,22 +103,27 @@ The numbers are those of the rules in NOTES.md.
 
 Proved, for every input:
 - **Invitations (1).** Every invitation that's sent in a run carries an estimate in which the new
-  signal is -75 dBm or better, the busier point's load falls, and the neighbor ends up at 100% or
-  less. Its figures are the right ones, as far as the point knows:
+  signal is -75 dBm or better, and the busier channel's load falls. If the tablet changes channels,
+  the new one ends up at 100% or less. Its figures are the right ones, as far as the point knows:
   - The demand and both signals are the invited tablet's. The new signal is that of the point that
     it's invited to, and is dated less than 300 ms ago.
-  - The source's load is the sum of what its tablets cost.
-  - The neighbor's load is one that it gave in agreeing to this move.
+  - The source's load is the sum of what its channel's tablets cost. A tablet counts only at the
+    point that knows its newest session on that channel, and only that point invites it.
+  - The neighbor agreed to this move. If it's on another channel, its load is one that it gave then.
   - The tablet costs the neighbor no more than it did when the point chose to offer it.
 
   A point takes a tablet's demand and signals from each hello of its current or a newer session. A
-  neighbor's reply never understates what its own tablets cost, and it only agrees if that reply
-  and the offered tablet come to 100% or less. The proof stops at what the points have heard: that
-  the tablets and the network tell them the truth, that a point drops the tablets that have left,
-  and that a reply counts the tablets that are still to come, is only tested.
-- By that rule, an overloaded point may always give an active tablet to a neighbor that has an
-  adequate signal and would stay within 98%, or within 100% if the point is at 102% or more. That it
-  then does is only tested. The rule never sends a tablet straight back if nothing else has changed.
+  neighbor's reply never understates what its channel's tablets cost, and it only agrees to another
+  channel's tablet if that reply and the tablet come to 100% or less. A channel's points never have
+  more than one move under way. The proof stops at what the points have heard: that the tablets and
+  the network tell them the truth, that a tablet never uses one session with two points, that a point
+  drops the tablets that have left, and that a reply counts the tablets that are still to come, is
+  only tested. So is putting the points on the channels that the scenario lists.
+- By that rule, an overloaded channel may always give an active tablet to another that has an
+  adequate signal and would stay within 98%, or within 100% if the first is at 102% or more. Within a
+  channel, a move is allowed just when the load is over 50%, the signal is adequate and the tablet
+  would cost less. That a point then makes the move is only tested. The rule never sends a tablet
+  straight back if nothing else has changed.
 - **Order (2).** A tablet's inbox gives out packets 0, 1, 2 and so on, with none repeated or skipped,
   however they arrive.
 - **Refusals (3).** An invitation changes nothing in a tablet that refuses or ignores it, and a
@@ -121,10 +137,11 @@ Proved, for every input:
   limit of packets is on the way. For any delay up to 100 ms, the limit is at least as many as a
   channel can send in two trips on the wire and 22 ms more. That it's told the right delay, and that
   the tablet then gets all that there's airtime for, is only tested.
-- **Airtime (5).** In each of its ticks, a point's channel spends at most 1 ms of airtime, plus less
-  than 2 ms that it had already put toward an unfinished packet. It charges each packet by its
-  tablet's signal, and a weaker signal never costs less. The time of a packet at each signal, and
-  that a point ticks once a step and sends no other packets, is only tested.
+- **Airtime (5).** In each of its ticks, a channel's points together spend at most 1 ms of airtime,
+  plus less than 2 ms that they had already put toward an unfinished packet. Each packet goes from a
+  point that's on the air and knows the tablet's newest session on the channel. It's charged by the
+  tablet's signal there, and a weaker signal never costs less. The time of a packet at each signal,
+  and that a channel ticks once a step and its points send no other packets, is only tested.
 - **Delays (6).** A tablet's mean delay is the mean of all its recorded deliveries, and its worst is
   the longest of those and of the wait for a packet that's still due at the end. Recording each
   delivery, and printing the figures, is only tested.
@@ -134,32 +151,37 @@ Checked at run time, on every delivery: the packet that reaches a lesson is the 
 Only tested:
 - On a clean network, each invitation lowers the real load, no helpful move is left unmade, and a
   tablet that refuses is asked once and keeps its session. The first two also hold after walks,
-  reboots and unplugged wires, once the news has spread (src/balance.tests, against a model).
-- On a clean network, invitations cost no tablet of a crowded class, or of the one next door, over 2%
-  of its lesson (src/balance.tests). The tablets that two points invite to a third fit there
-  together, even if one walks after its offer (src/simulation.tests).
+  reboots and unplugged wires, once the news has spread (src/balance.tests, against a model, with
+  and without shared channels).
+- A channel's points take turns from the first, and one that fails at any millisecond of its move
+  doesn't stop another's. The tablets that four points invite to one channel fit there together
+  (src/sharing.tests).
+- On a clean network with no shared channels, invitations cost no tablet of a crowded class, or of
+  the one next door, over 2% of its lesson (src/balance.tests). The tablets that two points invite to
+  a third fit there together, even if one walks after its offer (src/simulation.tests).
 - In the generated runs, whatever their faults, src/witness.tests watches every message:
   - An invited tablet really had both signals in the last 300 ms.
-  - Both loads match the tablets that the points really heard in the last second, and the
+  - Both loads match the tablets that the channels' points really heard in the last second, and the
     neighbor's reply is less than 400 ms old. The tablet fits in the room that was agreed.
   - A point doesn't ask a tablet that stayed again within 10 s, unless it rebooted while it asked.
   - The airtime that's counted is that of the packets that were sent.
 - After generated mixes of reboots, unplugged wires, walks and bad networks, each tablet ends up
-  with exactly one point and its whole lesson. That includes a reboot at each millisecond of a
-  handover (src/faults.tests).
+  with exactly one point and its whole lesson, on shared channels too. That includes a reboot at each
+  millisecond of a handover (src/faults.tests).
 - On a clean network, when a point loses its wire for good, its tablets are with others 2 s later, and
   get their whole lessons. Under generated mixes of unplugs and reboots, a point is silent and deaf at
   just the milliseconds that it should be (src/outages.tests).
 - On wires of up to 100 ms, with any jitter and repeats, each tablet gets all the packets that fit in
-  its share of the airtime, against a model. The channel stays busy while the radio loses up to 30% of
-  its frames, and tablets catch up after a handover (src/throughput.tests).
+  its share of the airtime, whichever of a channel's points it's on, against a model. The channel
+  stays busy while the radio loses up to 30% of its frames, and tablets catch up after a handover
+  (src/throughput.tests).
 - However long a tablet has searched among three points, it joins within 600 ms once one can hear it
   (src/faults.tests).
 - Each useless neighbor or tablet delays a move that would work by one try at most
   (src/steering.tests).
 - A neighbor's reply counts every tablet that it has agreed to and that may still come, however
   offers are repeated or reordered (src/reservations.tests).
-- The printed rows for tablets, handovers, points and loads agree with a log of the run, under the
-  same mixes (src/report.tests). The totals of handovers, and what the points learned, are tested on
-  examples.
+- The printed rows for tablets, handovers, points, channels and loads agree with a log of the run,
+  under the same mixes (src/report.tests). The totals of handovers, and what the points learned, are
+  tested on examples.
 - Queues follow their tablets, airtime is shared equally, and a seed repeats a run.
