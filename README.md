@@ -22,7 +22,7 @@ The first delivers 99.9% of the lesson, and the second 83.5%. Here is part of th
 
 *Load* is a point's estimate of the airtime that its tablets ask for, so it can pass 100%. A channel's
 is the sum of its points', with each tablet counted once, and *Busier load* gives channels' loads.
-*Airtime used* is what it really spent, retries included. *Served* is the share of the packets due
+*Airtime used* is what was really spent, with retries. *Served* is the share of the packets due
 that had reached the lesson by the end, when a few are usually still on their way.
 
 With no file, the scenario is read from standard input. The exit code is 1 for an invalid scenario,
@@ -166,8 +166,8 @@ Only tested:
   - A point doesn't ask a tablet that stayed again within 10 s, unless it rebooted while it asked.
   - The airtime that's counted is that of the packets that were sent.
 - After generated mixes of reboots, unplugged wires, walks and bad networks, each tablet ends up
-  with exactly one point and its whole lesson, on shared channels too. That includes a reboot at each
-  millisecond of a handover (src/faults.tests).
+  with exactly one point and its whole lesson, on shared channels too. The same holds after a reboot
+  at each millisecond of a handover between two unlisted points (src/faults.tests).
 - On a clean network, when a point loses its wire for good, its tablets are with others 2 s later, and
   get their whole lessons. Under generated mixes of unplugs and reboots, a point is silent and deaf at
   just the milliseconds that it should be (src/outages.tests).

@@ -164,12 +164,12 @@ pub fn Channel.hear_peer(
     :cancel(move) => @reservations.cancel(from, move)
     :arrived(tablet, session) => {
       @points[position].hand_over(now, from, tablet, session, edit out)
-      proof still_agree(@points, old @points, position, [tablet])
+      proof still_agree(@points, old @points, position, [tablet])  // No other tablet is affected.
       compare_all_notes(edit @points, [tablet])
     }
     :transfer(tablet, packets) => {
       @points[position].take_over(from, tablet, packets)
-      proof still_agree(@points, old @points, position, [])
+      proof still_agree(@points, old @points, position, [])  // Only a queue has changed.
     }
   }
 }
