@@ -124,8 +124,11 @@ pub fn Channel.hear_tablet(
   is_joining = frame is :hello(hello) and point.is_new_session(tablet, hello.session)
   point.hear_tablet(now, tablet, signal, frame, edit out)
   if is_joining {
-    compare_notes(edit @points, tablet)
+    proof still_agree(@points, old @points, position, [tablet])  // No other tablet is affected.
+    compare_all_notes(edit @points, [tablet])
     @reservations.release(tablet)
+  } else {
+    proof still_agree(@points, old @points, position, [])  // No session has changed.
   }
 }
 
