@@ -1,10 +1,12 @@
 # Notes
 
 ## Open questions about the spec
-- **Should an agreement outlive a reboot of the point that made it, if another on its channel
-  overheard it?** Today it's lost, as the point's tablets are, and the other points keep their own.
-  So if a point is back within the few milliseconds that its guest takes to arrive, its channel may
-  have promised that room again, as a lone point may.
+- **Should a weak tablet move even if the busier channel's load wouldn't fall?** The ticket on weak
+  signals lifts the 50% threshold and the margin, but doesn't name rule 1, which SPEC.md gives too.
+  So today it stays if the neighbor's channel would end up at least as busy as its own is now, or
+  over 100%. If seven tablets walk next door in place of the ticket's six, the last stays at -81 dBm,
+  as 8.1% would become 8.3%. Within a channel, one at -76 or -77 dBm stays if the neighbor is at
+  exactly -75, which costs the same.
 
 ## Rules that must always hold
 1. A tablet is invited to move only when its signal at the new point, heard less than 300 ms before,
@@ -24,17 +26,21 @@
 6. The report says what happened, and the same scenario and seed give the same report.
 
 ## Other rules
-The owner has decided these five:
+The owner has decided these seven:
 - An adequate signal is -75 dBm or better at the new point.
+- A tablet is weak if its lesson is running, with some demand, and its signal at its own point is below
+  -75 dBm. It's invited to a neighbor with an adequate signal, on any channel, however quiet its own is
+  and with no margin. Rule 1 still applies. It gets no priority over other moves, and the same pauses.
 - A signal may be up to 300 ms old, so a tablet that walks just then may still be invited. If the new
-  point is out of range it goes back, but at -76 to -82 dBm it moves, and stays while that point has
-  room.
+  point is out of range it goes back, but at -76 to -82 dBm it moves, and is then weak there.
 - A load is estimated from known tablets' demands, even just after a fault. So a point counts a tablet
   that vanished for 1 s, and a full point looks idle for about 100 ms after a short reboot. Retries
   count for nothing, and nor does the backlog of a closed lesson.
 - A refusal isn't for ever. The tablet is left alone for longer each time.
 - The limit of 100% goes by the neighbor's reply. So a lesson that opens there, or a tablet that joins
   by its own search, before the invited tablet arrives can still take it over.
+- An agreement is lost when the point that made it reboots, even if others on its channel overheard it.
+  So if the point is back before its guest arrives, that room may have been promised again.
 
 And the rest:
 - Packets have 1,500 bytes, and only go from the server to tablets. Each costs 100 µs plus its time
@@ -47,10 +53,12 @@ And the rest:
   It tries the strongest that it hasn't tried yet, and then the one that it tried longest ago.
 - A tablet that several of a channel's points know counts toward its load once, where it connected
   last. Only that point sends it packets or offers it, and it keeps its place in the line for airtime.
-- A point makes offers only when its channel's load is over 50%. Another channel has to end up at
-  least 2 percentage points below that load, counting the tablets that its points have agreed to take.
-  An agreement counts until the tablet arrives at any of them, the move is canceled or the point that
-  agreed reboots, or else for 1 s.
+- A point offers a tablet that isn't weak only when its channel's load is over 50%. Another channel has
+  to end up at least 2 percentage points below that load, or for a weak tablet just below it, counting
+  the tablets that its points have agreed to take. An agreement counts until the tablet arrives at any
+  of them, the move is canceled or the point that agreed reboots, or else for 1 s.
+- A neighbor turns down an offer that would spoil a move that it has agreed to, whether either tablet
+  is weak or not. So a busy point's move may have to wait for a weak tablet's from a quiet one.
 - A move within a channel needs a tablet that costs strictly less at the new point. It needs no margin,
   reserves nothing and is allowed above 100%. Its offer and reply still cross the wire.
 - A channel's points make one move at a time. Every 100 ms, those on the air get a turn each, in the
