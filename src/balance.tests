@@ -28,6 +28,10 @@ fn Pupil.cost(self, point: Int) -> Int {
   @activity.packets_a_second * @distances[point].packet_micros
 }
 
+fn Pupil.is_weak(self, point: Int) -> Bool {
+  @activity != :idle and not @distances[point].is_adequate
+}
+
 fn Pupil.setup(self) -> TabletSetup {
   var setup = pupil(@activity.packets_a_second * 12, @distances.map(distance => distance.signal))
   setup.lesson.closes_at = 1h
@@ -54,8 +58,9 @@ fn real_loads(class: Class, trial: Trial) -> List<Int> {
 fn check_move_helps(class: Class, trial: Trial, tablet: TabletId, from: Int, to: Int) {
   (mover, loads) = (class[Int(tablet)], real_loads(class, trial))
   expect mover.distances[to].is_adequate
+  expect loads[from] > 500_000 or mover.is_weak(from)
   if shares_channel(trial, from, to) {
-    expect loads[from] > 500_000 and mover.cost(to) < mover.cost(from)
+    expect mover.cost(to) < mover.cost(from)
     return
   }
 
@@ -68,13 +73,15 @@ fn check_no_helpful_move_is_left(class: Class, trial: Trial) {
   loads = real_loads(class, trial)
   for id, each in class {
     from = trial.places()[id] else panic("every tablet is in range")
-    if each.attitude != :accepts or loads[from] <= 500_000 or each.activity == :idle { continue }
+    if each.attitude != :accepts or each.activity == :idle { continue }
+    if loads[from] <= 500_000 and not each.is_weak(from) { continue }
+    least_fall = if each.is_weak(from) { 1 } else { 20_000 }
     for to, distance in each.distances {
       if not distance.is_adequate { continue }
       if shares_channel(trial, from, to) {
         expect each.cost(to) >= each.cost(from)
       } else {
-        expect loads[to] + each.cost(to) + 20_000 > loads[from]
+        expect loads[to] + each.cost(to) + least_fall > loads[from]
           or loads[to] + each.cost(to) > 1_000_000
       }
     }

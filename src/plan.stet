@@ -3,11 +3,12 @@ import ./airtime { Demand, Load, Signal, cost, one_percent }
 
 const adequate_signal = -75
 
-// A channel that's no busier than this has room to spare, so it disturbs nobody.
+// A channel that's no busier than this has room to spare, so it only moves weak tablets.
 const comfortable_load = 50 * one_percent
 
 // The neighbor has to end up this far below the load that the source had. Without a margin, a small
-// change in a signal would send the tablet straight back.
+// change in a signal would send the tablet straight back. A weak tablet needs none, as the signal
+// that it leaves isn't adequate.
 const margin = 2 * one_percent
 
 // Past this, a channel's tablets would lose some of their lessons to the newcomer.
@@ -23,6 +24,9 @@ pub data Estimate {
   target_load: Load,  // This doesn't.
   is_within_channel: Bool = false,
 } where not is_within_channel or target_load == source_load - cost(demand, source_signal)
+
+// A weak tablet's lesson is running on a signal that no tablet would be invited to.
+fn Estimate.is_weak(self) -> Bool { @demand > 0 and @source_signal < adequate_signal }
 
 // What the tablet would cost the target.
 pub fn Estimate.target_cost(self) -> Load { cost(@demand, @target_signal) }
@@ -62,7 +66,7 @@ pub fn Plan.of(estimate: Estimate) -> Plan? {
   // Within a channel, there's no margin and no limit.
   claim if estimate.is_within_channel {
     (result is not none)
-      == (estimate.source_load > 500_000
+      == ((estimate.source_load > 500_000 or estimate.source_signal < -75)
         and estimate.target_signal >= -75
         and cost(estimate.demand, estimate.target_signal)
           < cost(estimate.demand, estimate.source_signal))
@@ -87,13 +91,16 @@ pub fn Plan.of(estimate: Estimate) -> Plan? {
   }
 
   if estimate.target_signal < adequate_signal { return none }
-  if estimate.source_load <= comfortable_load or estimate.demand == 0 { return none }
-  if estimate.is_within_channel {
-    if estimate.target_load_after() >= estimate.source_load { return none }
-  } else {
-    if estimate.target_load_after() + margin > estimate.source_load { return none }
-    if estimate.target_load_after() > full_load { return none }
+  if estimate.demand == 0 { return none }
+  if not estimate.is_weak() {
+    if estimate.source_load <= comfortable_load { return none }
+    has_margin = estimate.target_load_after() + margin <= estimate.source_load
+    if not estimate.is_within_channel and not has_margin { return none }
   }
+
+  // Even for a weak tablet, the busier load has to fall, and another channel has to have room.
+  if estimate.target_load_after() >= estimate.source_load { return none }
+  if not estimate.is_within_channel and estimate.target_load_after() > full_load { return none }
 
   Plan { estimate }
 }

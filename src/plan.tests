@@ -63,3 +63,43 @@ test "within a channel, a move still needs a load over half, an adequate signal 
   expect not is_allowed(within_channel(900_000, -76, source_signal: -82))
   expect not is_allowed(within_channel(900_000, -40, source_signal: -64))
 }
+
+// The tablet costs 71,600 at the source, which has no other, and 28,500 at the target.
+const weak = Estimate {
+  demand: 1_200,
+  source_signal: -76,
+  target_signal: -50,
+  source_load: 71_600,
+  target_load: 0,
+}
+
+test "a weak tablet may leave a quiet channel, but not one at -75 dBm, or with no demand" {
+  expect is_allowed(weak)
+  expect not is_allowed(Estimate { ..weak, source_signal: -75 })
+  expect not is_allowed(Estimate { ..weak, demand: 0 })
+}
+
+test "a weak tablet needs an adequate signal too" {
+  faint = Estimate { ..weak, source_signal: -82, source_load: 194_700 }
+  expect is_allowed(Estimate { ..faint, target_signal: -75 })
+  expect not is_allowed(Estimate { ..faint, target_signal: -76 })
+}
+
+test "a weak tablet needs no margin, but the busier load has to fall" {
+  source_load = each(71_600, 900_000)
+  expect is_allowed(Estimate { ..weak, source_load, target_load: source_load - 28_501 })
+  expect not is_allowed(Estimate { ..weak, source_load, target_load: source_load - 28_500 })
+}
+
+test "a weak tablet may fill the neighbor, and no more" {
+  swamped = Estimate { ..weak, source_load: each(1_000_001, 2_000_000) }
+  expect is_allowed(Estimate { ..swamped, target_load: 971_500 })
+  expect not is_allowed(Estimate { ..swamped, target_load: 971_501 })
+}
+
+test "within a quiet channel, a weak tablet moves if it would cost less" {
+  expect is_allowed(within_channel(200_000, -75, source_signal: -78))
+  expect is_allowed(within_channel(200_000, -74, source_signal: -76))
+  expect not is_allowed(within_channel(200_000, -75, source_signal: each(-76, -77)))
+  expect not is_allowed(within_channel(200_000, -50, source_signal: -75))
+}

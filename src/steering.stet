@@ -1,4 +1,4 @@
-// The busy point's side of a handover. It offers one tablet at a time to a neighbor, and invites
+// The old point's side of a handover. It offers one tablet at a time to a neighbor, and invites
 // the tablet once the neighbor has agreed. It can only read the point's clients, so nothing that
 // happens here can cut a tablet off.
 import ./airtime { Load, cost }
