@@ -3,7 +3,7 @@ import ./airtime { Signal }
 import ./network { Conditions, Position }
 import ./protocol { PointId, TabletId }
 import ./scenario { Change, Scenario, TabletSetup }
-import ./trial { Trial, event, pupil, school }
+import ./trial { Trial, event, position, pupil, school }
 import ./trouble { Faults, Index, Layout, Network, Pupils, troubled_school }
 
 // Every tablet in the scenario has to end up within reach of a point.
@@ -65,6 +65,30 @@ test "tablets on shared channels recover from any mix of faults" (
     conditions: network.conditions,
     seed,
   })
+}
+
+// The first three tablets have light lessons, and walk away from their point as those open.
+test "weak tablets on quiet channels recover from any mix of faults" (
+  layout: Layout?,
+  others: Pupils,
+  faults: Faults,
+  network: Network,
+  seed: Int,
+) {
+  set_time_limit(120s)
+  var scenario = Scenario {
+    ..troubled_school(others, faults),
+    conditions: network.conditions,
+    seed,
+  }
+
+  scenario.channels = layout?.channels() else []
+  for id in 0..3 {
+    scenario.tablets[id].lesson.demand = 600
+    scenario.events.push(event(499ms, :walk(TabletId(id), position([-80, -60, -70]))))
+  }
+
+  check_recovery(scenario)
 }
 
 type Millisecond = Int where 0 <= it <= 20_000
