@@ -48,6 +48,16 @@ pub type Plan { pub readonly estimate: Estimate }
   claim @estimate.target_load + cost(@estimate.demand, @estimate.target_signal)
     <= if @estimate.is_within_channel { @estimate.source_load - 1 } else { 1_000_000 }
 
+  // Only a weak tablet is moved off a quiet channel, or without the margin.
+  claim (@estimate.demand > 0 and @estimate.source_signal < -75)
+    or relieves_a_busy_channel(@estimate)
+
+spec fn relieves_a_busy_channel(estimate: Estimate) -> Bool {
+  target_after = estimate.target_load + cost(estimate.demand, estimate.target_signal)
+  estimate.source_load > 500_000
+    and (estimate.is_within_channel or target_after + 20_000 <= estimate.source_load)
+}
+
 spec fn lowers_the_busier_load(estimate: Estimate) -> Bool {
   source_after = estimate.source_load - cost(estimate.demand, estimate.source_signal)
   target_after = estimate.target_load + cost(estimate.demand, estimate.target_signal)
@@ -70,6 +80,24 @@ pub fn Plan.of(estimate: Estimate) -> Plan? {
         and estimate.target_signal >= -75
         and cost(estimate.demand, estimate.target_signal)
           < cost(estimate.demand, estimate.source_signal))
+  }
+
+  // Between channels, a weak tablet is held back by rule 1 alone. Any other also needs a busy
+  // channel and the margin.
+  claim if not estimate.is_within_channel {
+    (result is not none)
+      == (estimate.demand > 0
+        and estimate.target_signal >= -75
+        and lowers_the_busier_load(estimate)
+        and estimate.target_load + cost(estimate.demand, estimate.target_signal) <= 1_000_000
+        and (estimate.source_signal < -75 or relieves_a_busy_channel(estimate)))
+  }
+
+  // A move that's made for the signal's sake never leaves a tablet needing more airtime.
+  claim if result is not none and not relieves_a_busy_channel(estimate) {
+    estimate.target_signal > estimate.source_signal
+      and cost(estimate.demand, estimate.target_signal)
+        <= cost(estimate.demand, estimate.source_signal)
   }
 
   // An overloaded channel may always give an active tablet to another that has room for it.
