@@ -1,6 +1,6 @@
 #!/bin/sh
-# Runs the built program, $PROGRAM, on a whole school with and without shared channels, on a slow
-# wire, and on the largest group and demand.
+# Runs the built program, $PROGRAM, on a whole school with and without shared channels, on weak
+# signals, on a slow wire, and on the largest group and demand.
 set -eu
 
 # Fifty classes of 30 tablets, each with an idle room next door.
@@ -31,6 +31,22 @@ grep -q '^Handovers: none.$' paired
  "tablets": [$classes]}
 END
 grep -Eq '^all +100 +1500 +7125% +7125% +88.7%$' one
+
+# Every class has a light lesson, and walks next door. Each tablet then costs 1.6%, and would cost
+# 0.24%. The last three of each class stay, as 4.9% would become 6.7%.
+walkers='' walks=''
+for n in $(seq 50); do
+  walkers="$walkers${walkers:+,} {\"name\": \"c$n\", \"count\": 30, \"demand_kbps\": 100,
+    \"closes_at_ms\": 8000, \"signals_dbm\": {\"class-$n\": -55}}"
+  walks="$walks${walks:+,} {\"type\": \"walk\", \"at_ms\": 2050, \"tablet\": \"c$n\",
+    \"signals_dbm\": {\"class-$n\": -81, \"spare-$n\": -55}}"
+done
+
+"$PROGRAM" > weak <<END
+{"seconds": 9, "points": [$points], "tablets": [$walkers], "events": [$walks]}
+END
+grep -q '^Packets delivered: 87000 of 87000 (100.0%)' weak
+grep -q '^Handovers: 1350 moved.$' weak
 
 # On the slowest wire that's promised, each of 50 tablets takes nearly all of a point's airtime.
 tablets=''
