@@ -3,7 +3,8 @@
 Simulated wireless access points hand classroom tablets to one another by airtime cost. They forward
 buffered packets, recover from failed moves and reboots, and learn which tablets refuse to move. The
 report shows each tablet's service, each handover and each point's load. Points may share a radio
-channel, and then share its airtime.
+channel, and then share its airtime. A tablet on a weak signal is invited to a better point even if
+its own is quiet, so long as the busier channel's load would fall.
 
 ## Running it
 
@@ -67,7 +68,8 @@ Once a point's wire has been out for 1 s, it goes off the air: it sends tablets 
 beacons, and hears nothing from them. Unplugs that overlap or touch are one outage, and a point that
 starts or finishes a reboot without its wire stays off the air. Its tablets lose it and search,
 whatever they do with invitations, and with `--no-invitations` too. It's back as soon as it's up and
-has its wire. That's no reboot, and the tablets that left don't return just for that.
+has its wire. That's no reboot, and the tablets that left don't return just for that, unless
+they're now on a weak signal.
 
 On a wire that takes up to 100 ms each way, jitter included, and loses nothing, a tablet gets every
 packet that there's airtime for. A slower wire has two limits:
@@ -85,8 +87,9 @@ Tablets that are far behind take more time and memory to simulate on a slow wire
 The points, the tablets and the lesson server share nothing but messages (src/protocol.stet), except
 that the points of a channel overhear one another, and take turns to make moves (src/channel.stet).
 
-1. A point on a busy channel picks the move that helps most, and **offers** the tablet to that neighbor
-   (src/steering.stet, src/plan.stet).
+1. A point picks the move that helps most, and **offers** the tablet to that neighbor
+   (src/steering.stet, src/plan.stet). On a channel that's at most half full, it only offers *weak*
+   tablets: those whose lesson is running, and whose signal there is below -75 dBm.
 2. The neighbor checks the offer against its channel's load, and **reserves** the airtime if that
    leaves it at 100% or less (src/reservations.stet). A move within a channel only has to make the
    tablet cost less, and reserves nothing.
@@ -104,7 +107,9 @@ The numbers are those of the rules in NOTES.md.
 Proved, for every input:
 - **Invitations (1).** Every invitation that's sent in a run carries an estimate in which the new
   signal is -75 dBm or better, and the busier channel's load falls. If the tablet changes channels,
-  the new one ends up at 100% or less. Its figures are the right ones, as far as the point knows:
+  the new one ends up at 100% or less. Unless the tablet is weak, its channel is over 50%, and another
+  channel ends up at least 2 points below that. Its figures are the right ones, as far as the point
+  knows:
   - The demand and both signals are the invited tablet's. The new signal is that of the point that
     it's invited to, and is dated less than 300 ms ago.
   - The source's load is the sum of what its channel's tablets cost. A tablet counts only at the
@@ -120,10 +125,13 @@ Proved, for every input:
   drops the tablets that have left, and that a reply counts the tablets that are still to come, is
   only tested. So is putting the points on the channels that the scenario lists.
 - By that rule, an overloaded channel may always give an active tablet to another that has an
-  adequate signal and would stay within 98%, or within 100% if the first is at 102% or more. Within a
-  channel, a move is allowed just when the load is over 50%, the signal is adequate and the tablet
-  would cost less. That a point then makes the move is only tested. The rule never sends a tablet
-  straight back if nothing else has changed.
+  adequate signal and would stay within 98%, or within 100% if the first is at 102% or more. A weak
+  tablet may change channels just when the signal is adequate, the busier load would fall and the new
+  channel would stay within 100%. Any other active tablet also needs the 50% and the 2 points, and
+  nothing more. Within a channel, a move is allowed just when the load is over 50% or the tablet is
+  weak, the signal is adequate and the tablet would cost less. That a point then makes the move is only
+  tested. The rule never sends a tablet straight back if nothing else has changed, and a move that
+  only weakness allows gives the tablet a stronger signal at no more cost.
 - **Order (2).** A tablet's inbox gives out packets 0, 1, 2 and so on, with none repeated or skipped,
   however they arrive.
 - **Refusals (3).** An invitation changes nothing in a tablet that refuses or ignores it, and a
@@ -153,6 +161,9 @@ Only tested:
   tablet that refuses is asked once and keeps its session. The first two also hold after walks,
   reboots and unplugged wires, once the news has spread (src/balance.tests, against a model, with
   and without shared channels).
+- In a quiet school on a clean wire of up to 100 ms, just the weak tablets move, once each, until no
+  move would lower the busier load. A weak tablet that won't or can't move gets the usual pauses, and
+  misses no packets (src/weak.tests). Weak tablets recover from generated faults too (src/faults.tests).
 - A channel's points take turns from the first, and one that fails at any millisecond of its move
   doesn't stop another's. The tablets that four points invite to one channel fit there together
   (src/sharing.tests).
