@@ -105,51 +105,54 @@ that the points of a channel overhear one another, and take turns to make moves 
 The numbers are those of the rules in NOTES.md.
 
 Proved, for every input:
-- **Invitations (1).** Every invitation that's sent in a run carries an estimate in which the new
-  signal is -75 dBm or better, and the busier channel's load falls. If the tablet changes channels,
-  the new one ends up at 100% or less. Unless the tablet is weak, its channel is over 50%, and another
-  channel ends up at least 2 points below that. Its figures are the right ones, as far as the point
-  knows:
-  - The demand and both signals are the invited tablet's. The new signal is that of the point that
-    it's invited to, and is dated less than 300 ms ago.
-  - The source's load is the sum of what its channel's tablets cost. A tablet counts only at the
-    point that knows its newest session on that channel, and only that point invites it.
-  - The neighbor agreed to this move. If it's on another channel, its load is one that it gave then.
-  - The tablet costs the neighbor no more than it did when the point chose to offer it.
+- **When a tablet may move (1).** The rule allows a move just when all of these hold:
+  - The tablet's lesson is running, and its signal at the new point is -75 dBm or better.
+  - The busier channel's load would fall. Within one channel, that means the tablet would cost less.
+  - If it changes channels, the new one would end up at 100% or less.
+  - Unless the tablet is weak, its channel is over 50%, and a new channel would end up at least
+    2 percentage points below that load.
 
-  A point takes a tablet's demand and signals from each hello of its current or a newer session. A
-  neighbor's reply never understates what its channel's tablets cost, and it only agrees to another
-  channel's tablet if that reply and the tablet come to 100% or less. A channel's points never have
-  more than one move under way. The proof stops at what the points have heard: that the tablets and
-  the network tell them the truth, that a tablet never uses one session with two points, that a point
-  drops the tablets that have left, and that a reply counts the tablets that are still to come, is
-  only tested. So is putting the points on the channels that the scenario lists.
-- By that rule, an overloaded channel may always give an active tablet to another that has an
-  adequate signal and would stay within 98%, or within 100% if the first is at 102% or more. A weak
-  tablet may change channels just when the signal is adequate, the busier load would fall and the new
-  channel would stay within 100%. Any other active tablet also needs the 50% and the 2 points, and
-  nothing more. Within a channel, a move is allowed just when the load is over 50% or the tablet is
-  weak, the signal is adequate and the tablet would cost less. That a point then makes the move is only
-  tested. The rule never sends a tablet straight back if nothing else has changed, and a move that
-  only weakness allows gives the tablet a stronger signal at no more cost.
+  The rule never sends a tablet straight back if nothing else has changed. A move that's allowed only
+  because the tablet is weak gives it a stronger signal, at no more cost. That points go on to make
+  the moves that are allowed is only tested.
+- **Invitations (1).** Every invitation that's sent meets that rule, by what its point has heard:
+  - The demand and both signals are the invited tablet's. The new signal is that of the point that
+    it's invited to, and is dated less than 300 ms ago. A point takes these from the tablet's hellos,
+    unless it already knows the tablet by a newer connection.
+  - The old channel's load is the sum of what its tablets cost. A tablet that several of the channel's
+    points know counts only where it connected last, and only that point invites it.
+  - The neighbor has said yes to the move. If it's on another channel, its load is the one in that reply.
+    A reply never understates what the channel's tablets cost.
+  - A channel's points never have more than one move under way.
+
+  So the proof is about estimates. These are only tested:
+  - What a point hears is true, a tablet never uses one session with two points, and a point drops the
+    tablets that have left.
+  - The tablet that's invited is the one that was offered, and needs no more room than the offer said.
+  - A reply also counts the tablets that are still to come, so that points which invite tablets at the
+    same time don't overfill a channel between them.
+  - The points are on the channels that the scenario lists.
 - **Order (2).** A tablet's inbox gives out packets 0, 1, 2 and so on, with none repeated or skipped,
   however they arrive.
 - **Refusals (3).** An invitation changes nothing in a tablet that refuses or ignores it, and a
-  tablet's answer changes none of its point's connections or queues. A refusal that's recorded bars
-  the tablet for at least 10 s. That points record refusals, and heed them, is only tested.
-- **Recovery (4).** The server remembers which point reported a tablet's newest session, and late news
-  from an older one changes nothing. That it sends the packets there is only tested. In its ticks, a
-  point that's off the air sends tablets nothing. When it's off the air, that it then hears and
-  welcomes nobody, and the rest, is only tested.
-- **Slow wires (4).** Once it has a route, the server holds back a packet that's due only while its
-  limit of packets is on the way. For any delay up to 100 ms, the limit is at least as many as a
-  channel can send in two trips on the wire and 22 ms more. That it's told the right delay, and that
-  the tablet then gets all that there's airtime for, is only tested.
-- **Airtime (5).** In each of its ticks, a channel's points together spend at most 1 ms of airtime,
-  plus less than 2 ms that they had already put toward an unfinished packet. Each packet goes from a
-  point that's on the air and knows the tablet's newest session on the channel. It's charged by the
-  tablet's signal there, and a weaker signal never costs less. The time of a packet at each signal,
-  and that a channel ticks once a step and its points send no other packets, is only tested.
+  tablet's answer changes none of its point's connections or queues. Recording a refusal sets a pause
+  of at least 10 s. That the tablet isn't pestered is only tested: points have to record the refusal,
+  remember it, even through a reboot, and wait out the pause.
+- **Recovery (4).** That tablets recover from faults is only tested. Two parts are proved. The server
+  remembers which point reported a tablet's newest connection, and late news of an older one changes
+  nothing. A point that's off the air sends no beacons, packets or invitations. When it goes off the
+  air, and that it then hears and welcomes nobody, is only tested.
+- **Slow wires (4).** The server limits how many packets are on their way to a tablet. For any delay up
+  to 100 ms, that limit is enough to keep a channel busy for a round trip on the wire and 22 ms more.
+  Once the server knows a tablet's point, it counts every due packet as sent, up to that limit. That
+  it's told the right delay and really sends the packets there, so that the tablet gets all that there's
+  airtime for, is only tested.
+- **Airtime (5).** In each 1 ms tick, a channel's points together spend at most 1 ms of airtime,
+  plus less than 2 ms that they had already put toward an unfinished packet. Each packet goes from the
+  point on the channel where the tablet connected last. It's charged by the signal that the point last
+  heard, and a weaker signal never costs less. That a distant tablet can't take another's share is only
+  tested. So is the time of a packet at each signal, and that a channel ticks once a millisecond and
+  its points send no other packets.
 - **Delays (6).** A tablet's mean delay is the mean of all its recorded deliveries, and its worst is
   the longest of those and of the wait for a packet that's still due at the end. Recording each
   delivery, and printing the figures, is only tested.
