@@ -140,8 +140,8 @@ Proved, for every input:
   remember it, even through a reboot, and wait out the pause.
 - **Recovery (4).** That tablets recover from faults is only tested. Two parts are proved. The server
   remembers which point reported a tablet's newest connection, and late news of an older one changes
-  nothing. A point that's off the air sends no beacons, packets or invitations. When it goes off the
-  air, and that it then hears and welcomes nobody, is only tested.
+  nothing. A point that's off the air sends tablets nothing of its own accord. When it goes off the
+  air, and that it then hears and answers nobody, is only tested.
 - **Slow wires (4).** The server limits how many packets are on their way to a tablet. For any delay up
   to 100 ms, that limit is enough to keep a channel busy for a round trip on the wire and 22 ms more.
   Once the server knows a tablet's point, it counts every due packet as sent, up to that limit. That
