@@ -84,3 +84,91 @@ NOTES.md or README.md names each of these, so they aren't counted as bugs.
 - Sizes: a whole day (8 s), 10,000 weak tablets for 30 s (9 s), 2,000 points on one channel, and a
   minute of 1,500 weak tablets that each hear 100 points (12 s, or 16 s on three channels).
   README.md's rates for slow wires are right.
+
+## 2027-01-09, at 071be09 (a second look, where the first didn't go)
+
+Two bugs, both in which point a searching tablet joins. Nothing new was found in invitations, the order
+of packets or the report. The bug above, in "Forwarded", hasn't been fixed yet.
+
+### Bug 1: after a short power cut, every tablet joins the wrong room and stays there
+
+Three rooms, each with its own class, lose power together for 2 s:
+
+```json
+{"seconds": 60, "points": ["a", "b", "c"],
+ "tablets": [
+   {"name": "x", "count": 30, "demand_kbps": 500, "signals_dbm": {"a": -55, "b": -80, "c": -82}},
+   {"name": "y", "count": 30, "demand_kbps": 500, "signals_dbm": {"b": -55, "c": -80, "a": -82}},
+   {"name": "z", "count": 30, "demand_kbps": 500, "signals_dbm": {"c": -55, "a": -80, "b": -82}}],
+ "events": [
+   {"type": "reboot", "at_ms": 5000, "point": "a", "for_ms": 2000},
+   {"type": "reboot", "at_ms": 5000, "point": "b", "for_ms": 2000},
+   {"type": "reboot", "at_ms": 5000, "point": "c", "for_ms": 2000}]}
+```
+
+**The right answer** is that each class goes back to its own point, at 36%, and catches up. All three
+points come back in the same millisecond, so each tablet hears its own at -55 dBm as it chooses. SPEC.md
+says that the points recover from reboots, and rule 4 that once the trouble ends, a tablet gets every
+packet that there's airtime for. With `"for_ms": 1000` that's what happens, and 99.9% is delivered.
+
+**The program** puts all 90 tablets on a -80 dBm point, which takes every point to 243%. Nobody is ever
+invited home. It delivers 43.6%, or 41.1% if the run lasts an hour, with a worst delay of 35 minutes.
+
+It does the same for cuts of 0.5, 0.7, 1.1, 10 and 30 s, with 5% radio loss, and if all three are
+unplugged for 3 s, as when a switch fails. Classes of 20 at 2,000 kbit/s, with -70 in place of -80, get
+72.7%. A lone tablet ended up away from its strongest point if it heard 3, 5, 6 or 7, but not 2 or 4.
+
+Each step follows a line of NOTES.md (the point that was "tried longest ago", and then rule 1). It's
+counted as a bug because no owner could want the result.
+
+### Bug 2: a tablet that arrives late can join a far point, because of a reboot that's long over
+
+```json
+{"seconds": 60, "points": ["near", "far"],
+ "tablets": [{"name": "x", "count": 30, "demand_kbps": 500, "signals_dbm": {}, "opens_at_ms": 11000}],
+ "events": [
+   {"type": "reboot", "at_ms": 1000, "point": "far", "for_ms": 1050},
+   {"type": "walk", "at_ms": 10020, "tablet": "x", "signals_dbm": {"near": -50, "far": -81}}]}
+```
+
+**The right answer** is that all 30 join near, as they do without the reboot, which ended 8 s before they
+came into range. NOTES.md says that a tablet "listens for 250 ms, and then joins the strongest point".
+
+**The program** joins all 30 to far. Invitations then move 27, and three stay at -81 dBm. With
+`--no-invitations` it delivers 41.0% in place of 100.0%, which makes invitations look better than they are.
+
+### For the owner to decide
+
+NOTES.md names each of these, so they aren't counted as bugs.
+
+1. **Two classes that swap rooms lose over half of their lessons.** This is the open question on weak
+   tablets again, but in the first review's runs the tablets still got their lessons. Take two classes of
+   30 at 500 kbit/s, each at -55 dBm from its own point and -81 from the other, and swap them at 5 s. Both
+   points go to 243%, nobody is invited, and 45.1% of a minute is delivered. Both could be at 36%. The
+   first move would take a point from 243% to 244%, which rule 1 forbids twice over. So letting a weak
+   tablet move "whenever the neighbor has room" wouldn't help here. It's also why bug 1 lasts. Should a
+   weak tablet be allowed onto a full channel, if it saves far more airtime than it costs there?
+2. **On a lossy radio, invitations can spoil the lesson next door.** You decided that retries count for
+   nothing, and this is what it costs. Point a has 36 tablets at 2,000 kbit/s (-55 dBm, and -60 from b).
+   Point b has four of its own at 6,000 (-55), and is filled to an estimated 100%. At 10% radio loss,
+   those four get 81% of a minute and fall 11 s behind, and at 20% they get 61%. With `--no-invitations`
+   they get 99.9% in both. Should a neighbor leave room for retries?
+3. **A wire that loses messages caps a fast tablet, while airtime is free.** Rule 4 leaves such wires out,
+   but README.md gives a cap only for slow ones. With the default delay, a lone tablet at 40,000 kbit/s and
+   -50 dBm gets 81% of 30 s at 1% loss, and 54% at 5%, when half of the airtime goes unused. A 100 ms wire
+   does better, with 99% and 84%. At 20,000 kbit/s it's hardly noticeable. Is that acceptable?
+
+### What was tried
+
+- Faults at every point at once, classes that swap rooms, and tablets that start out of range, as above.
+- 2,000 drawn scenarios on clean networks, each run again with changes that shouldn't matter: another
+  seed, reordered lists, channels of one, a second school out of earshot, an unplug cut in two, a longer
+  run, and an idle tablet. The idle tablet changed the handovers in 65. Where they first differed, in the
+  11 that were read, another member of the same group was picked. The other changes made no difference.
+- 600 drawn runs of 800 s, half of them on bad wires, to reach the pauses of 1 and 10 minutes. After the
+  first 10 s, no tablet was asked too soon, and no run kept moving tablets.
+- Radio loss of up to 95% for an hour, wire loss of 90%, and a wire that's out for 990 ms of every second.
+- Sizes: 200,000 walks (under 1 s), 1,200 walks of a group of 1,000 (0.4 GB), a power cut at 100 points
+  (6 s), and a minute of 1,500 tablets that each hear 100 full points (30 s).
+- Control characters in names, stray and repeated fields inside events, nulls, UTF-16, a byte order mark,
+  a link, a slow pipe, closed input and output, and the report piped back in. All were handled well.
