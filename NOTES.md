@@ -20,13 +20,20 @@
    gets every packet that there's airtime for. On a clean network, a tablet whose point stays
    unplugged joins another within 2 s, if it hears others, and they all work and hear it. No
    reboot, unplug or failed move at one point keeps the others on its channel from serving tablets,
-   or stops their moves for good.
+   or stops their moves for good. On a clean network, a tablet that loses its connection because all
+   points fail and return together joins the strongest that can hear it.
 5. A channel's points together never spend more airtime than there is, and a distant tablet can't
    take another's share, whichever points they're on.
 6. The report says what happened, and the same scenario and seed give the same report.
 
 ## Other rules
-The owner has decided these seven:
+The owner has decided these:
+- A tablet with no point only tries those whose beacon it heard less than 300 ms ago: the strongest that
+  it hasn't tried yet, and then the one that it tried longest ago. The point whose connection it just
+  lost counts as untried.
+- Whenever it's between tries and has no such point, it forgets which it has tried. It then chooses
+  250 ms after the last millisecond in which it had none, as at the start of a run. So it may miss a
+  point that returns later, and it's slow to reconnect on a radio that loses most of its frames.
 - An adequate signal is -75 dBm or better at the new point.
 - A tablet is weak if its lesson is running, with some demand, and its signal at its own point is below
   -75 dBm. It's invited to a neighbor with an adequate signal, on any channel, however quiet its own is
@@ -48,9 +55,8 @@ And the rest:
 - A point goes by the signal of a tablet's last hello, so packets keep their old cost for about
   100 ms after a walk.
 - Time moves in steps of 1 ms, and every message takes at least one.
-- A tablet listens for 250 ms, and then joins the strongest point. However weak that gets, it only
-  leaves when it's invited, or after 500 ms with no welcome. It gives each new point 200 ms.
-  It tries the strongest that it hasn't tried yet, and then the one that it tried longest ago.
+- However weak its point gets, a tablet only leaves when it's invited, or after 500 ms with no welcome.
+  It gives each new point 200 ms. After a failed move it goes back first, even if it hears no beacon.
 - A tablet that several of a channel's points know counts toward its load once, where it connected
   last. Only that point sends it packets or offers it, and it keeps its place in the line for airtime.
 - A point offers a tablet that isn't weak only when its channel's load is over 50%. Another channel has

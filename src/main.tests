@@ -203,11 +203,11 @@ test "unplugs that touch are one outage, and the point is back as soon as its wi
 
     TABLETS
     Tablet  Point  dBm  kbit/s    Packets  Served  Mean delay  Worst delay  Copies dropped
-    x       a      -55    1200  3800/3800  100.0%      349 ms      5057 ms               0
+    x       a      -55    1200  3800/3800  100.0%      384 ms      5306 ms               0
 
     HANDOVERS
        Time  Tablet  From  Invited to  dBm  Busier load  Outcome                  Joined     Took  Forwarded
-    6.500 s  x       a     -             -            -  lost point, reconnected  a       3503 ms          0
+    6.500 s  x       a     -             -            -  lost point, reconnected  a       3752 ms          0
 
     LEARNED
     None.

@@ -7,8 +7,9 @@ import ./protocol {
   Answer, Downlink, Hello, Invitation, Outbox, PointId, Session, Sighting, TabletId,
 }
 
-const first_scan = 250ms  // Long enough for three beacons from each point.
-const sighting_lifetime = 1s
+const scan_time = 250ms       // Long enough for three beacons from each point.
+const beacon_timeout = 300ms  // A search passes over a point that has been silent for this long.
+const sighting_lifetime = 1s  // A hello reports the beacons of this long.
 const hello_interval = 100ms
 const hello_retry = 20ms
 const join_timeout = 200ms
@@ -37,7 +38,8 @@ pub type Tablet {
   trail: List<PointId> = [],  // Its last point, and each one that it has greeted since.
   demand: Demand = 0,
   sightings: Map<PointId, Sighting> = Map(),
-  failed_at: Map<PointId, Duration> = Map(),  // When each last fell silent in the current search.
+  failed_at: Map<PointId, Duration> = Map(),  // When each last failed a try in the current search.
+  scan_until: Duration = scan_time,
   inbox: Inbox = Inbox.new(),
 }
 
@@ -106,7 +108,7 @@ pub fn Tablet.tick(edit self, now: Duration, edit out: Outbox) {
   claim out.adds_no_invitation(old out)
 
   if @link is some(link) and now >= link.give_up_at { @give_up(now, link, edit out) }
-  if @link is none and now >= first_scan and @best_point(now) is some(point) { @join(now, point) }
+  if @link is none { @search(now) }
 
   // A new demand is reported at once. Otherwise, as two classes open or close a lesson together,
   // one point would seem busier than the other for a moment, and tablets would move for nothing.
@@ -115,23 +117,39 @@ pub fn Tablet.tick(edit self, now: Duration, edit out: Outbox) {
 }
 
 fn Tablet.give_up(edit self, now: Duration, link: Link, edit out: Outbox) {
-  if link.is_connected { out.note(:lost_point(@id, link.point)) }
-  @failed_at[link.point] = now
+  if link.is_connected {
+    out.note(:lost_point(@id, link.point))
+  } else {
+    @failed_at[link.point] = now
+  }
+
   @link = none
   if link.fallback is some(point) { @join(now, point) }
+}
+
+// With no point to try, the search starts afresh. Old failures say nothing of the points that turn
+// up next, and the first of those to be heard needn't be the strongest.
+fn Tablet.search(edit self, now: Duration) {
+  match @best_point(now) {
+    some(point) => if now >= @scan_until { @join(now, point) }
+    none => {
+      @failed_at.clear()
+      @scan_until = now + scan_time
+    }
+  }
 }
 
 // The strongest point that hasn't been tried, or else the one that was tried longest ago. The
 // strongest may be down, or unable to hear the tablet.
 fn Tablet.best_point(self, now: Duration) -> PointId? {
-  heard = @signals(now).entry_list()
+  heard = @signals(now, beacon_timeout).entry_list()
   heard.min_by(entry => (@failed_at.get(entry.key) else 0s, -entry.value.signal))?.key
 }
 
-fn Tablet.signals(self, now: Duration) -> Map<PointId, Sighting> {
+fn Tablet.signals(self, now: Duration, lifetime: Duration) -> Map<PointId, Sighting> {
   var signals = Map<PointId, Sighting>()
   for point, sighting in @sightings {
-    if now - sighting.at < sighting_lifetime { signals[point] = sighting }
+    if now - sighting.at < lifetime { signals[point] = sighting }
   }
 
   signals
@@ -157,7 +175,7 @@ fn Tablet.say_hello(edit self, now: Duration, edit out: Outbox) {
     previous: @trail.filter(point => point != @link?.point),
     next_packet: @inbox.next,
     demand: @demand,
-    signals: @signals(now),
+    signals: @signals(now, sighting_lifetime),
   }
 
   edit link = @link else return

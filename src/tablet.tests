@@ -46,15 +46,46 @@ test "a tablet scans, and then greets the strongest point until it's welcomed" {
   expect tablet.greetings(372ms) == [(near, 1)]
 }
 
-test "a tablet whose point falls silent tries each point in turn" {
+test "a tablet whose point falls silent tries each point in turn, that one included" {
   var tablet = connected_tablet()
   expect tablet.greetings(1_499ms) == [(near, 1)]
-  expect tablet.greetings(1_500ms) == [(far, 2)]
-  expect tablet.greetings(1_700ms) == [(near, 3)]
-  expect tablet.greetings(1_900ms) == [(far, 4)]
+  expect tablet.greetings(1_500ms) == [(near, 2)]
+  expect tablet.greetings(1_700ms) == [(far, 3)]
+  expect tablet.greetings(1_900ms) == [(near, 4)]
+  expect tablet.greetings(2_100ms) == [(far, 5)]
 
-  tablet.hear(1_901ms, far, :welcome(2))
+  tablet.hear(2_101ms, far, :welcome(3))
   expect tablet.connected_point() is none  // That welcome was for an earlier attempt.
+}
+
+test "a search only tries a point that was heard less than 300ms ago" {
+  (heard_at, choice) = each((1_200ms, near), (1_201ms, PointId(2)))
+  var tablet = connected_tablet()
+  tablet.hear_beacon(heard_at, PointId(2), -30)
+  expect tablet.greetings(1_500ms) == [(choice, 2)]
+}
+
+// Runs one tick, with no new beacon.
+fn Tablet.wait(edit self, now: Duration) {
+  var out = Outbox {}
+  @tick(now, edit out)
+}
+
+test "a tablet that has no point to try forgets its tries, and scans afresh" {
+  var tablet = new_tablet()
+  expect tablet.greetings(1s) == [(near, 1)]
+  tablet.wait(1_300ms)
+  tablet.wait(1_400ms)
+  expect tablet.greetings(1_401ms) == [] and tablet.greetings(1_649ms) == []
+  expect tablet.greetings(1_650ms) == [(near, 2)]
+}
+
+test "a silence that ends during a try doesn't restart the search" {
+  var tablet = new_tablet()
+  tablet.hear_beacon(750ms, near, -50)
+  tablet.wait(1s)
+  tablet.wait(1_199ms)
+  expect tablet.greetings(1_200ms) == [(far, 2)]
 }
 
 test "a tablet that hears no point any more stays quiet" {
@@ -119,6 +150,13 @@ test "after a failed move, a tablet goes back, even if another point is stronger
   expect tablet.greetings(1_200ms) == [(near, 3)]
 }
 
+test "after a failed move, a tablet goes back at once, even if it hears no point" {
+  var tablet = connected_tablet()
+  tablet.hear(1_100ms, near, invitation_to(far, 1))
+  tablet.wait(1_300ms)
+  expect tablet.link?.point == near and tablet.session == 3
+}
+
 test "an unwilling tablet says no, or nothing, and stays" {
   var refusing = connected_tablet(:refuses), ignoring = connected_tablet(:ignores)
   expect refusing.hear(1s, near, invitation_to(far, 1)).messages
@@ -142,8 +180,10 @@ test "a tablet that has moved starts its next search afresh, with the strongest 
   expect tablet.greetings(1_700ms) == [(near, 4)]
 
   tablet.hear(1_700ms, near, :welcome(4))
-  expect tablet.greetings(2_200ms) == [(PointId(2), 5)]
-  expect tablet.greetings(2_400ms) == [(far, 6)]  // Its old failure isn't held against it.
+  tablet.hear_beacon(2_100ms, PointId(2), -30)
+  expect tablet.greetings(2_200ms) == [(PointId(2), 5)]  // Its old failure isn't held against it.
+  expect tablet.greetings(2_400ms) == [(near, 6)]
+  expect tablet.greetings(2_600ms) == [(far, 7)]
 }
 
 // Runs one tick, and returns the points that its hello says may hold the queue.
