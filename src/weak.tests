@@ -1,8 +1,9 @@
 // Whole runs in which tablets walk onto a weak signal, on a clean network.
 import ./airtime { Demand, Signal, cost }
+import ./journal { Journal }
 import ./network { Conditions }
 import ./protocol { PointId, TabletId }
-import ./scenario { Scenario }
+import ./scenario { Scenario, TabletSetup }
 import ./tablet { Attitude }
 import ./trial { Trial, event, position, pupil, school, sharing }
 import ./trouble { Layout }
@@ -104,4 +105,22 @@ test "in a quiet school, just the weak tablets move, once each, until no move wo
       expect loads[to] - freed + cost(demand, signals[to]) >= loads[0]
     }
   }
+}
+
+// The second class loads its point to 143% from 2.5s.
+test "an overloaded class is relieved as soon, whether or not weak tablets ignore the same neighbor" {
+  set_time_limit(120s)
+  weak = TabletSetup { ..pupil(30, [-55]), attitude: :ignores }
+  var busy = pupil(2_000, [])
+  busy.position.signals = Map.of_pairs([(PointId(1), Signal(-55)), (PointId(2), Signal(-60))])
+  var scenario = school(List.filled(30, weak) + List.filled(30, busy), duration: 9s)
+  for id, edit tablet in scenario.tablets {
+    (tablet.lesson.opens_at, tablet.lesson.closes_at) = (if id < 30 { 1s } else { 2_500ms }, 1h)
+  }
+
+  walks = List.filled_by(30, id => event(2_050ms, :walk(TabletId(id), position([-77, -82, -60]))))
+  scenario.events = each([], walks)
+  journal = Journal.of_run(scenario)
+  expect journal.handovers.rows.last_where(row => row.from == PointId(1))?.at == 4_004ms
+  expect journal.tablets[30..].map(service => service.worst_delay).max() == 173ms
 }
