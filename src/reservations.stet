@@ -43,6 +43,17 @@ pub fn Reservations.consider(
     load_after < offer.estimate.source_load and load_after <= 1_000_000
   }
 
+  // Agreements with quiet channels only take room. They never hold up a busy channel's move that's
+  // allowed at the load in the reply.
+  claim if offer.estimate.source_load > 500_000
+      and not offer.estimate.is_within_channel
+      and every _, earlier in old @by_move {
+        now >= earlier.until or earlier.estimate.source_load <= 500_000
+      } {
+    result.is_accepted
+      == (Plan.of(Estimate { ..offer.estimate, target_load: result.load }) is not none)
+  }
+
   @by_move.retain((_, reservation) => now < reservation.until)
   others = @by_move.values().filter(reservation => reservation.tablet != offer.tablet)
   load = client_load + others.sum(reservation => reservation.load())
