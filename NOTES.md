@@ -46,6 +46,10 @@ The owner has decided these:
 - A refusal isn't for ever. The tablet is left alone for longer each time.
 - The limit of 100% goes by the neighbor's reply. So a lesson that opens there, or a tablet that joins
   by its own search, before the invited tablet arrives can still take it over.
+- A neighbor turns down an offer that would spoil a move that it has agreed to, unless the offer is from
+  a channel over 50% and the agreed one is from 50% or less, going by the loads in the two offers. The
+  agreed tablet then still counts in the neighbor's load, for the margin and the limit of 100%. Its
+  invitation stands, and rule 1 judges it by the reply that it got.
 - An agreement is lost when the point that made it reboots, even if others on its channel overheard it.
   So if the point is back before its guest arrives, that room may have been promised again.
 
@@ -63,8 +67,6 @@ And the rest:
   to end up at least 2 percentage points below that load, or for a weak tablet just below it, counting
   the tablets that its points have agreed to take. An agreement counts until the tablet arrives at any
   of them, the move is canceled or the point that agreed reboots, or else for 1 s.
-- A neighbor turns down an offer that would spoil a move that it has agreed to, whether either tablet
-  is weak or not. So a busy point's move may have to wait for a weak tablet's from a quiet one.
 - A move within a channel needs a tablet that costs strictly less at the new point. It needs no margin,
   reserves nothing and is allowed above 100%. Its offer and reply still cross the wire.
 - A channel's points make one move at a time. Every 100 ms, those on the air get a turn each, in the

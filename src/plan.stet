@@ -28,6 +28,8 @@ pub data Estimate {
 // A weak tablet's lesson is running on a signal that no tablet would be invited to.
 fn Estimate.is_weak(self) -> Bool { @demand > 0 and @source_signal < adequate_signal }
 
+pub fn Estimate.is_source_quiet(self) -> Bool { @source_load <= comfortable_load }
+
 // What the tablet would cost the target.
 pub fn Estimate.target_cost(self) -> Load { cost(@demand, @target_signal) }
 
@@ -121,7 +123,7 @@ pub fn Plan.of(estimate: Estimate) -> Plan? {
   if estimate.target_signal < adequate_signal { return none }
   if estimate.demand == 0 { return none }
   if not estimate.is_weak() {
-    if estimate.source_load <= comfortable_load { return none }
+    if estimate.is_source_quiet() { return none }
     has_margin = estimate.target_load_after() + margin <= estimate.source_load
     if not estimate.is_within_channel and not has_margin { return none }
   }

@@ -17,6 +17,12 @@ fn Reservation.helps(self, total: Load) -> Bool {
   Plan.of(Estimate { ..@estimate, target_load: total - @load() }) is not none
 }
 
+// A busy channel's move doesn't wait for a quiet one's, even if it spoils it. The quiet one's
+// invitation stands, as the reply that it got justifies it.
+fn Reservation.outranks(self, other: Reservation) -> Bool {
+  other.estimate.is_source_quiet() and not @estimate.is_source_quiet()
+}
+
 // A source may act on any acceptance that it was sent, so no later offer ends a reservation, even
 // a repeat that's refused.
 pub type Reservations { by_move: Map<(PointId, MoveId), Reservation> = Map() }
@@ -25,7 +31,7 @@ pub fn Reservations.new() -> Reservations { Reservations {} }
 
 // The source could only guess at this channel's load, so the rule is applied again with the real
 // one. The moves that are already agreed have to stay worthwhile too, as their invitations are
-// going out.
+// going out, unless this one outranks them.
 pub fn Reservations.consider(
   edit self,
   now: Duration,
@@ -69,7 +75,8 @@ pub fn Reservations.consider(
   }
 
   total = load + wanted.load()
-  is_accepted = wanted.helps(total) and others.all(earlier => earlier.helps(total))
+  is_accepted =
+    wanted.helps(total) and others.all(earlier => wanted.outranks(earlier) or earlier.helps(total))
   if is_accepted { @by_move[(source, offer.move)] = wanted }
   Reply { move: offer.move, is_accepted, load }
 }

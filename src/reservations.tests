@@ -1,3 +1,5 @@
+import ./airtime { Demand }
+
 const west = PointId(0)
 const east = PointId(1)
 const here = PointId(2)
@@ -95,4 +97,51 @@ test "a move within the channel is agreed however full that is, and reserves not
   offer = Offer { move: MoveId(1), tablet: TabletId(1), estimate: within }
   expect reservations.consider(0s, here, west, offer, client_load: 2_000_000).is_accepted
   expect reservations.reply(0s, east, tablet: 2, move: 1) == (true, 1_000)
+}
+
+// A weak tablet, which needs no margin and may come from a quiet channel.
+fn weak_offer(tablet: Int, demand: Demand, source_load: Load) -> Offer {
+  weak = Estimate { ..estimate, demand, source_signal: -76, source_load }
+  Offer { move: MoveId(tablet), tablet: TabletId(tablet), estimate: weak }
+}
+
+// The first tablet would cost 28.5%, and the second 22.8%.
+test "an offer may spoil an agreed move only if it's from over 50%, and that one isn't" {
+  (first_load, second_load, is_accepted) = each(
+    (500_000, 900_000, true),
+    (500_001, 900_000, false),
+    (300_000, 513_001, true),
+    (300_000, 513_000, false),  // The first tablet counts, so this load wouldn't fall.
+  )
+
+  var reservations = Reservations.new()
+  expect reservations.consider(0s, here, west, weak_offer(1, 12_000, first_load), 0).is_accepted
+  reply = reservations.consider(0s, here, east, weak_offer(2, 9_600, second_load), 0)
+  expect reply.is_accepted == is_accepted and reply.load == 285_000
+}
+
+test "a quiet channel's offer still waits for another's that it would spoil" {
+  (second_load, is_accepted) = each((500_000, false), (500_001, true))
+  var reservations = Reservations.new()
+  expect reservations.consider(0s, here, west, weak_offer(1, 1_200, 100_000), 0).is_accepted
+  expect reservations.consider(0s, here, east, weak_offer(2, 9_600, second_load), 0).is_accepted
+    == is_accepted
+}
+
+type Percent = Int where 0 <= it <= 150
+type Mbps = Int where 1 <= it <= 20
+
+test "the tablets that are agreed to fit together, whether they come from busy channels or quiet" (
+  own_percent: Percent,
+  offers: List<(Mbps, Percent)>,
+) {
+  var reservations = Reservations.new(), load = own_percent * 5_000
+  for tablet, (mbps, percent) in offers {
+    offer = weak_offer(tablet, mbps * 1_000, percent * 10_000)
+    reply = reservations.consider(0s, here, west, offer, own_percent * 5_000)
+    expect reply.load == load
+    if not reply.is_accepted { continue }
+    load += mbps * 23_750
+    expect load <= 1_000_000 and load < percent * 10_000
+  }
 }

@@ -57,13 +57,13 @@ test "a weak tablet that won't or can't move is asked again after 10 s, and then
 
 // The first point is at 9.7%, and invites a silent tablet to the third from 504ms to 704ms. The
 // second is at 57% from 550ms, and its tablet would take the third past 9.7%.
-test "a busy point's move waits for a weak tablet's that it would spoil, and then goes ahead" {
+test "a busy point's move doesn't wait for a weak tablet's that it would spoil" {
   var scenario = walkers([(600, [-80, -82, -50])], duration: 700ms)
   scenario.tablets[0].attitude = :ignores
   var busy = pupil(12_000, [-82, -50, -60])
   busy.lesson.opens_at = 550ms
   scenario.tablets.grow_by(2, busy)
-  expect Trial.run(scenario).places() == [0, 1, 1]
+  expect Trial.run(scenario).places() == [0, 2, 1]
   expect Trial.run(Scenario { ..scenario, duration: 900ms }).places() == [0, 2, 1]
 }
 
