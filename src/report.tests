@@ -273,3 +273,11 @@ test "an outage shows in the delays, long after the tablet has caught up" {
   expect rows(check_report(scenario), "TABLETS")
     == ["t0 a -70 1200 250/250 100.0% 218 ms 1016 ms 0"]
 }
+
+// The second point hears the tablet at 606ms, and asks for its queue.
+test "a row counts what was sent on, even if the tablet walked off before its welcome" {
+  var scenario = school([pupil(12_000, [-50, -60]), pupil(12_000, [-50])], duration: 1s)
+  scenario.events = [event(607ms, :walk(TabletId(0), position([])))]
+  expect rows(check_report(scenario), "HANDOVERS")
+    == ["0.604 s t0 a b -60 57% -> 29% still searching - - 6"]
+}
