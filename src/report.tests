@@ -6,12 +6,16 @@ import ./scenario { ChannelSetup, Event }
 import ./trial { Trial, event, position, pupil, school, sharing }
 import ./trouble { Faults, Layout, Network, Pupils, troubled_school }
 
+// Packets that a point put on the wire for a tablet, which it had last welcomed at `welcomed_ms`.
+data Transfer { from: PointId, tablet: TabletId, count: Int, welcomed_ms: Int }
+
 data Log {
   scenario: Scenario,
   notes: List<(Int, Note)> = [],   // By the millisecond, apart from deliveries and airtime.
   delays: List<List<Int>>,         // For each tablet, by packet.
   loads: List<List<Int>>,          // For each point, by millisecond.
   channel_loads: List<List<Int>>,  // For each listed channel, by millisecond.
+  transfers: List<Transfer> = [],
   trial: Trial,
 }
 
@@ -24,8 +28,18 @@ fn Log.of_run(scenario: Scenario) -> Log {
     trial: Trial.new(scenario),
   }
 
+  var welcomes = Map<(PointId, TabletId), Int>()
   for ms in 0..scenario.duration.ms() {
-    for note in log.trial.step().notes {
+    out = log.trial.step()
+    for message in out.messages {
+      if message is :down(from, tablet, :welcome(_)) { welcomes[(from, tablet)] = ms }
+      if message is :peer(from, _, :transfer(tablet, packets)) and not packets.is_empty() {
+        welcomed_ms = welcomes[(from, tablet)]
+        log.transfers.push(Transfer { from, tablet, count: packets.size, welcomed_ms })
+      }
+    }
+
+    for note in out.notes {
       :delivered(tablet, packet) = note else continue
       log.delays[Int(tablet)].push(ms - due_ms(scenario.tablets[Int(tablet)], packet.number))
     }
@@ -126,24 +140,31 @@ fn Log.find(self, start: Int, is_wanted: fn(Note) -> Bool) -> Int? {
   start + try @notes[start..].find_where(((_, note)) => is_wanted(note))
 }
 
-fn is_departure(note: Note, tablet: TabletId) -> Bool {
-  note is :lost_point(leaver, _) | :answered(leaver, _, _, :yes) and leaver == tablet
+// All that `from` ever sent on, of what it held from the connection that ended in the note at
+// `start` until the tablet's next one. A connection begins with a welcome, a millisecond before its
+// note.
+fn Log.forwarded(self, start: Int, tablet: TabletId, from: PointId) -> Int {
+  (began, _) = @notes[..start].last_where(((_, note)) => note == :connected(tablet, from))
+    else panic("a tablet only leaves a point that it has joined")
+
+  next = @find(start, note => note is :connected(joiner, _) and joiner == tablet)
+  until = next.map(position => @notes[position].0) else Int.max_value()
+  @transfers
+    .filter(sent => (sent.from, sent.tablet) == (from, tablet))
+    .sum(sent => if began <= sent.welcomed_ms + 1 < until { sent.count } else { 0 })
 }
 
 // How it ended for the tablet that left `from` in the note at `start`.
 fn Log.journey(self, start: Int, tablet: TabletId, from: PointId, target: PointId?) -> Text {
+  forwarded = @forwarded(start, tablet, from)
   arrival = @find(start, note => note is :connected(joiner, _) and joiner == tablet)
-    else return "still searching - - -"
+    else return if forwarded == 0 {
+      "still searching - - -"
+    } else {
+      "still searching - - {forwarded}"
+    }
 
   (at, :connected(_, point)) = @notes[arrival] else panic("that's what was found")
-  next_departure = @find(arrival, note => is_departure(note, tablet)) else @notes.size
-  var forwarded = 0
-  for (_, note) in @notes[start..next_departure] {
-    if note is :forwarded(sender, owner, count) and (sender, owner) == (from, tablet) {
-      forwarded += count
-    }
-  }
-
   outcome = if target is none {
     "lost point, reconnected"
   } else if point == target {
@@ -246,6 +267,36 @@ test "the report agrees with a log of a run on shared channels" (
   set_time_limit(120s)
   scenario = Scenario { ..troubled_school(others, faults), channels: layout.channels() }
   check_report(Scenario { ..scenario, duration: 2_500ms, conditions: network.conditions, seed })
+}
+
+// The tablet walks up to the next point, or back to the one before. The others are then weak, or
+// out of range.
+data Hop { pause_ms: Millisecond, is_back: Bool, hears_others: Bool, is_unheard: Bool }
+type Millisecond = Int where 0 <= it <= 600
+
+// On the slower wires, the server's packets may reach a point long after the tablet has left.
+test "each row counts its own move's packets, however soon the tablet moves again or comes back" (
+  hops: [Hop; 8],
+  network: Network,
+  is_radio_lossy: Bool,
+  seed: Int,
+) {
+  set_time_limit(120s)
+  var scenario = Scenario { ..school([pupil(1_200, [-50])]), conditions: network.conditions, seed }
+  scenario.tablets[0].lesson.closes_at = 1h
+  if is_radio_lossy { scenario.conditions.radio_loss_percent = 60 }
+
+  var at = 2s, nearest = 0
+  for hop in hops {
+    at += 500ms + hop.pause_ms * 1ms
+    nearest = (nearest + if hop.is_back { 2 } else { 1 }) % 3
+    var place = position(if hop.hears_others { [-81, -81, -81] } else { [] })
+    place.signals[PointId(nearest)] = -60
+    if hop.is_unheard and hop.hears_others { place.unheard_by = [PointId(nearest)] }
+    scenario.events.push(event(at, :walk(TabletId(0), place)))
+  }
+
+  check_report(Scenario { ..scenario, duration: (at.seconds() + 2) * 1s })
 }
 
 test "listing a point as a channel of one only adds a section to the report" (
