@@ -24,7 +24,8 @@
    points fail and return together joins the strongest that can hear it.
 5. A channel's points together never spend more airtime than there is, and a distant tablet can't
    take another's share, whichever points they're on.
-6. The report says what happened, and the same scenario and seed give the same report.
+6. The report says what happened, and the same scenario and seed give the same report. Forwarded
+   packets count in their own move's row, once.
 
 ## Other rules
 The owner has decided these:
@@ -100,5 +101,7 @@ And the rest:
   of delay and jitter, up to 1,040 at 100 ms.
 - A tablet's worst delay includes the packet that it's still waiting for at the end.
 - The report gives the point that a tablet believes it has, which may have been gone for 500 ms.
-- "Forwarded" counts what the old point sent on, including copies and packets that the wire lost.
+- "Forwarded" counts all that the row's From point sent on because of that departure, even if the tablet
+  has moved again or is still searching. It includes copies and packets that the wire lost. What's sent
+  on by a point that the tablet only greeted is in no row.
 - An event at or after the end of the run has no effect.

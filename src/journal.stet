@@ -128,9 +128,9 @@ fn Journal.record(edit self, now: Duration, note: Note) {
     :rebooted(point) => @points[Int(point)].reboots += 1
     :invited(point, tablet, invitation) => @handovers.invited(now, point, tablet, invitation)
     :answered(_, point, move, answer) => @handovers.answered(now, point, move, answer)
-    :lost_point(tablet, point) => @handovers.lost_point(now, tablet, point)
+    :lost_point(tablet, point, session) => @handovers.lost_point(now, tablet, point, session)
     :connected(tablet, point) => @handovers.connected(now, tablet, point)
-    :forwarded(point, tablet, count) => @handovers.forwarded(point, tablet, count)
+    :forwarded(point, tablet, session, count) => @handovers.forwarded(point, tablet, session, count)
   }
 }
 

@@ -17,7 +17,7 @@ test "the journal's counts agree with a separate tally of the same run" (seed: I
 
   expect journal.points.map(usage => usage.airtime_micros) == trial.airtime
   expect journal.handovers.rows.count(row => row.progress is :joining(_) | :joined(_, _))
-    == trial.count(note => note is :answered(_, _, _, :yes) | :lost_point(_, _))
+    == trial.count(note => note is :answered(_, _, _, :yes) | :lost_point(_, _, _))
 }
 
 // Packets are due at 10ms, 20ms and so on. The first three take 4ms, 30ms and 25ms.

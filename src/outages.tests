@@ -113,6 +113,6 @@ test "a point that was off the air still leaves alone a tablet that refused" {
   var scenario = school([stubborn, stubborn], duration: 9s)
   scenario.events = [event(1s, :unplug(troubled, 3s)), event(1s, :unplug(PointId(1), 4s))]
   trial = Trial.run(scenario)
-  expect trial.count(note => note is :lost_point(_, _)) == 2 and trial.places() == [0, 0]
+  expect trial.count(note => note is :lost_point(_, _, _)) == 2 and trial.places() == [0, 0]
   expect trial.count(note => note is :answered(_, _, _, :no)) == 2
 }

@@ -18,7 +18,8 @@ const wire_patience = 1s
 // After that, it's up to the server to send them again.
 const transfer_period = 1s
 
-data Departure { to: PointId, until: Duration }
+// `session` is the last one that the tablet had here.
+data Departure { session: Session, to: PointId, until: Duration }
 
 pub type Point {
   pub readonly id: PointId,
@@ -124,7 +125,7 @@ pub fn Point.hear_server(edit self, tablet: TabletId, packet: Packet, edit out: 
   if edit @clients.get(tablet) is some(client) {
     client.queue.add(packet)
   } else if @departures.get(tablet) is some(departure) {
-    @forward(departure.to, tablet, [packet], edit out)
+    @forward(departure, tablet, [packet], edit out)
   }
 }
 
@@ -156,26 +157,26 @@ pub fn Point.hand_over(
     other == tablet or identical(@clients.get(other), (old @clients).get(other))
   }
 
-  var packets = List<Packet>()
   if @clients.get(tablet) is some(client) and client.session < session {
-    packets = client.queue.packets()
+    departure = Departure { session: client.session, to, until: now + transfer_period }
+    @forward(departure, tablet, client.queue.packets(), edit out)
     @known_load -= cost(client.demand, client.signal)
     @clients.swap_remove(tablet)
-    @departures[tablet] = Departure { to, until: now + transfer_period }
+    @departures[tablet] = departure
+  } else {
+    out.send(:peer(@id, to, :transfer(tablet, [])))  // This stops the asking.
   }
-
-  @forward(to, tablet, packets, edit out)  // Even with no packets, this stops the asking.
 }
 
 fn Point.forward(
   self,
-  to: PointId,
+  departure: Departure,
   tablet: TabletId,
   take packets: List<Packet>,
   edit out: Outbox,
 ) {
-  out.note(:forwarded(@id, tablet, packets.size))
-  out.send(:peer(@id, to, :transfer(tablet, packets)))
+  out.note(:forwarded(@id, tablet, departure.session, packets.size))
+  out.send(:peer(@id, departure.to, :transfer(tablet, packets)))
 }
 
 // Returns the tablets that it has just forgotten.

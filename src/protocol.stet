@@ -70,12 +70,12 @@ pub type Message =
 // What a node writes down for the report. No node reads these.
 pub type Note =
   | connected(TabletId, PointId)
-  | lost_point(TabletId, PointId)
+  | lost_point(TabletId, PointId, Session)
   | invited(PointId, TabletId, Invitation)
   | answered(TabletId, PointId, MoveId, Answer)
   | delivered(TabletId, Packet)
   | duplicate(TabletId)
-  | forwarded(from: PointId, TabletId, count: Size)
+  | forwarded(from: PointId, TabletId, Session, count: Size)  // The session that it had at `from`.
   | rebooted(PointId)
   | used_airtime(PointId, micros: Int)
 

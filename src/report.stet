@@ -93,7 +93,8 @@ fn handover_row(scenario: Scenario, handover: Handover) -> List<Text> {
   if handover.progress is :joined(point, took) {
     row.append([point_name(scenario, point), "{took.ms()} ms", "{handover.forwarded}"])
   } else {
-    row.grow_by(3, blank)
+    row.grow_by(2, blank)
+    row.push(if handover.forwarded > 0 { "{handover.forwarded}" } else { blank })
   }
 
   row

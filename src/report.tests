@@ -200,7 +200,8 @@ fn Log.handover_lines(self) -> List<Text> {
   var lines = List<Text>(), moves = Set<(PointId, MoveId)>()
   for position, (ms, note) in @notes {
     (tablet, from, cells) = match note {
-      :lost_point(tablet, from) => (tablet, from, "- - - {@journey(position, tablet, from, none)}")
+      :lost_point(tablet, from, _) =>
+        (tablet, from, "- - - {@journey(position, tablet, from, none)}")
       :invited(from, tablet, invitation) if not moves.has((from, invitation.move)) => {
         moves.add((from, invitation.move))
         (tablet, from, @invitation_cells(tablet, from, invitation))

@@ -90,7 +90,7 @@ test "a tablet that loses its point as all fail and return together joins the st
 
   trial = Trial.run(scenario)
   for (at, note) in trial.notes {
-    if note is :lost_point(tablet, _) { check_choice(trial, tablet, at, places[Int(tablet)]) }
+    if note is :lost_point(tablet, _, _) { check_choice(trial, tablet, at, places[Int(tablet)]) }
   }
 }
 

@@ -94,7 +94,7 @@ test "a tablet that walks out of range finds another point, and the first forget
   expect trial.simulation.point(PointId(0)).clients.is_empty()
 
   // The packets of the half second that it took to notice were waiting there.
-  expect trial.count(note => note is :forwarded(_, _, count) and count > 40) == 1
+  expect trial.count(note => note is :forwarded(_, _, _, count) and count > 40) == 1
 }
 
 test "a crowded class is shared with the point next door" {

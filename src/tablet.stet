@@ -118,7 +118,7 @@ pub fn Tablet.tick(edit self, now: Duration, edit out: Outbox) {
 
 fn Tablet.give_up(edit self, now: Duration, link: Link, edit out: Outbox) {
   if link.is_connected {
-    out.note(:lost_point(@id, link.point))
+    out.note(:lost_point(@id, link.point, @session))
   } else {
     @failed_at[link.point] = now
   }

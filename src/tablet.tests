@@ -91,7 +91,7 @@ test "a silence that ends during a try doesn't restart the search" {
 test "a tablet that hears no point any more stays quiet" {
   var tablet = connected_tablet(), out = Outbox {}
   tablet.tick(2s, edit out)
-  expect out == Outbox { notes: [:lost_point(me, near)] }
+  expect out == Outbox { notes: [:lost_point(me, near, 1)] }
 }
 
 test "a hello says when each beacon was heard, and leaves out those of a second ago" {
