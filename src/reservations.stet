@@ -42,6 +42,13 @@ pub fn Reservations.consider(
 ) -> Reply {
   claim result.move == offer.move and result.load >= client_load
 
+  // The reply counts every other tablet that's been agreed to, whichever channel it's from.
+  claim result.load
+    == client_load
+      + (old @by_move).values()
+        .filter(earlier => now < earlier.until and earlier.tablet != offer.tablet)
+        .sum(earlier => cost(earlier.estimate.demand, earlier.estimate.target_signal))
+
   // It only takes another channel's tablet if it would stay below that one's load, and within its
   // airtime.
   claim if result.is_accepted and not offer.estimate.is_within_channel {

@@ -130,6 +130,12 @@ fn Tablet.give_up(edit self, now: Duration, link: Link, edit out: Outbox) {
 // With no point to try, the search starts afresh. Old failures say nothing of the points that turn
 // up next, and the first of those to be heard needn't be the strongest.
 fn Tablet.search(edit self, now: Duration) {
+  proved require @link is none
+
+  // It greets a point just when its scan is over, and it has heard one lately.
+  claim (@link is not none)
+    == (now >= old @scan_until and any _, sighting in @sightings { now - sighting.at < 300ms })
+
   match @best_point(now) {
     some(point) => if now >= @scan_until { @join(now, point) }
     none => {
@@ -142,11 +148,31 @@ fn Tablet.search(edit self, now: Duration) {
 // The strongest point that hasn't been tried, or else the one that was tried longest ago. The
 // strongest may be down, or unable to hear the tablet.
 fn Tablet.best_point(self, now: Duration) -> PointId? {
+  claim (result is not none) == any _, sighting in @sightings { now - sighting.at < 300ms }
+
+  // It was heard lately, and until a try has failed, it's the strongest that was.
+  claim if result is some(point) {
+    @sightings.get(point) is some(chosen)
+      and now - chosen.at < 300ms
+      and every _, other in @sightings {
+        if @failed_at.is_empty() and now - other.at < 300ms { other.signal <= chosen.signal }
+      }
+  }
+
   heard = @signals(now, beacon_timeout).entry_list()
   heard.min_by(entry => (@failed_at.get(entry.key) else 0s, -entry.value.signal))?.key
 }
 
 fn Tablet.signals(self, now: Duration, lifetime: Duration) -> Map<PointId, Sighting> {
+  claim every point: PointId {
+    result.get(point)
+      == if @sightings.get(point) is some(sighting) and now - sighting.at < lifetime {
+        sighting
+      } else {
+        none
+      }
+  }
+
   var signals = Map<PointId, Sighting>()
   for point, sighting in @sightings {
     if now - sighting.at < lifetime { signals[point] = sighting }
