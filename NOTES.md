@@ -1,12 +1,7 @@
 # Notes
 
 ## Open questions about the spec
-- **Should a weak tablet move even if the busier channel's load wouldn't fall?** The ticket on weak
-  signals lifts the 50% threshold and the margin, but doesn't name rule 1, which SPEC.md gives too.
-  So today it stays if the neighbor's channel would end up at least as busy as its own is now, or
-  over 100%. If seven tablets walk next door in place of the ticket's six, the last stays at -81 dBm,
-  as 8.1% would become 8.3%. Within a channel, one at -76 or -77 dBm stays if the neighbor is at
-  exactly -75, which costs the same.
+None.
 
 ## Rules that must always hold
 1. A tablet is invited to move only when its signal at the new point, heard less than 300 ms before,
@@ -38,12 +33,18 @@ The owner has decided these:
 - An adequate signal is -75 dBm or better at the new point.
 - A tablet is weak if its lesson is running, with some demand, and its signal at its own point is below
   -75 dBm. It's invited to a neighbor with an adequate signal, on any channel, however quiet its own is
-  and with no margin. Rule 1 still applies. It gets no priority over other moves, and the same pauses.
+  and with no margin. It gets no priority over other moves, and the same pauses.
+- Rule 1 wins, even for a weak tablet. It stays if the neighbor's channel would end up at least as busy as
+  its own is now, or over 100%. Within a channel, one at -76 or -77 dBm stays if the neighbor is at
+  exactly -75, which costs the same.
 - A signal may be up to 300 ms old, so a tablet that walks just then may still be invited. If the new
   point is out of range it goes back, but at -76 to -82 dBm it moves, and is then weak there.
 - A load is estimated from known tablets' demands, even just after a fault. So a point counts a tablet
   that vanished for 1 s, and a full point looks idle for about 100 ms after a short reboot. Retries
   count for nothing, and nor does the backlog of a closed lesson.
+- A neighbor leaves no room for retries, so on a lossy radio its guests can put its own tablets behind.
+- A wire that loses messages caps a fast tablet's rate, even while there's airtime to spare. A very slow
+  wire takes a lot of memory to simulate, and no limit guards against that.
 - A refusal isn't for ever. The tablet is left alone for longer each time.
 - The limit of 100% goes by the neighbor's reply. So a lesson that opens there, or a tablet that joins
   by its own search, before the invited tablet arrives can still take it over.

@@ -71,6 +71,12 @@ whatever they do with invitations, and with `--no-invitations` too. It's back as
 has its wire. That's no reboot, and the tablets that left don't return just for that, unless
 they're now on a weak signal.
 
+Even a weak tablet is only invited if the busier channel's load would fall, and another channel would end
+up at 100% or less. Moves are judged one at a time, so two classes that swap rooms can both be left on
+weak signals. Take two of 30 tablets at 500 kbit/s, which swap at 5 s and then hear their own points at
+-81 dBm. Both points go to 243%, and 45.1% of a minute is delivered. Both could be at 36%, but the first
+move would take one to 244%.
+
 On a wire that takes up to 100 ms each way, jitter included, and loses nothing, a tablet gets every
 packet that there's airtime for. A slower wire has two limits:
 - **It allows no invitations,** as a neighbor's reply has to be back within 200 ms. With jitter, only

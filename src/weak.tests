@@ -30,6 +30,20 @@ test "a weak tablet stays if the busier load wouldn't fall, until the neighbor g
   expect Trial.run(Scenario { ..scenario, duration: 5_200ms }).places() == List.filled(7, 1)
 }
 
+// The first move would take a point from 243% to 244%, though both could end up at 36%.
+test "two classes that swap rooms both stay where they are" {
+  here = pupil(500, [-55, -81])
+  there = pupil(500, [-81, -55])
+  var scenario = school(List.filled(30, here) + List.filled(30, there), duration: 2_500ms)
+  scenario.events = List.filled_by(60, id => {
+    event(1_050ms, :walk(TabletId(id), if id < 30 { there.position } else { here.position }))
+  })
+
+  trial = Trial.run(scenario)
+  expect trial.count(note => note is :invited(_, _, _)) == 0
+  for id, place in trial.places() { expect place == id / 30 }
+}
+
 test "a weak tablet gets no priority over a move that helps more" {
   scenario = walkers([(600, [-80, -50]), (12_000, [-50, -60]), (12_000, [-50])], duration: 650ms)
   expect Trial.run(scenario).places() == [0, 1, 0]
