@@ -1,6 +1,6 @@
 #!/bin/sh
 # Runs the built program, $PROGRAM, on a whole school with and without shared channels, on weak
-# signals, on a slow wire, and on the largest group and demand.
+# signals, through a power cut, on a slow wire, and on the largest group and demand.
 set -eu
 
 # Fifty classes of 30 tablets, each with an idle room next door.
@@ -47,6 +47,24 @@ done
 END
 grep -q '^Packets delivered: 87000 of 87000 (100.0%)' weak
 grep -q '^Handovers: 1350 moved.$' weak
+
+# The whole school loses power for 2 s. Every class also hears two distant points, and goes home.
+homes='' cuts=''
+for n in $(seq 50); do
+  homes="$homes${homes:+,} {\"name\": \"c$n\", \"count\": 30, \"demand_kbps\": 500,
+    \"closes_at_ms\": 7000, \"signals_dbm\": {\"class-$n\": -55, \"spare-$n\": -80,
+    \"class-$((n % 50 + 1))\": -82}}"
+  for point in "class-$n" "spare-$n"; do
+    cuts="$cuts${cuts:+,} {\"type\": \"reboot\", \"at_ms\": 2000, \"point\": \"$point\", \"for_ms\": 2000}"
+  done
+done
+
+"$PROGRAM" > cut <<END
+{"seconds": 8, "points": [$points], "tablets": [$homes], "events": [$cuts]}
+END
+grep -q '^Packets delivered: 375000 of 375000 (100.0%)' cut
+grep -q '^Handovers: 1500 lost point, reconnected.$' cut
+[ "$(grep -Ec '^c([0-9]+)-[0-9]+ +class-\1 +-55 ' cut)" = 1500 ]
 
 # On the slowest wire that's promised, each of 50 tablets takes nearly all of a point's airtime.
 tablets=''
