@@ -136,6 +136,8 @@ fn Tablet.search(edit self, now: Duration) {
   claim (@link is not none)
     == (now >= old @scan_until and any _, sighting in @sightings { now - sighting.at < 300ms })
 
+  claim if @link is some(link) { link.point == (old self).best_point(now) }
+
   match @best_point(now) {
     some(point) => if now >= @scan_until { @join(now, point) }
     none => {
