@@ -1,7 +1,12 @@
 # Notes
 
 ## Open questions about the spec
-None.
+- **Should a second power cut restart a search?** The search forgets its tries only if it's between two of
+  them with no beacon from the last 300 ms. So if power returns at 7.000 s and goes again from 7.240 s to
+  7.540 s, the try at the strongest point fails, and the tablet joins the next. A class can then stay in
+  the wrong room, as in a swap. Today the search follows the owner's words, and rule 4's last sentence is
+  taken to be about one cut. Nor does it cover a tablet that was in the middle of a move, which goes back
+  first, and has then tried both points.
 
 ## Rules that must always hold
 1. A tablet is invited to move only when its signal at the new point, heard less than 300 ms before,

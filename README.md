@@ -71,6 +71,13 @@ whatever they do with invitations, and with `--no-invitations` too. It's back as
 has its wire. That's no reboot, and the tablets that left don't return just for that, unless
 they're now on a weak signal.
 
+A tablet that has lost its point tries those whose beacons it heard in the last 300 ms, strongest first,
+and its own counts as untried. If there are none, it starts afresh, and chooses 250 ms after the last
+millisecond in which it had none. So if power returns at 7.000 s, it greets the strongest point at 7.250 s.
+**A point that returns later than the choice may be missed.** The tablet then stays where it is, unless
+it's invited. That also happens if a distant point stays up through the cut, or if the power goes again
+just as the tablet chooses. On a radio that loses most of its frames, reconnecting is slow.
+
 Even a weak tablet is only invited if the busier channel's load would fall, and another channel would end
 up at 100% or less. Moves are judged one at a time, so two classes that swap rooms can both be left on
 weak signals. Take two of 30 tablets at 500 kbit/s, which swap at 5 s and then hear their own points at
@@ -98,7 +105,8 @@ that the points of a channel overhear one another, and take turns to make moves 
    tablets: those whose lesson is running, and whose signal there is below -75 dBm.
 2. The neighbor checks the offer against its channel's load, and **reserves** the airtime if that
    leaves it at 100% or less (src/reservations.stet). A move within a channel only has to make the
-   tablet cost less, and reserves nothing.
+   tablet cost less, and reserves nothing. The neighbor turns down an offer that would spoil a move that
+   it has agreed to, unless the offer is from a channel over 50% and that move isn't.
 3. The point **invites** the tablet, and goes on serving it. If the tablet refuses or says nothing,
    the point remembers that, and tries another (src/setbacks.stet).
 4. The tablet **greets** the neighbor in a new session, and goes back if there's no welcome
@@ -135,15 +143,23 @@ Proved, for every input:
   - What a point hears is true, a tablet never uses one session with two points, and a point drops the
     tablets that have left.
   - The tablet that's invited is the one that was offered, and needs no more room than the offer said.
-  - A reply also counts the tablets that are still to come, so that points which invite tablets at the
-    same time don't overfill a channel between them.
+  - A channel holds each agreement for as long as its tablet may still come, so that points which invite
+    tablets at the same time don't overfill it between them.
   - The points are on the channels that the scenario lists.
+- **Agreements (1).** A reply counts every other tablet that its channel holds an agreement for, and it
+  only says yes to another channel if that load, with the new tablet, is 100% or less. If all of those
+  agreements are with channels at 50% or less, an offer from another that's over 50% gets a yes just
+  when the rule allows its move at that load. Other mixes of offers are only tested.
 - **Order (2).** A tablet's inbox gives out packets 0, 1, 2 and so on, with none repeated or skipped,
   however they arrive.
 - **Refusals (3).** An invitation changes nothing in a tablet that refuses or ignores it, and a
   tablet's answer changes none of its point's connections or queues. Recording a refusal sets a pause
   of at least 10 s. That the tablet isn't pestered is only tested: points have to record the refusal,
   remember it, even through a reboot, and wait out the pause.
+- **Searching (4).** A search picks a point just when its wait is over and it has a beacon from less than
+  300 ms ago. It picks one of those, and the strongest of them unless it remembers a failed try. When a
+  tablet searches, how long it waits, when it forgets its tries and the order of the later ones are only
+  tested.
 - **Recovery (4).** That tablets recover from faults is only tested. Two parts are proved. The server
   remembers which point reported a tablet's newest connection, and late news of an older one changes
   nothing. A point that's off the air sends tablets nothing of its own accord. When it goes off the
@@ -169,7 +185,8 @@ Only tested:
 - On a clean network, each invitation lowers the real load, no helpful move is left unmade, and a
   tablet that refuses is asked once and keeps its session. The first two also hold after walks,
   reboots and unplugged wires, once the news has spread (src/balance.tests, against a model, with
-  and without shared channels).
+  and without shared channels). A weak tablet's invitation from a quiet channel is the exception: it
+  stands even if a busy channel's tablet gets to the neighbor first, and may then not lower the load.
 - In a quiet school on a clean wire of up to 100 ms, just the weak tablets move, once each, until no
   move would lower the busier load. A weak tablet that won't or can't move gets the usual pauses, and
   misses no packets (src/weak.tests). Weak tablets recover from generated faults too (src/faults.tests).
@@ -195,6 +212,9 @@ Only tested:
   its share of the airtime, whichever of a channel's points it's on, against a model. The channel
   stays busy while the radio loses up to 30% of its frames, and tablets catch up after a handover
   (src/throughput.tests).
+- On a clean network, a tablet that loses its connection because all points fail and return together
+  joins the strongest that can hear it. So does one that walks in after at least 500 ms out of range
+  (src/search.tests).
 - However long a tablet has searched among three points, it joins within 600 ms once one can hear it
   (src/faults.tests).
 - Each useless neighbor or tablet delays a move that would work by one try at most
@@ -202,6 +222,7 @@ Only tested:
 - A neighbor's reply counts every tablet that it has agreed to and that may still come, however
   offers are repeated or reordered (src/reservations.tests).
 - The printed rows for tablets, handovers, points, channels and loads agree with a log of the run,
-  under the same mixes (src/report.tests). The totals of handovers, and what the points learned, are
+  under the same mixes (src/report.tests). "Forwarded" agrees with the packets that were put on the
+  wire, however soon a tablet moves again. The totals of handovers, and what the points learned, are
   tested on examples.
 - Queues follow their tablets, airtime is shared equally, and a seed repeats a run.
