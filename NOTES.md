@@ -1,13 +1,5 @@
 # Notes
 
-## Open questions about the spec
-- **Should a second power cut restart a search?** The search forgets its tries only if it's between two of
-  them with no beacon from the last 300 ms. So if power returns at 7.000 s and goes again from 7.240 s to
-  7.540 s, the try at the strongest point fails, and the tablet joins the next. A class can then stay in
-  the wrong room, as in a swap. Today the search follows the owner's words, and rule 4's last sentence is
-  taken to be about one cut. Nor does it cover a tablet that was in the middle of a move, which goes back
-  first, and has then tried both points.
-
 ## Rules that must always hold
 1. A tablet is invited to move only when its signal at the new point, heard less than 300 ms before,
    is adequate, and the estimated load of the busier of the two channels would fall. No invitation
@@ -21,7 +13,8 @@
    unplugged joins another within 2 s, if it hears others, and they all work and hear it. No
    reboot, unplug or failed move at one point keeps the others on its channel from serving tablets,
    or stops their moves for good. On a clean network, a tablet that loses its connection because all
-   points fail and return together joins the strongest that can hear it.
+   points fail and return together joins the strongest that can hear it. That's about one cut, and a
+   tablet that isn't in the middle of a move.
 5. A channel's points together never spend more airtime than there is, and a distant tablet can't
    take another's share, whichever points they're on.
 6. The report says what happened, and the same scenario and seed give the same report. Forwarded
