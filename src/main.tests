@@ -1,6 +1,8 @@
 // These tests run the real main on a simulated machine.
 import server/scenarios { CommandResult, run_command }
 
+with scenarios
+
 const quiet = """
   \{"seconds": 2, "points": ["a", "b"], "tablets": [
     \{"name": "ann", "demand_kbps": 1200, "signals_dbm": \{"a": -50}, "closes_at_ms": 1500},
@@ -13,7 +15,7 @@ fn with_tool(scene: fn()) {
   scenarios.run(main, autostart: false, files: [("quiet.json", quiet)], scene)
 }
 
-test "the report shows who was served, and who wasn't" with scenarios {
+test "the report shows who was served, and who wasn't" {
   expected = """
     3 tablets and 2 points for 2 s, with seed 1.
     Packets delivered: 50 of 150 (33.3%).
@@ -49,7 +51,7 @@ test "the report shows who was served, and who wasn't" with scenarios {
   })
 }
 
-test "each kind of failure has its exit code" with scenarios {
+test "each kind of failure has its exit code" {
   with_tool(() => {
     expect run_command("", input: quiet.replace(`"b": `, `"c": `))
       == CommandResult { exit_code: 1, stderr: "tablets: there's no point named \"c\"\n" }
@@ -68,7 +70,7 @@ const crowded = """
   ], "events": [\{"type": "reboot", "at_ms": 1400, "point": "b", "for_ms": 900}]}
   """
 
-test "the report shows each handover, and what the points have learned" with scenarios {
+test "the report shows each handover, and what the points have learned" {
   expected = """
     HANDOVERS
        Time  Tablet  From  Invited to  dBm  Busier load  Outcome                  Joined  Took  Forwarded
@@ -94,350 +96,6 @@ fn check_output(input: Str, expected: Str, options: Str = "") {
   with_tool(() => {
     expect run_command(options, input: input) == CommandResult { stdout: expected }
   })
-}
-
-test "tablets leave a point that stays unplugged, even those that refuse invitations"
-    with scenarios {
-  input = """
-    \{"seconds": 40, "points": ["a", "b"], "tablets": [
-      \{"name": "x", "demand_kbps": 1200, "signals_dbm": \{"a": -55, "b": -60},
-       "closes_at_ms": 39000},
-      \{"name": "old", "demand_kbps": 1200, "signals_dbm": \{"a": -55, "b": -60},
-       "when_invited": "refuses", "closes_at_ms": 39000}
-    ], "events": [
-      \{"type": "unplug", "at_ms": 5050, "point": "a", "for_ms": 14950}
-    ]}
-    """
-
-  expected = """
-    2 tablets and 2 points for 40 s, with seed 1.
-    Packets delivered: 7600 of 7600 (100.0%).
-    Handovers: 2 lost point, reconnected.
-
-    TABLETS
-    Tablet  Point  dBm  kbit/s    Packets  Served  Mean delay  Worst delay  Copies dropped
-    x       b      -60    1200  3800/3800  100.0%       36 ms      1556 ms               0
-    old     b      -60    1200  3800/3800  100.0%       36 ms      1556 ms               0
-
-    HANDOVERS
-       Time  Tablet  From  Invited to  dBm  Busier load  Outcome                  Joined  Took  Forwarded
-    6.500 s  x       a     -             -            -  lost point, reconnected  b       2 ms          0
-    6.500 s  old     a     -             -            -  lost point, reconnected  b       2 ms          0
-
-    LEARNED
-    None.
-
-    POINTS
-    Point  Tablets  Peak load  Final load  Airtime used  Reboots
-    a            0         6%          0%          0.5%        0
-    b            2         6%          0%          4.8%        0
-
-    LOAD OVER TIME
-    Point  4.0 s  8.0 s  12.0 s  16.0 s  20.0 s  24.0 s  28.0 s  32.0 s  36.0 s  40.0 s
-    a         6%     0%      0%      0%      0%      0%      0%      0%      0%      0%
-    b         0%     6%      6%      6%      6%      6%      6%      6%      6%      0%
-
-    """
-
-  check_output(input, expected)
-}
-
-test "tablets wait out a short outage" with scenarios {
-  input = """
-    \{"seconds": 40, "points": ["a", "b"], "tablets": [
-      \{"name": "x", "demand_kbps": 1200, "signals_dbm": \{"a": -55, "b": -60},
-       "closes_at_ms": 39000},
-      \{"name": "old", "demand_kbps": 1200, "signals_dbm": \{"a": -55, "b": -60},
-       "when_invited": "refuses", "closes_at_ms": 39000}
-    ], "events": [
-      \{"type": "unplug", "at_ms": 5050, "point": "a", "for_ms": 900}
-    ]}
-    """
-
-  expected = """
-    2 tablets and 2 points for 40 s, with seed 1.
-    Packets delivered: 7600 of 7600 (100.0%).
-    Handovers: none.
-
-    TABLETS
-    Tablet  Point  dBm  kbit/s    Packets  Served  Mean delay  Worst delay  Copies dropped
-    x       a      -55    1200  3800/3800  100.0%       14 ms       906 ms               0
-    old     a      -55    1200  3800/3800  100.0%       14 ms       906 ms               0
-
-    HANDOVERS
-    None.
-
-    LEARNED
-    None.
-
-    POINTS
-    Point  Tablets  Peak load  Final load  Airtime used  Reboots
-    a            2         6%          0%          5.4%        0
-    b            0         0%          0%          0.0%        0
-
-    LOAD OVER TIME
-    Point  4.0 s  8.0 s  12.0 s  16.0 s  20.0 s  24.0 s  28.0 s  32.0 s  36.0 s  40.0 s
-    a         6%     6%      6%      6%      6%      6%      6%      6%      6%      0%
-    b         0%     0%      0%      0%      0%      0%      0%      0%      0%      0%
-
-    """
-
-  check_output(input, expected)
-}
-
-test "unplugs that touch are one outage, and the point is back as soon as its wire is"
-    with scenarios {
-  input = """
-    \{"seconds": 40, "points": ["a", "b"], "tablets": [
-      \{"name": "x", "demand_kbps": 1200, "signals_dbm": \{"a": -55}, "closes_at_ms": 39000}
-    ], "events": [
-      \{"type": "unplug", "at_ms": 5050, "point": "a", "for_ms": 600},
-      \{"type": "unplug", "at_ms": 5650, "point": "a", "for_ms": 4350}
-    ]}
-    """
-
-  expected = """
-    1 tablet and 2 points for 40 s, with seed 1.
-    Packets delivered: 3800 of 3800 (100.0%).
-    Handovers: 1 lost point, reconnected.
-
-    TABLETS
-    Tablet  Point  dBm  kbit/s    Packets  Served  Mean delay  Worst delay  Copies dropped
-    x       a      -55    1200  3800/3800  100.0%      384 ms      5306 ms               0
-
-    HANDOVERS
-       Time  Tablet  From  Invited to  dBm  Busier load  Outcome                  Joined     Took  Forwarded
-    6.500 s  x       a     -             -            -  lost point, reconnected  a       3752 ms          0
-
-    LEARNED
-    None.
-
-    POINTS
-    Point  Tablets  Peak load  Final load  Airtime used  Reboots
-    a            1         3%          0%          2.7%        0
-    b            0         0%          0%          0.0%        0
-
-    LOAD OVER TIME
-    Point  4.0 s  8.0 s  12.0 s  16.0 s  20.0 s  24.0 s  28.0 s  32.0 s  36.0 s  40.0 s
-    a         3%     0%      3%      3%      3%      3%      3%      3%      3%      0%
-    b         0%     0%      0%      0%      0%      0%      0%      0%      0%      0%
-
-    """
-
-  check_output(input, expected)
-}
-
-test "nobody joins a point that starts without its wire" with scenarios {
-  input = """
-    \{"seconds": 10, "points": ["a", "b"], "tablets": [
-      \{"name": "x", "demand_kbps": 1200, "signals_dbm": \{"a": -55, "b": -60},
-       "closes_at_ms": 9000}
-    ], "events": [
-      \{"type": "unplug", "at_ms": 0, "point": "a", "for_ms": 5000}
-    ]}
-    """
-
-  expected = """
-    1 tablet and 2 points for 10 s, with seed 1.
-    Packets delivered: 800 of 800 (100.0%).
-    Handovers: none.
-
-    TABLETS
-    Tablet  Point  dBm  kbit/s  Packets  Served  Mean delay  Worst delay  Copies dropped
-    x       b      -60    1200  800/800  100.0%        3 ms         3 ms               0
-
-    HANDOVERS
-    None.
-
-    LEARNED
-    None.
-
-    POINTS
-    Point  Tablets  Peak load  Final load  Airtime used  Reboots
-    a            0         0%          0%          0.0%        0
-    b            1         3%          0%          2.2%        0
-
-    LOAD OVER TIME
-    Point  1.0 s  2.0 s  3.0 s  4.0 s  5.0 s  6.0 s  7.0 s  8.0 s  9.0 s  10.0 s
-    a         0%     0%     0%     0%     0%     0%     0%     0%     0%      0%
-    b         0%     3%     3%     3%     3%     3%     3%     3%     3%      0%
-
-    """
-
-  check_output(input, expected)
-}
-
-test "nobody is invited to a neighbor that it would overload" with scenarios {
-  input = """
-    \{"seconds": 10, "points": ["a", "b"], "tablets": [
-      \{"name": "x", "demand_kbps": 12000, "signals_dbm": \{"a": -55, "b": -74}, "count": 7},
-      \{"name": "next", "demand_kbps": 12000, "signals_dbm": \{"b": -50}, "count": 3}
-    ]}
-    """
-
-  expected = """
-    10 tablets and 2 points for 10 s, with seed 1.
-    Packets delivered: 58552 of 90000 (65.0%).
-    Handovers: none.
-
-    TABLETS
-    Tablet  Point  dBm  kbit/s    Packets  Served  Mean delay  Worst delay  Copies dropped
-    x-1     a      -55   12000  4510/9000   50.1%     2246 ms      4489 ms               0
-    x-2     a      -55   12000  4509/9000   50.1%     2245 ms      4490 ms               0
-    x-3     a      -55   12000  4509/9000   50.1%     2246 ms      4490 ms               0
-    x-4     a      -55   12000  4509/9000   50.1%     2246 ms      4490 ms               0
-    x-5     a      -55   12000  4509/9000   50.1%     2246 ms      4490 ms               0
-    x-6     a      -55   12000  4509/9000   50.1%     2246 ms      4490 ms               0
-    x-7     a      -55   12000  4509/9000   50.1%     2247 ms      4490 ms               0
-    next-1  b      -50   12000  8996/9000   99.9%        3 ms         3 ms               0
-    next-2  b      -50   12000  8996/9000   99.9%        3 ms         3 ms               0
-    next-3  b      -50   12000  8996/9000   99.9%        3 ms         3 ms               0
-
-    HANDOVERS
-    None.
-
-    LEARNED
-    None.
-
-    POINTS
-    Point  Tablets  Peak load  Final load  Airtime used  Reboots
-    a            7       200%        200%         89.9%        0
-    b            3        86%         86%         76.9%        0
-
-    LOAD OVER TIME
-    Point  1.0 s  2.0 s  3.0 s  4.0 s  5.0 s  6.0 s  7.0 s  8.0 s  9.0 s  10.0 s
-    a         0%   200%   200%   200%   200%   200%   200%   200%   200%    200%
-    b         0%    86%    86%    86%    86%    86%    86%    86%    86%     86%
-
-    """
-
-  check_output(input, expected)
-}
-
-test "a move may fill a neighbor to exactly 100%" with scenarios {
-  input = """
-    \{"seconds": 10, "points": ["a", "b"], "tablets": [
-      \{"name": "x", "demand_kbps": 10015, "signals_dbm": \{"a": -55, "b": -67}, "count": 7},
-      \{"name": "next", "demand_kbps": 27768, "signals_dbm": \{"b": -50}}
-    ]}
-    """
-
-  expected = """
-    8 tablets and 2 points for 10 s, with seed 1.
-    Packets delivered: 59777 of 73403 (81.4%).
-    Handovers: 1 moved.
-
-    TABLETS
-    Tablet  Point  dBm  kbit/s      Packets  Served  Mean delay  Worst delay  Copies dropped
-    x-1     b      -67   10015    7507/7511   99.9%        3 ms        49 ms               0
-    x-2     a      -55   10015    5252/7511   69.9%     1361 ms      2706 ms               0
-    x-3     a      -55   10015    5252/7511   69.9%     1362 ms      2706 ms               0
-    x-4     a      -55   10015    5251/7511   69.9%     1362 ms      2707 ms               0
-    x-5     a      -55   10015    5251/7511   69.9%     1362 ms      2707 ms               0
-    x-6     a      -55   10015    5251/7511   69.9%     1362 ms      2707 ms               0
-    x-7     a      -55   10015    5252/7511   69.9%     1361 ms      2706 ms               0
-    next    b      -50   27768  20761/20826   99.6%       26 ms        28 ms               0
-
-    HANDOVERS
-       Time  Tablet  From  Invited to  dBm   Busier load  Outcome  Joined  Took  Forwarded
-    1.104 s  x-1     a     b           -67  166% -> 143%  moved    b       2 ms         39
-
-    LEARNED
-    None.
-
-    POINTS
-    Point  Tablets  Peak load  Final load  Airtime used  Reboots
-    a            6       166%        143%         89.9%        0
-    b            2       100%        100%         89.6%        0
-
-    LOAD OVER TIME
-    Point  1.0 s  2.0 s  3.0 s  4.0 s  5.0 s  6.0 s  7.0 s  8.0 s  9.0 s  10.0 s
-    a         0%   143%   143%   143%   143%   143%   143%   143%   143%    143%
-    b         0%   100%   100%   100%   100%   100%   100%   100%   100%    100%
-
-    """
-
-  check_output(input, expected)
-}
-
-test "a move may not fill a neighbor to a hair over 100%" with scenarios {
-  input = """
-    \{"seconds": 10, "points": ["a", "b"], "tablets": [
-      \{"name": "x", "demand_kbps": 10015, "signals_dbm": \{"a": -55, "b": -67}, "count": 7},
-      \{"name": "next", "demand_kbps": 27769, "signals_dbm": \{"b": -50}}
-    ]}
-    """
-
-  expected = """
-    8 tablets and 2 points for 10 s, with seed 1.
-    Packets delivered: 52378 of 73403 (71.3%).
-    Handovers: none.
-
-    TABLETS
-    Tablet  Point  dBm  kbit/s      Packets  Served  Mean delay  Worst delay  Copies dropped
-    x-1     a      -55   10015    4509/7511   60.0%     1799 ms      3596 ms               0
-    x-2     a      -55   10015    4509/7511   60.0%     1799 ms      3596 ms               0
-    x-3     a      -55   10015    4509/7511   60.0%     1799 ms      3596 ms               0
-    x-4     a      -55   10015    4509/7511   60.0%     1799 ms      3596 ms               0
-    x-5     a      -55   10015    4509/7511   60.0%     1800 ms      3596 ms               0
-    x-6     a      -55   10015    4508/7511   60.0%     1800 ms      3597 ms               0
-    x-7     a      -55   10015    4508/7511   60.0%     1800 ms      3597 ms               0
-    next    b      -50   27769  20817/20826   99.9%        3 ms         3 ms               0
-
-    HANDOVERS
-    None.
-
-    LEARNED
-    None.
-
-    POINTS
-    Point  Tablets  Peak load  Final load  Airtime used  Reboots
-    a            7       166%        166%         89.9%        0
-    b            1        66%         66%         59.3%        0
-
-    LOAD OVER TIME
-    Point  1.0 s  2.0 s  3.0 s  4.0 s  5.0 s  6.0 s  7.0 s  8.0 s  9.0 s  10.0 s
-    a         0%   166%   166%   166%   166%   166%   166%   166%   166%    166%
-    b         0%    66%    66%    66%    66%    66%    66%    66%    66%     66%
-
-    """
-
-  check_output(input, expected)
-}
-
-test "a slow wire delays a lesson, but takes nothing from it" with scenarios {
-  input = """
-    \{"seconds": 10, "points": ["a"], "network": \{"wire_delay_ms": 100}, "tablets": [
-      \{"name": "x", "demand_kbps": 36000, "signals_dbm": \{"a": -50}, "closes_at_ms": 9000}
-    ]}
-    """
-
-  expected = """
-    1 tablet and 1 point for 10 s, with seed 1.
-    Packets delivered: 24000 of 24000 (100.0%).
-    Handovers: none.
-
-    TABLETS
-    Tablet  Point  dBm  kbit/s      Packets  Served  Mean delay  Worst delay  Copies dropped
-    x       a      -50   36000  24000/24000  100.0%      101 ms       101 ms               0
-
-    HANDOVERS
-    None.
-
-    LEARNED
-    None.
-
-    POINTS
-    Point  Tablets  Peak load  Final load  Airtime used  Reboots
-    a            1        86%          0%         68.4%        0
-
-    LOAD OVER TIME
-    Point  1.0 s  2.0 s  3.0 s  4.0 s  5.0 s  6.0 s  7.0 s  8.0 s  9.0 s  10.0 s
-    a         0%    86%    86%    86%    86%    86%    86%    86%    86%      0%
-
-    """
-
-  check_output(input, expected)
 }
 
 test "the points of a channel share its airtime, with no invitations too" with scenarios {
@@ -1518,57 +1176,6 @@ test "a weak tablet that ignores its invitation doesn't hold up an overloaded cl
   check_output(input, expected)
 }
 
-test "a weak tablet that's been agreed to still counts toward the limit of 100%" with scenarios {
-  input = """
-    \{"seconds": 5, "points": ["a", "b", "c"],
-     "tablets": [
-       \{"name": "w", "demand_kbps": 4000, "signals_dbm": \{"a": -55}, "when_invited": "ignores"},
-       \{"name": "y", "demand_kbps": 40000, "signals_dbm": \{"b": -55, "c": -60},
-        "opens_at_ms": 2150},
-       \{"name": "z", "demand_kbps": 8000, "signals_dbm": \{"b": -55}, "opens_at_ms": 2150}
-     ],
-     "events": [
-       \{"type": "walk", "at_ms": 2050, "tablet": "w", "signals_dbm": \{"a": -77, "c": -60}}
-     ]}
-    """
-
-  expected = """
-    3 tablets and 3 points for 5 s, with seed 1.
-    Packets delivered: 11823 of 12733 (92.8%).
-    Handovers: 1 moved; 1 no answer.
-
-    TABLETS
-    Tablet  Point  dBm  kbit/s    Packets  Served  Mean delay  Worst delay  Copies dropped
-    w       a      -77    4000  1332/1333   99.9%        3 ms         3 ms               0
-    y       c      -60   40000  8594/9500   90.4%      198 ms       312 ms               0
-    z       b      -55    8000  1897/1900   99.8%        3 ms         3 ms               0
-
-    HANDOVERS
-       Time  Tablet  From  Invited to  dBm  Busier load  Outcome    Joined  Took  Forwarded
-    2.204 s  w       a     c           -60   24% -> 10%  no answer  -          -          -
-    4.208 s  y       b     c           -60  114% -> 95%  moved      c       2 ms        204
-
-    LEARNED
-    Point  Tablet  Refusals  Left alone until
-    a      w              1            12.4 s
-
-    POINTS
-    Point  Tablets  Peak load  Final load  Airtime used  Reboots
-    a            1        24%         24%         15.8%        0
-    b            1       114%         19%         44.1%        0
-    c            1        95%         95%         15.7%        0
-
-    LOAD OVER TIME
-    Point  0.5 s  1.0 s  1.5 s  2.0 s  2.5 s  3.0 s  3.5 s  4.0 s  4.5 s  5.0 s
-    a         0%     0%    10%    10%    24%    24%    24%    24%    24%    24%
-    b         0%     0%     0%     0%   114%   114%   114%   114%    19%    19%
-    c         0%     0%     0%     0%     0%     0%     0%     0%    95%    95%
-
-    """
-
-  check_output(input, expected)
-}
-
 test "a row counts the packets that follow a tablet after it has moved again" with scenarios {
   input = """
     \{"seconds": 3, "points": ["a", "b", "c"],
@@ -1615,3 +1222,77 @@ test "a row counts the packets that follow a tablet after it has moved again" wi
 
   check_output(input, expected)
 }
+
+const cases: [(Str, Str)] = embed "cases/"
+
+// A run of the command, with its exact answer. A file in cases/ has a section for each field that
+// isn't empty or 0, under a heading such as `--- input`. A blank line separates the sections.
+data Case {
+  arguments: Str = "",
+  files: List<(Str, [u8])> = [],
+  input: Str = "",
+  expected: CommandResult = CommandResult {},
+}
+
+fn Case.parse(text: Str) -> Case {
+  var case = Case {}
+  for section in text.trim_prefix("--- ").split_text("\n--- ") {
+    (heading, some(body)) = section.cut('\n') else panic("a heading has a line to itself")
+    match heading.words().list() {
+      ["arguments"] => case.arguments = body.trim()
+      ["file", name] => case.files.push((name, body.bytes))
+      ["input"] => case.input = body
+      ["exit", "code"] => case.expected.exit_code = body.trim().to_int() else panic("it's a number")
+      ["output"] => case.expected.stdout = body
+      ["error"] => case.expected.stderr = body
+      else => panic("a case has no section named {heading}")
+    }
+  }
+
+  case
+}
+
+fn check_case(name: Str) {
+  (_, text) = cases.first_where(((path, _)) => path == "{name}.txt")
+    else panic("there's no case named {name}")
+
+  case = Case.parse(text)
+  scenarios.run(main, autostart: false, files: case.files, () => {
+    expect run_command(case.arguments, input: case.input) == case.expected
+  })
+}
+
+const this_file: Str = embed "main.tests"
+
+test "every file in cases/ has a test below" {
+  (path, _) = each(cases)
+  expect this_file.contains(`check_case("` + path.trim_suffix(".txt") + `")`)
+}
+
+test "tablets leave a point that stays unplugged, even those that refuse invitations" {
+  check_case("outages/long-unplug")
+}
+
+test "tablets wait out a short outage" { check_case("outages/short-unplug") }
+
+test "unplugs that touch are one outage, and the point is back as soon as its wire is" {
+  check_case("outages/touching-unplugs")
+}
+
+test "nobody joins a point that starts without its wire" {
+  check_case("outages/start-without-wire")
+}
+
+test "nobody is invited to a neighbor that it would overload" {
+  check_case("limit/overloaded-neighbor")
+}
+
+test "a move may fill a neighbor to exactly 100%" { check_case("limit/exactly-full") }
+
+test "a move may not fill a neighbor to a hair over 100%" { check_case("limit/a-hair-over-full") }
+
+test "a weak tablet that's been agreed to still counts toward the limit of 100%" {
+  check_case("limit/agreed-weak-tablet-counts")
+}
+
+test "a slow wire delays a lesson, but takes nothing from it" { check_case("wire/slow-wire") }
