@@ -98,387 +98,6 @@ fn check_output(input: Str, expected: Str, options: Str = "") {
   })
 }
 
-test "the points of a channel share its airtime, with no invitations too" with scenarios {
-  input = """
-    \{"seconds": 5, "points": ["a", "b", "c"],
-     "channels": [\{"name": "1-east", "points": ["b", "a"]}],
-     "tablets": [
-       \{"name": "near", "count": 2, "demand_kbps": 20000, "signals_dbm": \{"a": -55}},
-       \{"name": "small", "demand_kbps": 1200, "signals_dbm": \{"a": -55}},
-       \{"name": "far", "demand_kbps": 9000, "signals_dbm": \{"b": -75}},
-       \{"name": "apart", "demand_kbps": 9000, "signals_dbm": \{"c": -75}}
-     ]}
-    """
-
-  expected = """
-    5 tablets and 3 points for 5 s, with seed 1.
-    Packets delivered: 14283 of 19732 (72.3%).
-    Handovers: none.
-
-    TABLETS
-    Tablet  Point  dBm  kbit/s    Packets  Served  Mean delay  Worst delay  Copies dropped
-    near-1  a      -55   20000  4540/6666   68.1%      639 ms      1275 ms               0
-    near-2  a      -55   20000  4540/6666   68.1%      639 ms      1275 ms               0
-    small   a      -55    1200    399/400   99.7%        3 ms         3 ms               0
-    far     b      -75    9000  1807/3000   60.2%      795 ms      1589 ms               0
-    apart   c      -75    9000  2997/3000   99.9%        3 ms         3 ms               0
-
-    HANDOVERS
-    None.
-
-    LEARNED
-    None.
-
-    POINTS
-    Point  Tablets  Peak load  Final load  Airtime used  Reboots
-    a            3        98%         98%         54.0%        0
-    b            1        54%         54%         25.8%        0
-    c            1        54%         54%         42.9%        0
-
-    CHANNELS
-    Channel  Points  Tablets  Peak load  Final load  Airtime used
-    1-east        2        4       152%        152%         79.9%
-
-    LOAD OVER TIME
-    Point  0.5 s  1.0 s  1.5 s  2.0 s  2.5 s  3.0 s  3.5 s  4.0 s  4.5 s  5.0 s
-    a         0%     0%    98%    98%    98%    98%    98%    98%    98%    98%
-    b         0%     0%    54%    54%    54%    54%    54%    54%    54%    54%
-    c         0%     0%    54%    54%    54%    54%    54%    54%    54%    54%
-
-    """
-
-  check_output(input, expected, options: "--no-invitations")
-}
-
-test "a channel counts a tablet once, as it leaves one of its points for another" with scenarios {
-  input = """
-    \{"seconds": 5, "points": ["a", "b"],
-     "channels": [\{"name": "1", "points": ["a", "b"]}],
-     "tablets": [
-       \{"name": "x", "demand_kbps": 1200, "signals_dbm": \{"a": -55, "b": -70},
-        "when_invited": "refuses"},
-       \{"name": "y", "demand_kbps": 2400, "signals_dbm": \{"b": -55}}
-     ],
-     "events": [
-       \{"type": "unplug", "at_ms": 2000, "point": "a", "for_ms": 10000}
-     ]}
-    """
-
-  expected = """
-    2 tablets and 2 points for 5 s, with seed 1.
-    Packets delivered: 1198 of 1200 (99.8%).
-    Handovers: 1 lost point, reconnected.
-
-    TABLETS
-    Tablet  Point  dBm  kbit/s  Packets  Served  Mean delay  Worst delay  Copies dropped
-    x       b      -70    1200  399/400   99.7%      316 ms      1546 ms               0
-    y       b      -55    2400  799/800   99.8%        3 ms         3 ms               0
-
-    HANDOVERS
-       Time  Tablet  From  Invited to  dBm  Busier load  Outcome                  Joined  Took  Forwarded
-    3.440 s  x       a     -             -            -  lost point, reconnected  b       2 ms          0
-
-    LEARNED
-    None.
-
-    POINTS
-    Point  Tablets  Peak load  Final load  Airtime used  Reboots
-    a            0         3%          0%          0.5%        0
-    b            2        10%         10%          7.0%        0
-
-    CHANNELS
-    Channel  Points  Tablets  Peak load  Final load  Airtime used
-    1             2        2        10%         10%          7.5%
-
-    LOAD OVER TIME
-    Point  0.5 s  1.0 s  1.5 s  2.0 s  2.5 s  3.0 s  3.5 s  4.0 s  4.5 s  5.0 s
-    a         0%     0%     3%     3%     3%     3%     3%     0%     0%     0%
-    b         0%     0%     6%     6%     6%     6%    10%    10%    10%    10%
-
-    """
-
-  check_output(input, expected)
-}
-
-test "a point can't be on two channels" with scenarios {
-  input = """
-    \{"seconds": 5, "points": ["hall", "library", "lab"],
-     "channels": [\{"name": "1", "points": ["hall", "library"]}, \{"name": "6", "points": ["library", "lab"]}],
-     "tablets": [
-       \{"name": "x", "demand_kbps": 1200, "signals_dbm": \{"hall": -55}}
-     ]}
-    """
-
-  stderr = "tablets: the point \"library\" is listed twice in the channels\n"
-  with_tool(() => {
-    expect run_command("", input: input) == CommandResult { exit_code: 1, stderr }
-  })
-}
-
-test "nobody is invited to an idle point whose channel has no room" with scenarios {
-  input = """
-    \{"seconds": 5, "points": ["a", "b", "c"],
-     "channels": [\{"name": "6", "points": ["b", "c"]}],
-     "tablets": [
-       \{"name": "x", "count": 5, "demand_kbps": 12000, "signals_dbm": \{"a": -55, "b": -60}},
-       \{"name": "next", "demand_kbps": 32000, "signals_dbm": \{"c": -55}}
-     ]}
-    """
-
-  expected = """
-    6 tablets and 3 points for 5 s, with seed 1.
-    Packets delivered: 24677 of 30666 (80.4%).
-    Handovers: none.
-
-    TABLETS
-    Tablet  Point  dBm  kbit/s      Packets  Served  Mean delay  Worst delay  Copies dropped
-    x-1     a      -55   12000    2805/4000   70.1%      598 ms      1194 ms               0
-    x-2     a      -55   12000    2804/4000   70.1%      598 ms      1195 ms               0
-    x-3     a      -55   12000    2804/4000   70.1%      599 ms      1195 ms               0
-    x-4     a      -55   12000    2804/4000   70.1%      599 ms      1195 ms               0
-    x-5     a      -55   12000    2804/4000   70.1%      599 ms      1195 ms               0
-    next    c      -55   32000  10656/10666   99.9%        3 ms         3 ms               0
-
-    HANDOVERS
-    None.
-
-    LEARNED
-    None.
-
-    POINTS
-    Point  Tablets  Peak load  Final load  Airtime used  Reboots
-    a            5       143%        143%         79.9%        0
-    b            0         0%          0%          0.0%        0
-    c            1        76%         76%         60.7%        0
-
-    CHANNELS
-    Channel  Points  Tablets  Peak load  Final load  Airtime used
-    6             2        1        76%         76%         60.7%
-
-    LOAD OVER TIME
-    Point  0.5 s  1.0 s  1.5 s  2.0 s  2.5 s  3.0 s  3.5 s  4.0 s  4.5 s  5.0 s
-    a         0%     0%   143%   143%   143%   143%   143%   143%   143%   143%
-    b         0%     0%     0%     0%     0%     0%     0%     0%     0%     0%
-    c         0%     0%    76%    76%    76%    76%    76%    76%    76%    76%
-
-    """
-
-  check_output(input, expected)
-}
-
-test "two points of a channel don't promise the same room" with scenarios {
-  input = """
-    \{"seconds": 5, "points": ["a", "b", "c", "d"],
-     "channels": [\{"name": "11", "points": ["c", "d"]}],
-     "tablets": [
-       \{"name": "x", "demand_kbps": 12000, "signals_dbm": \{"a": -55, "c": -60}},
-       \{"name": "left", "demand_kbps": 40000, "signals_dbm": \{"a": -55}},
-       \{"name": "y", "demand_kbps": 12000, "signals_dbm": \{"b": -55, "d": -60}},
-       \{"name": "right", "demand_kbps": 40000, "signals_dbm": \{"b": -55}},
-       \{"name": "there", "demand_kbps": 24000, "signals_dbm": \{"d": -55}}
-     ]}
-    """
-
-  expected = """
-    5 tablets and 4 points for 5 s, with seed 1.
-    Packets delivered: 39328 of 42666 (92.1%).
-    Handovers: 1 moved.
-
-    TABLETS
-    Tablet  Point  dBm  kbit/s      Packets  Served  Mean delay  Worst delay  Copies dropped
-    x       c      -60   12000    3996/4000   99.9%        3 ms         9 ms               0
-    left    a      -55   40000  13319/13333   99.8%        5 ms        29 ms               0
-    y       b      -55   12000    3996/4000   99.9%        3 ms         3 ms               0
-    right   b      -55   40000  10025/13333   75.1%      497 ms       992 ms               0
-    there   d      -55   24000    7992/8000   99.9%        3 ms         5 ms               0
-
-    HANDOVERS
-       Time  Tablet  From  Invited to  dBm  Busier load  Outcome  Joined  Took  Forwarded
-    1.104 s  x       a     c           -60  124% -> 95%  moved    c       2 ms          6
-
-    LEARNED
-    None.
-
-    POINTS
-    Point  Tablets  Peak load  Final load  Airtime used  Reboots
-    a            1       124%         95%         76.5%        0
-    b            2       124%        124%         79.9%        0
-    c            1        29%         29%         22.2%        0
-    d            1        57%         57%         45.5%        0
-
-    CHANNELS
-    Channel  Points  Tablets  Peak load  Final load  Airtime used
-    11            2        2        86%         86%         67.7%
-
-    LOAD OVER TIME
-    Point  0.5 s  1.0 s  1.5 s  2.0 s  2.5 s  3.0 s  3.5 s  4.0 s  4.5 s  5.0 s
-    a         0%     0%    95%    95%    95%    95%    95%    95%    95%    95%
-    b         0%     0%   124%   124%   124%   124%   124%   124%   124%   124%
-    c         0%     0%    29%    29%    29%    29%    29%    29%    29%    29%
-    d         0%     0%    57%    57%    57%    57%    57%    57%    57%    57%
-
-    """
-
-  check_output(input, expected)
-}
-
-test "a tablet is moved to another channel, and not to an idle point on its own" with scenarios {
-  input = """
-    \{"seconds": 5, "points": ["a", "b", "c"],
-     "channels": [\{"name": "6", "points": ["c"]}, \{"name": "1", "points": ["a", "b"]}],
-     "tablets": [
-       \{"name": "x", "demand_kbps": 5000, "signals_dbm": \{"a": -55, "b": -60, "c": -70}},
-       \{"name": "rest", "demand_kbps": 40000, "signals_dbm": \{"a": -55, "b": -60}}
-     ]}
-    """
-
-  expected = """
-    2 tablets and 3 points for 5 s, with seed 1.
-    Packets delivered: 14984 of 14999 (99.8%).
-    Handovers: 1 moved.
-
-    TABLETS
-    Tablet  Point  dBm  kbit/s      Packets  Served  Mean delay  Worst delay  Copies dropped
-    x       c      -70    5000    1665/1666   99.9%        3 ms         7 ms               0
-    rest    a      -55   40000  13319/13333   99.8%        3 ms        11 ms               0
-
-    HANDOVERS
-       Time  Tablet  From  Invited to  dBm  Busier load  Outcome  Joined  Took  Forwarded
-    1.104 s  x       a     c           -70  107% -> 95%  moved    c       2 ms          2
-
-    LEARNED
-    None.
-
-    POINTS
-    Point  Tablets  Peak load  Final load  Airtime used  Reboots
-    a            1       107%         95%         76.1%        0
-    b            0         0%          0%          0.0%        0
-    c            1        17%         17%         13.2%        0
-
-    CHANNELS
-    Channel  Points  Tablets  Peak load  Final load  Airtime used
-    6             1        1        17%         17%         13.2%
-    1             2        1       107%         95%         76.1%
-
-    LOAD OVER TIME
-    Point  0.5 s  1.0 s  1.5 s  2.0 s  2.5 s  3.0 s  3.5 s  4.0 s  4.5 s  5.0 s
-    a         0%     0%    95%    95%    95%    95%    95%    95%    95%    95%
-    b         0%     0%     0%     0%     0%     0%     0%     0%     0%     0%
-    c         0%     0%    17%    17%    17%    17%    17%    17%    17%    17%
-
-    """
-
-  check_output(input, expected)
-}
-
-test "a channel's load can call for a move that no point's would, and the first point makes it"
-    with scenarios {
-  input = """
-    \{"seconds": 5, "points": ["a", "b", "c"],
-     "channels": [\{"name": "1", "points": ["b", "a"]}],
-     "tablets": [
-       \{"name": "x", "demand_kbps": 7500, "signals_dbm": \{"a": -55, "c": -60}},
-       \{"name": "y", "demand_kbps": 7500, "signals_dbm": \{"b": -55, "c": -60}},
-       \{"name": "stays", "demand_kbps": 24000, "signals_dbm": \{"b": -55}},
-       \{"name": "there", "demand_kbps": 18000, "signals_dbm": \{"c": -55}}
-     ]}
-    """
-
-  expected = """
-    4 tablets and 3 points for 5 s, with seed 1.
-    Packets delivered: 18980 of 19000 (99.8%).
-    Handovers: 1 moved.
-
-    TABLETS
-    Tablet  Point  dBm  kbit/s    Packets  Served  Mean delay  Worst delay  Copies dropped
-    x       c      -60    7500  2497/2500   99.8%        3 ms         8 ms               0
-    y       b      -55    7500  2497/2500   99.8%        3 ms         3 ms               0
-    stays   b      -55   24000  7992/8000   99.9%        3 ms         4 ms               0
-    there   c      -55   18000  5994/6000   99.9%        3 ms         4 ms               0
-
-    HANDOVERS
-       Time  Tablet  From  Invited to  dBm  Busier load  Outcome  Joined  Took  Forwarded
-    1.104 s  x       a     c           -60   93% -> 75%  moved    c       2 ms          3
-
-    LEARNED
-    None.
-
-    POINTS
-    Point  Tablets  Peak load  Final load  Airtime used  Reboots
-    a            0        18%          0%          0.3%        0
-    b            2        75%         75%         59.8%        0
-    c            2        61%         61%         48.0%        0
-
-    CHANNELS
-    Channel  Points  Tablets  Peak load  Final load  Airtime used
-    1             2        2        93%         75%         60.1%
-
-    LOAD OVER TIME
-    Point  0.5 s  1.0 s  1.5 s  2.0 s  2.5 s  3.0 s  3.5 s  4.0 s  4.5 s  5.0 s
-    a         0%     0%     0%     0%     0%     0%     0%     0%     0%     0%
-    b         0%     0%    75%    75%    75%    75%    75%    75%    75%    75%
-    c         0%     0%    61%    61%    61%    61%    61%    61%    61%    61%
-
-    """
-
-  check_output(input, expected)
-}
-
-test "a tablet moves within a full channel, but only if it would cost less" with scenarios {
-  input = """
-    \{"seconds": 5, "points": ["a", "b"],
-     "channels": [\{"name": "1", "points": ["a", "b"]}],
-     "tablets": [
-       \{"name": "big", "count": 2, "demand_kbps": 22000, "signals_dbm": \{"a": -55}},
-       \{"name": "walker", "demand_kbps": 600, "signals_dbm": \{"a": -55, "b": -80},
-        "opens_at_ms": 1010},
-       \{"name": "level", "demand_kbps": 600, "signals_dbm": \{"a": -55, "b": -80},
-        "opens_at_ms": 1015}
-     ],
-     "events": [
-       \{"type": "walk", "at_ms": 500, "tablet": "walker", "signals_dbm": \{"a": -80, "b": -55}},
-       \{"type": "walk", "at_ms": 500, "tablet": "level", "signals_dbm": \{"a": -64, "b": -40}}
-     ]}
-    """
-
-  expected = """
-    4 tablets and 2 points for 5 s, with seed 1.
-    Packets delivered: 13996 of 15064 (92.9%).
-    Handovers: 1 moved.
-
-    TABLETS
-    Tablet  Point  dBm  kbit/s    Packets  Served  Mean delay  Worst delay  Copies dropped
-    big-1   a      -55   22000  6799/7333   92.7%      149 ms       291 ms               0
-    big-2   a      -55   22000  6799/7333   92.7%      149 ms       291 ms               0
-    walker  b      -55     600    199/199  100.0%        3 ms         4 ms               0
-    level   a      -64     600    199/199  100.0%        3 ms         3 ms               0
-
-    HANDOVERS
-       Time  Tablet  From  Invited to  dBm   Busier load  Outcome  Joined  Took  Forwarded
-    1.104 s  walker  a     b           -55  116% -> 107%  moved    b       2 ms          0
-
-    LEARNED
-    None.
-
-    POINTS
-    Point  Tablets  Peak load  Final load  Airtime used  Reboots
-    a            3       116%        106%         78.8%        0
-    b            1         1%          1%          1.1%        0
-
-    CHANNELS
-    Channel  Points  Tablets  Peak load  Final load  Airtime used
-    1             2        4       116%        107%         79.9%
-
-    LOAD OVER TIME
-    Point  0.5 s  1.0 s  1.5 s  2.0 s  2.5 s  3.0 s  3.5 s  4.0 s  4.5 s  5.0 s
-    a         0%     0%   106%   106%   106%   106%   106%   106%   106%   106%
-    b         0%     0%     1%     1%     1%     1%     1%     1%     1%     1%
-
-    """
-
-  check_output(input, expected)
-}
-
 test "tablets that walk next door follow, though their old point is under half full"
     with scenarios {
   input = """
@@ -1296,3 +915,33 @@ test "a weak tablet that's been agreed to still counts toward the limit of 100%"
 }
 
 test "a slow wire delays a lesson, but takes nothing from it" { check_case("wire/slow-wire") }
+
+test "the points of a channel share its airtime, with no invitations too" {
+  check_case("channels/shared-airtime")
+}
+
+test "a channel counts a tablet once, as it leaves one of its points for another" {
+  check_case("channels/counted-once")
+}
+
+test "a point can't be on two channels" { check_case("channels/point-listed-twice") }
+
+test "nobody is invited to an idle point whose channel has no room" {
+  check_case("channels/idle-point-on-full-channel")
+}
+
+test "two points of a channel don't promise the same room" {
+  check_case("channels/room-promised-once")
+}
+
+test "a tablet is moved to another channel, and not to an idle point on its own" {
+  check_case("channels/idle-point-on-own-channel")
+}
+
+test "a channel's load can call for a move that no point's would, and the first point makes it" {
+  check_case("channels/first-point-moves")
+}
+
+test "a tablet moves within a full channel, but only if it would cost less" {
+  check_case("channels/move-within-channel")
+}
