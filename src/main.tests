@@ -98,394 +98,6 @@ fn check_output(input: Str, expected: Str, options: Str = "") {
   })
 }
 
-test "tablets that walk next door follow, though their old point is under half full"
-    with scenarios {
-  input = """
-    \{"seconds": 20, "points": ["a", "b"],
-     "tablets": [
-       \{"name": "row", "count": 6, "demand_kbps": 500, "signals_dbm": \{"a": -55, "b": -81}}
-     ],
-     "events": [
-       \{"type": "walk", "at_ms": 2050, "tablet": "row", "signals_dbm": \{"a": -81, "b": -55}}
-     ]}
-    """
-
-  expected = """
-    6 tablets and 2 points for 20 s, with seed 1.
-    Packets delivered: 4746 of 4746 (100.0%).
-    Handovers: 6 moved.
-
-    TABLETS
-    Tablet  Point  dBm  kbit/s  Packets  Served  Mean delay  Worst delay  Copies dropped
-    row-1   b      -55     500  791/791  100.0%        3 ms         4 ms               0
-    row-2   b      -55     500  791/791  100.0%        3 ms         7 ms               0
-    row-3   b      -55     500  791/791  100.0%        4 ms         8 ms               0
-    row-4   b      -55     500  791/791  100.0%        3 ms        12 ms               0
-    row-5   b      -55     500  791/791  100.0%        3 ms        14 ms               0
-    row-6   b      -55     500  791/791  100.0%        3 ms        14 ms               0
-
-    HANDOVERS
-       Time  Tablet  From  Invited to  dBm  Busier load  Outcome  Joined  Took  Forwarded
-    2.204 s  row-1   a     b           -55   49% -> 41%  moved    b       2 ms          0
-    2.304 s  row-6   a     b           -55   41% -> 32%  moved    b       2 ms          0
-    2.404 s  row-5   a     b           -55   32% -> 24%  moved    b       2 ms          0
-    2.504 s  row-4   a     b           -55   24% -> 16%  moved    b       2 ms          0
-    2.604 s  row-3   a     b           -55    16% -> 8%  moved    b       2 ms          0
-    2.704 s  row-2   a     b           -55     8% -> 7%  moved    b       2 ms          1
-
-    LEARNED
-    None.
-
-    POINTS
-    Point  Tablets  Peak load  Final load  Airtime used  Reboots
-    a            0        49%          0%          1.2%        0
-    b            6         7%          7%          6.2%        0
-
-    LOAD OVER TIME
-    Point  2.0 s  4.0 s  6.0 s  8.0 s  10.0 s  12.0 s  14.0 s  16.0 s  18.0 s  20.0 s
-    a         7%     0%     0%     0%      0%      0%      0%      0%      0%      0%
-    b         0%     7%     7%     7%      7%      7%      7%      7%      7%      7%
-
-    """
-
-  check_output(input, expected)
-}
-
-test "with no invitations, weak tablets stay where they are" with scenarios {
-  input = """
-    \{"seconds": 5, "points": ["a", "b"],
-     "tablets": [
-       \{"name": "row", "count": 6, "demand_kbps": 500, "signals_dbm": \{"a": -55, "b": -81}}
-     ],
-     "events": [
-       \{"type": "walk", "at_ms": 2050, "tablet": "row", "signals_dbm": \{"a": -81, "b": -55}}
-     ]}
-    """
-
-  expected = """
-    6 tablets and 2 points for 5 s, with seed 1.
-    Packets delivered: 996 of 996 (100.0%).
-    Handovers: none.
-
-    TABLETS
-    Tablet  Point  dBm  kbit/s  Packets  Served  Mean delay  Worst delay  Copies dropped
-    row-1   a      -81     500  166/166  100.0%        3 ms         4 ms               0
-    row-2   a      -81     500  166/166  100.0%        5 ms         6 ms               0
-    row-3   a      -81     500  166/166  100.0%        6 ms         8 ms               0
-    row-4   a      -81     500  166/166  100.0%        8 ms        10 ms               0
-    row-5   a      -81     500  166/166  100.0%        9 ms        12 ms               0
-    row-6   a      -81     500  166/166  100.0%       11 ms        14 ms               0
-
-    HANDOVERS
-    None.
-
-    LEARNED
-    None.
-
-    POINTS
-    Point  Tablets  Peak load  Final load  Airtime used  Reboots
-    a            6        49%         49%         29.6%        0
-    b            0         0%          0%          0.0%        0
-
-    LOAD OVER TIME
-    Point  0.5 s  1.0 s  1.5 s  2.0 s  2.5 s  3.0 s  3.5 s  4.0 s  4.5 s  5.0 s
-    a         0%     0%     7%     7%    49%    49%    49%    49%    49%    49%
-    b         0%     0%     0%     0%     0%     0%     0%     0%     0%     0%
-
-    """
-
-  check_output(input, expected, options: "--no-invitations")
-}
-
-test "a tablet is weak below -75 dBm, and needs a neighbor at -75 or better" with scenarios {
-  input = """
-    \{"seconds": 5, "points": ["a", "b"],
-     "tablets": [
-       \{"name": "fine", "demand_kbps": 600, "signals_dbm": \{"a": -55}},
-       \{"name": "weak", "demand_kbps": 600, "signals_dbm": \{"a": -55}},
-       \{"name": "far", "demand_kbps": 600, "signals_dbm": \{"a": -55}},
-       \{"name": "just", "demand_kbps": 600, "signals_dbm": \{"a": -55}}
-     ],
-     "events": [
-       \{"type": "walk", "at_ms": 1550, "tablet": "fine", "signals_dbm": \{"a": -75, "b": -55}},
-       \{"type": "walk", "at_ms": 1550, "tablet": "weak", "signals_dbm": \{"a": -76, "b": -60}},
-       \{"type": "walk", "at_ms": 1550, "tablet": "far", "signals_dbm": \{"a": -80, "b": -76}},
-       \{"type": "walk", "at_ms": 1550, "tablet": "just", "signals_dbm": \{"a": -79, "b": -75}}
-     ]}
-    """
-
-  expected = """
-    4 tablets and 2 points for 5 s, with seed 1.
-    Packets delivered: 796 of 800 (99.5%).
-    Handovers: 2 moved.
-
-    TABLETS
-    Tablet  Point  dBm  kbit/s  Packets  Served  Mean delay  Worst delay  Copies dropped
-    fine    a      -75     600  199/200   99.5%        3 ms         3 ms               0
-    weak    b      -60     600  199/200   99.5%        3 ms         4 ms               0
-    far     a      -80     600  199/200   99.5%        4 ms         7 ms               0
-    just    b      -75     600  199/200   99.5%        4 ms        11 ms               0
-
-    HANDOVERS
-       Time  Tablet  From  Invited to  dBm  Busier load  Outcome  Joined  Took  Forwarded
-    1.704 s  just    a     b           -75   22% -> 17%  moved    b       2 ms          1
-    1.804 s  weak    a     b           -60   17% -> 13%  moved    b       2 ms          0
-
-    LEARNED
-    None.
-
-    POINTS
-    Point  Tablets  Peak load  Final load  Airtime used  Reboots
-    a            2        22%         13%          9.9%        0
-    b            2         5%          5%          3.2%        0
-
-    LOAD OVER TIME
-    Point  0.5 s  1.0 s  1.5 s  2.0 s  2.5 s  3.0 s  3.5 s  4.0 s  4.5 s  5.0 s
-    a         0%     0%     6%    13%    13%    13%    13%    13%    13%    13%
-    b         0%     0%     0%     5%     5%     5%     5%     5%     5%     5%
-
-    """
-
-  check_output(input, expected)
-}
-
-test "a weak tablet moves within a quiet channel, to the point where it costs least"
-    with scenarios {
-  input = """
-    \{"seconds": 5, "points": ["a", "b", "c"],
-     "channels": [\{"name": "6", "points": ["a", "b", "c"]}],
-     "tablets": [\{"name": "x", "demand_kbps": 1200, "signals_dbm": \{"a": -55}}],
-     "events": [
-       \{"type": "walk", "at_ms": 1550, "tablet": "x",
-        "signals_dbm": \{"a": -80, "b": -72, "c": -60}}
-     ]}
-    """
-
-  expected = """
-    1 tablet and 3 points for 5 s, with seed 1.
-    Packets delivered: 399 of 400 (99.7%).
-    Handovers: 1 moved.
-
-    TABLETS
-    Tablet  Point  dBm  kbit/s  Packets  Served  Mean delay  Worst delay  Copies dropped
-    x       c      -60    1200  399/400   99.7%        3 ms         4 ms               0
-
-    HANDOVERS
-       Time  Tablet  From  Invited to  dBm  Busier load  Outcome  Joined  Took  Forwarded
-    1.704 s  x       a     c           -60    19% -> 3%  moved    c       2 ms          0
-
-    LEARNED
-    None.
-
-    POINTS
-    Point  Tablets  Peak load  Final load  Airtime used  Reboots
-    a            0        19%          0%          0.6%        0
-    b            0         0%          0%          0.0%        0
-    c            1         3%          3%          1.8%        0
-
-    CHANNELS
-    Channel  Points  Tablets  Peak load  Final load  Airtime used
-    6             3        1        19%          3%          2.5%
-
-    LOAD OVER TIME
-    Point  0.5 s  1.0 s  1.5 s  2.0 s  2.5 s  3.0 s  3.5 s  4.0 s  4.5 s  5.0 s
-    a         0%     0%     3%     0%     0%     0%     0%     0%     0%     0%
-    b         0%     0%     0%     0%     0%     0%     0%     0%     0%     0%
-    c         0%     0%     0%     3%     3%     3%     3%     3%     3%     3%
-
-    """
-
-  check_output(input, expected)
-}
-
-test "a weak tablet that refuses or ignores an invitation stays, and gets the usual pause"
-    with scenarios {
-  input = """
-    \{"seconds": 15, "points": ["a", "b"],
-     "tablets": [
-       \{"name": "no", "demand_kbps": 600, "signals_dbm": \{"a": -55}, "when_invited": "refuses"},
-       \{"name": "mute", "demand_kbps": 300, "signals_dbm": \{"a": -55}, "when_invited": "ignores"}
-     ],
-     "events": [
-       \{"type": "walk", "at_ms": 1550, "tablet": "no", "signals_dbm": \{"a": -80, "b": -55}},
-       \{"type": "walk", "at_ms": 1550, "tablet": "mute", "signals_dbm": \{"a": -80, "b": -55}}
-     ]}
-    """
-
-  expected = """
-    2 tablets and 2 points for 15 s, with seed 1.
-    Packets delivered: 1048 of 1050 (99.8%).
-    Handovers: 2 refused; 2 no answer.
-
-    TABLETS
-    Tablet  Point  dBm  kbit/s  Packets  Served  Mean delay  Worst delay  Copies dropped
-    no      a      -80     600  699/700   99.8%        4 ms         6 ms               0
-    mute    a      -80     300  349/350   99.7%        3 ms         4 ms               0
-
-    HANDOVERS
-        Time  Tablet  From  Invited to  dBm  Busier load  Outcome    Joined  Took  Forwarded
-     1.704 s  no      a     b           -55    15% -> 5%  refused    -          -          -
-     1.804 s  mute    a     b           -55   15% -> 10%  no answer  -          -          -
-    11.809 s  no      a     b           -55    15% -> 5%  refused    -          -          -
-    12.009 s  mute    a     b           -55   15% -> 10%  no answer  -          -          -
-
-    LEARNED
-    Point  Tablet  Refusals  Left alone until
-    a      no             2            71.8 s
-    a      mute           2            72.2 s
-
-    POINTS
-    Point  Tablets  Peak load  Final load  Airtime used  Reboots
-    a            2        15%         15%         13.1%        0
-    b            0         0%          0%          0.0%        0
-
-    LOAD OVER TIME
-    Point  1.5 s  3.0 s  4.5 s  6.0 s  7.5 s  9.0 s  10.5 s  12.0 s  13.5 s  15.0 s
-    a         2%    15%    15%    15%    15%    15%     15%     15%     15%     15%
-    b         0%     0%     0%     0%     0%     0%      0%      0%      0%      0%
-
-    """
-
-  check_output(input, expected)
-}
-
-test "a tablet is weak only while its lesson is running" with scenarios {
-  input = """
-    \{"seconds": 5, "points": ["a", "b"],
-     "tablets": [
-       \{"name": "late", "demand_kbps": 1200, "signals_dbm": \{"a": -55}, "opens_at_ms": 3050},
-       \{"name": "done", "demand_kbps": 1200, "signals_dbm": \{"a": -55}, "closes_at_ms": 1500}
-     ],
-     "events": [
-       \{"type": "walk", "at_ms": 2050, "tablet": "late", "signals_dbm": \{"a": -80, "b": -55}},
-       \{"type": "walk", "at_ms": 2050, "tablet": "done", "signals_dbm": \{"a": -80, "b": -55}}
-     ]}
-    """
-
-  expected = """
-    2 tablets and 2 points for 5 s, with seed 1.
-    Packets delivered: 244 of 245 (99.5%).
-    Handovers: 1 moved.
-
-    TABLETS
-    Tablet  Point  dBm  kbit/s  Packets  Served  Mean delay  Worst delay  Copies dropped
-    late    b      -55    1200  194/195   99.4%        3 ms         4 ms               0
-    done    a      -80    1200    50/50  100.0%        3 ms         3 ms               0
-
-    HANDOVERS
-       Time  Tablet  From  Invited to  dBm  Busier load  Outcome  Joined  Took  Forwarded
-    3.104 s  late    a     b           -55    19% -> 3%  moved    b       2 ms          0
-
-    LEARNED
-    None.
-
-    POINTS
-    Point  Tablets  Peak load  Final load  Airtime used  Reboots
-    a            1        19%          0%          0.4%        0
-    b            1         3%          3%          1.0%        0
-
-    LOAD OVER TIME
-    Point  0.5 s  1.0 s  1.5 s  2.0 s  2.5 s  3.0 s  3.5 s  4.0 s  4.5 s  5.0 s
-    a         0%     0%     3%     0%     0%     0%     0%     0%     0%     0%
-    b         0%     0%     0%     0%     0%     0%     3%     3%     3%     3%
-
-    """
-
-  check_output(input, expected)
-}
-
-test "tablets that fell back on a distant point come home after a reboot" with scenarios {
-  input = """
-    \{"seconds": 6, "points": ["a", "b"],
-     "tablets": [
-       \{"name": "row", "count": 3, "demand_kbps": 600, "signals_dbm": \{"a": -55, "b": -79}}
-     ],
-     "events": [\{"type": "reboot", "at_ms": 1550, "point": "a", "for_ms": 2000}]}
-    """
-
-  expected = """
-    3 tablets and 2 points for 6 s, with seed 1.
-    Packets delivered: 747 of 750 (99.6%).
-    Handovers: 3 moved; 3 lost point, reconnected.
-
-    TABLETS
-    Tablet  Point  dBm  kbit/s  Packets  Served  Mean delay  Worst delay  Copies dropped
-    row-1   a      -55     600  249/250   99.6%       40 ms       559 ms               0
-    row-2   a      -55     600  249/250   99.6%       41 ms       560 ms               0
-    row-3   a      -55     600  249/250   99.6%       41 ms       561 ms               0
-
-    HANDOVERS
-       Time  Tablet  From  Invited to  dBm  Busier load  Outcome                  Joined  Took  Forwarded
-    2.012 s  row-1   a     -             -            -  lost point, reconnected  b       2 ms          0
-    2.012 s  row-2   a     -             -            -  lost point, reconnected  b       2 ms          0
-    2.012 s  row-3   a     -             -            -  lost point, reconnected  b       2 ms          0
-    3.704 s  row-1   b     a           -55   15% -> 10%  moved                    a       2 ms          0
-    3.804 s  row-3   b     a           -55    10% -> 5%  moved                    a       2 ms          0
-    3.904 s  row-2   b     a           -55     5% -> 4%  moved                    a       2 ms          0
-
-    LEARNED
-    None.
-
-    POINTS
-    Point  Tablets  Peak load  Final load  Airtime used  Reboots
-    a            3         4%          4%          1.9%        1
-    b            0        15%          0%          5.7%        0
-
-    LOAD OVER TIME
-    Point  0.6 s  1.2 s  1.8 s  2.4 s  3.0 s  3.6 s  4.2 s  4.8 s  5.4 s  6.0 s
-    a         0%     4%     0%     0%     0%     0%     4%     4%     4%     4%
-    b         0%     0%     0%    15%    15%    15%     0%     0%     0%     0%
-
-    """
-
-  check_output(input, expected)
-}
-
-test "a weak tablet whose move fails goes back, and is invited to the next best point"
-    with scenarios {
-  input = """
-    \{"seconds": 5, "points": ["a", "b", "c"],
-     "tablets": [\{"name": "x", "demand_kbps": 1200, "signals_dbm": \{"a": -55}}],
-     "events": [
-       \{"type": "walk", "at_ms": 1550, "tablet": "x", "signals_dbm": \{"a": -80, "b": -60, "c": -72},
-        "unheard_by": ["b"]}
-     ]}
-    """
-
-  expected = """
-    1 tablet and 3 points for 5 s, with seed 1.
-    Packets delivered: 399 of 400 (99.7%).
-    Handovers: 1 moved; 1 failed, went back.
-
-    TABLETS
-    Tablet  Point  dBm  kbit/s  Packets  Served  Mean delay  Worst delay  Copies dropped
-    x       c      -72    1200  399/400   99.7%        8 ms       197 ms               0
-
-    HANDOVERS
-       Time  Tablet  From  Invited to  dBm  Busier load  Outcome            Joined    Took  Forwarded
-    1.704 s  x       a     b           -60    19% -> 3%  failed, went back  a       202 ms          0
-    1.911 s  x       a     c           -72    19% -> 6%  moved              c         2 ms         18
-
-    LEARNED
-    None.
-
-    POINTS
-    Point  Tablets  Peak load  Final load  Airtime used  Reboots
-    a            0        19%          0%          4.3%        0
-    b            0         0%          0%          0.0%        0
-    c            1         6%          6%          3.6%        0
-
-    LOAD OVER TIME
-    Point  0.5 s  1.0 s  1.5 s  2.0 s  2.5 s  3.0 s  3.5 s  4.0 s  4.5 s  5.0 s
-    a         0%     0%     3%     0%     0%     0%     0%     0%     0%     0%
-    b         0%     0%     0%     0%     0%     0%     0%     0%     0%     0%
-    c         0%     0%     0%     6%     6%     6%     6%     6%     6%     6%
-
-    """
-
-  check_output(input, expected)
-}
-
 test "after a power cut, each class goes back to its own point" with scenarios {
   input = """
     \{"seconds": 10, "points": ["a", "b", "c"],
@@ -738,63 +350,6 @@ test "tablets that walk into range join the nearest point, whichever beacon come
   check_output(input, expected, "--no-invitations")
 }
 
-test "a weak tablet that ignores its invitation doesn't hold up an overloaded class"
-    with scenarios {
-  input = """
-    \{"seconds": 5, "points": ["a", "b", "c"],
-     "tablets": [
-       \{"name": "w", "count": 3, "demand_kbps": 30, "signals_dbm": \{"a": -55},
-        "when_invited": "ignores"},
-       \{"name": "y", "count": 4, "demand_kbps": 12000, "signals_dbm": \{"b": -55, "c": -60},
-        "opens_at_ms": 2150}
-     ],
-     "events": [
-       \{"type": "walk", "at_ms": 2050, "tablet": "w", "signals_dbm": \{"a": -77, "c": -60}}
-     ]}
-    """
-
-  expected = """
-    7 tablets and 3 points for 5 s, with seed 1.
-    Packets delivered: 11411 of 11430 (99.8%).
-    Handovers: 2 moved; 1 no answer.
-
-    TABLETS
-    Tablet  Point  dBm  kbit/s    Packets  Served  Mean delay  Worst delay  Copies dropped
-    w-1     a      -77      30       9/10   90.0%        3 ms         3 ms               0
-    w-2     a      -77      30       9/10   90.0%        3 ms         4 ms               0
-    w-3     a      -77      30       9/10   90.0%        4 ms         5 ms               0
-    y-1     c      -60   12000  2846/2850   99.8%        3 ms        15 ms               0
-    y-2     b      -55   12000  2846/2850   99.8%        3 ms        10 ms               0
-    y-3     b      -55   12000  2846/2850   99.8%        3 ms        10 ms               0
-    y-4     c      -60   12000  2846/2850   99.8%        3 ms        10 ms               0
-
-    HANDOVERS
-       Time  Tablet  From  Invited to  dBm  Busier load  Outcome    Joined  Took  Forwarded
-    2.204 s  w-1     a     c           -60     1% -> 0%  no answer  -          -          -
-    2.204 s  y-1     b     c           -60  114% -> 86%  moved      c       2 ms         12
-    2.304 s  y-4     b     c           -60   86% -> 57%  moved      c       2 ms          6
-
-    LEARNED
-    Point  Tablet  Refusals  Left alone until
-    a      w-1            1            12.4 s
-
-    POINTS
-    Point  Tablets  Peak load  Final load  Airtime used  Reboots
-    a            3         1%          1%          0.3%        0
-    b            2       114%         57%         33.6%        0
-    c            2        57%         57%         31.3%        0
-
-    LOAD OVER TIME
-    Point  0.5 s  1.0 s  1.5 s  2.0 s  2.5 s  3.0 s  3.5 s  4.0 s  4.5 s  5.0 s
-    a         0%     0%     0%     0%     1%     1%     1%     1%     1%     1%
-    b         0%     0%     0%     0%    57%    57%    57%    57%    57%    57%
-    c         0%     0%     0%     0%    57%    57%    57%    57%    57%    57%
-
-    """
-
-  check_output(input, expected)
-}
-
 test "a row counts the packets that follow a tablet after it has moved again" with scenarios {
   input = """
     \{"seconds": 3, "points": ["a", "b", "c"],
@@ -944,4 +499,36 @@ test "a channel's load can call for a move that no point's would, and the first 
 
 test "a tablet moves within a full channel, but only if it would cost less" {
   check_case("channels/move-within-channel")
+}
+
+test "tablets that walk next door follow, though their old point is under half full" {
+  check_case("weak/walk-next-door")
+}
+
+test "with no invitations, weak tablets stay where they are" { check_case("weak/no-invitations") }
+
+test "a tablet is weak below -75 dBm, and needs a neighbor at -75 or better" {
+  check_case("weak/threshold")
+}
+
+test "a weak tablet moves within a quiet channel, to the point where it costs least" {
+  check_case("weak/move-within-channel")
+}
+
+test "a weak tablet that refuses or ignores an invitation stays, and gets the usual pause" {
+  check_case("weak/refusals")
+}
+
+test "a tablet is weak only while its lesson is running" { check_case("weak/only-while-running") }
+
+test "tablets that fell back on a distant point come home after a reboot" {
+  check_case("weak/home-after-reboot")
+}
+
+test "a weak tablet whose move fails goes back, and is invited to the next best point" {
+  check_case("weak/failed-move")
+}
+
+test "a weak tablet that ignores its invitation doesn't hold up an overloaded class" {
+  check_case("weak/busy-class-not-held-up")
 }
