@@ -166,6 +166,12 @@ test "a weak tablet that's been agreed to still counts toward the limit of 100%"
 
 test "a slow wire delays a lesson, but takes nothing from it" { check_case("wire/slow-wire") }
 
+test "a wire of 101 ms allows no invitations" { check_case("wire/too-slow-for-invitations") }
+
+test "a scenario can be read from a file, and --seed chooses the faults of its bad network" {
+  check_case("wire/seed-on-a-bad-network")
+}
+
 test "the points of a channel share its airtime, with no invitations too" {
   check_case("channels/shared-airtime")
 }
@@ -194,6 +200,10 @@ test "a channel's load can call for a move that no point's would, and the first 
 
 test "a tablet moves within a full channel, but only if it would cost less" {
   check_case("channels/move-within-channel")
+}
+
+test "channels are reported in the order listed, and their points take turns in the scenario's" {
+  check_case("channels/listed-out-of-order")
 }
 
 test "tablets that walk next door follow, though their old point is under half full" {
@@ -228,6 +238,14 @@ test "a weak tablet that ignores its invitation doesn't hold up an overloaded cl
   check_case("weak/busy-class-not-held-up")
 }
 
+test "tablets that swap rooms stay on weak signals, as no one move would lower the busier load" {
+  check_case("weak/swapped-rooms")
+}
+
+test "a quiet channel's invitation stands after a busy channel's tablet got there first" {
+  check_case("weak/invitation-stands")
+}
+
 test "after a power cut, each class goes back to its own point" { check_case("search/power-cut") }
 
 test "a tablet doesn't wait for its own point if another is on the air" {
@@ -246,6 +264,18 @@ test "tablets that walk into range join the nearest point, whichever beacon come
   check_case("search/walk-into-range")
 }
 
+test "a second power cut, just as the tablets choose, leaves them in the wrong rooms" {
+  check_case("search/second-power-cut")
+}
+
 test "a row counts the packets that follow a tablet after it has moved again" {
   check_case("report/forwarded-after-second-move")
+}
+
+test "a row counts the packets forwarded for a tablet that's still searching" {
+  check_case("report/forwarded-while-searching")
+}
+
+test "a move ends at a third point if both of its own go down" {
+  check_case("report/move-ends-elsewhere")
 }
