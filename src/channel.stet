@@ -1,7 +1,7 @@
 // The points that share a radio channel, and what they have in common.
 import ./air { Air }
 import ./airtime { Load, Signal }
-import ./client { current_load, sum_of_current_costs }
+import ./client { served_load, sum_of_served_costs }
 import ./inbox { Packet }
 import ./point { Point }
 import ./protocol { ChannelId, Message, Outbox, PeerMessage, PointId, Session, TabletId, Uplink }
@@ -32,14 +32,14 @@ pub fn Channel.add(edit self, take point: Point) {
   compare_all_notes(edit @points, tablets)
 }
 
-pub spec fn Channel.sum_of_costs(self) -> Int {
-  @points.sum(point => sum_of_current_costs(point.clients))
+pub spec fn Channel.sum_of_served_costs(self) -> Int {
+  @points.sum(point => sum_of_served_costs(point.clients))
 }
 
-pub fn Channel.load(self) -> Load {
-  claim result == @sum_of_costs()
+pub fn Channel.served_load(self) -> Load {
+  claim result == @sum_of_served_costs()
 
-  @points.sum(point => current_load(point.clients))
+  @points.sum(point => served_load(point.clients))
 }
 
 // The tablet has moved on from just those points that know it by an older session than another
@@ -154,13 +154,13 @@ pub fn Channel.hear_peer(
   claim if message is :offer(offer) {
     out.since(old out) is [:peer(sender, to, :reply(reply))]
       and (sender, to, reply.move) == (@points[position].id, from, offer.move)
-      and reply.load >= @sum_of_costs()
+      and reply.load >= @sum_of_served_costs()
   }
 
   match message {
     :offer(offer) => {
       host = @points[position].id
-      reply = @reservations.consider(now, host, from, offer, @load())
+      reply = @reservations.consider(now, host, from, offer, @served_load())
       out.send(:peer(host, from, :reply(reply)))
     }
     :reply(reply) => @points[position].hear_reply(now, from, reply)
@@ -187,7 +187,7 @@ pub spec fn Channel.justifies(
   :down(from, _, :invitation(_)) = message else return true
   any point in @points {
     point.id == from
-      and point.steering.justifies(now, point.clients, @sum_of_costs(), channel_ids, message)
+      and point.steering.justifies(now, point.clients, @sum_of_served_costs(), channel_ids, message)
   }
 }
 
@@ -239,7 +239,7 @@ fn Channel.tick_points(edit self, now: Duration, edit out: Outbox) {
 fn Channel.transmit(edit self, now: Duration, edit out: Outbox) {
   claim out.adds_no_invitation(old out)
   claim every message in out.since(old out) { may_send(now, old @points, message) }
-  claim @sum_of_costs() == (old self).sum_of_costs()
+  claim @sum_of_served_costs() == (old self).sum_of_served_costs()
   claim @points.size == (old @points).size
   claim every position, was in old @points { @points[position].has_only_sent(was) }
 
@@ -259,11 +259,16 @@ fn Channel.steer(edit self, now: Duration, channel_ids: [ChannelId], edit out: O
   claim every message in out.since(old out) { may_send(now, old @points, message) }
 
   if @points.find_where(point => point.steering.is_moving()) is some(position) {
-    return @steer_point(now, position, Outlook { load: @load(), channel_ids }, edit out)
+    return @steer_point(
+      now,
+      position,
+      Outlook { served_load: @served_load(), channel_ids },
+      edit out,
+    )
   }
 
   if not @has_turn_to_give(now) { return }
-  outlook = Outlook { load: @load(), channel_ids }
+  outlook = Outlook { served_load: @served_load(), channel_ids }
   for _ in 0..@points.size {
     position = @next_turn
     @next_turn = (position + 1) % @points.size
@@ -284,9 +289,9 @@ fn Channel.steer_point(
     other == position or not point.steering.is_moving()
   }
 
-  proved require outlook.load == @sum_of_costs()
+  proved require outlook.served_load == @sum_of_served_costs()
   claim out.extends(old out) and have_same_radios(now, @points, old @points)
-  claim @sum_of_costs() == (old self).sum_of_costs()
+  claim @sum_of_served_costs() == (old self).sum_of_served_costs()
   claim every other, point in @points { other == position or not point.steering.is_moving() }
   claim every message in out.since(old out) { @justifies(now, outlook.channel_ids, message) }
   claim every message in out.since(old out) { may_send(now, old @points, message) }

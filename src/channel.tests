@@ -91,7 +91,7 @@ test "a tablet that several points know counts once, where it connected last" (s
     }
 
     latest = [0, 1, 2].filter_map(id => joins.last_where(join => join.1 == id)?.2)
-    expect channel.load() == latest.sum(signal => cost(12_000, signal))
+    expect channel.served_load() == latest.sum(signal => cost(12_000, signal))
   }
 }
 
@@ -103,9 +103,9 @@ test "a point that still knows a tablet counts it again, once the newer point ha
   channel.tick(981ms, channel_ids, edit out)
   channel.greet(990ms, 0, TabletId(1), session: 1)
   channel.tick(990ms, channel_ids, edit out)
-  expect channel.load() == 2 * 285_000
+  expect channel.served_load() == 2 * 285_000
   channel.tick(1_001ms, channel_ids, edit out)
-  expect channel.load() == 1_947_000 + 285_000
+  expect channel.served_load() == 1_947_000 + 285_000
 }
 
 // A swamped point offers a tablet that would cost 28.5%. Returns the answer and the load.

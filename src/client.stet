@@ -1,4 +1,8 @@
-// What a point knows about each tablet that it serves.
+// What a point knows about each of its tablets, and the two loads that they add up to.
+//
+// The *known load* counts all of them. It's a point's own figure in the report. The *served load*
+// leaves out those that have moved on to another point of the channel, so a channel's points can
+// add theirs up and count each tablet once. That's the channel's load, which decides every move.
 import ./airtime { Demand, Load, Signal, cost }
 import ./protocol { PointId, Session, Sighting, TabletId }
 import ./queue { Queue }
@@ -18,26 +22,25 @@ pub data Client {
 
 pub type Clients = Map<TabletId, Client>
 
-pub spec fn sum_of_costs(clients: Clients) -> Int {
+pub spec fn sum_of_known_costs(clients: Clients) -> Int {
   clients.values().sum(client => cost(client.demand, client.signal))
 }
 
-pub fn total_load(clients: Clients) -> Load {
-  claim result == sum_of_costs(clients)
+pub fn known_load(clients: Clients) -> Load {
+  claim result == sum_of_known_costs(clients)
 
   var load = 0
   for _, client in clients { load += cost(client.demand, client.signal) }
   load
 }
 
-// A point's part of its channel's load. A tablet counts only where it connected last.
-pub spec fn sum_of_current_costs(clients: Clients) -> Int {
+pub spec fn sum_of_served_costs(clients: Clients) -> Int {
   clients.values()
     .sum(client => if client.has_moved_on { 0 } else { cost(client.demand, client.signal) })
 }
 
-pub fn current_load(clients: Clients) -> Load {
-  claim result == sum_of_current_costs(clients)
+pub fn served_load(clients: Clients) -> Load {
+  claim result == sum_of_served_costs(clients)
 
   var load = 0
   for _, client in clients {

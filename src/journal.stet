@@ -65,7 +65,7 @@ pub fn Service.mean_delay_ms(self) -> Int? {
   if @delivered > 0 { @total_delay_ms / @delivered } else { none }
 }
 
-// What one point did.
+// What one point did. The loads are its known loads.
 pub data Usage {
   airtime_micros: Int = 0,
   peak_load: Load = 0,
@@ -74,7 +74,7 @@ pub data Usage {
   refusals: Map<TabletId, Setback> = Map(),  // What it has learned by the end.
 }
 
-// The load of one of the channels that the scenario lists.
+// The served load of one of the channels that the scenario lists.
 pub data ChannelLoad { peak: Load = 0, latest: Load = 0 }
 
 pub data Journal {
@@ -98,17 +98,17 @@ pub fn Journal.of_run(scenario: Scenario) -> Journal {
       out = simulation.step()
       for note in out.notes { journal.record(now, note) }
       for id, edit usage in journal.points {
-        usage.peak_load = max(usage.peak_load, simulation.point(PointId(id)).load())
+        usage.peak_load = max(usage.peak_load, simulation.point(PointId(id)).known_load)
       }
 
       for id, edit load in journal.channels {
-        load.latest = simulation.channel_of(scenario.channels[id].points[0]).load()
+        load.latest = simulation.channel_of(scenario.channels[id].points[0]).served_load()
         load.peak = max(load.peak, load.latest)
       }
     }
 
     for id, edit usage in journal.points {
-      usage.load_samples.push(simulation.point(PointId(id)).load())
+      usage.load_samples.push(simulation.point(PointId(id)).known_load)
     }
   }
 

@@ -1,6 +1,6 @@
 // The rules that an access point follows.
 import ./airtime { Load, Signal, cost }
-import ./client { Client, Clients, sum_of_costs, sum_of_current_costs, total_load }
+import ./client { Client, Clients, sum_of_known_costs, sum_of_served_costs, known_load }
 import ./inbox { Packet }
 import ./protocol { Hello, Outbox, PointId, Reply, Session, Status, TabletId, Uplink }
 import ./steering { Outlook, Steering }
@@ -25,20 +25,19 @@ pub type Point {
   pub readonly id: PointId,
   pub readonly steering: Steering,
   pub readonly clients: Clients = Map(),
-  known_load: Load = 0,  // The journal reads this at every tick.
+  // It's kept up to date, as the journal reads it at every tick.
+  pub readonly known_load: Load = 0,
   departures: Map<TabletId, Departure> = Map(),
   next_beacon_at: Duration = 0s,
   next_status_at: Duration = 0s,
   off_air_from: Duration? = 0s,  // It's none while the wire is in. A point boots off the air.
 }
   claim @steering.point == @id
-  claim @known_load == sum_of_costs(@clients)
+  claim @known_load == sum_of_known_costs(@clients)
 
 pub fn Point.new(id: PointId) -> Point { Point { id, steering: Steering.new(id) } }
 
 pub fn Point.reboot(edit self) { self = Point { id: @id, steering: @steering.after_reboot() } }
-
-pub fn Point.load(self) -> Load { @known_load }
 
 // Call this at every tick, before the point hears or sends anything.
 pub fn Point.sense_wire(edit self, now: Duration, has_wire: Bool) {
@@ -214,7 +213,7 @@ pub fn Point.tick(edit self, now: Duration, edit out: Outbox) -> List<TabletId> 
 pub fn Point.steer(edit self, now: Duration, outlook: Outlook, edit out: Outbox) {
   claim out.extends(old out) and identical(self, Point { ..old self, steering: @steering })
   claim every message in out.since(old out) {
-    @steering.justifies(now, @clients, outlook.load, outlook.channel_ids, message)
+    @steering.justifies(now, @clients, outlook.served_load, outlook.channel_ids, message)
   }
 
   @steering.tick(now, @clients, outlook, edit out)
@@ -229,7 +228,7 @@ fn Point.forget_silent_tablets(edit self, now: Duration) -> List<TabletId> {
   silent =
     @clients.filter_map((tablet, client) => if is_silent(now, client) { tablet } else { none })
   @clients.retain((_, client) => not is_silent(now, client))
-  @known_load = total_load(@clients)
+  @known_load = known_load(@clients)
   silent
 }
 
@@ -286,8 +285,8 @@ pub spec fn Point.differs_only_in_clients(self, earlier: Point) -> Bool {
 // Nothing has changed but its tablets' queues and turns.
 pub spec fn Point.has_only_sent(self, earlier: Point) -> Bool {
   @differs_only_in_clients(earlier)
-    and sum_of_costs(@clients) == sum_of_costs(earlier.clients)
-    and sum_of_current_costs(@clients) == sum_of_current_costs(earlier.clients)
+    and sum_of_known_costs(@clients) == sum_of_known_costs(earlier.clients)
+    and sum_of_served_costs(@clients) == sum_of_served_costs(earlier.clients)
     and @clients.size == earlier.clients.size
     and every tablet, was in earlier.clients {
       @clients.get(tablet) is some(client)

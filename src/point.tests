@@ -60,7 +60,7 @@ test "a point welcomes a tablet and counts its load, but ignores an older sessio
   expect point.hear(0s, :hello(Hello { ..greeting, session: 2 }))
     == [:down(here, tablet, :welcome(2))]
   expect point.hear(0s, :hello(Hello { ..greeting, demand: 9 })) == []
-  expect point.load() == 28_500
+  expect point.known_load == 28_500
 }
 
 test "each hello replaces the signals that the point knew, in the same session or a new one" {
@@ -77,7 +77,7 @@ test "each hello replaces the signals that the point knew, in the same session o
   }
 
   point.hear_tablet(100ms, tablet, -82, :hello(hello), edit out)
-  expect point.load() == 194_700 and point.clients[tablet].signals == hello.signals
+  expect point.known_load == 194_700 and point.clients[tablet].signals == hello.signals
 }
 
 test "a point sends what it holds, and tells the server what it lacks" {
@@ -104,7 +104,7 @@ test "a point forgets a tablet after a second of silence" {
   point.sends(980ms)
   expect point.clients.has(tablet)
   point.sends(1s)
-  expect point.clients.is_empty() and point.load() == 0
+  expect point.clients.is_empty() and point.known_load == 0
 }
 
 test "a point hands over a queue, and then forwards late packets for a while" {

@@ -48,7 +48,8 @@ pub data Status {
 
 pub data Offer { move: MoveId, tablet: TabletId, estimate: Estimate }
 
-// `load` counts the other tablets that the neighbor has agreed to take, but not this one.
+// `load` is the served load of the neighbor's channel, plus the other tablets that it has agreed to
+// take. It doesn't count this one.
 pub data Reply { move: MoveId, is_accepted: Bool, load: Load }
 
 // By wire, from one point to another.

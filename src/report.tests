@@ -44,7 +44,10 @@ fn Log.of_run(scenario: Scenario) -> Log {
       log.delays[Int(tablet)].push(ms - due_ms(scenario.tablets[Int(tablet)], packet.number))
     }
 
-    for id, edit loads in log.loads { loads.push(log.trial.simulation.point(PointId(id)).load()) }
+    for id, edit loads in log.loads {
+      loads.push(log.trial.simulation.point(PointId(id)).known_load)
+    }
+
     for id, channel in scenario.channels { log.channel_loads[id].push(load_of(log.trial, channel)) }
   }
 

@@ -38,13 +38,13 @@ pub fn Reservations.consider(
   host: PointId,
   source: PointId,
   offer: Offer,
-  client_load: Load,
+  served_load: Load,
 ) -> Reply {
-  claim result.move == offer.move and result.load >= client_load
+  claim result.move == offer.move and result.load >= served_load
 
   // The reply counts every other tablet that's been agreed to, whichever channel it's from.
   claim result.load
-    == client_load
+    == served_load
       + (old @by_move).values()
         .filter(earlier => now < earlier.until and earlier.tablet != offer.tablet)
         .sum(earlier => cost(earlier.estimate.demand, earlier.estimate.target_signal))
@@ -69,7 +69,7 @@ pub fn Reservations.consider(
 
   @by_move.retain((_, reservation) => now < reservation.until)
   others = @by_move.values().filter(reservation => reservation.tablet != offer.tablet)
-  load = client_load + others.sum(reservation => reservation.load())
+  load = served_load + others.sum(reservation => reservation.load())
 
   // Such a move only lowers the load, so it needs no room.
   if offer.estimate.is_within_channel { return Reply { move: offer.move, is_accepted: true, load } }

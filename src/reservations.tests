@@ -21,7 +21,7 @@ fn Reservations.reply(
   move: Int,
 ) -> (Bool, Int) {
   offer = Offer { move: MoveId(move), tablet: TabletId(tablet), estimate }
-  reply = @consider(now, here, source, offer, client_load: 1_000)
+  reply = @consider(now, here, source, offer, served_load: 1_000)
   (reply.is_accepted, reply.load)
 }
 
@@ -60,11 +60,11 @@ test "every reply counts each other tablet that may still come, and no more" (st
     match step {
       :offer(source, move, is_busy) => {
         tablet = tablet_of(source, move)
-        client_load = if is_busy { 900_000 } else { 1_000 }
+        served_load = if is_busy { 900_000 } else { 1_000 }
         offer = Offer { move: MoveId(move), tablet, estimate }
-        reply = reservations.consider(now, here, PointId(source), offer, client_load)
+        reply = reservations.consider(now, here, PointId(source), offer, served_load)
         coming = agreed_at.keys().map(((s, m)) => tablet_of(s, m)).filter(other => other != tablet)
-        expect Set.of(coming).size * 285_000 <= reply.load - client_load <= coming.size * 285_000
+        expect Set.of(coming).size * 285_000 <= reply.load - served_load <= coming.size * 285_000
         expect reply.is_accepted == (reply.load + 285_000 + 20_000 <= 600_000)
         if reply.is_accepted { agreed_at[(source, move)] = now }
       }
@@ -95,7 +95,7 @@ test "a move within the channel is agreed however full that is, and reserves not
   }
 
   offer = Offer { move: MoveId(1), tablet: TabletId(1), estimate: within }
-  expect reservations.consider(0s, here, west, offer, client_load: 2_000_000).is_accepted
+  expect reservations.consider(0s, here, west, offer, served_load: 2_000_000).is_accepted
   expect reservations.reply(0s, east, tablet: 2, move: 1) == (true, 1_000)
 }
 

@@ -123,7 +123,7 @@ test "a point knows that its tablet has arrived at another on the channel, even 
   var trial = Trial.run(Scenario { ..scenario, duration: 607ms })
   source = trial.simulation.point(PointId(0))
   expect source.clients.has(TabletId(0)) and not source.steering.is_moving()
-  expect trial.simulation.channel_of(PointId(0)).load() == 973_500 + 142_500
+  expect trial.simulation.channel_of(PointId(0)).served_load() == 973_500 + 142_500
   for _ in 0..1_000 {
     expect not trial.step().messages.any(message => {
       message is :down(from, to, _) and (from, to) == (PointId(0), TabletId(0))

@@ -42,8 +42,8 @@ data Move {
   stage: Stage,
 }
 
-// What a point knows beyond its own tablets: its channel's load, and each point's channel.
-pub data Outlook { load: Load, channel_ids: [ChannelId] }
+// What a point knows beyond its own tablets: its channel's served load, and each point's channel.
+pub data Outlook { served_load: Load, channel_ids: [ChannelId] }
 
 data Candidate { tablet: TabletId, target: PointId, estimate: Estimate }
 
@@ -73,7 +73,7 @@ pub spec fn Steering.justifies(
   self,
   now: Duration,
   clients: Clients,
-  channel_load: Int,
+  served_load: Int,
   channel_ids: [ChannelId],
   message: Message,
 ) -> Bool {
@@ -93,7 +93,7 @@ pub spec fn Steering.justifies(
     and estimate.source_signal == client.signal
     and estimate.target_signal == sighting.signal
     and now - sighting.at < 300ms
-    and estimate.source_load == channel_load
+    and estimate.source_load == served_load
     and estimate.is_within_channel
       == (channel_ids.get(Int(invitation.target)) == channel_ids.get(Int(from)))
     and (estimate.is_within_channel or estimate.target_load == neighbor_load)
@@ -126,7 +126,7 @@ pub fn Steering.tick(
 ) {
   claim out.extends(old out)
   claim every message in out.since(old out) {
-    @justifies(now, clients, outlook.load, outlook.channel_ids, message)
+    @justifies(now, clients, outlook.served_load, outlook.channel_ids, message)
   }
 
   claim @replies == old @replies
@@ -195,9 +195,9 @@ fn Steering.plan_move(
     demand: client.demand,
     source_signal: client.signal,
     target_signal: sighting.signal,
-    source_load: outlook.load,
+    source_load: outlook.served_load,
     target_load: if is_within_channel {
-      outlook.load - cost(client.demand, client.signal)
+      outlook.served_load - cost(client.demand, client.signal)
     } else {
       neighbor_load
     },

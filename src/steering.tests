@@ -1,4 +1,4 @@
-import ./client { current_load }
+import ./client { served_load }
 import ./protocol { Message, Sighting }
 
 const here = PointId(0)
@@ -33,7 +33,7 @@ fn summarize(message: Message) -> Sent {
 fn Steering.tick_alone(edit self, now: Duration, clients: Clients, edit out: Outbox) {
   if @is_moving() or @wants_a_turn(now) {
     channel_ids = List.filled_by(62, id => ChannelId(id))
-    @tick(now, clients, Outlook { load: current_load(clients), channel_ids }, edit out)
+    @tick(now, clients, Outlook { served_load: served_load(clients), channel_ids }, edit out)
   }
 }
 
