@@ -8,7 +8,13 @@ import ./protocol { TabletId }
 pub const tick = 1ms
 
 // `sender` is a position in the channel's list of points.
-pub data Transmission { sender: Size, tablet: TabletId, packet: Packet, micros: Int, turn: Int }
+pub data Transmission {
+  sender: Size,
+  tablet: TabletId,
+  packet: Packet,
+  micros: Int,
+  place_in_line: Int,
+}
 
 // It's from a point on the air, to a tablet that connected there last, and is charged by its
 // signal.
@@ -20,11 +26,11 @@ spec fn Transmission.is_proper(self, now: Duration, points: [Point]) -> Bool {
     and @micros == packet_micros(client.signal)
 }
 
-// This is start-time fair queuing. A tablet's turn is put back by the airtime that it uses, and one
-// that was idle rejoins the line at the current turn, with nothing saved up.
+// This is start-time fair queuing. A tablet's place in the line is put back by the microseconds
+// that it uses, and one that was idle rejoins from the front of the line, with nothing saved up.
 pub type Air {
   spent: Size = 0,  // The microseconds that have gone toward a packet that isn't finished.
-  current_turn: Int = 0,
+  front_of_line: Int = 0,
 }
   claim @spent < 1_947  // No more can be saved up than the slowest packet takes.
 
@@ -36,7 +42,7 @@ pub fn Air.transmit(edit self, now: Duration, edit points: [Point]) -> List<Tran
   claim result.sum(sent => sent.micros) + @spent <= old @spent + 1000
   claim every sent in result { sent.is_proper(now, old points) }
 
-  // Only the tablets' queues and turns change.
+  // Only the tablets' queues and places in the line change.
   claim every position, was in old points { points[position].has_only_sent(was) }
 
   var finished = List<Transmission>()
@@ -45,12 +51,12 @@ pub fn Air.transmit(edit self, now: Duration, edit points: [Point]) -> List<Tran
     if next.micros > @spent { return finished }
     @spent -= next.micros
 
-    @current_turn = max(@current_turn, next.turn)
+    @front_of_line = max(@front_of_line, next.place_in_line)
     points[next.sender].mark_sent(
       now,
       next.tablet,
       next.packet,
-      next_turn: @current_turn + next.micros,
+      place_in_line: @front_of_line + next.micros,
     )
     finished.push(next)
   }
@@ -63,15 +69,15 @@ pub fn Air.transmit(edit self, now: Duration, edit points: [Point]) -> List<Tran
 fn next_in_line(now: Duration, points: [Point]) -> Transmission? {
   claim if result is some(sent) { sent.is_proper(now, points) }
 
-  var next: Transmission? = none, earliest_turn = Int.max_value()
+  var next: Transmission? = none, earliest_place = Int.max_value()
   for sender, point in points {
     if not point.is_on_air(now) { continue }
     for tablet, client in point.clients {
-      if client.turn < earliest_turn and client.queue.next_to_send(now) is some(packet) {
+      if client.place_in_line < earliest_place and client.queue.next_to_send(now) is some(packet) {
         if client.has_moved_on { continue }
         micros = packet_micros(client.signal)
-        next = Transmission { sender, tablet, packet, micros, turn: client.turn }
-        earliest_turn = client.turn
+        next = Transmission { sender, tablet, packet, micros, place_in_line: client.place_in_line }
+        earliest_place = client.place_in_line
       }
     }
   }

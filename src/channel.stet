@@ -73,7 +73,7 @@ fn compare_notes(edit points: [Point], tablet: TabletId) {
   claim agree_on(points, tablet)
   claim every position, was in old points { points[position].has_only_overheard(was, tablet) }
 
-  var newest: Session = 0, turn = 0
+  var newest: Session = 0, place_in_line = 0
   for position, point in points {
     invariant every other in points[..position] { not other.knows_newer(tablet, newest) }
     invariant newest == 0
@@ -81,10 +81,10 @@ fn compare_notes(edit points: [Point], tablet: TabletId) {
 
     client = point.clients.get(tablet) else continue
     newest = max(newest, client.session)
-    turn = max(turn, client.turn)
+    place_in_line = max(place_in_line, client.place_in_line)
   }
 
-  for edit point in points { point.overhear(tablet, newest, turn) }
+  for edit point in points { point.overhear(tablet, newest, place_in_line) }
 }
 
 fn compare_all_notes(edit points: [Point], tablets: [TabletId]) {

@@ -16,7 +16,7 @@ pub data Client {
   queue: Queue = Queue.new(),
   joined_at: Duration = 0s,
   awaited: List<PointId> = [],  // The points that have yet to hand over its queue.
-  turn: Int = 0,                // Its place in the line for airtime.
+  place_in_line: Int = 0,       // The lowest gets airtime first.
   has_moved_on: Bool = false,   // Another point on the channel knows it by a newer session.
 }
 

@@ -1,6 +1,6 @@
 // The rules that an access point follows.
 import ./airtime { Load, Signal, cost }
-import ./client { Client, Clients, sum_of_known_costs, sum_of_served_costs, known_load }
+import ./client { Client, Clients, known_load, sum_of_known_costs, sum_of_served_costs }
 import ./inbox { Packet }
 import ./protocol { Hello, Outbox, PointId, Reply, Session, Status, TabletId, Uplink }
 import ./steering { Outlook, Steering }
@@ -234,24 +234,24 @@ fn Point.forget_silent_tablets(edit self, now: Duration) -> List<TabletId> {
 
 fn is_silent(now: Duration, client: Client) -> Bool { now - client.heard_at >= client_timeout }
 
-// `newest` is the tablet's newest session on this channel, and `turn` its place in the line.
-pub fn Point.overhear(edit self, tablet: TabletId, newest: Session, turn: Int) {
+// `newest` is the tablet's newest session on this channel.
+pub fn Point.overhear(edit self, tablet: TabletId, newest: Session, place_in_line: Int) {
   claim @has_only_overheard(old self, tablet)
   claim if @clients.get(tablet) is some(client) { client.has_moved_on == (client.session < newest) }
 
   edit client = @clients.get(tablet) else return
   client.has_moved_on = client.session < newest
-  client.turn = turn
+  client.place_in_line = place_in_line
 }
 
-// Nothing has changed but whether that tablet has moved on, and its turn.
+// Nothing has changed but whether that tablet has moved on, and its place in the line.
 pub spec fn Point.has_only_overheard(self, earlier: Point, tablet: TabletId) -> Bool {
   @differs_only_in_clients(earlier) and every id: TabletId {
     if id == tablet and earlier.clients.get(id) is some(was) {
       @clients.get(id) is some(client) and identical(client, Client {
         ..was,
         has_moved_on: client.has_moved_on,
-        turn: client.turn,
+        place_in_line: client.place_in_line,
       })
     } else {
       identical(@clients.get(id), earlier.clients.get(id))
@@ -270,11 +270,17 @@ pub spec fn Point.knows_newer(self, tablet: TabletId, session: Session) -> Bool 
 }
 
 // The channel decides when each packet is sent.
-pub fn Point.mark_sent(edit self, now: Duration, tablet: TabletId, packet: Packet, next_turn: Int) {
+pub fn Point.mark_sent(
+  edit self,
+  now: Duration,
+  tablet: TabletId,
+  packet: Packet,
+  place_in_line: Int,
+) {
   claim @has_only_sent(old self)
 
   edit client = @clients[tablet]
-  client.turn = next_turn
+  client.place_in_line = place_in_line
   client.queue.mark_sent(now, packet)
 }
 
@@ -282,15 +288,18 @@ pub spec fn Point.differs_only_in_clients(self, earlier: Point) -> Bool {
   identical(self, Point { ..earlier, clients: @clients, known_load: @known_load })
 }
 
-// Nothing has changed but its tablets' queues and turns.
+// Nothing has changed but its tablets' queues and places in the line.
 pub spec fn Point.has_only_sent(self, earlier: Point) -> Bool {
   @differs_only_in_clients(earlier)
     and sum_of_known_costs(@clients) == sum_of_known_costs(earlier.clients)
     and sum_of_served_costs(@clients) == sum_of_served_costs(earlier.clients)
     and @clients.size == earlier.clients.size
     and every tablet, was in earlier.clients {
-      @clients.get(tablet) is some(client)
-        and identical(client, Client { ..was, queue: client.queue, turn: client.turn })
+      @clients.get(tablet) is some(client) and identical(client, Client {
+        ..was,
+        queue: client.queue,
+        place_in_line: client.place_in_line,
+      })
     }
 }
 

@@ -46,7 +46,7 @@ fn fair_shares(class: Class) -> List<Int> {
   shares
 }
 
-// Two seconds of lesson have had time to cross the wire, and 10ms to wait for their turn.
+// Two seconds of lesson have had time to cross the wire, and 10ms to wait for airtime.
 // With `places`, the tablets are spread over three points that share a channel.
 fn check_fair_shares(class: Class, wire: Wire, seed: Int, places: [Place; 4]? = none) {
   var scenario =
