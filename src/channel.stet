@@ -3,8 +3,8 @@ import ./air { Air }
 import ./airtime { Load, Signal }
 import ./client { served_load, sum_of_served_costs }
 import ./inbox { Packet }
-import ./point { Point }
-import ./protocol { ChannelId, Message, Outbox, PeerMessage, PointId, Session, TabletId, Uplink }
+import ./point { Point, agree_on, compare_all_notes, still_agree }
+import ./protocol { ChannelId, Message, Outbox, PeerMessage, PointId, TabletId, Uplink }
 import ./reservations { Reservations }
 import ./steering { Outlook }
 
@@ -40,63 +40,6 @@ pub fn Channel.served_load(self) -> Load {
   claim result == @sum_of_served_costs()
 
   @points.sum(point => served_load(point.clients))
-}
-
-// The tablet has moved on from just those points that know it by an older session than another
-// does.
-spec fn agree_on(points: [Point], tablet: TabletId) -> Bool {
-  every point in points {
-    if point.clients.get(tablet) is some(client) {
-      client.has_moved_on == any other in points { other.knows_newer(tablet, client.session) }
-    }
-  }
-}
-
-// What one point learns of some tablets doesn't bear on the others.
-proof fn still_agree(points: [Point], earlier: [Point], changed: Size, tablets: [TabletId]) {
-  require points.size == earlier.size and changed < points.size
-  require every position, point in points {
-    position == changed or identical(point, earlier[position])
-  }
-
-  require every tablet: TabletId { agree_on(earlier, tablet) }
-  require every tablet: TabletId {
-    tablets.has(tablet) or points[changed].knows_as_before(earlier[changed], tablet)
-  }
-
-  claim every tablet: TabletId { tablets.has(tablet) or agree_on(points, tablet) }
-}
-
-// The points overhear one another, so they know at once where a tablet connected last. Call this
-// whenever one of them gets a new session from the tablet, or drops it.
-fn compare_notes(edit points: [Point], tablet: TabletId) {
-  claim agree_on(points, tablet)
-  claim every position, was in old points { points[position].has_only_overheard(was, tablet) }
-
-  var newest: Session = 0, place_in_line = 0
-  for position, point in points {
-    invariant every other in points[..position] { not other.knows_newer(tablet, newest) }
-    invariant newest == 0
-      or any other in points[..position] { other.clients.get(tablet)?.session == newest }
-
-    client = point.clients.get(tablet) else continue
-    newest = max(newest, client.session)
-    place_in_line = max(place_in_line, client.place_in_line)
-  }
-
-  for edit point in points { point.overhear(tablet, newest, place_in_line) }
-}
-
-fn compare_all_notes(edit points: [Point], tablets: [TabletId]) {
-  proved require every tablet: TabletId { tablets.has(tablet) or agree_on(points, tablet) }
-  claim every tablet: TabletId { agree_on(points, tablet) }
-  claim every position, was in old points { points[position].differs_only_in_clients(was) }
-
-  for done, next in tablets {
-    invariant every tablet: TabletId { tablets[done..].has(tablet) or agree_on(points, tablet) }
-
-    compare_notes(edit points, next)
-  }
 }
 
 pub fn Channel.reboot(edit self, position: Size) {

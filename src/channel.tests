@@ -1,6 +1,6 @@
 import ./airtime { cost }
 import ./plan { Estimate }
-import ./protocol { Hello, MoveId, Offer }
+import ./protocol { Hello, MoveId, Offer, Session }
 
 const walker = TabletId(0)
 const channel_ids = [ChannelId(0); 3]

@@ -1,4 +1,6 @@
 // The rules that an access point follows.
+part overhearing
+
 import ./airtime { Load, Signal, cost }
 import ./client { Client, Clients, known_load, sum_of_known_costs, sum_of_served_costs }
 import ./inbox { Packet }
@@ -233,41 +235,6 @@ fn Point.forget_silent_tablets(edit self, now: Duration) -> List<TabletId> {
 }
 
 fn is_silent(now: Duration, client: Client) -> Bool { now - client.heard_at >= client_timeout }
-
-// `newest` is the tablet's newest session on this channel.
-pub fn Point.overhear(edit self, tablet: TabletId, newest: Session, place_in_line: Int) {
-  claim @has_only_overheard(old self, tablet)
-  claim if @clients.get(tablet) is some(client) { client.has_moved_on == (client.session < newest) }
-
-  edit client = @clients.get(tablet) else return
-  client.has_moved_on = client.session < newest
-  client.place_in_line = place_in_line
-}
-
-// Nothing has changed but whether that tablet has moved on, and its place in the line.
-pub spec fn Point.has_only_overheard(self, earlier: Point, tablet: TabletId) -> Bool {
-  @differs_only_in_clients(earlier) and every id: TabletId {
-    if id == tablet and earlier.clients.get(id) is some(was) {
-      @clients.get(id) is some(client) and identical(client, Client {
-        ..was,
-        has_moved_on: client.has_moved_on,
-        place_in_line: client.place_in_line,
-      })
-    } else {
-      identical(@clients.get(id), earlier.clients.get(id))
-    }
-  }
-}
-
-// It knows the tablet by the same session, and whether that has moved on hasn't changed.
-pub spec fn Point.knows_as_before(self, earlier: Point, tablet: TabletId) -> Bool {
-  @clients.get(tablet)?.session == earlier.clients.get(tablet)?.session
-    and @clients.get(tablet)?.has_moved_on == earlier.clients.get(tablet)?.has_moved_on
-}
-
-pub spec fn Point.knows_newer(self, tablet: TabletId, session: Session) -> Bool {
-  @clients.get(tablet) is some(client) and client.session > session
-}
 
 // The channel decides when each packet is sent.
 pub fn Point.mark_sent(
