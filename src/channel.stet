@@ -1,4 +1,5 @@
-// The points that share a radio channel, and what they have in common.
+// The points that share a radio channel. It passes their messages on, and ticks what they have in
+// common: the airtime, the reservations and the turns.
 import ./air { Air }
 import ./airtime { Load, Signal }
 import ./client { served_load, sum_of_served_costs }
@@ -7,6 +8,7 @@ import ./point { Point, agree_on, compare_all_notes, still_agree }
 import ./protocol { ChannelId, Message, Outbox, PeerMessage, PointId, TabletId, Uplink }
 import ./reservations { Reservations }
 import ./steering { Outlook }
+import ./turns { Turns, make_one_move_at_most, only_move_on_air }
 
 // Its methods name a point by its position in `points`.
 pub type Channel {
@@ -14,10 +16,9 @@ pub type Channel {
   air: Air = Air.new(),
   reservations: Reservations = Reservations.new(),
   is_steering: Bool,
-  next_turn: Size = 0,  // The position of the point that's next to look for a move.
+  turns: Turns = Turns.new(),
 }
-  // The points make one move at a time between them.
-  claim @points.count(point => point.steering.is_moving()) <= 1
+  claim make_one_move_at_most(@points)
 
   // A tablet that several of them know counts, and is served, only where it connected last.
   claim every tablet: TabletId { agree_on(@points, tablet) }
@@ -147,12 +148,6 @@ spec fn have_same_radios(now: Duration, points: [Point], earlier: [Point]) -> Bo
   }
 }
 
-spec fn only_move_on_air(now: Duration, points: [Point]) -> Bool {
-  every point in points {
-    if point.steering.is_moving() { point.is_on_air(now) }
-  }
-}
-
 // A point that's down is off the air and has no tablets, so it does nothing here.
 pub fn Channel.tick(edit self, now: Duration, channel_ids: [ChannelId], edit out: Outbox) {
   claim out.extends(old out)
@@ -193,56 +188,12 @@ fn Channel.transmit(edit self, now: Duration, edit out: Outbox) {
   }
 }
 
-// When any of the points wants a turn, they each get one, from the first to the last. A turn lasts
-// until the point's move ends, or takes no time if it has none to make.
 fn Channel.steer(edit self, now: Duration, channel_ids: [ChannelId], edit out: Outbox) {
   proved require only_move_on_air(now, @points)
   claim out.extends(old out) and have_same_radios(now, @points, old @points)
   claim every message in out.since(old out) { @justifies(now, channel_ids, message) }
   claim every message in out.since(old out) { may_send(now, old @points, message) }
 
-  if @points.find_where(point => point.steering.is_moving()) is some(position) {
-    return @steer_point(
-      now,
-      position,
-      Outlook { served_load: @served_load(), channel_ids },
-      edit out,
-    )
-  }
-
-  if not @has_turn_to_give(now) { return }
-  outlook = Outlook { served_load: @served_load(), channel_ids }
-  for _ in 0..@points.size {
-    position = @next_turn
-    @next_turn = (position + 1) % @points.size
-    if @points[position].is_on_air(now) { @steer_point(now, position, outlook, edit out) }
-    if @points[position].steering.is_moving() or not @has_turn_to_give(now) { return }
-  }
-}
-
-fn Channel.steer_point(
-  edit self,
-  now: Duration,
-  position: Size,
-  outlook: Outlook,
-  edit out: Outbox,
-) {
-  proved require position < @points.size and @points[position].is_on_air(now)
-  proved require every other, point in @points {
-    other == position or not point.steering.is_moving()
-  }
-
-  proved require outlook.served_load == @sum_of_served_costs()
-  claim out.extends(old out) and have_same_radios(now, @points, old @points)
-  claim @sum_of_served_costs() == (old self).sum_of_served_costs()
-  claim every other, point in @points { other == position or not point.steering.is_moving() }
-  claim every message in out.since(old out) { @justifies(now, outlook.channel_ids, message) }
-  claim every message in out.since(old out) { may_send(now, old @points, message) }
-  claim @points[position].steering.is_moving() or out.adds_no_invitation(old out)
-
-  @points[position].steer(now, outlook, edit out)
-}
-
-fn Channel.has_turn_to_give(self, now: Duration) -> Bool {
-  @next_turn > 0 or @points.any(point => point.is_on_air(now) and point.steering.wants_a_turn(now))
+  if not @turns.has_work(now, @points) { return }  // Adding up the load takes time.
+  @turns.tick(now, edit @points, Outlook { served_load: @served_load(), channel_ids }, edit out)
 }

@@ -213,7 +213,7 @@ pub fn Point.tick(edit self, now: Duration, edit out: Outbox) -> List<TabletId> 
 }
 
 pub fn Point.steer(edit self, now: Duration, outlook: Outlook, edit out: Outbox) {
-  claim out.extends(old out) and identical(self, Point { ..old self, steering: @steering })
+  claim out.extends(old out) and @differs_only_in_steering(old self)
   claim every message in out.since(old out) {
     @steering.justifies(now, @clients, outlook.served_load, outlook.channel_ids, message)
   }
@@ -236,40 +236,6 @@ fn Point.forget_silent_tablets(edit self, now: Duration) -> List<TabletId> {
 
 fn is_silent(now: Duration, client: Client) -> Bool { now - client.heard_at >= client_timeout }
 
-// The channel decides when each packet is sent.
-pub fn Point.mark_sent(
-  edit self,
-  now: Duration,
-  tablet: TabletId,
-  packet: Packet,
-  place_in_line: Int,
-) {
-  claim @has_only_sent(old self)
-
-  edit client = @clients[tablet]
-  client.place_in_line = place_in_line
-  client.queue.mark_sent(now, packet)
-}
-
-pub spec fn Point.differs_only_in_clients(self, earlier: Point) -> Bool {
-  identical(self, Point { ..earlier, clients: @clients, known_load: @known_load })
-}
-
-// Nothing has changed but its tablets' queues and places in the line.
-pub spec fn Point.has_only_sent(self, earlier: Point) -> Bool {
-  @differs_only_in_clients(earlier)
-    and sum_of_known_costs(@clients) == sum_of_known_costs(earlier.clients)
-    and sum_of_served_costs(@clients) == sum_of_served_costs(earlier.clients)
-    and @clients.size == earlier.clients.size
-    and every tablet, was in earlier.clients {
-      @clients.get(tablet) is some(client) and identical(client, Client {
-        ..was,
-        queue: client.queue,
-        place_in_line: client.place_in_line,
-      })
-    }
-}
-
 fn Point.announce_clients(self, now: Duration, edit out: Outbox) {
   claim out.adds_nothing_for_tablets(old out)
 
@@ -291,4 +257,42 @@ fn status(tablet: TabletId, client: Client) -> Status {
     missing: client.queue.missing(),
     end: client.queue.end(),
   }
+}
+
+// The channel decides when each packet is sent.
+pub fn Point.mark_sent(
+  edit self,
+  now: Duration,
+  tablet: TabletId,
+  packet: Packet,
+  place_in_line: Int,
+) {
+  claim @has_only_sent(old self)
+
+  edit client = @clients[tablet]
+  client.place_in_line = place_in_line
+  client.queue.mark_sent(now, packet)
+}
+
+pub spec fn Point.differs_only_in_steering(self, earlier: Point) -> Bool {
+  identical(self, Point { ..earlier, steering: @steering })
+}
+
+pub spec fn Point.differs_only_in_clients(self, earlier: Point) -> Bool {
+  identical(self, Point { ..earlier, clients: @clients, known_load: @known_load })
+}
+
+// Nothing has changed but its tablets' queues and places in the line.
+pub spec fn Point.has_only_sent(self, earlier: Point) -> Bool {
+  @differs_only_in_clients(earlier)
+    and sum_of_known_costs(@clients) == sum_of_known_costs(earlier.clients)
+    and sum_of_served_costs(@clients) == sum_of_served_costs(earlier.clients)
+    and @clients.size == earlier.clients.size
+    and every tablet, was in earlier.clients {
+      @clients.get(tablet) is some(client) and identical(client, Client {
+        ..was,
+        queue: client.queue,
+        place_in_line: client.place_in_line,
+      })
+    }
 }
