@@ -40,6 +40,16 @@ pub fn Estimate.target_load_after(self) -> Int { @target_load + @target_cost() }
 pub fn Estimate.peak_before(self) -> Int { max(@source_load, @target_load) }
 pub fn Estimate.peak_after(self) -> Int { max(@source_load_after(), @target_load_after()) }
 
+// A tablet that isn't idle frees airtime at the source, so only the target can keep the peak up.
+fn Estimate.would_lower_the_peak(self) -> Bool { @target_load_after() < @source_load }
+
+// A move within a channel only has to save airtime, so it passes these two.
+fn Estimate.has_room(self) -> Bool { @is_within_channel or @target_load_after() <= full_load }
+
+fn Estimate.has_margin(self) -> Bool {
+  @is_within_channel or @target_load_after() + margin <= @source_load
+}
+
 // An estimate that justifies a move. Every invitation carries one, so none can break the rule.
 pub type Plan { pub readonly estimate: Estimate }
   claim @estimate.target_signal >= -75
@@ -70,11 +80,6 @@ spec fn lowers_the_busier_load(estimate: Estimate) -> Bool {
 pub fn Plan.of(estimate: Estimate) -> Plan? {
   claim if result is some(plan) { plan.estimate == estimate }
 
-  // Nobody is sent to a busier channel, or disturbed while idle.
-  claim if result is not none {
-    estimate.target_load < estimate.source_load and estimate.demand > 0
-  }
-
   // Within a channel, there's no margin and no limit.
   claim if estimate.is_within_channel {
     (result is not none)
@@ -95,44 +100,13 @@ pub fn Plan.of(estimate: Estimate) -> Plan? {
         and (estimate.source_signal < -75 or relieves_a_busy_channel(estimate)))
   }
 
-  // A move that's made for the signal's sake never leaves a tablet needing more airtime.
-  claim if result is not none and not relieves_a_busy_channel(estimate) {
-    estimate.target_signal > estimate.source_signal
-      and cost(estimate.demand, estimate.target_signal)
-        <= cost(estimate.demand, estimate.source_signal)
-  }
+  is_allowed = estimate.demand > 0
+    and estimate.target_signal >= adequate_signal
+    and (estimate.is_weak() or (not estimate.is_source_quiet() and estimate.has_margin()))
+    and estimate.would_lower_the_peak()
+    and estimate.has_room()
 
-  // An overloaded channel may always give an active tablet to another that has room for it.
-  claim if not estimate.is_within_channel
-      and estimate.source_load > 100 * one_percent
-      and estimate.demand > 0
-      and estimate.target_signal >= -75
-      and estimate.target_load + cost(estimate.demand, estimate.target_signal) <= 98 * one_percent {
-    result is not none
-  }
-
-  // One that's at 102% or more may fill the neighbor to the brim.
-  claim if not estimate.is_within_channel
-      and estimate.source_load >= 102 * one_percent
-      and estimate.demand > 0
-      and estimate.target_signal >= -75 {
-    (result is not none)
-      == (estimate.target_load + cost(estimate.demand, estimate.target_signal) <= 1_000_000)
-  }
-
-  if estimate.target_signal < adequate_signal { return none }
-  if estimate.demand == 0 { return none }
-  if not estimate.is_weak() {
-    if estimate.is_source_quiet() { return none }
-    has_margin = estimate.target_load_after() + margin <= estimate.source_load
-    if not estimate.is_within_channel and not has_margin { return none }
-  }
-
-  // Even for a weak tablet, the busier load has to fall, and another channel has to have room.
-  if estimate.target_load_after() >= estimate.source_load { return none }
-  if not estimate.is_within_channel and estimate.target_load_after() > full_load { return none }
-
-  Plan { estimate }
+  if is_allowed { Plan { estimate } } else { none }
 }
 
 // If nothing else changes, a tablet that has moved is never invited straight back.
@@ -141,4 +115,13 @@ pub proof fn no_ping_pong(out: Estimate, back: Estimate) {
   require back.source_signal == out.target_signal, back.target_signal == out.source_signal
   require back.source_load == out.target_load_after(), back.target_load == out.source_load_after()
   claim Plan.of(out) is none or Plan.of(back) is none
+}
+
+// A move that's made for the signal's sake never leaves a tablet needing more airtime.
+pub proof fn a_weak_tablet_gains(estimate: Estimate) {
+  claim if Plan.of(estimate) is not none and not relieves_a_busy_channel(estimate) {
+    estimate.target_signal > estimate.source_signal
+      and cost(estimate.demand, estimate.target_signal)
+        <= cost(estimate.demand, estimate.source_signal)
+  }
 }

@@ -9,7 +9,7 @@ const crowded = Estimate {
 
 fn is_allowed(estimate: Estimate) -> Bool { Plan.of(estimate) is not none }
 
-test "the peak is the busier point's load" {
+test "the peak is the busier channel's load" {
   expect crowded.peak_before() == 900_000 and crowded.peak_after() == 871_500
   expect Estimate { ..crowded, target_load: 808_400 }.peak_after() == 880_000
 }
@@ -19,7 +19,7 @@ test "the signal has to be -75 dBm or better" {
   expect not is_allowed(Estimate { ..crowded, target_signal: -76 })
 }
 
-test "the neighbor has to end up two points below the source's load" {
+test "the neighbor has to end up two percentage points below the source's load" {
   expect is_allowed(Estimate { ..crowded, target_load: 808_400 })
   expect not is_allowed(Estimate { ..crowded, target_load: 808_401 })
   expect not is_allowed(Estimate { ..crowded, target_load: 900_000 })
@@ -31,7 +31,7 @@ test "the neighbor may end up exactly full, and no more" {
   expect not is_allowed(Estimate { ..swamped, target_load: 928_401 })
 }
 
-test "a point that's at most half full keeps its tablets" {
+test "a channel that's at most half full keeps a tablet that isn't weak" {
   expect is_allowed(Estimate { ..crowded, source_load: 500_001 })
   expect not is_allowed(Estimate { ..crowded, source_load: 500_000 })
 }

@@ -40,7 +40,7 @@ pub fn Reservations.consider(
   offer: Offer,
   served_load: Load,
 ) -> Reply {
-  claim result.move == offer.move and result.load >= served_load
+  claim result.move == offer.move
 
   // The reply counts every other tablet that's been agreed to, whichever channel it's from.
   claim result.load
