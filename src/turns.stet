@@ -15,7 +15,7 @@ pub fn Turns.new() -> Turns { Turns {} }
 
 // If this is false, `tick` would do nothing.
 pub fn Turns.has_work(self, now: Duration, points: [Point]) -> Bool {
-  points.any(point => point.steering.is_moving()) or @has_turn_to_give(now, points)
+  @next is not none or points.any(point => point.steering.is_moving() or wants_a_turn(now, point))
 }
 
 // Carries on with the move that's under way, or else gives out turns until a point starts one.
@@ -45,8 +45,11 @@ pub fn Turns.tick(
 }
 
 fn Turns.has_turn_to_give(self, now: Duration, points: [Point]) -> Bool {
-  @next is not none
-    or points.any(point => point.is_on_air(now) and point.steering.wants_a_turn(now))
+  @next is not none or points.any(point => wants_a_turn(now, point))
+}
+
+fn wants_a_turn(now: Duration, point: Point) -> Bool {
+  point.is_on_air(now) and point.steering.wants_a_turn(now)
 }
 
 fn steer(now: Duration, edit points: [Point], position: Size, outlook: Outlook, edit out: Outbox) {
