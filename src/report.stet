@@ -91,13 +91,21 @@ fn handover_row(scenario: Scenario, handover: Handover) -> List<Text> {
 
   row.push(handover.outcome().text)
   if handover.progress is :joined(point, took) {
-    row.append([point_name(scenario, point), "{took.ms()} ms", "{handover.forwarded}"])
+    row.append([point_name(scenario, point), "{took.ms()} ms"])
   } else {
     row.grow_by(2, blank)
-    row.push(if handover.forwarded > 0 { "{handover.forwarded}" } else { blank })
   }
 
+  row.push(forwarded_cell(handover))
   row
+}
+
+// Once the tablet has joined a point, the count is part of the outcome, so it's shown even if
+// it's 0. Until then it's blank, like Joined and Took. But the old point may forward packets for a
+// tablet that never gets its welcome, and those have to show in the row too (rule 6).
+fn forwarded_cell(handover: Handover) -> Text {
+  has_count = handover.progress is :joined(_, _) or handover.forwarded > 0
+  if has_count { "{handover.forwarded}" } else { blank }
 }
 
 fn refusal_section(scenario: Scenario, journal: Journal) -> Text {

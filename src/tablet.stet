@@ -60,7 +60,9 @@ pub fn Tablet.receive(edit self, now: Duration, from: PointId, frame: Downlink, 
   // An invitation changes nothing in a tablet that refuses or ignores it.
   claim if frame is :invitation(_) and old @attitude != :accepts { identical(self, old self) }
 
-  if @link?.point != from { return }  // The tablet's radio is on another channel.
+  // It only takes frames from the point that it's with or is joining, even if others share the
+  // channel.
+  if @link?.point != from { return }
   match frame {
     :welcome(session) => if session == @session { @accept_welcome(now, edit out) }
     :packet(packet) => @accept_packet(from, packet, edit out)
@@ -161,8 +163,12 @@ fn Tablet.best_point(self, now: Duration) -> PointId? {
       }
   }
 
-  heard = @signals(now, beacon_timeout).entry_list()
-  heard.min_by(entry => (@failed_at.get(entry.key) else 0s, -entry.value.signal))?.key
+  heard = @signals(now, beacon_timeout)
+  if heard.is_empty() { return none }
+  var untried = heard.entry_list()
+  untried.retain(entry => not @failed_at.has(entry.key))
+  if untried.is_empty() { return heard.keys().min_by(point => @failed_at[point]) }
+  untried.min_by(entry => -entry.value.signal)?.key
 }
 
 fn Tablet.signals(self, now: Duration, lifetime: Duration) -> Map<PointId, Sighting> {
