@@ -1,6 +1,6 @@
 // Whatever goes wrong, each tablet ends up with one point and its whole lesson.
 import ./airtime { Signal }
-import ./network { Conditions, Position }
+import ./network { Conditions }
 import ./protocol { PointId, TabletId }
 import ./scenario { Change, Scenario, TabletSetup }
 import ./trial { Trial, event, position, pupil, school }
@@ -103,17 +103,17 @@ test "however long a tablet has searched, it joins a point soon after that can h
   wait_ms: Millisecond,
 ) {
   set_time_limit(120s)
-  var scenario = school([pupil(0, [])]), place = Position { signals: Map() }, now = 0s
+  var scenario = school([pupil(0, [])]), now = 0s
+  var signals: [Signal?; 3] = [none; 3]
   for id in [0, 1, 2].sorted_by(id => points[id].from_ms) {
     now = points[id].from_ms * 1ms
-    place.signals[PointId(id)] = points[id].signal
-    place.unheard_by.push(PointId(id))
-    scenario.events.push(event(now, :walk(TabletId(0), place)))
+    signals[id] = points[id].signal
+    scenario.events.push(event(now, :walk(TabletId(0), position(signals, unheard_by: [0, 1, 2]))))
   }
 
   now += 250ms + wait_ms * 1ms
-  place.unheard_by.retain(point => point != PointId(helper))
-  scenario.events.push(event(now, :walk(TabletId(0), place)))
+  unheard_by = [0, 1, 2].filter(id => id != helper)
+  scenario.events.push(event(now, :walk(TabletId(0), position(signals, unheard_by))))
   scenario.duration = now + 600ms
   expect Trial.run(scenario).places() == [helper]
 }

@@ -1,4 +1,5 @@
 import ./inbox { Packet }
+import ./trial { position }
 
 const tablet = TabletId(0)
 const near = PointId(0)
@@ -37,19 +38,18 @@ test "a bad wire loses, repeats and reorders" {
 
 test "the radio only carries frames within range, and a path may be one way" {
   var network = Network.new(3, Conditions {}, 1)
-  signals = Map<PointId, Signal>.of_pairs([(near, -50), (deaf, -70)])
-  network.place(tablet, Position { signals, unheard_by: [deaf] })
+  network.place(tablet, position([-50, -70], unheard_by: [Int(deaf)]))
   expect [near, deaf, far].map(point => network.carry_down(point, tablet)) == [true, true, false]
   expect [near, deaf, far].map(point => network.carry_up(tablet, point)) == [-50, none, none]
   expect network.carry_beacon(deaf) == [(tablet, -70)]
 
-  network.place(tablet, Position { signals: Map() })
+  network.place(tablet, position([]))
   expect network.carry_beacon(deaf) == [] and network.signal(tablet, near) is none
 }
 
 test "a jammed radio carries nothing" {
   var network = Network.new(1, Conditions { radio_loss_percent: 100 }, 1)
-  network.place(tablet, Position { signals: Map.of_pairs([(near, -50)]) })
+  network.place(tablet, position([-50]))
   expect network.carry_beacon(near) == [] and network.carry_up(tablet, near) is none
   expect not network.carry_down(near, tablet)
 }

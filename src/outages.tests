@@ -3,7 +3,7 @@ import ./airtime { Signal }
 import ./protocol { PointId }
 import ./scenario { Change, Scenario, TabletSetup }
 import ./tablet { Attitude }
-import ./trial { Trial, event, pupil, school }
+import ./trial { Trial, event, in_range, pupil, school }
 
 const troubled = PointId(0)
 
@@ -18,8 +18,11 @@ test "within 2s of losing its wire, a point has lost its tablets to others, and 
   unplugged_ms: Millisecond,
 ) {
   set_time_limit(120s)
-  tablets = List.filled(2, pupil(12_000, [-50, -60, -64]))
-    + others.map(other => TabletSetup { ..pupil(600, other.signals), attitude: other.attitude })
+  tablets = List.filled(2, pupil(12_000, [-50, -60, -64])) + others.map(other => TabletSetup {
+    ..pupil(600, in_range(other.signals)),
+    attitude: other.attitude,
+  })
+
   unplugged_at = unplugged_ms * 1ms
   events = [event(unplugged_at, :unplug(troubled, 1h))]
   var trial = Trial.run(Scenario { ..school(tablets, unplugged_at + 2s), is_steering, events })

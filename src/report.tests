@@ -1,5 +1,5 @@
 // Compares the printed report with figures that are worked out afresh from a log of the whole run.
-import ./airtime { cost }
+import ./airtime { Signal, cost }
 import ./plan { Estimate }
 import ./protocol { Invitation, MoveId, Note, TabletId }
 import ./scenario { ChannelSetup, Event }
@@ -294,9 +294,12 @@ test "each row counts its own move's packets, however soon the tablet moves agai
   for hop in hops {
     at += 500ms + hop.pause_ms * 1ms
     nearest = (nearest + if hop.is_back { 2 } else { 1 }) % 3
-    var place = position(if hop.hears_others { [-81, -81, -81] } else { [] })
-    place.signals[PointId(nearest)] = -60
-    if hop.is_unheard and hop.hears_others { place.unheard_by = [PointId(nearest)] }
+    var signals: [Signal?; 3] = if hop.hears_others { [-81; 3] } else { [none; 3] }
+    signals[nearest] = -60
+    place = position(
+      signals,
+      unheard_by: if hop.is_unheard and hop.hears_others { [nearest] } else { [] },
+    )
     scenario.events.push(event(at, :walk(TabletId(0), place)))
   }
 

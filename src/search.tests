@@ -3,12 +3,13 @@ import ./airtime { Signal }
 import ./network { Position }
 import ./protocol { PointId, TabletId }
 import ./scenario { Change, Event, Scenario, TabletSetup }
-import ./trial { Trial, event, pupil, school }
+import ./trial { Trial, event, position, pupil, school }
 
 fn power_cut(at: Duration, downtime: Duration) -> List<Event> {
   List.filled_by(3, id => event(at, :reboot(PointId(id), downtime)))
 }
 
+// Each class also hears the other two rooms, though only just.
 test "three classes go home after a power cut, and miss nothing" {
   set_time_limit(120s)
   downtime = each(500ms, 2s, 10s)
@@ -33,14 +34,8 @@ type Lags = [Lag; point_count]
 type Millisecond = Int where 0 <= it <= 3_000
 
 fn position_at(place: Place) -> Position {
-  var position = Position { signals: Map() }
-  for id, path in place {
-    some(Path { signal, is_unheard }) = path else continue
-    position.signals[PointId(id)] = signal
-    if is_unheard { position.unheard_by.push(PointId(id)) }
-  }
-
-  position
+  unheard_by = List.filled_by(point_count, id => id).filter(id => place[id]?.is_unheard == true)
+  position(place.map(path => path?.signal), unheard_by)
 }
 
 fn school_at(places: [Place], lags: Lags) -> Scenario {
@@ -107,7 +102,7 @@ test "a tablet that walks into range joins the strongest point that hears it, wh
   var scenario = Scenario { ..school_at([before], lags), is_steering: false }
   scenario.duration = arrives_at + 1_200ms
   scenario.events.append([
-    event(leaves_ms * 1ms, :walk(TabletId(0), Position { signals: Map() })),
+    event(leaves_ms * 1ms, :walk(TabletId(0), position([]))),
     event(arrives_at, :walk(TabletId(0), position_at(after))),
   ])
 

@@ -1,5 +1,5 @@
 // Whole runs in which points share a channel.
-import ./airtime { cost }
+import ./airtime { Signal, cost }
 import ./network { Conditions }
 import ./protocol { PointId, TabletId }
 import ./scenario { Change, Scenario, TabletSetup }
@@ -7,15 +7,14 @@ import ./tablet { Attitude }
 import ./trial { Trial, event, position, pupil, school, sharing }
 
 test "a distant tablet at one point doesn't slow a near one at another" {
-  scenario = school([pupil(12_000, [-82]), pupil(12_000, [-82, -50])], duration: 3_020ms)
+  scenario = school([pupil(12_000, [-82]), pupil(12_000, [none, -50])], duration: 3_020ms)
   trial = Trial.run(Scenario { ..scenario, channels: sharing([0, 1]) })
   expect trial.delivered[1] == 2_500
   expect 900 < trial.delivered[0] < 940  // The rest of 2.5s, at 1,947us a packet.
 }
 
 test "while a point is down or off the air, the others have all of the airtime" {
-  var scenario = school([pupil(60_000, [-50]), pupil(60_000, [-82, -50])], duration: 2s)
-  scenario.tablets[1].position.signals.swap_remove(PointId(0))
+  var scenario = school([pupil(60_000, [-50]), pupil(60_000, [none, -50])], duration: 2s)
   change: Change = each(:reboot(PointId(0), 1h), :unplug(PointId(0), 1h))
   var trial =
     Trial.run(Scenario { ..scenario, channels: sharing([0, 1]), events: [event(1s, change)] })
@@ -33,8 +32,8 @@ test "a point that keeps rebooting takes nothing from a slow packet at another" 
 // The first two points share a channel, and each has three tablets that could go to the third. They
 // cost 9.5% each, and one more that can't move costs 71%.
 fn two_crowds() -> Scenario {
-  tablets = List.filled(3, pupil(4_000, [-50, -82, -60]))
-    + List.filled(3, pupil(4_000, [-82, -50, -60]))
+  tablets = List.filled(3, pupil(4_000, [-50, none, -60]))
+    + List.filled(3, pupil(4_000, [none, -50, -60]))
     + [pupil(30_000, [-50])]
   Scenario { ..school(tablets), channels: sharing([1, 0]) }
 }
@@ -78,8 +77,7 @@ test "a point whose moves all fail doesn't keep the turn" {
 test "a point may fail at any millisecond of its move, and the other still makes its own" {
   set_time_limit(120s)
   var scenario = two_crowds()
-  for edit tablet in scenario.tablets[..3] { tablet.position.signals.swap_remove(PointId(1)) }
-  scenario.tablets[6] = pupil(40_000, [-82, -50])
+  scenario.tablets[6] = pupil(40_000, [none, -50])
   first = PointId(0)
   change: Change = each(:reboot(first, 0s), :reboot(first, 1h), :unplug(first, 1h))
   scenario.events = [event(each(599..=609) * 1ms, change)]
@@ -93,7 +91,7 @@ fn crowd_beside_a_channel() -> Scenario {
 
 test "what one point says of its channel's load goes for the others too" {
   var scenario = crowd_beside_a_channel()
-  scenario.tablets.push(pupil(6_000, [-82, -50]))
+  scenario.tablets.push(pupil(6_000, [none, -50]))
   expect Trial.run(scenario).places() == [1, 0, 0, 1, 1]
 }
 
@@ -107,7 +105,7 @@ test "a point that doesn't reply is no reason to leave its channel alone" {
 // and would cost 14%.
 fn two_walkers() -> Scenario {
   events = List.filled_by(2, id => event(400ms, :walk(TabletId(id), position([-82, -50]))))
-  Scenario { ..school(List.filled(2, pupil(6_000, [-50, -82]))), channels: sharing([0, 1]), events }
+  Scenario { ..school(List.filled(2, pupil(6_000, [-50]))), channels: sharing([0, 1]), events }
 }
 
 test "tablets move within a channel until none would cost less elsewhere, and miss nothing" {
@@ -154,12 +152,15 @@ test "the tablets that are invited to a channel fit there together" (
   scenario.channels = sharing([0, 1])
   scenario.conditions = Conditions { wire_delay_ms: wire_ms }
   for id, signal in guests {
-    home = PointId(id + 2)
-    var stays = pupil(60_000, []), guest = pupil(12_000, [])
-    stays.position.signals[home] = -50
-    guest.position.signals = Map.of_pairs([(home, -50), (PointId(id % 2), signal)])
-    scenario.tablets.append([stays, guest])
-    scenario.events.push(event(0s, :reboot(home, lags[id] * 1ms)))  // Its searches come later.
+    home = id + 2
+    var signals: [Signal?; 6] = [none; 6]
+    signals[home] = -50
+    scenario.tablets.push(pupil(60_000, signals))
+    signals[id % 2] = signal
+    scenario.tablets.push(pupil(12_000, signals))
+
+    // Its searches come later.
+    scenario.events.push(event(0s, :reboot(PointId(home), lags[id] * 1ms)))
   }
 
   var invited = Set<Int>()

@@ -1,6 +1,6 @@
 import ./airtime { Signal, cost }
 import ./lesson { Lesson }
-import ./network { Conditions, Position }
+import ./network { Conditions }
 import ./scenario { TabletSetup }
 import ./trial { Trial, event, position, pupil, school }
 
@@ -13,17 +13,14 @@ test "each tablet joins its strongest point, and gets its whole lesson" {
 }
 
 test "a tablet passes over a point that can't hear it" {
-  var quiet = pupil(1_200, [-50, -60])
-  quiet.position.unheard_by = [PointId(0)]
-  trial = Trial.run(school([quiet]))
+  trial = Trial.run(school([pupil(1_200, [-50, -60], unheard_by: [0])]))
   expect trial.places() == [1] and trial.delivered == [250]
 }
 
 test "a tablet that went unheard for a long time is served as soon as it walks nearer" {
-  var quiet = pupil(1_200, [-70])
-  quiet.position.unheard_by = [PointId(0)]
-  between = Position { ..position([-70, -80]), unheard_by: [PointId(0), PointId(1)] }
-  nearer = Position { ..position([-50, -80]), unheard_by: [PointId(1)] }
+  quiet = pupil(1_200, [-70], unheard_by: [0])
+  between = position([-70, -80], unheard_by: [0, 1])
+  nearer = position([-50, -80], unheard_by: [1])
   events: List<Event> = [
     event(9s, :walk(TabletId(0), between)),
     event(10s, :walk(TabletId(0), nearer)),
@@ -87,9 +84,7 @@ test "an offer from before a point went off the air doesn't hold up its next one
 }
 
 test "a tablet that walks out of range finds another point, and the first forgets it" {
-  trial = with_events([
-    event(1s, :walk(TabletId(0), Position { signals: Map.of_pairs([(PointId(2), -70)]) })),
-  ])
+  trial = with_events([event(1s, :walk(TabletId(0), position([none, none, -70])))])
   expect trial.places() == [2] and trial.delivered == [250]
   expect trial.simulation.point(PointId(0)).clients.is_empty()
 
@@ -108,8 +103,8 @@ test "a crowded class is shared with the point next door" {
 // The third point agrees to a tablet of the first's at 690ms, and opens a lesson of its own. The
 // offer is repeated at 740ms, and the second point's comes at 750ms. That would take it to 98%.
 test "a neighbor that has second thoughts still counts the tablet that it agreed to take" {
-  var west = pupil(12_000, [-50, -82, -60]), east = pupil(12_000, [-82, -50, -70])
-  var local = pupil(12_000, [-82, -82, -50])
+  var west = pupil(12_000, [-50, none, -60]), east = pupil(12_000, [none, -50, -70])
+  var local = pupil(12_000, [none, none, -50])
   (east.lesson.opens_at, local.lesson.opens_at) = (600ms, 700ms)
   var scenario = school([west, west, east, east, east, local], duration: 900ms)
   scenario.conditions = Conditions { wire_delay_ms: 90 }
@@ -125,15 +120,18 @@ type Weaker = Int where -75 <= it <= -60
 // Two points at 143% each have one tablet that can move to a third, which is at 28.5%. That has
 // room for both, unless the first tablet walks far enough from it.
 fn check_room_is_shared(wire_ms: WireMs, walk_ms: Offset, lag_ms: Lag, signal: Weaker) {
-  var tablets: List<TabletSetup> = [pupil(12_000, [-50, -82, -60]), pupil(12_000, [-82, -50, -70])]
+  var tablets: List<TabletSetup> = [
+    pupil(12_000, [-50, none, -60]),
+    pupil(12_000, [none, -50, -70]),
+  ]
   tablets.grow_by(4, pupil(12_000, [-50]))
-  tablets.grow_by(4, pupil(12_000, [-82, -50]))
-  tablets.push(pupil(12_000, [-82, -82, -50]))
+  tablets.grow_by(4, pupil(12_000, [none, -50]))
+  tablets.push(pupil(12_000, [none, none, -50]))
 
   var scenario = school(tablets)
   scenario.conditions = Conditions { wire_delay_ms: wire_ms }
   scenario.events = [
-    event(400ms + walk_ms * 1ms, :walk(TabletId(0), position([-50, -82, signal]))),
+    event(400ms + walk_ms * 1ms, :walk(TabletId(0), position([-50, none, signal]))),
     event(0s, :reboot(PointId(0), lag_ms * 1ms)),  // Its searches come this much later.
   ]
 
@@ -167,7 +165,7 @@ test "a tablet that has got costlier since its offer doesn't take another's room
 }
 
 test "a full point still welcomes a tablet that comes by its own search" {
-  var scenario = school([pupil(1_200, [-50, -60]), pupil(50_000, [-82, -50])])
+  var scenario = school([pupil(1_200, [-50, -60]), pupil(50_000, [none, -50])])
   scenario.events = [event(1s, :unplug(PointId(0), 1h))]
   trial = Trial.run(scenario)
   expect trial.places() == [1, 1] and trial.delivered[0] == 250
@@ -184,7 +182,7 @@ test "tablets that won't move stay connected, and the others go in their place" 
 }
 
 test "a point finds the one neighbor that works, behind eleven that are unplugged" {
-  signals = List.filled(12, Signal(-60)) + [-66]
+  signals = List<Signal?>.filled(12, -60) + [-66]
   var scenario = school(List.filled(2, pupil(12_000, signals)))
   scenario.points = List.filled_by(13, id => "p{id}")
 
@@ -206,8 +204,7 @@ test "a point finds the one tablet that will move, behind sixty that ignore it" 
 }
 
 test "a tablet that the neighbor can't hear tries once, goes back and loses nothing" {
-  var quiet = pupil(12_000, [-50, -60])
-  quiet.position.unheard_by = [PointId(1)]
+  quiet = pupil(12_000, [-50, -60], unheard_by: [1])
   trial = Trial.run(school([quiet, pupil(12_000, [-50])]))
   expect trial.places() == [0, 0] and trial.delivered == [2_500, 2_500]
   expect trial.simulation.tablets[0].session == 3

@@ -1,9 +1,8 @@
 // On a wire of up to 100ms that loses nothing, a tablet gets every packet that there's airtime for.
 import ./airtime { Signal, packet_micros }
 import ./network { Conditions, Percent }
-import ./protocol { PointId }
 import ./scenario { Scenario, TabletSetup }
-import ./trial { Trial, pupil, school, sharing }
+import ./trial { Trial, position, pupil, school, sharing }
 
 type WireMs = Int where 0 <= it <= 100
 
@@ -54,7 +53,7 @@ fn check_fair_shares(class: Class, wire: Wire, seed: Int, places: [Place; 4]? = 
   if places is some(points) {
     scenario.channels = sharing([0, 1, 2])
     for id, edit tablet in scenario.tablets {
-      tablet.position.signals = Map.of_pairs([(PointId(points[id]), class[id].signal)])
+      tablet.position = position(List<Signal?>.filled(points[id], none) + [class[id].signal])
     }
   }
 

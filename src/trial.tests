@@ -8,17 +8,24 @@ import ./scenario { Change, ChannelSetup, Event, Scenario, TabletSetup }
 import ./simulation { Simulation }
 import ./witness { Witness, peers_of }
 
-// The signals are from the first point, the second and so on.
-pub fn position(signals: [Signal]) -> Position {
+// The signals are from the first point, the second and so on. A point is out of range if its signal
+// is none, or is past the end of the list. One at -82 is still in range.
+pub fn position(signals: [Signal?], unheard_by: [Int] = []) -> Position {
   var heard = Map<PointId, Signal>()
-  for id, signal in signals { heard[PointId(id)] = signal }
-  Position { signals: heard }
+  for id, signal in signals {
+    if signal is some(level) { heard[PointId(id)] = level }
+  }
+
+  Position { signals: heard, unheard_by: unheard_by.map(id => PointId(id)) }
 }
 
+// For signals that were generated, and are all in range.
+pub fn in_range(signals: [Signal]) -> List<Signal?> { signals.map(signal => some(signal)) }
+
 // A tablet whose lesson is open from 500ms to 3s. At 1,200 kbit/s, that's 250 packets.
-pub fn pupil(demand: Demand, signals: [Signal]) -> TabletSetup {
+pub fn pupil(demand: Demand, signals: [Signal?], unheard_by: [Int] = []) -> TabletSetup {
   lesson = Lesson { demand, opens_at: 500ms, closes_at: 3s }
-  TabletSetup { name: "pupil", lesson, position: position(signals) }
+  TabletSetup { name: "pupil", lesson, position: position(signals, unheard_by) }
 }
 
 pub fn school(take tablets: List<TabletSetup>, duration: Duration = 4s) -> Scenario {

@@ -1,10 +1,10 @@
 // Schools in which things go wrong, for the tests to generate.
 import ./airtime { Signal }
-import ./network { Conditions, Position }
+import ./network { Conditions }
 import ./protocol { PointId, TabletId }
 import ./scenario { Change, ChannelSetup, Scenario, TabletSetup }
 import ./tablet { Attitude }
-import ./trial { event, position, pupil, school, sharing }
+import ./trial { event, in_range, position, pupil, school, sharing }
 
 pub table Network | conditions: Conditions {
   poor            | Conditions { radio_loss_percent: 10, wire_loss_percent: 10, wire_repeat_percent: 10, wire_jitter_ms: 20 }
@@ -37,9 +37,9 @@ pub type Pupils = List<Pupil> where it.size <= 4
 pub fn troubled_school(others: Pupils, faults: Faults) -> Scenario {
   var scenario = school(List.filled(3, pupil(9_000, [-50, -60, -70])), duration: 6s)
   for other in others {
-    var setup = TabletSetup { ..pupil(2_400, other.signals), attitude: other.attitude }
-    if other.is_too_quiet { setup.position.unheard_by = [PointId(1)] }
-    scenario.tablets.push(setup)
+    setup =
+      pupil(2_400, in_range(other.signals), unheard_by: if other.is_too_quiet { [1] } else { [] })
+    scenario.tablets.push(TabletSetup { ..setup, attitude: other.attitude })
   }
 
   for (ms, fault) in faults {
@@ -47,13 +47,8 @@ pub fn troubled_school(others: Pupils, faults: Faults) -> Scenario {
       :reboot(point, downtime) => :reboot(PointId(point), downtime * 1ms)
       :unplug(point, downtime) => :unplug(PointId(point), downtime * 1ms)
       :walk(tablet, signals) => {
-        var heard = Position { signals: Map() }
-        for point, signal in signals {
-          if signal is some(level) { heard.signals[PointId(point)] = level }
-        }
-
         scenario.events.push(event(4s, :walk(TabletId(tablet), position([-50, -60, -70]))))
-        :walk(TabletId(tablet), heard)
+        :walk(TabletId(tablet), position(signals))
       }
     }
 

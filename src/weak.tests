@@ -9,7 +9,7 @@ import ./trial { Trial, event, position, pupil, school, sharing }
 import ./trouble { Layout }
 
 // Each tablet joins the first point, and walks to its signals before its lesson opens.
-fn walkers(walks: [(Demand, List<Signal>)], duration: Duration = 4s) -> Scenario {
+fn walkers(walks: [(Demand, List<Signal?>)], duration: Duration = 4s) -> Scenario {
   var scenario = school([], duration)
   for id, (demand, signals) in walks {
     var setup = pupil(demand, [-50])
@@ -72,9 +72,9 @@ test "a weak tablet that won't or can't move is asked again after 10 s, and then
 // The first point is at 9.7%, and invites a silent tablet to the third from 504ms to 704ms. The
 // second is at 57% from 550ms, and its tablet would take the third past 9.7%.
 test "a busy point's move doesn't wait for a weak tablet's that it would spoil" {
-  var scenario = walkers([(600, [-80, -82, -50])], duration: 700ms)
+  var scenario = walkers([(600, [-80, none, -50])], duration: 700ms)
   scenario.tablets[0].attitude = :ignores
-  var busy = pupil(12_000, [-82, -50, -60])
+  var busy = pupil(12_000, [none, -50, -60])
   busy.lesson.opens_at = 550ms
   scenario.tablets.grow_by(2, busy)
   expect Trial.run(scenario).places() == [0, 2, 1]
@@ -93,7 +93,8 @@ test "in a quiet school, just the weak tablets move, once each, until no move wo
   wire_ms: WireMs,
 ) {
   set_time_limit(120s)
-  walks = class.map(((demand, signals)) => (Demand(demand), signals.map(signal => Signal(signal))))
+  walks =
+    class.map(((demand, signals)) => (Demand(demand), signals.map(signal => some(Signal(signal)))))
   var scenario = walkers(walks, duration: 9s)
   scenario.channels = layout?.channels() else []
   scenario.conditions = Conditions { wire_delay_ms: wire_ms }
@@ -125,14 +126,13 @@ test "in a quiet school, just the weak tablets move, once each, until no move wo
 test "an overloaded class is relieved as soon, whether or not weak tablets ignore the same neighbor" {
   set_time_limit(120s)
   weak = TabletSetup { ..pupil(30, [-55]), attitude: :ignores }
-  var busy = pupil(2_000, [])
-  busy.position.signals = Map.of_pairs([(PointId(1), Signal(-55)), (PointId(2), Signal(-60))])
+  busy = pupil(2_000, [none, -55, -60])
   var scenario = school(List.filled(30, weak) + List.filled(30, busy), duration: 9s)
   for id, edit tablet in scenario.tablets {
     (tablet.lesson.opens_at, tablet.lesson.closes_at) = (if id < 30 { 1s } else { 2_500ms }, 1h)
   }
 
-  walks = List.filled_by(30, id => event(2_050ms, :walk(TabletId(id), position([-77, -82, -60]))))
+  walks = List.filled_by(30, id => event(2_050ms, :walk(TabletId(id), position([-77, none, -60]))))
   scenario.events = each([], walks)
   journal = Journal.of_run(scenario)
   expect journal.handovers.rows.last_where(row => row.from == PointId(1))?.at == 4_004ms
