@@ -1,8 +1,8 @@
 import ./airtime { Signal }
 import ./protocol { Hello, Outbox, PointId }
+import ./trial { Index }
 
-type Position = Int where 0 <= it <= 2
-type Tablets = List<(Position, Signal)> where 1 <= it.size <= 6
+type Tablets = List<(Index, Signal)> where 1 <= it.size <= 6
 
 fn three_points() -> List<Point> {
   var points = List.filled_by(3, id => Point.new(PointId(id)))

@@ -4,7 +4,7 @@ import ./airtime { Signal }
 import ./protocol { PointId, TabletId }
 import ./scenario { Change, ChannelSetup, Scenario, TabletSetup }
 import ./tablet { Attitude }
-import ./trial { Trial, event, position, pupil, school }
+import ./trial { Index, Trial, event, position, pupil, school }
 import ./trouble { Layout }
 
 table Distance | signal: Signal | packet_micros: Int | is_adequate: Bool {
@@ -21,18 +21,18 @@ table Activity | packets_a_second: Int {
   idle         | 0
 }
 
-data Pupil { activity: Activity, distances: [Distance; 3], attitude: Attitude }
-type Class = List<Pupil> where it.size <= 10
+data ModelTablet { activity: Activity, distances: [Distance; 3], attitude: Attitude }
+type Class = List<ModelTablet> where it.size <= 10
 
-fn Pupil.cost(self, point: Int) -> Int {
+fn ModelTablet.cost(self, point: Int) -> Int {
   @activity.packets_a_second * @distances[point].packet_micros
 }
 
-fn Pupil.is_weak(self, point: Int) -> Bool {
+fn ModelTablet.is_weak(self, point: Int) -> Bool {
   @activity != :idle and not @distances[point].is_adequate
 }
 
-fn Pupil.setup(self) -> TabletSetup {
+fn ModelTablet.setup(self) -> TabletSetup {
   var setup = pupil(@activity.packets_a_second * 12, @distances.map(distance => distance.signal))
   setup.lesson.closes_at = 1h
   setup.attitude = @attitude
@@ -125,8 +125,8 @@ test "on shared channels too, every invitation helps and none is missed" (
 // The first point starts at 143%, and the second at 86%.
 test "invitations cost no tablet over 2% of its lesson" (others: Class) {
   set_time_limit(120s)
-  crowded = Pupil { activity: :video, distances: [:near, :edge, :far], attitude: :accepts }
-  next_door = Pupil { ..crowded, distances: [:far, :near, :far] }
+  crowded = ModelTablet { activity: :video, distances: [:near, :edge, :far], attitude: :accepts }
+  next_door = ModelTablet { ..crowded, distances: [:far, :near, :far] }
   class = List.filled(10, crowded) + List.filled(6, next_door) + others
   scenario = school(class.map(each => each.setup()))
   steered = Trial.run(scenario)
@@ -138,28 +138,27 @@ test "invitations cost no tablet over 2% of its lesson" (others: Class) {
 }
 
 test "two busy points share an idle one between them" {
-  west = Pupil { activity: :video, distances: [:near, :middle, :far], attitude: :accepts }
-  east = Pupil { ..west, distances: [:far, :middle, :near] }
+  west = ModelTablet { activity: :video, distances: [:near, :middle, :far], attitude: :accepts }
+  east = ModelTablet { ..west, distances: [:far, :middle, :near] }
   expect check_balancing(List.filled(5, west) + List.filled(5, east)) == 2
 }
 
 // The second point is still inviting the fourth tablet when the first point makes its offer.
 test "a neighbor doesn't take a tablet that would spoil a move that it has agreed to" {
-  willing = Pupil { activity: :video, distances: [:near, :near, :edge], attitude: :accepts }
+  willing = ModelTablet { activity: :video, distances: [:near, :near, :edge], attitude: :accepts }
   check_balancing([
     willing,
-    Pupil { ..willing, distances: [:beyond, :beyond, :far] },
-    Pupil { ..willing, distances: [:far, :edge, :far], attitude: :ignores },
-    Pupil { ..willing, distances: [:far, :near, :middle], attitude: :ignores },
+    ModelTablet { ..willing, distances: [:beyond, :beyond, :far] },
+    ModelTablet { ..willing, distances: [:far, :edge, :far], attitude: :ignores },
+    ModelTablet { ..willing, distances: [:far, :near, :middle], attitude: :ignores },
     willing,
   ])
 }
 
-type Index = Int where 0 <= it <= 2
 type Millisecond = Int where 0 <= it <= 2_000
 type Upset = walk(Index, [Distance; 3]) | reboot(Index, Millisecond) | unplug(Index, Millisecond)
 type Upsets = List<(Millisecond, Upset)> where it.size <= 5
-type Others = List<Pupil> where it.size <= 3
+type Others = List<ModelTablet> where it.size <= 3
 
 // The real loads can only be held against the points once the news of an upset has had time to
 // spread. A hello brings a walk within 200ms, and a neighbor's reply is then used for 200ms. After
@@ -210,7 +209,11 @@ fn check_rebalancing(
 }
 
 // Three of these load the first point to 43%, so it takes little to make it look for a neighbor.
-const walker = Pupil { activity: :video, distances: [:near, :middle, :beyond], attitude: :accepts }
+const walker = ModelTablet {
+  activity: :video,
+  distances: [:near, :middle, :beyond],
+  attitude: :accepts,
+}
 
 test "after walks, reboots and unplugged wires, invitations still help, and none is missed" (
   others: Others,

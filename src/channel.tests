@@ -1,6 +1,7 @@
 import ./airtime { cost }
 import ./plan { Estimate }
 import ./protocol { Hello, MoveId, Offer, Session }
+import ./trial { Index }
 
 const walker = TabletId(0)
 const channel_ids = [ChannelId(0); 3]
@@ -57,8 +58,6 @@ test "a tablet that two points know gets one share, and keeps its place in the l
   channel.fill_queue(1, walker)
   expect channel.packets(3) == List.filled(7, (0, 1)) + [(1, 0), (0, 1), (1, 0)]
 }
-
-type Index = Int where 0 <= it <= 2
 
 type Step =
   | join(point: Index, tablet: Index, Signal)

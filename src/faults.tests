@@ -3,8 +3,8 @@ import ./airtime { Signal }
 import ./network { Conditions }
 import ./protocol { PointId, TabletId }
 import ./scenario { Change, Scenario, TabletSetup }
-import ./trial { Trial, event, position, pupil, school }
-import ./trouble { Faults, Index, Layout, Network, Pupils, troubled_school }
+import ./trial { Index, Trial, event, position, pupil, school }
+import ./trouble { Bystanders, Faults, Layout, NetworkQuality, troubled_school }
 
 // Every tablet in the scenario has to end up within reach of a point.
 fn check_recovery(scenario: Scenario) -> ignorable Trial {
@@ -38,9 +38,9 @@ test "a point may fail at any millisecond of a handover" {
 }
 
 test "tablets recover from any mix of faults" (
-  others: Pupils,
+  others: Bystanders,
   faults: Faults,
-  network: Network,
+  network: NetworkQuality,
   seed: Int,
 ) {
   set_time_limit(120s)
@@ -53,9 +53,9 @@ test "tablets recover from any mix of faults" (
 
 test "tablets on shared channels recover from any mix of faults" (
   layout: Layout,
-  others: Pupils,
+  others: Bystanders,
   faults: Faults,
-  network: Network,
+  network: NetworkQuality,
   seed: Int,
 ) {
   set_time_limit(120s)
@@ -70,9 +70,9 @@ test "tablets on shared channels recover from any mix of faults" (
 // The first three tablets have light lessons, and walk away from their point as those open.
 test "weak tablets on quiet channels recover from any mix of faults" (
   layout: Layout?,
-  others: Pupils,
+  others: Bystanders,
   faults: Faults,
-  network: Network,
+  network: NetworkQuality,
   seed: Int,
 ) {
   set_time_limit(120s)
@@ -136,7 +136,7 @@ test "a refusing tablet keeps its first session through a bad wire and a neighbo
   var stubborn = TabletSetup { ..pupil(12_000, [-50, -60]), attitude: :refuses }
   stubborn.lesson.closes_at = 9s  // Time for several offers, but not for a second invitation.
   var scenario = Scenario { ..school([stubborn, stubborn]), seed }
-  scenario.conditions = Conditions { ..Network.poor.conditions, radio_loss_percent: 0 }
+  scenario.conditions = Conditions { ..NetworkQuality.poor.conditions, radio_loss_percent: 0 }
   scenario.events = [event(610ms, :reboot(PointId(1), 300ms)), event(1s, :reboot(PointId(1), 0s))]
   trial = check_recovery(scenario)
   expect trial.simulation.tablets.all(tablet => tablet.session == 1)

@@ -7,13 +7,13 @@ import ./trial { Trial, event, in_range, pupil, school }
 
 const troubled = PointId(0)
 
-data Pupil { signals: [Signal; 3], attitude: Attitude }
-type Pupils = List<Pupil> where it.size <= 4
+data Classmate { signals: [Signal; 3], attitude: Attitude }
+type Classmates = List<Classmate> where it.size <= 4
 type Millisecond = Int where 0 <= it <= 2_500
 
 // The first two tablets crowd the first point, so the wire may go in the middle of a handover.
 test "within 2s of losing its wire, a point has lost its tablets to others, and they miss nothing" (
-  others: Pupils,
+  others: Classmates,
   is_steering: Bool,
   unplugged_ms: Millisecond,
 ) {

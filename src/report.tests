@@ -4,7 +4,7 @@ import ./plan { Estimate }
 import ./protocol { Invitation, MoveId, Note, TabletId }
 import ./scenario { ChannelSetup, Event }
 import ./trial { Trial, event, position, pupil, school, sharing }
-import ./trouble { Faults, Layout, Network, Pupils, troubled_school }
+import ./trouble { Bystanders, Faults, Layout, NetworkQuality, troubled_school }
 
 // Packets that a point put on the wire for a tablet, which it had last welcomed at `welcomed_ms`.
 data Transfer { from: PointId, tablet: TabletId, count: Int, welcomed_ms: Int }
@@ -251,9 +251,9 @@ fn check_report(take scenario: Scenario) -> ignorable Text {
 
 // The run ends while the lessons are open, so some tablets are still in trouble.
 test "the report agrees with a log of the run, whatever goes wrong" (
-  others: Pupils,
+  others: Bystanders,
   faults: Faults,
-  network: Network,
+  network: NetworkQuality,
   seed: Int,
 ) {
   set_time_limit(120s)
@@ -263,9 +263,9 @@ test "the report agrees with a log of the run, whatever goes wrong" (
 
 test "the report agrees with a log of a run on shared channels" (
   layout: Layout,
-  others: Pupils,
+  others: Bystanders,
   faults: Faults,
-  network: Network,
+  network: NetworkQuality,
   seed: Int,
 ) {
   set_time_limit(120s)
@@ -281,7 +281,7 @@ type Millisecond = Int where 0 <= it <= 600
 // On the slower wires, the server's packets may reach a point long after the tablet has left.
 test "each row counts its own move's packets, however soon the tablet moves again or comes back" (
   hops: [Hop; 8],
-  network: Network,
+  network: NetworkQuality,
   is_radio_lossy: Bool,
   seed: Int,
 ) {
@@ -308,7 +308,7 @@ test "each row counts its own move's packets, however soon the tablet moves agai
 
 test "listing a point as a channel of one only adds a section to the report" (
   faults: Faults,
-  network: Network,
+  network: NetworkQuality,
   seed: Int,
 ) {
   set_time_limit(120s)

@@ -3,7 +3,7 @@ import ./airtime { Signal }
 import ./network { Position }
 import ./protocol { PointId, TabletId }
 import ./scenario { Change, Event, Scenario, TabletSetup }
-import ./trial { Trial, event, position, pupil, school }
+import ./trial { Lag, Trial, event, position, pupil, school }
 
 fn power_cut(at: Duration, downtime: Duration) -> List<Event> {
   List.filled_by(3, id => event(at, :reboot(PointId(id), downtime)))
@@ -24,12 +24,11 @@ test "three classes go home after a power cut, and miss nothing" {
 const point_count = 5
 
 // How a tablet hears each point, if it does.
-data Path { signal: Signal, is_unheard: Bool }
-type Place = [Path?; point_count]
+data Reception { signal: Signal, is_unheard: Bool }
+type Place = [Reception?; point_count]
 type Places = List<Place> where 1 <= it.size <= 4
 
 // Each point starts this late, so their beacons come at different times.
-type Lag = Int where 0 <= it <= 99
 type Lags = [Lag; point_count]
 type Millisecond = Int where 0 <= it <= 3_000
 

@@ -4,7 +4,7 @@ import ./network { Conditions }
 import ./protocol { PointId, TabletId }
 import ./scenario { Change, Scenario, TabletSetup }
 import ./tablet { Attitude }
-import ./trial { Trial, event, position, pupil, school, sharing }
+import ./trial { Lag, Trial, WireMs, event, position, pupil, school, sharing }
 
 test "a distant tablet at one point doesn't slow a near one at another" {
   scenario = school([pupil(12_000, [-82]), pupil(12_000, [none, -50])], duration: 3_020ms)
@@ -135,8 +135,6 @@ test "a move within a channel needs the wire, as any other does" {
   expect Trial.run(Scenario { ..scenario, duration: 1_400ms }).inviters() == []
 }
 
-type WireMs = Int where 1 <= it <= 100
-type Lag = Int where 0 <= it <= 99
 type Adequate = Int where -74 <= it <= -55
 
 // Four points at 143% or more each have a tablet that can move to one of two others. Those share a

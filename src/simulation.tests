@@ -2,7 +2,7 @@ import ./airtime { Signal, cost }
 import ./lesson { Lesson }
 import ./network { Conditions }
 import ./scenario { TabletSetup }
-import ./trial { Trial, event, position, pupil, school }
+import ./trial { Lag, Trial, WireMs, event, position, pupil, school }
 
 test "each tablet joins its strongest point, and gets its whole lesson" {
   trial = Trial.run(school([pupil(1_200, [-50, -60]), pupil(2_400, [-82, -81]), pupil(1_200, [])]))
@@ -112,9 +112,7 @@ test "a neighbor that has second thoughts still counts the tablet that it agreed
   expect Trial.run(scenario).places() == [2, 0, 1, 1, 1, 2]
 }
 
-type WireMs = Int where 1 <= it <= 100
 type Offset = Int where 0 <= it <= 300
-type Lag = Int where 0 <= it <= 99
 type Weaker = Int where -75 <= it <= -60
 
 // Two points at 143% each have one tablet that can move to a third, which is at 28.5%. That has

@@ -2,12 +2,12 @@
 import ./airtime { Signal, packet_micros }
 import ./network { Conditions, Percent }
 import ./scenario { Scenario, TabletSetup }
-import ./trial { Trial, position, pupil, school, sharing }
+import ./trial { Index, Trial, position, pupil, school, sharing }
 
-type WireMs = Int where 0 <= it <= 100
+type CrossingMs = Int where 0 <= it <= 100
 
 // Each message takes anything between the two times.
-data Wire { times_ms: [WireMs; 2], repeat_percent: Percent }
+data Wire { times_ms: [CrossingMs; 2], repeat_percent: Percent }
 
 fn Wire.slowest_ms(self) -> Int { max(@times_ms[0], @times_ms[1]) }
 
@@ -21,12 +21,11 @@ fn Wire.conditions(self) -> Conditions {
 }
 
 type Mbps = Int where 1 <= it <= 60  // The best signal carries 42.
-data Pupil { mbps: Mbps, signal: Signal }
-type Place = Int where 0 <= it <= 2
-type Class = List<Pupil> where 1 <= it.size <= 4
+data Download { mbps: Mbps, signal: Signal }
+type Class = List<Download> where 1 <= it.size <= 4
 
 // Its lesson opens at 500ms, and stays open.
-fn Pupil.setup(self) -> TabletSetup {
+fn Download.setup(self) -> TabletSetup {
   var setup = pupil(@mbps * 1_000, [@signal])
   setup.lesson.closes_at = 1h
   setup
@@ -47,7 +46,7 @@ fn fair_shares(class: Class) -> List<Int> {
 
 // Two seconds of lesson have had time to cross the wire, and 10ms to wait for airtime.
 // With `places`, the tablets are spread over three points that share a channel.
-fn check_fair_shares(class: Class, wire: Wire, seed: Int, places: [Place; 4]? = none) {
+fn check_fair_shares(class: Class, wire: Wire, seed: Int, places: [Index; 4]? = none) {
   var scenario =
     school(class.map(each => each.setup()), duration: 2_510ms + wire.slowest_ms() * 1ms)
   if places is some(points) {
@@ -74,7 +73,7 @@ test "each tablet gets all the packets that fit in its share of the airtime" (
 
 test "each tablet gets its share of a channel's airtime, whichever point it's on" (
   class: Class,
-  places: [Place; 4],
+  places: [Index; 4],
   wire: Wire,
   seed: Int,
 ) {
@@ -86,7 +85,7 @@ test "one tablet can use all of the airtime, at every delay" {
   set_time_limit(120s)
   delay_ms = each(0..=100)
   wire = Wire { times_ms: [delay_ms, delay_ms], repeat_percent: 0 }
-  check_fair_shares([Pupil { mbps: 60, signal: -50 }], wire, seed: 1)
+  check_fair_shares([Download { mbps: 60, signal: -50 }], wire, seed: 1)
 }
 
 type Loss = Int where 0 <= it <= 30
@@ -98,7 +97,7 @@ test "while a lost frame is sent again, the packets behind it keep the channel b
 ) {
   set_time_limit(120s)
   conditions = Conditions { ..wire.conditions(), radio_loss_percent }
-  scenario = school([Pupil { mbps: 60, signal: -50 }.setup()], duration: 1_500ms)
+  scenario = school([Download { mbps: 60, signal: -50 }.setup()], duration: 1_500ms)
   var trial = Trial.run(Scenario { ..scenario, conditions, seed })
   used_before = trial.airtime[0]
   for _ in 0..1_000 { trial.step() }

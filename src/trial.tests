@@ -8,6 +8,11 @@ import ./scenario { Change, ChannelSetup, Event, Scenario, TabletSetup }
 import ./simulation { Simulation }
 import ./witness { Witness, peers_of }
 
+// What several tests generate.
+pub type Index = Int where 0 <= it <= 2     // One of three points or tablets.
+pub type WireMs = Int where 1 <= it <= 100  // A delay that allows invitations.
+pub type Lag = Int where 0 <= it <= 99      // How many milliseconds late a point starts.
+
 // The signals are from the first point, the second and so on. A point is out of range if its signal
 // is none, or is past the end of the list. One at -82 is still in range.
 pub fn position(signals: [Signal?], unheard_by: [Int] = []) -> Position {

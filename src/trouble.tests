@@ -4,13 +4,13 @@ import ./network { Conditions }
 import ./protocol { PointId, TabletId }
 import ./scenario { Change, ChannelSetup, Scenario, TabletSetup }
 import ./tablet { Attitude }
-import ./trial { event, in_range, position, pupil, school, sharing }
+import ./trial { Index, event, in_range, position, pupil, school, sharing }
 
-pub table Network | conditions: Conditions {
-  poor            | Conditions { radio_loss_percent: 10, wire_loss_percent: 10, wire_repeat_percent: 10, wire_jitter_ms: 20 }
-  dire            | Conditions { radio_loss_percent: 30, wire_loss_percent: 40, wire_repeat_percent: 50, wire_jitter_ms: 300 }
-  slow            | Conditions { wire_delay_ms: 90, wire_jitter_ms: 1_500, wire_repeat_percent: 30 }
-  clean           | Conditions {}
+pub table NetworkQuality | conditions: Conditions {
+  poor                   | Conditions { radio_loss_percent: 10, wire_loss_percent: 10, wire_repeat_percent: 10, wire_jitter_ms: 20 }
+  dire                   | Conditions { radio_loss_percent: 30, wire_loss_percent: 40, wire_repeat_percent: 50, wire_jitter_ms: 300 }
+  slow                   | Conditions { wire_delay_ms: 90, wire_jitter_ms: 1_500, wire_repeat_percent: 30 }
+  clean                  | Conditions {}
 }
 
 // Which of the three points share a channel.
@@ -25,16 +25,15 @@ pub fn Layout.channels(self) -> List<ChannelSetup> {
   }
 }
 
-pub type Index = Int where 0 <= it <= 2
 pub type Millisecond = Int where 0 <= it <= 2_500
 pub type Fault = reboot(Index, Millisecond) | unplug(Index, Millisecond) | walk(Index, [Signal?; 3])
 pub type Faults = List<(Millisecond, Fault)> where it.size <= 8
 
-pub data Pupil { signals: [Signal; 3], attitude: Attitude, is_too_quiet: Bool }
-pub type Pupils = List<Pupil> where it.size <= 4
+pub data Bystander { signals: [Signal; 3], attitude: Attitude, is_too_quiet: Bool }
+pub type Bystanders = List<Bystander> where it.size <= 4
 
 // The first three tablets crowd the first point, so there are always handovers to disturb.
-pub fn troubled_school(others: Pupils, faults: Faults) -> Scenario {
+pub fn troubled_school(others: Bystanders, faults: Faults) -> Scenario {
   var scenario = school(List.filled(3, pupil(9_000, [-50, -60, -70])), duration: 6s)
   for other in others {
     setup =

@@ -5,7 +5,7 @@ import ./network { Conditions }
 import ./protocol { PointId, TabletId }
 import ./scenario { Scenario, TabletSetup }
 import ./tablet { Attitude }
-import ./trial { Trial, event, position, pupil, school, sharing }
+import ./trial { Trial, WireMs, event, position, pupil, school, sharing }
 import ./trouble { Layout }
 
 // Each tablet joins the first point, and walks to its signals before its lesson opens.
@@ -84,7 +84,6 @@ test "a busy point's move doesn't wait for a weak tablet's that it would spoil" 
 type SmallDemand = Int where 0 <= it <= 300
 type Faint = Int where -82 <= it <= -64
 type QuietClass = List<(SmallDemand, [Faint; 3])> where it.size <= 8
-type WireMs = Int where 1 <= it <= 100
 
 // The class can't load a channel to 50%, and many of its moves gain less than the margin.
 test "in a quiet school, just the weak tablets move, once each, until no move would help" (
