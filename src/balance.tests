@@ -109,17 +109,12 @@ fn check_balancing(class: Class, channels: List<ChannelSetup> = []) -> ignorable
   invitations.sum(moves => moves.size)
 }
 
-test "every invitation really helps, no helpful move is missed, and refusers stay" (class: Class) {
-  set_time_limit(120s)
-  check_balancing(class)
-}
-
-test "on shared channels too, every invitation helps and none is missed" (
-  layout: Layout,
+test "every invitation really helps, no helpful move is missed, and refusers stay, with and without shared channels" (
   class: Class,
+  layout: Layout,
 ) {
   set_time_limit(120s)
-  check_balancing(class, layout.channels())
+  check_balancing(class, layout.each_way())
 }
 
 // The first point starts at 143%, and the second at 86%.
@@ -215,21 +210,14 @@ const walker = ModelTablet {
   attitude: :accepts,
 }
 
+// So no upset at one point stops the moves of its channel for good.
 test "after walks, reboots and unplugged wires, invitations still help, and none is missed" (
   others: Others,
   upsets: Upsets,
-) {
-  set_time_limit(120s)
-  check_rebalancing(List.filled(3, walker) + others, upsets)
-}
-
-test "no upset at one point stops the moves of its channel for good" (
   layout: Layout,
-  others: Others,
-  upsets: Upsets,
 ) {
   set_time_limit(120s)
-  check_rebalancing(List.filled(3, walker) + others, upsets, layout.channels())
+  check_rebalancing(List.filled(3, walker) + others, upsets, layout.each_way())
 }
 
 test "a tablet that walks away from its point costs more, and goes to the neighbor that it now hears best" {

@@ -4,7 +4,7 @@ import ./network { Conditions }
 import ./protocol { PointId, TabletId }
 import ./scenario { Change, Scenario, TabletSetup }
 import ./trial { Index, Trial, event, position, pupil, school }
-import ./trouble { Bystanders, Faults, Layout, NetworkQuality, troubled_school }
+import ./trouble { BadDay, Faults, Layout, NetworkQuality, troubled_school }
 
 // Every tablet in the scenario has to end up within reach of a point.
 fn check_recovery(scenario: Scenario) -> ignorable Trial {
@@ -37,52 +37,21 @@ test "a point may fail at any millisecond of a handover" {
   check_recovery(scenario)
 }
 
-test "tablets recover from any mix of faults" (
-  others: Bystanders,
-  faults: Faults,
-  network: NetworkQuality,
-  seed: Int,
-) {
-  set_time_limit(120s)
-  check_recovery(Scenario {
-    ..troubled_school(others, faults),
-    conditions: network.conditions,
-    seed,
-  })
-}
-
-test "tablets on shared channels recover from any mix of faults" (
+test "tablets recover from any mix of faults, with and without shared channels" (
+  day: BadDay,
   layout: Layout,
-  others: Bystanders,
-  faults: Faults,
-  network: NetworkQuality,
-  seed: Int,
 ) {
   set_time_limit(120s)
-  check_recovery(Scenario {
-    ..troubled_school(others, faults),
-    channels: layout.channels(),
-    conditions: network.conditions,
-    seed,
-  })
+  check_recovery(day.scenario(layout.each_way()))
 }
 
 // The first three tablets have light lessons, and walk away from their point as those open.
 test "weak tablets on quiet channels recover from any mix of faults" (
+  day: BadDay,
   layout: Layout?,
-  others: Bystanders,
-  faults: Faults,
-  network: NetworkQuality,
-  seed: Int,
 ) {
   set_time_limit(120s)
-  var scenario = Scenario {
-    ..troubled_school(others, faults),
-    conditions: network.conditions,
-    seed,
-  }
-
-  scenario.channels = layout?.channels() else []
+  var scenario = day.scenario(layout?.channels() else [])
   for id in 0..3 {
     scenario.tablets[id].lesson.demand = 600
     scenario.events.push(event(499ms, :walk(TabletId(id), position([-80, -60, -70]))))

@@ -4,7 +4,7 @@ import ./plan { Estimate }
 import ./protocol { Invitation, MoveId, Note, TabletId }
 import ./scenario { ChannelSetup, Event }
 import ./trial { Trial, event, position, pupil, school, sharing }
-import ./trouble { Bystanders, Faults, Layout, NetworkQuality, troubled_school }
+import ./trouble { BadDay, Faults, Layout, NetworkQuality, troubled_school }
 
 // Packets that a point put on the wire for a tablet, which it had last welcomed at `welcomed_ms`.
 data Transfer { from: PointId, tablet: TabletId, count: Int, welcomed_ms: Int }
@@ -250,27 +250,12 @@ fn check_report(take scenario: Scenario) -> ignorable Text {
 }
 
 // The run ends while the lessons are open, so some tablets are still in trouble.
-test "the report agrees with a log of the run, whatever goes wrong" (
-  others: Bystanders,
-  faults: Faults,
-  network: NetworkQuality,
-  seed: Int,
-) {
-  set_time_limit(120s)
-  scenario = troubled_school(others, faults)
-  check_report(Scenario { ..scenario, duration: 2_500ms, conditions: network.conditions, seed })
-}
-
-test "the report agrees with a log of a run on shared channels" (
+test "the report agrees with a log of the run whatever goes wrong, with and without shared channels" (
+  day: BadDay,
   layout: Layout,
-  others: Bystanders,
-  faults: Faults,
-  network: NetworkQuality,
-  seed: Int,
 ) {
   set_time_limit(120s)
-  scenario = Scenario { ..troubled_school(others, faults), channels: layout.channels() }
-  check_report(Scenario { ..scenario, duration: 2_500ms, conditions: network.conditions, seed })
+  check_report(Scenario { ..day.scenario(layout.each_way()), duration: 2_500ms })
 }
 
 // The tablet walks up to the next point, or back to the one before. The others are then weak, or

@@ -2,7 +2,7 @@
 import ./airtime { Signal, packet_micros }
 import ./network { Conditions, Percent }
 import ./scenario { Scenario, TabletSetup }
-import ./trial { Index, Trial, position, pupil, school, sharing }
+import ./trial { Index, Trial, pupil, school, sharing }
 
 type CrossingMs = Int where 0 <= it <= 100
 
@@ -24,9 +24,11 @@ type Mbps = Int where 1 <= it <= 60  // The best signal carries 42.
 data Download { mbps: Mbps, signal: Signal }
 type Class = List<Download> where 1 <= it.size <= 4
 
-// Its lesson opens at 500ms, and stays open.
-fn Download.setup(self) -> TabletSetup {
-  var setup = pupil(@mbps * 1_000, [@signal])
+// It hears just that point. Its lesson opens at 500ms, and stays open.
+fn Download.setup(self, point: Index = 0) -> TabletSetup {
+  var signals: [Signal?; 3] = [none; 3]
+  signals[point] = @signal
+  var setup = pupil(@mbps * 1_000, signals)
   setup.lesson.closes_at = 1h
   setup
 }
@@ -44,16 +46,16 @@ fn fair_shares(class: Class) -> List<Int> {
   shares
 }
 
+data Sitting { class: Class, wire: Wire, seed: Int }
+
 // Two seconds of lesson have had time to cross the wire, and 10ms to wait for airtime.
-// With `places`, the tablets are spread over three points that share a channel.
-fn check_fair_shares(class: Class, wire: Wire, seed: Int, places: [Index; 4]? = none) {
-  var scenario =
-    school(class.map(each => each.setup()), duration: 2_510ms + wire.slowest_ms() * 1ms)
-  if places is some(points) {
-    scenario.channels = sharing([0, 1, 2])
-    for id, edit tablet in scenario.tablets {
-      tablet.position = position(List<Signal?>.filled(points[id], none) + [class[id].signal])
-    }
+// With `points`, the tablets are spread over three points that share a channel.
+fn check_fair_shares(sitting: Sitting, points: [Index; 4]? = none) {
+  Sitting { class, wire, seed } = sitting
+  var scenario = school([], duration: 2_510ms + wire.slowest_ms() * 1ms)
+  if points is not none { scenario.channels = sharing([0, 1, 2]) }
+  for id, download in class {
+    scenario.tablets.push(download.setup(if points is some(chosen) { chosen[id] } else { 0 }))
   }
 
   trial = Trial.run(Scenario { ..scenario, conditions: wire.conditions(), seed })
@@ -62,30 +64,25 @@ fn check_fair_shares(class: Class, wire: Wire, seed: Int, places: [Index; 4]? = 
   }
 }
 
-test "each tablet gets all the packets that fit in its share of the airtime" (
-  class: Class,
-  wire: Wire,
-  seed: Int,
-) {
+// These two stay apart, since as one test they'd get half as many draws.
+test "each tablet gets all the packets that fit in its share of the airtime" (sitting: Sitting) {
   set_time_limit(120s)
-  check_fair_shares(class, wire, seed)
+  check_fair_shares(sitting)
 }
 
 test "each tablet gets its share of a channel's airtime, whichever point it's on" (
-  class: Class,
-  places: [Index; 4],
-  wire: Wire,
-  seed: Int,
+  sitting: Sitting,
+  points: [Index; 4],
 ) {
   set_time_limit(120s)
-  check_fair_shares(class, wire, seed, places)
+  check_fair_shares(sitting, points)
 }
 
 test "one tablet can use all of the airtime, at every delay" {
   set_time_limit(120s)
   delay_ms = each(0..=100)
   wire = Wire { times_ms: [delay_ms, delay_ms], repeat_percent: 0 }
-  check_fair_shares([Download { mbps: 60, signal: -50 }], wire, seed: 1)
+  check_fair_shares(Sitting { class: [Download { mbps: 60, signal: -50 }], wire, seed: 1 })
 }
 
 type Loss = Int where 0 <= it <= 30

@@ -25,6 +25,9 @@ pub fn Layout.channels(self) -> List<ChannelSetup> {
   }
 }
 
+// Runs the test twice: with a channel for each point, and with this layout.
+pub fn Layout.each_way(self) -> List<ChannelSetup> { each([], @channels()) }
+
 pub type Millisecond = Int where 0 <= it <= 2_500
 pub type Fault = reboot(Index, Millisecond) | unplug(Index, Millisecond) | walk(Index, [Signal?; 3])
 pub type Faults = List<(Millisecond, Fault)> where it.size <= 8
@@ -55,4 +58,16 @@ pub fn troubled_school(others: Bystanders, faults: Faults) -> Scenario {
   }
 
   scenario
+}
+
+// A troubled school on one of the networks above.
+pub data BadDay { others: Bystanders, faults: Faults, network: NetworkQuality, seed: Int }
+
+pub fn BadDay.scenario(self, take channels: List<ChannelSetup>) -> Scenario {
+  Scenario {
+    ..troubled_school(@others, @faults),
+    channels,
+    conditions: @network.conditions,
+    seed: @seed,
+  }
 }
