@@ -1,3 +1,5 @@
+// A point needs a channel to send packets and hear its neighbors, so these tests give it one to
+// itself.
 import ./channel { Channel }
 import ./protocol { ChannelId, Message, PeerMessage, Sighting }
 
@@ -8,64 +10,63 @@ const greeting = Hello { session: 1, next_packet: 5, demand: 1_200, signals: Map
 
 fn packet(number: Size) -> Packet { Packet { number, due_at: 0s } }
 
-fn Point.hear(edit self, now: Duration, frame: Uplink) -> ignorable List<Message> {
+fn Channel.point(self) -> read Point { @points[0] }
+
+fn Channel.hear(
+  edit self,
+  now: Duration,
+  frame: Uplink,
+  signal: Signal = -50,
+) -> ignorable List<Message> {
   var out = Outbox {}
-  @hear_tablet(now, tablet, -50, frame, edit out)
+  @hear_tablet(now, 0, tablet, signal, frame, edit out)
   out.messages
 }
 
-fn Point.from_server(edit self, number: Size) -> ignorable List<Message> {
+fn Channel.from_server(edit self, number: Size) -> ignorable List<Message> {
   var out = Outbox {}
-  @hear_server(tablet, packet(number), edit out)
+  @hear_server(0, tablet, packet(number), edit out)
   out.messages
 }
 
-// A channel that has just this point.
-fn Point.alone(self) -> Channel {
+fn Channel.from_peer(edit self, now: Duration, message: PeerMessage) -> ignorable List<Message> {
+  var out = Outbox {}
+  @hear_peer(now, 0, there, message, edit out)
+  out.messages
+}
+
+fn Channel.sends(edit self, now: Duration) -> ignorable List<Message> {
+  var out = Outbox {}
+  @tick(now, [ChannelId(0), ChannelId(1)], edit out)
+  out.messages
+}
+
+fn with_idle_point() -> Channel {
   var channel = Channel.new()
-  channel.add(self)
+  channel.add(Point.new(here))
+  channel.sense_wire(0s, 0, has_wire: true)
   channel
 }
 
-fn Point.from_peer(edit self, now: Duration, message: PeerMessage) -> ignorable List<Message> {
-  var out = Outbox {}, channel = @alone()
-  channel.hear_peer(now, 0, there, message, edit out)
-  self = copy channel.points[0]
-  out.messages
-}
-
-fn Point.sends(edit self, now: Duration) -> ignorable List<Message> {
-  var out = Outbox {}, channel = @alone()
-  channel.tick(now, [ChannelId(0), ChannelId(1)], edit out)
-  self = copy channel.points[0]
-  out.messages
-}
-
-fn wired_point() -> Point {
-  var point = Point.new(here)
-  point.sense_wire(0s, has_wire: true)
-  point
-}
-
-// It has served the tablet since 0s, and holds packets 5 and 7.
-fn serving_point() -> Point {
-  var point = wired_point()
-  point.hear(0s, :hello(greeting))
-  for number in [4, 5, 7] { point.from_server(number) }
-  point
+// The point has served the tablet since 0s, and holds packets 5 and 7.
+fn with_serving_point() -> Channel {
+  var channel = with_idle_point()
+  channel.hear(0s, :hello(greeting))
+  for number in [4, 5, 7] { channel.from_server(number) }
+  channel
 }
 
 test "a point welcomes a tablet and counts its load, but ignores an older session" {
-  var point = wired_point()
-  expect point.hear(0s, :hello(Hello { ..greeting, session: 2 }))
+  var channel = with_idle_point()
+  expect channel.hear(0s, :hello(Hello { ..greeting, session: 2 }))
     == [:down(here, tablet, :welcome(2))]
-  expect point.hear(0s, :hello(Hello { ..greeting, demand: 9 })) == []
-  expect point.known_load == 28_500
+  expect channel.hear(0s, :hello(Hello { ..greeting, demand: 9 })) == []
+  expect channel.point().known_load == 28_500
 }
 
 test "each hello replaces the signals that the point knew, in the same session or a new one" {
-  var point = wired_point(), out = Outbox {}
-  point.hear(0s, :hello(Hello {
+  var channel = with_idle_point()
+  channel.hear(0s, :hello(Hello {
     ..greeting,
     signals: Map.of_pairs([(there, Sighting { signal: -60, at: 0s })]),
   }))
@@ -76,60 +77,61 @@ test "each hello replaces the signals that the point knew, in the same session o
     signals: Map.of_pairs([(PointId(2), Sighting { signal: -70, at: 90ms })]),
   }
 
-  point.hear_tablet(100ms, tablet, -82, :hello(hello), edit out)
-  expect point.known_load == 194_700 and point.clients[tablet].signals == hello.signals
+  channel.hear(100ms, :hello(hello), signal: -82)
+  expect channel.point().known_load == 194_700
+    and channel.point().clients[tablet].signals == hello.signals
 }
 
 test "a point sends what it holds, and tells the server what it lacks" {
-  var point = serving_point()
-  expect point.sends(0s) == [
+  var channel = with_serving_point()
+  expect channel.sends(0s) == [
     :beacon(here),
     :to_server(here, Status { tablet, session: 1, next_packet: 5, missing: [6], end: 8 }),
     :down(here, tablet, :packet(packet(5))),
     :down(here, tablet, :packet(packet(7))),
   ]
 
-  point.hear(2ms, :receipt(5, 6))
-  expect point.sends(10ms) == [:down(here, tablet, :packet(packet(7)))]
+  channel.hear(2ms, :receipt(5, 6))
+  expect channel.sends(10ms) == [:down(here, tablet, :packet(packet(7)))]
 }
 
 test "a receipt or a hello also stands for the earlier receipts that were lost" {
-  var point = serving_point()
-  point.hear(0s, each(:receipt(6, 7), :hello(Hello { ..greeting, next_packet: 7 })))
-  expect point.clients[tablet].queue.packets() == [packet(7)]
+  var channel = with_serving_point()
+  channel.hear(0s, each(:receipt(6, 7), :hello(Hello { ..greeting, next_packet: 7 })))
+  expect channel.point().clients[tablet].queue.packets() == [packet(7)]
 }
 
 test "a point forgets a tablet after a second of silence" {
-  var point = serving_point()
-  point.sends(980ms)
-  expect point.clients.has(tablet)
-  point.sends(1s)
-  expect point.clients.is_empty() and point.known_load == 0
+  var channel = with_serving_point()
+  channel.sends(980ms)
+  expect channel.point().clients.has(tablet)
+  channel.sends(1s)
+  expect channel.point().clients.is_empty() and channel.point().known_load == 0
 }
 
 test "a point hands over a queue, and then forwards late packets for a while" {
-  var point = serving_point()
-  expect point.from_peer(0s, :arrived(tablet, 2))
+  var channel = with_serving_point()
+  expect channel.from_peer(0s, :arrived(tablet, 2))
     == [:peer(here, there, :transfer(tablet, [packet(5), packet(7)]))]
-  expect point.clients.is_empty()
-  expect point.from_server(8) == [:peer(here, there, :transfer(tablet, [packet(8)]))]
-  point.sends(1s)
-  expect point.from_server(9) == []
+  expect channel.point().clients.is_empty()
+  expect channel.from_server(8) == [:peer(here, there, :transfer(tablet, [packet(8)]))]
+  channel.sends(1s)
+  expect channel.from_server(9) == []
 }
 
 test "late news of a move doesn't take a tablet that has come back" {
-  var point = serving_point()
-  point.hear(0s, :hello(Hello { ..greeting, session: 3 }))
-  expect point.from_peer(0s, :arrived(tablet, 2)) == [:peer(here, there, :transfer(tablet, []))]
-  expect point.clients[tablet].queue.packets() == [packet(5), packet(7)]
+  var channel = with_serving_point()
+  channel.hear(0s, :hello(Hello { ..greeting, session: 3 }))
+  expect channel.from_peer(0s, :arrived(tablet, 2)) == [:peer(here, there, :transfer(tablet, []))]
+  expect channel.point().clients[tablet].queue.packets() == [packet(5), packet(7)]
 }
 
 test "a point asks for a new tablet's queue until it comes" {
-  var point = wired_point()
+  var channel = with_idle_point()
   request: Message = :peer(here, there, :arrived(tablet, 1))
-  point.hear(0s, :hello(Hello { ..greeting, previous: [there] }))
-  expect point.sends(0s).has(request) and point.sends(20ms).has(request)
-  point.from_peer(21ms, :transfer(tablet, [packet(4), packet(5)]))
-  expect point.clients[tablet].queue.packets() == [packet(5)]
-  expect not point.sends(40ms).has(request)
+  channel.hear(0s, :hello(Hello { ..greeting, previous: [there] }))
+  expect channel.sends(0s).has(request) and channel.sends(20ms).has(request)
+  channel.from_peer(21ms, :transfer(tablet, [packet(4), packet(5)]))
+  expect channel.point().clients[tablet].queue.packets() == [packet(5)]
+  expect not channel.sends(40ms).has(request)
 }
