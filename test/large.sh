@@ -3,14 +3,19 @@
 # signals, through a power cut, on a slow wire, and on the largest group and demand.
 set -eu
 
+# Repeats some JSON for each of 50 rooms, with commas between. $N stands for the room's number, and
+# $NEXT for that of the room after it.
+each_room() {
+  for n in $(seq 50); do
+    [ "$n" = 1 ] || echo ,
+    echo "$1" | sed "s/\$NEXT/$((n % 50 + 1))/g; s/\$N/$n/g"
+  done
+}
+
 # Fifty classes of 30 tablets, each with an idle room next door.
-points='' classes='' pairs=''
-for n in $(seq 50); do
-  points="$points${points:+,} \"class-$n\", \"spare-$n\""
-  classes="$classes${classes:+,} {\"name\": \"c$n\", \"count\": 30, \"demand_kbps\": 2000,
-    \"closes_at_ms\": 9000, \"signals_dbm\": {\"class-$n\": -55, \"spare-$n\": -68}}"
-  pairs="$pairs${pairs:+,} {\"name\": \"$n\", \"points\": [\"class-$n\", \"spare-$n\"]}"
-done
+points=$(each_room '"class-$N", "spare-$N"')
+classes=$(each_room '{"name": "c$N", "count": 30, "demand_kbps": 2000, "closes_at_ms": 9000,
+  "signals_dbm": {"class-$N": -55, "spare-$N": -68}}')
 
 "$PROGRAM" > school <<END
 {"seconds": 12, "points": [$points], "tablets": [$classes],
@@ -19,6 +24,8 @@ END
 grep -q '^Packets delivered: 1999500 of 1999500 (100.0%)' school
 
 # If each class shares a channel with the room next door, no move helps.
+pairs=$(each_room '{"name": "$N", "points": ["class-$N", "spare-$N"]}')
+
 "$PROGRAM" > paired <<END
 {"seconds": 9, "points": [$points], "channels": [$pairs], "tablets": [$classes]}
 END
@@ -34,13 +41,10 @@ grep -Eq '^all +100 +1500 +7125% +7125% +88.7%$' one
 
 # Every class has a light lesson, and walks next door. Each tablet then costs 1.6%, and would cost
 # 0.24%. The last three of each class stay, as 4.9% would become 6.7%.
-walkers='' walks=''
-for n in $(seq 50); do
-  walkers="$walkers${walkers:+,} {\"name\": \"c$n\", \"count\": 30, \"demand_kbps\": 100,
-    \"closes_at_ms\": 8000, \"signals_dbm\": {\"class-$n\": -55}}"
-  walks="$walks${walks:+,} {\"type\": \"walk\", \"at_ms\": 2050, \"tablet\": \"c$n\",
-    \"signals_dbm\": {\"class-$n\": -81, \"spare-$n\": -55}}"
-done
+walkers=$(each_room '{"name": "c$N", "count": 30, "demand_kbps": 100, "closes_at_ms": 8000,
+  "signals_dbm": {"class-$N": -55}}')
+walks=$(each_room '{"type": "walk", "at_ms": 2050, "tablet": "c$N",
+  "signals_dbm": {"class-$N": -81, "spare-$N": -55}}')
 
 "$PROGRAM" > weak <<END
 {"seconds": 9, "points": [$points], "tablets": [$walkers], "events": [$walks]}
@@ -49,15 +53,10 @@ grep -q '^Packets delivered: 87000 of 87000 (100.0%)' weak
 grep -q '^Handovers: 1350 moved.$' weak
 
 # The whole school loses power for 2 s. Every class also hears two distant points, and goes home.
-homes='' cuts=''
-for n in $(seq 50); do
-  homes="$homes${homes:+,} {\"name\": \"c$n\", \"count\": 30, \"demand_kbps\": 500,
-    \"closes_at_ms\": 7000, \"signals_dbm\": {\"class-$n\": -55, \"spare-$n\": -80,
-    \"class-$((n % 50 + 1))\": -82}}"
-  for point in "class-$n" "spare-$n"; do
-    cuts="$cuts${cuts:+,} {\"type\": \"reboot\", \"at_ms\": 2000, \"point\": \"$point\", \"for_ms\": 2000}"
-  done
-done
+homes=$(each_room '{"name": "c$N", "count": 30, "demand_kbps": 500, "closes_at_ms": 7000,
+  "signals_dbm": {"class-$N": -55, "spare-$N": -80, "class-$NEXT": -82}}')
+cuts=$(each_room '{"type": "reboot", "at_ms": 2000, "point": "class-$N", "for_ms": 2000},
+  {"type": "reboot", "at_ms": 2000, "point": "spare-$N", "for_ms": 2000}')
 
 "$PROGRAM" > cut <<END
 {"seconds": 8, "points": [$points], "tablets": [$homes], "events": [$cuts]}
@@ -67,11 +66,8 @@ grep -q '^Handovers: 1500 lost point, reconnected.$' cut
 [ "$(grep -Ec '^c([0-9]+)-[0-9]+ +class-\1 +-55 ' cut)" = 1500 ]
 
 # On the slowest wire that's promised, each of 50 tablets takes nearly all of a point's airtime.
-tablets=''
-for n in $(seq 50); do
-  tablets="$tablets${tablets:+,} {\"name\": \"t$n\", \"demand_kbps\": 42000,
-    \"closes_at_ms\": 9800, \"signals_dbm\": {\"class-$n\": -55}}"
-done
+tablets=$(each_room '{"name": "t$N", "demand_kbps": 42000, "closes_at_ms": 9800,
+  "signals_dbm": {"class-$N": -55}}')
 
 "$PROGRAM" > slow <<END
 {"seconds": 10, "points": [$points], "tablets": [$tablets], "network": {"wire_delay_ms": 100}}
