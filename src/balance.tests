@@ -1,7 +1,7 @@
 // Compares the points' decisions with a model that sees where every tablet really is. The model
 // shares no arithmetic with the program.
 import ./airtime { Signal }
-import ./protocol { PointId, TabletId }
+import ./protocol { Invitation, Message, MoveId, Offer, PointId, TabletId }
 import ./scenario { Change, ChannelSetup, Scenario, TabletSetup }
 import ./tablet { Attitude }
 import ./trial { Index, Trial, event, position, pupil, school }
@@ -45,9 +45,10 @@ fn shares_channel(trial: Trial, point: Int, other: Int) -> Bool {
 
 // The load of each point's channel. A tablet that's on its way counts toward the point that it's
 // joining.
-fn real_loads(class: Class, trial: Trial) -> List<Int> {
+fn real_loads(class: Class, trial: Trial, except: Set<TabletId> = Set()) -> List<Int> {
   var loads = List.filled(3, 0)
   for id, tablet in trial.simulation.tablets {
+    if except.has(TabletId(id)) { continue }
     link = tablet.link else continue
     for peer in trial.peers[Int(link.point)] { loads[Int(peer)] += class[id].cost(Int(link.point)) }
   }
@@ -55,7 +56,50 @@ fn real_loads(class: Class, trial: Trial) -> List<Int> {
   loads
 }
 
-fn check_move_helps(class: Class, trial: Trial, tablet: TabletId, from: Int, to: Int) {
+data Agreement { source: PointId, host: PointId, offer: Offer }
+
+fn Agreement.is_from_busy_channel(self) -> Bool { @offer.estimate.source_load > 500_000 }
+
+// The offers on the wire, and those that were agreed to, in order.
+data Talks { offers: Map<(PointId, MoveId), Offer> = Map(), agreements: List<Agreement> = [] }
+
+fn Talks.overhear(edit self, message: Message) {
+  if message is :peer(source, _, :offer(offer)) { @offers[(source, offer.move)] = offer }
+  if message is :peer(host, source, :reply(reply)) and reply.is_accepted {
+    @agreements.push(Agreement { source, host, offer: @offers[(source, reply.move)] })
+  }
+}
+
+// If the invitation is from a quiet channel, these are the tablets of other, busy channels that its
+// target's channel agreed to later, and that have got there first.
+fn Talks.overtakers(self, trial: Trial, source: PointId, invitation: Invitation) -> Set<TabletId> {
+  own = @agreements.find_last_where(
+    agreed => (agreed.source, agreed.offer.move) == (source, invitation.move)
+  ) else panic("every invitation was agreed to")
+
+  var overtakers = Set<TabletId>()
+  if @agreements[own].is_from_busy_channel() { return overtakers }
+  hosts = trial.peers[Int(invitation.target)]
+  for later in @agreements[own + 1..] {
+    is_guest = hosts.has(later.host) and not hosts.has(later.source)
+    has_arrived = trial.simulation.tablets[Int(later.offer.tablet)].link?.point == later.host
+    if later.is_from_busy_channel() and is_guest and has_arrived {
+      overtakers.add(later.offer.tablet)
+    }
+  }
+
+  overtakers
+}
+
+fn check_move_helps(
+  class: Class,
+  trial: Trial,
+  talks: Talks,
+  source: PointId,
+  tablet: TabletId,
+  invitation: Invitation,
+) {
+  (from, to) = (Int(source), Int(invitation.target))
   (mover, loads) = (class[Int(tablet)], real_loads(class, trial))
   expect mover.distances[to].is_adequate
   expect loads[from] > 500_000 or mover.is_weak(from)
@@ -65,8 +109,12 @@ fn check_move_helps(class: Class, trial: Trial, tablet: TabletId, from: Int, to:
   }
 
   expect loads[to] + mover.cost(to) <= 1_000_000
-  expect max(loads[from] - mover.cost(from), loads[to] + mover.cost(to))
-    < max(loads[from], loads[to])
+
+  // A quiet channel's invitation stands if it's overtaken, so long as it would have helped
+  // otherwise.
+  target_load = real_loads(class, trial, except: talks.overtakers(trial, source, invitation))[to]
+  expect max(loads[from] - mover.cost(from), target_load + mover.cost(to))
+    < max(loads[from], target_load)
 }
 
 fn check_no_helpful_move_is_left(class: Class, trial: Trial) {
@@ -88,14 +136,23 @@ fn check_no_helpful_move_is_left(class: Class, trial: Trial) {
   }
 }
 
-// Returns how many invitations there were.
+fn school_of(class: Class, take channels: List<ChannelSetup> = []) -> Scenario {
+  Scenario { ..school(class.map(each => each.setup())), channels }
+}
+
 fn check_balancing(class: Class, channels: List<ChannelSetup> = []) -> ignorable Int {
-  var trial = Trial.new(Scenario { ..school(class.map(each => each.setup())), channels })
+  check_run(class, school_of(class, channels))
+}
+
+// Returns how many invitations there were.
+fn check_run(class: Class, scenario: Scenario) -> ignorable Int {
+  var trial = Trial.new(scenario), talks = Talks {}
   var invitations = List.filled(class.size, Set<(Int, Int)>())
   while trial.simulation.now < 8s {
     for message in trial.step().messages {
+      talks.overhear(message)
       :down(source, tablet, :invitation(invitation)) = message else continue
-      check_move_helps(class, trial, tablet, Int(source), Int(invitation.target))
+      check_move_helps(class, trial, talks, source, tablet, invitation)
       invitations[Int(tablet)].add((Int(source), Int(invitation.move)))
     }
   }
@@ -150,6 +207,19 @@ test "a neighbor doesn't take a tablet that would spoil a move that it has agree
   ])
 }
 
+// The first point is at 14%, and invites its silent tablet to the third from 504ms to 704ms. The
+// second is at 57% from 550ms, and its tablet takes the third to 36% in the meantime.
+test "a quiet channel's invitation may stand after a busy channel's tablet got there first" {
+  weak = ModelTablet { activity: :slides, distances: [:beyond, :far, :near], attitude: :ignores }
+  busy = ModelTablet { activity: :video, distances: [:far, :near, :edge], attitude: :accepts }
+  class = [weak] + List.filled(4, busy)
+  var scenario = school_of(class)
+  scenario.events = [event(300ms, :walk(TabletId(0), scenario.tablets[0].position))]
+  scenario.tablets[0].position = position([-50])
+  for edit tablet in scenario.tablets[1..] { tablet.lesson.opens_at = 550ms }
+  expect check_run(class, scenario) == 2
+}
+
 type Millisecond = Int where 0 <= it <= 2_000
 type Upset = walk(Index, [Distance; 3]) | reboot(Index, Millisecond) | unplug(Index, Millisecond)
 type Upsets = List<(Millisecond, Upset)> where it.size <= 5
@@ -180,10 +250,9 @@ fn check_rebalancing(
   upsets: Upsets,
   channels: List<ChannelSetup> = [],
 ) -> ignorable List<Int?> {
-  var scenario = school(class.map(each => each.setup())), settled_at = 0s
-  scenario.channels = channels
+  var scenario = school_of(class, channels), settled_at = 0s
   scenario.events = upsets.map(((ms, upset)) => event(1s + ms * 1ms, upset.change()))
-  var trial = Trial.new(scenario)
+  var trial = Trial.new(scenario), talks = Talks {}
   while trial.simulation.now < 18s {  // This outlasts the pause that a failed move earns.
     now = trial.simulation.now
     for (ms, upset) in upsets {
@@ -193,8 +262,9 @@ fn check_rebalancing(
     }
 
     for message in trial.step().messages {
+      talks.overhear(message)
       if now >= settled_at and message is :down(source, tablet, :invitation(invitation)) {
-        check_move_helps(class, trial, tablet, Int(source), Int(invitation.target))
+        check_move_helps(class, trial, talks, source, tablet, invitation)
       }
     }
   }
